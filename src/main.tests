@@ -1,0 +1,41 @@
+// These tests run the real main on a simulated network, disk and clock.
+import server/scenarios { power_loss, set_disk_fault, start, write_bytes }
+
+with scenarios
+
+fn with_server(scenario: fn()) {
+  scenarios.run(main, settings: ["--listen", "127.0.0.1:8090"], scenario)
+}
+
+// Sends a request on the named connection, which stays open. Returns the reply, which is empty if
+// there wasn't one.
+fn send(connection: Str, request: Str) -> Text {
+  write_bytes(connection, "{request}\n", 10s).bytes().utf8_lossy().trim_end()
+}
+
+test "an opt-out survives a power failure" {
+  with_server(() => {
+    expect send("before", "optout 7") == "ok"
+    power_loss()
+    start([])
+    expect send("after", "optout 7") == "ok already"
+  })
+}
+
+test "a change that can't be saved isn't confirmed" {
+  with_server(() => {
+    set_disk_fault(:full)
+    expect send("ann", "optout 7").starts_with("error not_saved")
+    set_disk_fault(:ok)
+    expect send("ann", "optout 7") == "ok"
+  })
+}
+
+test "a line that isn't a command closes the connection, and later lines aren't run" {
+  with_server(() => {
+    reply = write_bytes("stranger", "EHLO\noptout 7\n", 1s)
+    expect reply.bytes() == "error unknown_command that isn't a command\n"
+    expect reply.is_closed()
+    expect send("ann", "optout 7") == "ok"
+  })
+}

@@ -1,0 +1,21 @@
+// Parses a line into a request. README.md lists the commands.
+import ./customers { CustomerId }
+import ./refusal { Refusal }
+
+pub type Request = opt_out(CustomerId)
+
+pub fn parse(line: [u8]) -> Request {
+  text = line.utf8() else fail Refusal.unknown_command
+  match text.words().list() {
+    ["optout", id] => :opt_out(parse_customer_id(id))
+    [word, ..] if is_command(word) => fail Refusal.bad_arguments
+    else => fail Refusal.unknown_command
+  }
+}
+
+fn is_command(word: Str) -> Bool { word is "optout" }
+
+fn parse_customer_id(word: Str) -> CustomerId {
+  number = word.parse_digits(10) else fail Refusal.no_customer
+  CustomerId.of(number) else fail Refusal.no_customer
+}

@@ -1,0 +1,26 @@
+// What's saved, and the rules that every change to it has to follow.
+import server/saved_state
+import server/store
+import ./customers { CustomerId }
+
+data OptOut {}
+
+pub type State { opt_outs: store.Table<CustomerId, OptOut> = store.Table() }
+
+pub State is store.Tables
+
+pub const database = saved_state.Database<State>.new()
+
+pub State is saved_state.Stored {
+  fn rules(before: State, after: State, edit tx: saved_state.Tx) {
+    opt_outs_stay = after.opt_outs.all_old_rows(before.opt_outs, _ => false)
+    tx.guard_rule("an opt-out is never forgotten", opt_outs_stay)
+  }
+}
+
+// Returns false if the customer had opted out already.
+pub fn State.opt_out(edit self, id: CustomerId) -> Bool {
+  if @opt_outs.has(id) { return false }
+  @opt_outs.insert(id, OptOut {})
+  true
+}

@@ -1,0 +1,55 @@
+// Handles one connection. An edit is confirmed only once it's on disk.
+import error
+import net
+import server/listener
+import server/rules
+import ./protocol
+import ./refusal { Refusal }
+import ./state { database }
+
+const max_line_size = 1_024
+
+pub const options: listener.Options = listener.Options {
+  request_read_timeout: 30s,
+  shutdown_timeout: 4s,
+}
+
+pub fn handle_connection(edit connection: listener.Connection) {
+  loop {
+    connection.mark_idle()
+    line = connection.read_line(max_line_size)
+    reply = respond(line) catch e {
+      match e {
+        // The client may be speaking another protocol, so its later lines mustn't run as commands.
+        Refusal(:unknown_command) => return connection.send(Refusal.unknown_command.reply())
+        Refusal(reason) => reason.reply()
+        error.Error(failure) => explain_failed_save(failure)
+      }
+    }
+
+    connection.send(reply)
+  }
+}
+
+fn respond(line: [u8]) -> Text {
+  :opt_out(id) = protocol.parse(line)
+  is_new = database.change(rules.no_caller(), (state, _) => state.opt_out(id))
+  if is_new { "ok\n" } else { "ok already\n" }
+}
+
+fn explain_failed_save(failure: error.Error) -> Text {
+  Log.line("can't save a change: {failure}")
+  if failure.had_no_effect() {
+    "error not_saved nothing was changed, so try again later\n"
+  } else {
+    "error unconfirmed the change may or may not have been saved\n"
+  }
+}
+
+pub fn send_goodbye(socket: net.Conn, reason: listener.EndReason) {
+  match reason {
+    :full => _ = Net.write(socket, "error busy the server has too many connections\n")
+    :too_long => _ = Net.write(socket, "error too_long a line may have {max_line_size} bytes\n")
+    :draining | :idle | :stopped(_) | :closed | :aborted => {}
+  }
+}
