@@ -1,4 +1,4 @@
-// board --listen HOST:PORT [--data DIR]
+// board --listen HOST:PORT [--data DIR] [--customers N]
 //
 // The Campaign Audience Board. README.md describes its protocol.
 import cli
@@ -6,13 +6,25 @@ import net
 import system
 import tasks
 import server/listener
+import server/rules
 import server/saved_state
+import ./customers { ListSize }
 import ./state { database }
 import ./talk
+import ./terms { Terms }
 
 data Options is cli.Cli {
-  listen: net.Address,  // where marketers connect
-  data: cli.File?,      // the folder that holds the board (data by default)
+  listen: net.Address,   // where marketers connect
+  data: cli.File?,       // the folder that holds the board (data by default)
+  customers: ListSize?,  // how many customers the list has (100,000 at first)
+}
+
+// A flag that's left out keeps its saved value.
+fn apply_terms(options: Options) {
+  saved = database.state().terms
+  wanted = Terms { customers: options.customers else saved.customers }
+  if wanted == saved { return }
+  database.change(rules.no_caller(), (state, _) => state.set_terms(wanted))
 }
 
 fn run_listener(address: net.Address) {
@@ -34,6 +46,7 @@ fn main() {
   options = cli.read<Options>("board")
   folder: Path = options.data?.path() else "data"
   with saved_state.Store = database.open_in(folder, saved_state.Options {}) {
+    apply_terms(options)
     database.upkeep().run(() => run_listener(options.listen))
   }
 }

@@ -4,7 +4,7 @@ import server/scenarios { power_loss, set_disk_fault, start, write_bytes }
 with scenarios
 
 fn with_server(scenario: fn()) {
-  scenarios.run(main, settings: ["--listen", "127.0.0.1:8090"], scenario)
+  scenarios.run(main, settings: ["--listen", "127.0.0.1:8090", "--customers", "200"], scenario)
 }
 
 // Sends a request on the named connection, which stays open. Returns the reply, which is empty if
@@ -37,5 +37,17 @@ test "a line that isn't a command closes the connection, and later lines aren't 
     expect reply.bytes() == "error unknown_command that isn't a command\n"
     expect reply.is_closed()
     expect send("ann", "optout 7") == "ok"
+  })
+}
+
+test "a customer's details show their opt-out" {
+  with_server(() => {
+    expect send("ann", "customer 7").ends_with("opted_out=no\nok")
+    expect send("ann", "optout 7") == "ok"
+    expect send("ann", "customer 7").ends_with("opted_out=yes\nok")
+    expect send("ann", "customer 199").starts_with("customer 199 age=")
+
+    request = each("customer 200", "optout 200", "optout -1", "optout 99999999999999999999")
+    expect send("ann", request) == "error no_customer no customer has that number"
   })
 }

@@ -2,18 +2,19 @@
 import ./customers { CustomerId }
 import ./refusal { Refusal }
 
-pub type Request = opt_out(CustomerId)
+pub type Request = customer(CustomerId) | opt_out(CustomerId)
 
 pub fn parse(line: [u8]) -> Request {
   text = line.utf8() else fail Refusal.unknown_command
   match text.words().list() {
+    ["customer", id] => :customer(parse_customer_id(id))
     ["optout", id] => :opt_out(parse_customer_id(id))
     [word, ..] if is_command(word) => fail Refusal.bad_arguments
     else => fail Refusal.unknown_command
   }
 }
 
-fn is_command(word: Str) -> Bool { word is "optout" }
+fn is_command(word: Str) -> Bool { word is "customer" | "optout" }
 
 fn parse_customer_id(word: Str) -> CustomerId {
   number = word.parse_digits(10) else fail Refusal.no_customer

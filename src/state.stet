@@ -1,11 +1,16 @@
 // What's saved, and the rules that every change to it has to follow.
 import server/saved_state
 import server/store
-import ./customers { CustomerId }
+import ./customers { Customer, CustomerId }
+import ./refusal { Refusal }
+import ./terms { Terms }
 
 data OptOut {}
 
-pub type State { opt_outs: store.Table<CustomerId, OptOut> = store.Table() }
+pub type State {
+  pub readonly terms: Terms = Terms {},
+  opt_outs: store.Table<CustomerId, OptOut> = store.Table(),
+}
 
 pub State is store.Tables
 
@@ -18,9 +23,20 @@ pub State is saved_state.Stored {
   }
 }
 
+pub fn State.set_terms(edit self, wanted: Terms) { @terms = wanted }
+
+// ## Customers
+
+pub fn State.customer(self, id: CustomerId) -> Customer {
+  if id >= @terms.customers { fail Refusal.no_customer }
+  var customer = customers.make_up(id)
+  if @opt_outs.has(id) { customer.has_opted_out = true }
+  customer
+}
+
 // Returns false if the customer had opted out already.
 pub fn State.opt_out(edit self, id: CustomerId) -> Bool {
-  if @opt_outs.has(id) { return false }
+  if @customer(id).has_opted_out { return false }
   @opt_outs.insert(id, OptOut {})
   true
 }

@@ -5,6 +5,7 @@ import server/listener
 import server/rules
 import ./protocol
 import ./refusal { Refusal }
+import ./replies
 import ./state { database }
 
 const max_line_size = 1_024
@@ -32,9 +33,13 @@ pub fn handle_connection(edit connection: listener.Connection) {
 }
 
 fn respond(line: [u8]) -> Text {
-  :opt_out(id) = protocol.parse(line)
-  is_new = database.change(rules.no_caller(), (state, _) => state.opt_out(id))
-  if is_new { "ok\n" } else { "ok already\n" }
+  match protocol.parse(line) {
+    :customer(id) => replies.customer_line(database.state().customer(id)) + "ok\n"
+    :opt_out(id) => {
+      is_new = database.change(rules.no_caller(), (state, _) => state.opt_out(id))
+      if is_new { "ok\n" } else { "ok already\n" }
+    }
+  }
 }
 
 fn explain_failed_save(failure: error.Error) -> Text {
