@@ -1,14 +1,17 @@
 // board --listen HOST:PORT [--data DIR] [--customers N]
 //
-// The Campaign Audience Board. README.md describes its protocol.
+// The Campaign Audience Board. TOKENS lists the marketers, as in `ann:TOKEN,bo:TOKEN`. README.md
+// describes the protocol.
 import cli
 import net
 import system
 import tasks
+import server/config
 import server/listener
 import server/rules
 import server/saved_state
 import ./customers { ListSize }
+import ./names { Name }
 import ./state { database }
 import ./talk
 import ./terms { Terms }
@@ -27,13 +30,22 @@ fn apply_terms(options: Options) {
   database.change(rules.no_caller(), (state, _) => state.set_terms(wanted))
 }
 
-fn run_listener(address: net.Address) {
+fn read_tokens() -> config.Tokens {
+  tokens = config.tokens_from_env("TOKENS")
+  if tokens.names().any(name => Name.of(name) is none) {
+    fail config.exit_error(2, "a name in TOKENS has to be 1 to 40 of a-z, 0-9, - and _")
+  }
+
+  tokens
+}
+
+fn run_listener(address: net.Address, tokens: config.Tokens) {
   has_listened = listener.serve(
     address.host,
     address.port,
     talk.options,
     port => Console.line("listening on {address.line_with_port(port)}"),
-    connection => talk.handle_connection(edit connection),
+    connection => talk.handle_connection(edit connection, tokens),
     talk.send_goodbye,
   )
   if not has_listened { tasks.quit(1) }
@@ -44,9 +56,10 @@ fn run_listener(address: net.Address) {
 fn main() {
   system.private_file_modes()
   options = cli.read<Options>("board")
+  tokens = read_tokens()
   folder: Path = options.data?.path() else "data"
   with saved_state.Store = database.open_in(folder, saved_state.Options {}) {
     apply_terms(options)
-    database.upkeep().run(() => run_listener(options.listen))
+    database.upkeep().run(() => run_listener(options.listen, tokens))
   }
 }

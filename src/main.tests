@@ -3,8 +3,19 @@ import server/scenarios { power_loss, set_disk_fault, start, write_bytes }
 
 with scenarios
 
+const tokens = "TOKENS=ann:token-of-ann-0123456789,bo:token-of-bo-0123456789"
+
+// Runs `scenario` with a connection named ann and one named bo, each signed in as that marketer.
 fn with_server(scenario: fn()) {
-  scenarios.run(main, settings: ["--listen", "127.0.0.1:8090", "--customers", "200"], scenario)
+  settings = [tokens, "--listen", "127.0.0.1:8090", "--customers", "200"]
+  scenarios.run(main, settings: settings, () => {
+    for marketer in ["ann", "bo"] { sign_in(marketer, marketer) }
+    scenario()
+  })
+}
+
+fn sign_in(connection: Str, marketer: Str) {
+  expect send(connection, "login token-of-{marketer}-0123456789") == "ok {marketer}"
 }
 
 // Sends a request on the named connection, which stays open. Returns the reply, which is empty if
@@ -15,9 +26,10 @@ fn send(connection: Str, request: Str) -> Text {
 
 test "an opt-out survives a power failure" {
   with_server(() => {
-    expect send("before", "optout 7") == "ok"
+    expect send("ann", "optout 7") == "ok"
     power_loss()
     start([])
+    sign_in("after", "ann")
     expect send("after", "optout 7") == "ok already"
   })
 }
@@ -33,7 +45,7 @@ test "a change that can't be saved isn't confirmed" {
 
 test "a line that isn't a command closes the connection, and later lines aren't run" {
   with_server(() => {
-    reply = write_bytes("stranger", "EHLO\noptout 7\n", 1s)
+    reply = write_bytes("bo", "EHLO\noptout 7\n", 1s)
     expect reply.bytes() == "error unknown_command that isn't a command\n"
     expect reply.is_closed()
     expect send("ann", "optout 7") == "ok"
@@ -49,5 +61,22 @@ test "a customer's details show their opt-out" {
 
     request = each("customer 200", "optout 200", "optout -1", "optout 99999999999999999999")
     expect send("ann", request) == "error no_customer no customer has that number"
+  })
+}
+
+test "a stranger is turned away before any command runs" {
+  with_server(() => {
+    (first_line, code) = each(("optout 7", "login_first"), ("login guess", "bad_token"))
+    reply = write_bytes("stranger", "{first_line}\noptout 7\n", 1s)
+    expect reply.bytes().starts_with("error {code} ")
+    expect reply.is_closed()
+    expect send("ann", "optout 7") == "ok"
+  })
+}
+
+test "a blank line is ignored, and one that's too long closes the connection" {
+  with_server(() => {
+    expect send("ann", "\r\noptout 7\r") == "ok"
+    expect send("ann", "x".repeat(1_025)) == "error too_long a line may have 1024 bytes"
   })
 }

@@ -4,6 +4,13 @@ import ./refusal { Refusal }
 
 pub type Request = customer(CustomerId) | opt_out(CustomerId)
 
+// Returns the token from a connection's first line.
+pub fn parse_login(line: [u8]) -> Text {
+  text = line.utf8() else fail Refusal.login_first
+  ["login", token] = text.words().list() else fail Refusal.login_first
+  token
+}
+
 pub fn parse(line: [u8]) -> Request {
   text = line.utf8() else fail Refusal.unknown_command
   match text.words().list() {

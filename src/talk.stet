@@ -1,8 +1,11 @@
 // Handles one connection. An edit is confirmed only once it's on disk.
 import error
 import net
+import server/auth_throttle
+import server/config
 import server/listener
 import server/rules
+import ./names { Name }
 import ./protocol
 import ./refusal { Refusal }
 import ./replies
@@ -15,10 +18,20 @@ pub const options: listener.Options = listener.Options {
   shutdown_timeout: 4s,
 }
 
-pub fn handle_connection(edit connection: listener.Connection) {
+pub fn handle_connection(edit connection: listener.Connection, tokens: config.Tokens) {
+  connection.mark_idle()
+  first_line = connection.read_line(max_line_size)
+  marketer = sign_in(connection.socket, first_line, tokens) catch reason {
+    return connection.send(reason.reply())
+  }
+
+  connection.send("ok {marketer}\n")
+  connection.idle_timeout = forever  // TCP keepalive drops a marketer who has gone.
   loop {
     connection.mark_idle()
     line = connection.read_line(max_line_size)
+    if line.trim().is_empty() { continue }
+
     reply = respond(line) catch e {
       match e {
         // The client may be speaking another protocol, so its later lines mustn't run as commands.
@@ -29,6 +42,14 @@ pub fn handle_connection(edit connection: listener.Connection) {
     }
 
     connection.send(reply)
+  }
+}
+
+fn sign_in(socket: net.Conn, line: [u8], tokens: config.Tokens) -> Name {
+  match auth_throttle.verify_token_text(socket, protocol.parse_login(line), tokens) {
+    :valid(name) => Name.of(name) else panic("main checked the names")
+    :invalid => fail Refusal.bad_token
+    :try_later => fail Refusal.throttled
   }
 }
 
