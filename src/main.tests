@@ -80,3 +80,11 @@ test "a blank line is ignored, and one that's too long closes the connection" {
     expect send("ann", "x".repeat(1_025)) == "error too_long a line may have 1024 bytes"
   })
 }
+
+test "an audience can be sized up without a campaign" {
+  with_server(() => {
+    expect send("ann", "count everyone") == "ok 200"
+    expect send("ann", "count age=..17") == "ok 0"
+    expect send("ann", "count age=9..1").starts_with("error bad_range")
+  })
+}

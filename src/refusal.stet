@@ -6,6 +6,10 @@ pub table Refusal | explanation: Str {
   unknown_command | "that isn't a command"
   bad_arguments   | "that command takes other arguments"
   no_customer     | "no customer has that number"
+  bad_condition   | "write everyone, or conditions on age, orders, spend, idle, region, tier or interest"
+  bad_range       | "write a range as 30, 30..45, 30.. or ..45"
+  bad_choice      | "that isn't a region, tier or interest that customers have"
+  repeated        | "the same thing was given twice"
 }
 
 pub fn Refusal.reply(self) -> Text { "error {@name} {@explanation}\n" }

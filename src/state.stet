@@ -1,4 +1,5 @@
 // What's saved, and the rules that every change to it has to follow.
+import bitset { BitSet }
 import server/saved_state
 import server/store
 import ./customers { Customer, CustomerId }
@@ -32,6 +33,19 @@ pub fn State.customer(self, id: CustomerId) -> Customer {
   var customer = customers.make_up(id)
   if @opt_outs.has(id) { customer.has_opted_out = true }
   customer
+}
+
+// Returns the customers who pass a test, in the order of their numbers.
+pub fn State.customers_where(self, is_wanted: fn(Customer) -> Bool) -> List<Customer> {
+  opted_out = BitSet.of(@opt_outs.all().map(row => Size(row.key())))
+  var found = List<Customer>()
+  for id in 0..@terms.customers {
+    var customer = customers.make_up(id)
+    if opted_out.has(id) { customer.has_opted_out = true }
+    if is_wanted(customer) { found.push(customer) }
+  }
+
+  found
 }
 
 // Returns false if the customer had opted out already.

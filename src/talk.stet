@@ -56,6 +56,10 @@ fn sign_in(socket: net.Conn, line: [u8], tokens: config.Tokens) -> Name {
 fn respond(line: [u8]) -> Text {
   match protocol.parse(line) {
     :customer(id) => replies.customer_line(database.state().customer(id)) + "ok\n"
+    :count(audience) => {
+      matches = database.state().customers_where(customer => audience.matches(customer))
+      "ok {matches.size}\n"
+    }
     :opt_out(id) => {
       is_new = database.change(rules.no_caller(), (state, _) => state.opt_out(id))
       if is_new { "ok\n" } else { "ok already\n" }
