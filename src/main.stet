@@ -25,7 +25,7 @@ data Options is cli.Cli {
 // A flag that's left out keeps its saved value.
 fn apply_terms(options: Options) {
   saved = database.state().terms
-  wanted = Terms { customers: options.customers else saved.customers }
+  wanted = Terms { ..saved, customers: options.customers else saved.customers }
   if wanted == saved { return }
   database.change(rules.no_caller(), (state, _) => state.set_terms(wanted))
 }

@@ -1,0 +1,42 @@
+// One campaign, as its owner has set it up.
+import random
+import sha256
+import ./audience { Audience }
+import ./customers { CustomerId }
+import ./names { Name }
+
+pub type Day = mon | tue | wed | thu | fri | sat | sun
+
+// A campaign sends each of its recipients one message on each of these days.
+pub type Days = List<Day>
+  where 1 <= it.size <= 7 and every i in 1..it.size { Int(it[i - 1]) < Int(it[i]) }
+
+// The share of a campaign's audience that's held out, in percent.
+pub type Holdout = Int where 1 <= it <= 99
+
+pub data Campaign {
+  name: Name,
+  owner: Name,
+  created_at: Int,  // The board's revision at that time.
+  holdout_seed: u64,
+  audience: Audience,
+  days: Days = [:mon],
+  priority: Size = 50,
+  holdout: Holdout = 10,
+}
+
+// Each campaign has a comparison group of its own, and deleting the campaign and creating it again
+// doesn't draw another.
+pub fn holdout_seed(week: Int, name: Str) -> u64 { sha256.sha256("{week}/{name}").load_be64(0) }
+
+// Returns whether this customer goes in the comparison group, should they match.
+pub fn Campaign.holds_out(self, id: CustomerId) -> Bool { draw(@holdout_seed, id) < @holdout }
+
+// A customer's own number from 0 to 99, which the campaign's settings don't affect.
+fn draw(seed: u64, id: CustomerId) -> Int {
+  var rng = random.stream(seed, id)
+  rng.below(100)
+}
+
+// Campaigns get their pick of the customers in the order of this key, lowest first.
+pub fn Campaign.pick_order(self) -> (Int, Int, Int) { (-@priority, Int(@days[0]), @created_at) }
