@@ -1,0 +1,49 @@
+// The numbers that the board shows for a campaign. They name its rivals, since ranks change.
+import server/store
+import ./counts { Counts }
+import ./names { Name }
+
+pub type Tally {
+  pub readonly matches: Int = 0,
+  pub readonly recipients: Int = 0,
+  pub readonly opted_out: Int = 0,
+  pub readonly held_out: Int = 0,
+  pub readonly lost: Map<Name, Int> = Map(),  // Only rivals who took somebody are listed.
+}
+  // **The sum.** The matches equal the recipients plus the listed exclusions.
+  claim @matches == @recipients + @opted_out + @held_out + @lost.values().sum()
+
+pub Tally is store.Row
+
+// Whether some customers are being put into a tally, or taken out of it.
+pub table Direction | sign: Int {
+  add               | 1
+  subtract          | -1
+}
+
+// `rivals` has the name for each rank in `counts`.
+pub fn Tally.apply(edit self, direction: Direction, counts: Counts, rivals: [Name]) {
+  sign = direction.sign
+  for rank, lost in counts.lost {
+    invariant @lost.values().sum() == (old @lost).values().sum() + sign * counts.lost[..rank].sum()
+
+    if lost != 0 { add_loss(edit @lost, rivals[rank], sign * lost) }
+  }
+
+  @matches += sign * counts.matches
+  @recipients += sign * counts.recipients
+  @opted_out += sign * counts.opted_out
+  @held_out += sign * counts.held_out
+}
+
+fn add_loss(edit lost: Map<Name, Int>, rival: Name, change: Int) {
+  claim lost.values().sum() == (old lost).values().sum() + change
+
+  total = (lost.get(rival) else 0) + change
+  if total == 0 { lost.swap_remove(rival) } else { lost[rival] = total }
+}
+
+// Returns each rival and how many it took, with the largest first.
+pub fn Tally.losses(self) -> List<(Name, Int)> {
+  @lost.map((rival, count) => (rival, count)).sorted_by(((rival, count)) => (-count, rival[..]))
+}
