@@ -1,4 +1,4 @@
-// board --listen HOST:PORT [--data DIR] [--customers N]
+// board --listen HOST:PORT [--data DIR] [--customers N] [--limit N]
 //
 // The Campaign Audience Board. TOKENS lists the marketers, as in `ann:TOKEN,bo:TOKEN`. README.md
 // describes the protocol.
@@ -14,20 +14,29 @@ import ./customers { ListSize }
 import ./names { Name }
 import ./state { database }
 import ./talk
-import ./terms { Terms }
+import ./terms { Limit, Terms }
+import ./refusal { Refusal }
 
 data Options is cli.Cli {
   listen: net.Address,   // where marketers connect
   data: cli.File?,       // the folder that holds the board (data by default)
   customers: ListSize?,  // how many customers the list has (100,000 at first)
+  limit: Limit?,         // how many messages a customer may get in a week (3 at first)
 }
 
 // A flag that's left out keeps its saved value.
 fn apply_terms(options: Options) {
   saved = database.state().terms
-  wanted = Terms { ..saved, customers: options.customers else saved.customers }
+  wanted = Terms {
+    ..saved,
+    customers: options.customers else saved.customers,
+    limit: options.limit else saved.limit,
+  }
+
   if wanted == saved { return }
-  database.change(rules.no_caller(), (state, _) => state.set_terms(wanted))
+  database.change(rules.no_caller(), (state, _) => state.set_terms(wanted)) catch Refusal(reason) {
+    fail config.exit_error(2, "{reason.explanation}")
+  }
 }
 
 fn read_tokens() -> config.Tokens {

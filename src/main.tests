@@ -7,7 +7,7 @@ const tokens = "TOKENS=ann:token-of-ann-0123456789,bo:token-of-bo-0123456789"
 
 // Runs `scenario` with a connection named ann and one named bo, each signed in as that marketer.
 fn with_server(scenario: fn()) {
-  settings = [tokens, "--listen", "127.0.0.1:8090", "--customers", "200"]
+  settings = [tokens, "--listen", "127.0.0.1:8090", "--customers", "200", "--limit", "1"]
   scenarios.run(main, settings: settings, () => {
     for marketer in ["ann", "bo"] { sign_in(marketer, marketer) }
     scenario()
@@ -26,11 +26,11 @@ fn send(connection: Str, request: Str) -> Text {
 
 test "an opt-out survives a power failure" {
   with_server(() => {
-    expect send("ann", "optout 7") == "ok"
+    expect send("ann", "optout 7") == "ok 1"
     power_loss()
     start([])
     sign_in("after", "ann")
-    expect send("after", "optout 7") == "ok already"
+    expect send("after", "optout 7") == "ok 1 unchanged"
   })
 }
 
@@ -39,7 +39,7 @@ test "a change that can't be saved isn't confirmed" {
     set_disk_fault(:full)
     expect send("ann", "optout 7").starts_with("error not_saved")
     set_disk_fault(:ok)
-    expect send("ann", "optout 7") == "ok"
+    expect send("ann", "optout 7") == "ok 1"
   })
 }
 
@@ -48,14 +48,14 @@ test "a line that isn't a command closes the connection, and later lines aren't 
     reply = write_bytes("bo", "EHLO\noptout 7\n", 1s)
     expect reply.bytes() == "error unknown_command that isn't a command\n"
     expect reply.is_closed()
-    expect send("ann", "optout 7") == "ok"
+    expect send("ann", "optout 7") == "ok 1"
   })
 }
 
 test "a customer's details show their opt-out" {
   with_server(() => {
     expect send("ann", "customer 7").ends_with("opted_out=no\nok")
-    expect send("ann", "optout 7") == "ok"
+    expect send("ann", "optout 7") == "ok 1"
     expect send("ann", "customer 7").ends_with("opted_out=yes\nok")
     expect send("ann", "customer 199").starts_with("customer 199 age=")
 
@@ -70,13 +70,13 @@ test "a stranger is turned away before any command runs" {
     reply = write_bytes("stranger", "{first_line}\noptout 7\n", 1s)
     expect reply.bytes().starts_with("error {code} ")
     expect reply.is_closed()
-    expect send("ann", "optout 7") == "ok"
+    expect send("ann", "optout 7") == "ok 1"
   })
 }
 
 test "a blank line is ignored, and one that's too long closes the connection" {
   with_server(() => {
-    expect send("ann", "\r\noptout 7\r") == "ok"
+    expect send("ann", "\r\noptout 7\r") == "ok 1"
     expect send("ann", "x".repeat(1_025)) == "error too_long a line may have 1024 bytes"
   })
 }
@@ -86,5 +86,37 @@ test "an audience can be sized up without a campaign" {
     expect send("ann", "count everyone") == "ok 200"
     expect send("ann", "count age=..17") == "ok 0"
     expect send("ann", "count age=9..1").starts_with("error bad_range")
+  })
+}
+
+test "the board shows who lost how many to whom" {
+  with_server(() => {
+    expect send("ann", "create spring everyone") == "ok 1"
+    expect send("bo", "create vip tier=gold priority=60 days=thu") == "ok 2"
+    expect send("ann", "board") == """
+      week 1 customers=200 limit=1
+      campaign vip bo draft days=thu priority=60 holdout=10 tier=gold
+      tally vip matches=20 recipients=17 opted_out=1 held_out=2 lost=0
+      campaign spring ann draft days=mon priority=50 holdout=10 everyone
+      tally spring matches=200 recipients=162 opted_out=5 held_out=16 lost=17
+      lost spring to vip 17
+      ok 2
+      """
+  })
+}
+
+test "a campaign that can't be created changes nothing" {
+  with_server(() => {
+    expect send("ann", "create spring everyone") == "ok 1"
+    board = send("ann", "board")
+    (request, code) = each(
+      ("create spring tier=gold", "name_taken"),
+      ("create Vip everyone", "bad_name"),
+      ("create vip", "bad_arguments"),
+      ("create vip priority=1", "bad_condition"),
+      ("create vip everyone days=mon,tue", "too_many_days"),
+    )
+    expect send("bo", request).starts_with("error {code} ")
+    expect send("bo", "board") == board
   })
 }

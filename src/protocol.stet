@@ -1,9 +1,13 @@
 // Parses a line into a request. README.md lists the commands.
 import ./audience { Audience }
+import ./choices { Choices }
 import ./customers { CustomerId }
+import ./names { Name }
 import ./refusal { Refusal }
 
-pub type Request = customer(CustomerId) | count(Audience) | opt_out(CustomerId)
+pub type Request = query(Query) | change(Change)
+pub type Query = board | customer(CustomerId) | count(Audience)
+pub type Change = create(Name, Choices) | opt_out(CustomerId)
 
 // Returns the token from a connection's first line.
 pub fn parse_login(line: [u8]) -> Text {
@@ -16,15 +20,19 @@ pub fn parse(line: [u8]) -> Request {
   text = line.utf8() else fail Refusal.unknown_command
   words = text.words().list()
   match words {
-    ["customer", id] => :customer(parse_customer_id(id))
-    ["count", ..] => :count(audience.parse(words[1..]))
-    ["optout", id] => :opt_out(parse_customer_id(id))
+    ["board"] => :query(:board)
+    ["customer", id] => :query(:customer(parse_customer_id(id)))
+    ["count", ..] => :query(:count(audience.parse(words[1..])))
+    ["create", name, _, ..] => :change(:create(parse_name(name), choices.parse(words[2..])))
+    ["optout", id] => :change(:opt_out(parse_customer_id(id)))
     [word, ..] if is_command(word) => fail Refusal.bad_arguments
     else => fail Refusal.unknown_command
   }
 }
 
-fn is_command(word: Str) -> Bool { word is "customer" | "count" | "optout" }
+fn is_command(word: Str) -> Bool { word is "board" | "customer" | "count" | "create" | "optout" }
+
+fn parse_name(word: Str) -> Name { Name.of(word) else fail Refusal.bad_name }
 
 fn parse_customer_id(word: Str) -> CustomerId {
   number = word.parse_digits(10) else fail Refusal.no_customer

@@ -1,15 +1,23 @@
 // Why a request was refused. The client is sent the case's name and its explanation.
-pub table Refusal | explanation: Str {
-  login_first     | "the first line has to be: login TOKEN"
-  bad_token       | "no marketer has that token"
-  throttled       | "there have been too many wrong tokens, so try again later"
-  unknown_command | "that isn't a command"
-  bad_arguments   | "that command takes other arguments"
-  no_customer     | "no customer has that number"
-  bad_condition   | "write everyone, or conditions on age, orders, spend, idle, region, tier or interest"
-  bad_range       | "write a range as 30, 30..45, 30.. or ..45"
-  bad_choice      | "that isn't a region, tier or interest that customers have"
-  repeated        | "the same thing was given twice"
+pub table Refusal  | explanation: Literal {
+  login_first      | "the first line has to be: login TOKEN"
+  bad_token        | "no marketer has that token"
+  throttled        | "there have been too many wrong tokens, so try again later"
+  unknown_command  | "that isn't a command"
+  bad_arguments    | "that command takes other arguments"
+  no_customer      | "no customer has that number"
+  bad_condition    | "write everyone, or conditions on age, orders, spend, idle, region, tier or interest"
+  bad_range        | "write a range as 30, 30..45, 30.. or ..45"
+  bad_choice       | "that isn't a region, tier or interest that customers have"
+  repeated         | "the same thing was given twice"
+  bad_name         | "a name is 1 to 40 of a-z, 0-9, - and _"
+  bad_days         | "write days as tue or mon,thu"
+  bad_priority     | "a priority is a whole number, from 0 up"
+  bad_holdout      | "a holdout is a percentage from 1 to 99"
+  too_many_days    | "that's more sending days than the weekly limit"
+  name_taken       | "a campaign already has that name"
+  board_full       | "the week has no room for another campaign"
+  week_in_progress | "the limit and the list can't change in a week that has campaigns"
 }
 
 pub fn Refusal.reply(self) -> Text { "error {@name} {@explanation}\n" }

@@ -1,5 +1,28 @@
 // The text that clients are sent.
+import ./campaign { Campaign }
 import ./customers { Customer }
+import ./tally { Tally }
+import ./terms { Terms }
+
+pub fn terms_line(terms: Terms) -> Text {
+  "week {terms.week} customers={terms.customers} limit={terms.limit}\n"
+}
+
+pub fn campaign_line(campaign: Campaign) -> Text {
+  days = campaign.days.map(day => day.name).join(",")
+  settings = "days={days} priority={campaign.priority} holdout={campaign.holdout}"
+  "campaign {campaign.name} {campaign.owner} draft {settings} {campaign.audience.conditions()}\n"
+}
+
+pub fn tally_lines(name: Str, tally: Tally) -> Text {
+  losses = tally.losses()
+  lost = losses.sum(((_, count)) => count)
+  excluded = "opted_out={tally.opted_out} held_out={tally.held_out} lost={lost}"
+  var lines = "tally {name} matches={tally.matches} recipients={tally.recipients} {excluded}\n"
+  for (rival, count) in losses { lines.add("lost {name} to {rival} {count}\n") }
+
+  lines
+}
 
 pub fn customer_line(customer: Customer) -> Text {
   Customer { id, age, orders, spend, idle, region, tier, interest, has_opted_out } = customer

@@ -2,20 +2,31 @@
 import bitset { BitSet }
 import server/saved_state
 import server/store
+import ./campaign { Campaign }
+import ./counts
 import ./customers { Customer, CustomerId }
+import ./lineup { Lineup }
+import ./names { Name }
+import ./outcome { max_campaigns }
 import ./refusal { Refusal }
+import ./tally { Direction, Tally }
 import ./terms { Terms }
 
 data OptOut {}
 
 pub type State {
   pub readonly terms: Terms = Terms {},
+  pub readonly revision: Int = 0,  // How many changes there have been.
+  campaigns: store.Table<Name, Campaign> = store.Table(),
+  tallies: store.Table<Name, Tally> = store.Table(),
   opt_outs: store.Table<CustomerId, OptOut> = store.Table(),
 }
 
 pub State is store.Tables
 
 pub const database = saved_state.Database<State>.new()
+
+pub fn State.new() -> State { State {} }
 
 pub State is saved_state.Stored {
   fn rules(before: State, after: State, edit tx: saved_state.Tx) {
@@ -24,9 +35,13 @@ pub State is saved_state.Stored {
   }
 }
 
-pub fn State.set_terms(edit self, wanted: Terms) { @terms = wanted }
+// The tallies depend on the terms, so those can't change once there's a campaign.
+pub fn State.set_terms(edit self, wanted: Terms) {
+  if @campaigns.size() > 0 { fail Refusal.week_in_progress }
+  @terms = wanted
+}
 
-// ## Customers
+// ## Reading
 
 pub fn State.customer(self, id: CustomerId) -> Customer {
   if id >= @terms.customers { fail Refusal.no_customer }
@@ -48,9 +63,47 @@ pub fn State.customers_where(self, is_wanted: fn(Customer) -> Bool) -> List<Cust
   found
 }
 
-// Returns false if the customer had opted out already.
-pub fn State.opt_out(edit self, id: CustomerId) -> Bool {
-  if @customer(id).has_opted_out { return false }
+pub fn State.has_campaign(self, name: Name) -> Bool { @campaigns.has(name) }
+
+pub fn State.lineup(self) -> Lineup { Lineup(@terms.limit, @campaigns.all().values()) }
+
+pub fn State.tally(self, name: Name) -> Tally {
+  @tallies.get(name) else panic("every campaign has a tally")
+}
+
+// ## Changing
+//
+// Each change takes the customers that it affects out of the tallies, as they were placed before
+// it, and then puts them back in. Customers are placed independently, so nobody else can move.
+
+pub fn State.opt_out(edit self, id: CustomerId) {
+  customer = @customer(id)
+  if customer.has_opted_out { return }
+
+  @retally(:subtract, [customer])
   @opt_outs.insert(id, OptOut {})
-  true
+  @retally(:add, [@customer(id)])
+  @revision += 1
+}
+
+pub fn State.add_campaign(edit self, campaign: Campaign) {
+  if @campaigns.size() >= max_campaigns { fail Refusal.board_full }
+  if campaign.days.size > @terms.limit { fail Refusal.too_many_days }
+
+  affected = @customers_where(customer => campaign.audience.matches(customer))
+  @retally(:subtract, affected)
+  @campaigns.insert(campaign.name, campaign)
+  @tallies.insert(campaign.name, Tally.new())
+  @retally(:add, affected)
+  @revision += 1
+}
+
+fn State.retally(edit self, direction: Direction, affected: [Customer]) {
+  lineup = @lineup()
+  names = lineup.campaigns.map(campaign => campaign.name)
+  for rank, found in counts.count(lineup, affected) {
+    if found.matches == 0 { continue }
+    edit tally = @tallies.get_to_edit(names[rank]) else panic("every campaign has a tally")
+    tally.apply(direction, found, names)
+  }
 }

@@ -8,7 +8,8 @@ import server/rules
 import ./names { Name }
 import ./protocol
 import ./refusal { Refusal }
-import ./replies
+import ./changes
+import ./queries
 import ./state { database }
 
 const max_line_size = 1_024
@@ -32,7 +33,7 @@ pub fn handle_connection(edit connection: listener.Connection, tokens: config.To
     line = connection.read_line(max_line_size)
     if line.trim().is_empty() { continue }
 
-    reply = respond(line) catch e {
+    reply = respond(marketer, line) catch e {
       match e {
         // The client may be speaking another protocol, so its later lines mustn't run as commands.
         Refusal(:unknown_command) => return connection.send(Refusal.unknown_command.reply())
@@ -53,17 +54,11 @@ fn sign_in(socket: net.Conn, line: [u8], tokens: config.Tokens) -> Name {
   }
 }
 
-fn respond(line: [u8]) -> Text {
+fn respond(marketer: Name, line: [u8]) -> Text {
   match protocol.parse(line) {
-    :customer(id) => replies.customer_line(database.state().customer(id)) + "ok\n"
-    :count(audience) => {
-      matches = database.state().customers_where(customer => audience.matches(customer))
-      "ok {matches.size}\n"
-    }
-    :opt_out(id) => {
-      is_new = database.change(rules.no_caller(), (state, _) => state.opt_out(id))
-      if is_new { "ok\n" } else { "ok already\n" }
-    }
+    :query(query) => queries.run(database.state(), query)
+    :change(change) =>
+      database.change(rules.no_caller(), (state, _) => changes.run(edit state, marketer, change))
   }
 }
 

@@ -15,6 +15,8 @@ pub type Tally {
 
 pub Tally is store.Row
 
+pub fn Tally.new() -> Tally { Tally {} }
+
 // Whether some customers are being put into a tally, or taken out of it.
 pub table Direction | sign: Int {
   add               | 1

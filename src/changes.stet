@@ -1,0 +1,33 @@
+// The commands that change the board. Each edits a draft of the State, which is discarded if the
+// command is refused.
+import ./campaign { Campaign }
+import ./choices { Choices }
+import ./names { Name }
+import ./protocol { Change }
+import ./refusal { Refusal }
+import ./state { State }
+
+// Returns the reply.
+pub fn run(edit state: State, marketer: Name, change: Change) -> Text {
+  revision_before = state.revision
+  match change {
+    :create(name, choices) => create(edit state, marketer, name, choices)
+    :opt_out(id) => state.opt_out(id)
+  }
+
+  if state.revision == revision_before { return "ok {state.revision} unchanged\n" }
+  "ok {state.revision}\n"
+}
+
+fn create(edit state: State, owner: Name, name: Name, choices: Choices) {
+  if state.has_campaign(name) { fail Refusal.name_taken }
+  blank = Campaign {
+    name,
+    owner,
+    created_at: state.revision,
+    holdout_seed: campaign.holdout_seed(state.terms.week, name),
+    audience: choices.audience else fail Refusal.bad_condition,
+  }
+
+  state.add_campaign(choices.applied_to(blank))
+}

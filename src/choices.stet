@@ -1,0 +1,61 @@
+// What a marketer asks to have set on a campaign, and how that's written:
+//
+//     days=tue,fri priority=70 holdout=5 age=30..45 region=north
+import ./audience { Audience }
+import ./campaign { Campaign, Day, Days, Holdout }
+import ./refusal { Refusal }
+
+// What's left out stays as it is, so edits to different settings never undo each other.
+pub data Choices {
+  days: Days? = none,
+  priority: Size? = none,
+  holdout: Holdout? = none,
+  audience: Audience? = none,
+}
+
+pub fn Choices.applied_to(self, campaign: Campaign) -> Campaign {
+  Campaign {
+    ..campaign,
+    days: @days else campaign.days,
+    priority: @priority else campaign.priority,
+    holdout: @holdout else campaign.holdout,
+    audience: @audience else campaign.audience,
+  }
+}
+
+// The words that aren't settings are conditions, which together make up the whole audience.
+pub fn parse(words: [Str]) -> Choices {
+  var choices = Choices {}, conditions = List<Str>()
+  for word in words {
+    match word.cut('=') {
+      ("days", some(value)) => set_once(edit choices.days, parse_days(value))
+      ("priority", some(value)) => set_once(edit choices.priority, parse_priority(value))
+      ("holdout", some(value)) => set_once(edit choices.holdout, parse_holdout(value))
+      else => conditions.push(word)
+    }
+  }
+
+  if not conditions.is_empty() { choices.audience = audience.parse(conditions) }
+  choices
+}
+
+fn set_once<T: Owned>(edit setting: T?, take value: T) {
+  if setting is not none { fail Refusal.repeated }
+  setting = value
+}
+
+fn parse_days(text: Str) -> Days {
+  names = text.split(',').list()
+  if names.any(name => Day.from_name(name) is none) { fail Refusal.bad_days }
+  Days(Day.all.filter(day => names.has(day.name)))
+}
+
+fn parse_priority(text: Str) -> Size {
+  number = text.parse_digits(10) else fail Refusal.bad_priority
+  Size.of(number) else fail Refusal.bad_priority
+}
+
+fn parse_holdout(text: Str) -> Holdout {
+  number = text.parse_digits(10) else fail Refusal.bad_holdout
+  Holdout.of(number) else fail Refusal.bad_holdout
+}
