@@ -12,6 +12,9 @@ pub fn run(edit state: State, marketer: Name, change: Change) -> Text {
   revision_before = state.revision
   match change {
     :create(name, choices) => create(edit state, marketer, name, choices)
+    :revise(name, choices) =>
+      state.put_campaign(choices.applied_to(own_campaign(state, marketer, name)))
+    :delete(name) => state.remove_campaign(own_campaign(state, marketer, name).name)
     :opt_out(id) => state.opt_out(id)
   }
 
@@ -29,5 +32,11 @@ fn create(edit state: State, owner: Name, name: Name, choices: Choices) {
     audience: choices.audience else fail Refusal.bad_condition,
   }
 
-  state.add_campaign(choices.applied_to(blank))
+  state.put_campaign(choices.applied_to(blank))
+}
+
+fn own_campaign(state: State, marketer: Name, name: Name) -> Campaign {
+  found = state.campaign(name)
+  if found.owner != marketer { fail Refusal.not_yours }
+  found
 }

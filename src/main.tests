@@ -1,4 +1,5 @@
 // These tests run the real main on a simulated network, disk and clock.
+import tasks
 import server/scenarios { power_loss, set_disk_fault, start, write_bytes }
 
 with scenarios
@@ -91,8 +92,7 @@ test "an audience can be sized up without a campaign" {
 
 test "the board shows who lost how many to whom" {
   with_server(() => {
-    expect send("ann", "create spring everyone") == "ok 1"
-    expect send("bo", "create vip tier=gold priority=60 days=thu") == "ok 2"
+    create_rivals()
     expect send("ann", "board") == """
       week 1 customers=200 limit=1
       campaign vip bo draft days=thu priority=60 holdout=10 tier=gold
@@ -118,5 +118,77 @@ test "a campaign that can't be created changes nothing" {
     )
     expect send("bo", request).starts_with("error {code} ")
     expect send("bo", "board") == board
+  })
+}
+
+// Returns the lines of the board that start with `start`.
+fn board_lines(connection: Str, start: Str) -> Text {
+  send(connection, "board").lines().filter(line => line.starts_with(start)).join("\n")
+}
+
+// Ann's spring is for everyone, and loses 17 customers to Bo's vip.
+fn create_rivals() {
+  expect send("ann", "create spring everyone") == "ok 1"
+  expect send("bo", "create vip tier=gold priority=60 days=thu") == "ok 2"
+}
+
+test "an edit to priority, days or conditions moves customers between campaigns" {
+  with_server(() => {
+    create_rivals()
+
+    // The priorities now tie, and Monday comes before Thursday.
+    expect send("ann", "edit spring priority=60") == "ok 3"
+    expect board_lines("bo", "lost") == "lost vip to spring 17"
+
+    expect send("ann", "edit spring days=fri") == "ok 4"
+    expect board_lines("bo", "lost") == "lost spring to vip 17"
+
+    expect send("ann", "edit spring tier=basic,silver") == "ok 5"
+    expect board_lines("bo", "lost") == ""
+    expect send("ann", "edit spring days=fri") == "ok 5 unchanged"
+  })
+}
+
+test "deleting a campaign gives its customers back" {
+  with_server(() => {
+    create_rivals()
+    expect send("bo", "delete vip") == "ok 3"
+    expect board_lines("ann", "tally")
+      == "tally spring matches=200 recipients=179 opted_out=5 held_out=16 lost=0"
+    expect send("bo", "delete vip").starts_with("error no_campaign")
+  })
+}
+
+test "only its owner may change a campaign" {
+  with_server(() => {
+    create_rivals()
+    expect send("ann", each("edit vip priority=0", "delete vip")).starts_with("error not_yours")
+    expect board_lines("ann", "lost") == "lost spring to vip 17"
+  })
+}
+
+test "edits that are made at the same time all take effect" {
+  with_server(() => {
+    create_rivals()
+    sign_in("ann-at-home", "ann")
+    edits = [
+      ("ann", "edit spring priority=70"),
+      ("ann-at-home", "edit spring days=sat"),
+      ("bo", "edit vip priority=70"),
+    ]
+
+    replies = simulate(only: [], () => tasks.map(edits, ((who, request)) => send(who, request)))
+    expect replies.sorted() == ["ok 3", "ok 4", "ok 5"]
+    expect board_lines("bo", "campaign spring")
+      == "campaign spring ann draft days=sat priority=70 holdout=10 everyone"
+    expect board_lines("bo", "lost") == "lost spring to vip 17"
+  })
+}
+
+test "when two marketers want the same name at once, one gets it" {
+  with_server(() => {
+    replies =
+      simulate(only: [], () => tasks.map(["ann", "bo"], who => send(who, "create x age=40")))
+    expect replies.sorted() == ["error name_taken a campaign already has that name", "ok 1"]
   })
 }

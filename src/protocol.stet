@@ -7,7 +7,7 @@ import ./refusal { Refusal }
 
 pub type Request = query(Query) | change(Change)
 pub type Query = board | customer(CustomerId) | count(Audience)
-pub type Change = create(Name, Choices) | opt_out(CustomerId)
+pub type Change = create(Name, Choices) | revise(Name, Choices) | delete(Name) | opt_out(CustomerId)
 
 // Returns the token from a connection's first line.
 pub fn parse_login(line: [u8]) -> Text {
@@ -24,13 +24,17 @@ pub fn parse(line: [u8]) -> Request {
     ["customer", id] => :query(:customer(parse_customer_id(id)))
     ["count", ..] => :query(:count(audience.parse(words[1..])))
     ["create", name, _, ..] => :change(:create(parse_name(name), choices.parse(words[2..])))
+    ["edit", name, _, ..] => :change(:revise(parse_name(name), choices.parse(words[2..])))
+    ["delete", name] => :change(:delete(parse_name(name)))
     ["optout", id] => :change(:opt_out(parse_customer_id(id)))
     [word, ..] if is_command(word) => fail Refusal.bad_arguments
     else => fail Refusal.unknown_command
   }
 }
 
-fn is_command(word: Str) -> Bool { word is "board" | "customer" | "count" | "create" | "optout" }
+fn is_command(word: Str) -> Bool {
+  word is "board" | "customer" | "count" | "create" | "edit" | "delete" | "optout"
+}
 
 fn parse_name(word: Str) -> Name { Name.of(word) else fail Refusal.bad_name }
 

@@ -18,6 +18,8 @@ pub table Refusal  | explanation: Literal {
   name_taken       | "a campaign already has that name"
   board_full       | "the week has no room for another campaign"
   week_in_progress | "the limit and the list can't change in a week that has campaigns"
+  no_campaign      | "no campaign has that name"
+  not_yours        | "only its owner may change a campaign"
 }
 
 pub fn Refusal.reply(self) -> Text { "error {@name} {@explanation}\n" }

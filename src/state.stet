@@ -65,6 +65,10 @@ pub fn State.customers_where(self, is_wanted: fn(Customer) -> Bool) -> List<Cust
 
 pub fn State.has_campaign(self, name: Name) -> Bool { @campaigns.has(name) }
 
+pub fn State.campaign(self, name: Name) -> Campaign {
+  @campaigns.get(name) else fail Refusal.no_campaign
+}
+
 pub fn State.lineup(self) -> Lineup { Lineup(@terms.limit, @campaigns.all().values()) }
 
 pub fn State.tally(self, name: Name) -> Tally {
@@ -86,14 +90,31 @@ pub fn State.opt_out(edit self, id: CustomerId) {
   @revision += 1
 }
 
-pub fn State.add_campaign(edit self, campaign: Campaign) {
-  if @campaigns.size() >= max_campaigns { fail Refusal.board_full }
+// Adds a campaign, or replaces the one that has its name.
+pub fn State.put_campaign(edit self, campaign: Campaign) {
+  previous = @campaigns.get(campaign.name)
+  if previous == campaign { return }
+  if previous is none and @campaigns.size() >= max_campaigns { fail Refusal.board_full }
   if campaign.days.size > @terms.limit { fail Refusal.too_many_days }
 
-  affected = @customers_where(customer => campaign.audience.matches(customer))
+  previous_audience = previous?.audience else campaign.audience
+  affected = @customers_where(customer => {
+    previous_audience.matches(customer) or campaign.audience.matches(customer)
+  })
+
   @retally(:subtract, affected)
-  @campaigns.insert(campaign.name, campaign)
-  @tallies.insert(campaign.name, Tally.new())
+  @campaigns.put(campaign.name, campaign)
+  if previous is none { @tallies.insert(campaign.name, Tally.new()) }
+  @retally(:add, affected)
+  @revision += 1
+}
+
+pub fn State.remove_campaign(edit self, name: Name) {
+  audience = @campaign(name).audience
+  affected = @customers_where(customer => audience.matches(customer))
+  @retally(:subtract, affected)
+  @campaigns.remove(name)
+  @tallies.remove(name)
   @retally(:add, affected)
   @revision += 1
 }
