@@ -4,6 +4,7 @@ import sha256
 import ./audience { Audience }
 import ./customers { CustomerId }
 import ./names { Name }
+import ./outcome { Outcome }
 
 pub type Day = mon | tue | wed | thu | fri | sat | sun
 
@@ -14,6 +15,13 @@ pub type Days = List<Day>
 // The share of a campaign's audience that's held out, in percent.
 pub type Holdout = Int where 1 <= it <= 99
 
+// What a campaign did about each customer when it was finalized.
+pub data Roster {
+  finalized_at: Int,        // The board's revision at that time.
+  outcomes: List<Outcome>,  // By customer.
+  rivals: List<Name>,       // By their rank at that time.
+}
+
 pub data Campaign {
   name: Name,
   owner: Name,
@@ -23,6 +31,18 @@ pub data Campaign {
   days: Days = [:mon],
   priority: Size = 50,
   holdout: Holdout = 10,
+  roster: Frozen<Roster>? = none,  // A draft has none.
+}
+
+pub fn Campaign.is_final(self) -> Bool { @roster is not none }
+
+// How many of a customer's messages are reserved because this campaign was finalized.
+pub fn Campaign.reserved(self, id: CustomerId) -> Int {
+  if @roster is some(roster) and roster.outcomes.get(id) is some(:recipient) {
+    @days.size
+  } else {
+    0
+  }
 }
 
 // Each campaign has a comparison group of its own, and deleting the campaign and creating it again
@@ -38,5 +58,9 @@ fn draw(seed: u64, id: CustomerId) -> Int {
   rng.below(100)
 }
 
-// Campaigns get their pick of the customers in the order of this key, lowest first.
-pub fn Campaign.pick_order(self) -> (Int, Int, Int) { (-@priority, Int(@days[0]), @created_at) }
+// Campaigns get their pick of the customers in the order of this key, lowest first. Finalized ones
+// come before every draft.
+pub fn Campaign.pick_order(self) -> (Int, Int, Int, Int) {
+  if @roster is some(roster) { return (0, 0, 0, roster.finalized_at) }
+  (1, -@priority, Int(@days[0]), @created_at)
+}

@@ -13,8 +13,9 @@ pub fn run(edit state: State, marketer: Name, change: Change) -> Text {
   match change {
     :create(name, choices) => create(edit state, marketer, name, choices)
     :revise(name, choices) =>
-      state.put_campaign(choices.applied_to(own_campaign(state, marketer, name)))
-    :delete(name) => state.remove_campaign(own_campaign(state, marketer, name).name)
+      state.put_campaign(choices.applied_to(own_draft(state, marketer, name)))
+    :delete(name) => state.remove_campaign(own_draft(state, marketer, name).name)
+    :finalize(name, seen) => finalize(edit state, own_draft(state, marketer, name), seen)
     :opt_out(id) => state.opt_out(id)
   }
 
@@ -35,8 +36,19 @@ fn create(edit state: State, owner: Name, name: Name, choices: Choices) {
   state.put_campaign(choices.applied_to(blank))
 }
 
-fn own_campaign(state: State, marketer: Name, name: Name) -> Campaign {
+// `seen` is the revision whose numbers the marketer is agreeing to.
+fn finalize(edit state: State, draft: Campaign, seen: Int?) {
+  if seen is some(revision) and revision != state.revision { fail Refusal.stale }
+
+  lineup = state.lineup()
+  rank = lineup.rank_of(draft.name) else panic("the draft came from this state")
+  roster = lineup.roster_for(rank, state.customers_where(_ => true), state.revision)
+  state.put_campaign(Campaign { ..draft, roster: Frozen.of(roster) })
+}
+
+fn own_draft(state: State, marketer: Name, name: Name) -> Campaign {
   found = state.campaign(name)
   if found.owner != marketer { fail Refusal.not_yours }
+  if found.is_final() { fail Refusal.finalized }
   found
 }

@@ -1,16 +1,42 @@
 // The week's campaigns in the order in which they get their pick, and the rule that shares a
 // customer out among them.
-import ./campaign { Campaign }
-import ./customers { Customer }
+import ./campaign { Campaign, Roster }
+import ./customers { Customer, CustomerId }
+import ./names { Name }
 import ./outcome { max_campaigns, Outcome, Rank }
 import ./terms { Limit }
 
 pub type Lineup { pub readonly limit: Limit, pub readonly campaigns: List<Campaign> }
-  where campaigns.size <= max_campaigns and every each in campaigns { each.days.size <= limit }
+  where campaigns.size <= max_campaigns
+    and every each in campaigns { each.days.size <= limit }
+    and finalized_come_first(campaigns)
+
+fn finalized_come_first(campaigns: [Campaign]) -> Bool {
+  every later in 0..campaigns.size {
+    every earlier in 0..later {
+      campaigns[earlier].is_final() or not campaigns[later].is_final()
+    }
+  }
+}
 
 pub fn Lineup.new(limit: Limit, take campaigns: List<Campaign>) -> Lineup {
   campaigns.sort_by(campaign => campaign.pick_order())
   Lineup { limit, campaigns }
+}
+
+pub fn Lineup.rank_of(self, name: Name) -> Size? {
+  @campaigns.find_where(each => each.name == name)
+}
+
+// Returns the name for each rank that a campaign's outcomes mention.
+pub fn Lineup.rivals_of(self, rank: Size) -> List<Name> {
+  if @campaigns[rank].roster is some(roster) { return roster.rivals }
+  @campaigns.map(campaign => campaign.name)
+}
+
+// Returns whether the finalized campaigns, by themselves, keep this customer within the limit.
+pub fn Lineup.reservations_fit(self, id: CustomerId) -> Bool {
+  @campaigns.sum(campaign => campaign.reserved(id)) <= @limit
 }
 
 // How many messages the first `count` campaigns send to a customer who has these outcomes.
@@ -24,24 +50,49 @@ pub spec fn messages(campaigns: [Campaign], outcomes: [Outcome], count: Int) -> 
 pub fn Lineup.place(self, customer: Customer) -> List<Outcome> {
   claim result.size == @campaigns.size
 
-  // **The limit.** No customer gets more messages than the limit.
-  claim messages(@campaigns, result, result.size) <= @limit
+  // **The limit.** No customer gets more messages than the limit, provided that the finalized
+  // campaigns fit. State.rules checks that they do.
+  claim if @reservations_fit(customer.id) { messages(@campaigns, result, result.size) <= @limit }
 
   // **Opting out.** Nobody who has opted out is a recipient.
   claim if customer.has_opted_out { not result.has(:recipient) }
+
+  // **Finalizing.** Whatever the other campaigns are, a finalized one has the recipients on its
+  // roster who haven't opted out since, and no others.
+  claim every rank, campaign in @campaigns {
+    if campaign.roster is some(roster) {
+      (result[rank] is :recipient)
+        == (roster.outcomes.get(customer.id) is some(:recipient) and not customer.has_opted_out)
+    }
+  }
 
   var outcomes = List<Outcome>(), senders = List<Rank>()  // The sender of each message so far.
   outcomes.reserve(@campaigns.size)
   for rank, campaign in @campaigns {
     invariant outcomes.size == rank
-    invariant senders.size == messages(@campaigns, outcomes, rank) and senders.size <= @limit
+    invariant senders.size == messages(@campaigns, outcomes, rank)
+    invariant senders.size <= @limit
+      or senders.size <= @campaigns[..rank].sum(each => each.reserved(customer.id))
+    invariant if rank < @campaigns.size and @campaigns[rank].is_final() {
+      senders.size <= @campaigns[..rank].sum(each => each.reserved(customer.id))
+    }
 
-    outcome = decide(campaign, customer, senders, @limit)
+    outcome = match campaign.roster {
+      some(roster) => recall(roster, customer)
+      none => decide(campaign, customer, senders, @limit)
+    }
+
     if outcome is :recipient { senders.grow_by(campaign.days.size, Rank(rank)) }
     outcomes.push(outcome)
   }
 
   outcomes
+}
+
+// An opt-out is the only thing that overrides a roster.
+fn recall(roster: Roster, customer: Customer) -> Outcome {
+  outcome = roster.outcomes[customer.id]
+  if customer.has_opted_out and outcome is not :unmatched { :opted_out } else { outcome }
 }
 
 fn decide(campaign: Campaign, customer: Customer, senders: [Rank], limit: Limit) -> Outcome {
@@ -54,4 +105,16 @@ fn decide(campaign: Campaign, customer: Customer, senders: [Rank], limit: Limit)
   // The campaign fits after this many messages, so whoever sends the next one is in its way.
   spare = limit - campaign.days.size
   if senders.size > spare { :lost_to(senders[spare]) } else { :recipient }
+}
+
+// Records what a campaign now does about each customer. `everyone` is the whole list, in order.
+pub fn Lineup.roster_for(self, rank: Size, everyone: [Customer], revision: Int) -> Roster {
+  require rank < @campaigns.size
+
+  // **Finalizing.** The roster has just the recipients and exclusions that the draft had.
+  claim result.outcomes.size == everyone.size
+  claim every id, customer in everyone { result.outcomes[id] == @place(customer)[rank] }
+
+  outcomes = everyone.map(customer => @place(customer)[rank])
+  Roster { finalized_at: revision, outcomes, rivals: @rivals_of(rank) }
 }

@@ -192,3 +192,41 @@ test "when two marketers want the same name at once, one gets it" {
     expect replies.sorted() == ["error name_taken a campaign already has that name", "ok 1"]
   })
 }
+
+test "a finalized campaign keeps its recipients, whatever its rivals do" {
+  with_server(() => {
+    create_rivals()
+    tally = board_lines("ann", "tally spring")
+    expect send("ann", "finalize spring") == "ok 3"
+    expect board_lines("ann", "tally spring") == tally
+    expect board_lines("ann", "tally vip").contains(" recipients=17 ")
+
+    for request in ["edit vip everyone priority=1000", "finalize vip", "create x everyone"] {
+      expect send("bo", request).starts_with("ok")
+      expect board_lines("ann", "tally spring") == tally
+    }
+
+    request = each("edit spring priority=1", "delete spring", "finalize spring")
+    expect send("ann", request).starts_with("error finalized")
+  })
+}
+
+test "a finalized campaign still names a rival that has been deleted" {
+  with_server(() => {
+    create_rivals()
+    expect send("ann", "finalize spring") == "ok 3"
+    expect send("bo", "delete vip") == "ok 4"
+    expect board_lines("ann", "lost") == "lost spring to vip 17"
+  })
+}
+
+test "a marketer can insist on the numbers that they saw, even if a rival edits at that moment" {
+  with_server(() => {
+    create_rivals()
+    requests = [("ann", "finalize spring 2"), ("bo", "edit vip everyone")]
+    replies = simulate(only: [], () => tasks.map(requests, ((who, line)) => send(who, line)))
+
+    has_all = board_lines("ann", "tally spring").contains(" recipients=162 ")
+    expect if has_all { replies == ["ok 3", "ok 4"] } else { replies[0].starts_with("error stale") }
+  })
+}

@@ -7,7 +7,13 @@ import ./refusal { Refusal }
 
 pub type Request = query(Query) | change(Change)
 pub type Query = board | customer(CustomerId) | count(Audience)
-pub type Change = create(Name, Choices) | revise(Name, Choices) | delete(Name) | opt_out(CustomerId)
+
+pub type Change =
+  | create(Name, Choices)
+  | revise(Name, Choices)
+  | delete(Name)
+  | finalize(Name, seen: Int?)
+  | opt_out(CustomerId)
 
 // Returns the token from a connection's first line.
 pub fn parse_login(line: [u8]) -> Text {
@@ -26,6 +32,8 @@ pub fn parse(line: [u8]) -> Request {
     ["create", name, _, ..] => :change(:create(parse_name(name), choices.parse(words[2..])))
     ["edit", name, _, ..] => :change(:revise(parse_name(name), choices.parse(words[2..])))
     ["delete", name] => :change(:delete(parse_name(name)))
+    ["finalize", name] => :change(:finalize(parse_name(name), none))
+    ["finalize", name, seen] => :change(:finalize(parse_name(name), parse_number(seen)))
     ["optout", id] => :change(:opt_out(parse_customer_id(id)))
     [word, ..] if is_command(word) => fail Refusal.bad_arguments
     else => fail Refusal.unknown_command
@@ -33,10 +41,12 @@ pub fn parse(line: [u8]) -> Request {
 }
 
 fn is_command(word: Str) -> Bool {
-  word is "board" | "customer" | "count" | "create" | "edit" | "delete" | "optout"
+  word is "board" | "customer" | "count" | "create" | "edit" | "delete" | "finalize" | "optout"
 }
 
 fn parse_name(word: Str) -> Name { Name.of(word) else fail Refusal.bad_name }
+
+fn parse_number(word: Str) -> Int { word.parse_digits(10) else fail Refusal.bad_arguments }
 
 fn parse_customer_id(word: Str) -> CustomerId {
   number = word.parse_digits(10) else fail Refusal.no_customer

@@ -20,6 +20,8 @@ pub table Refusal  | explanation: Literal {
   week_in_progress | "the limit and the list can't change in a week that has campaigns"
   no_campaign      | "no campaign has that name"
   not_yours        | "only its owner may change a campaign"
+  finalized        | "a finalized campaign can't change"
+  stale            | "the board has changed since that revision"
 }
 
 pub fn Refusal.reply(self) -> Text { "error {@name} {@explanation}\n" }

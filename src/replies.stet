@@ -11,7 +11,8 @@ pub fn terms_line(terms: Terms) -> Text {
 pub fn campaign_line(campaign: Campaign) -> Text {
   days = campaign.days.map(day => day.name).join(",")
   settings = "days={days} priority={campaign.priority} holdout={campaign.holdout}"
-  "campaign {campaign.name} {campaign.owner} draft {settings} {campaign.audience.conditions()}\n"
+  stage = if campaign.is_final() { "final" } else { "draft" }
+  "campaign {campaign.name} {campaign.owner} {stage} {settings} {campaign.audience.conditions()}\n"
 }
 
 pub fn tally_lines(name: Str, tally: Tally) -> Text {

@@ -32,7 +32,29 @@ pub State is saved_state.Stored {
   fn rules(before: State, after: State, edit tx: saved_state.Tx) {
     opt_outs_stay = after.opt_outs.all_old_rows(before.opt_outs, _ => false)
     tx.guard_rule("an opt-out is never forgotten", opt_outs_stay)
+
+    finalized_stay = after.campaigns.all_old_rows(before.campaigns, was => not was.is_final())
+    tx.guard_rule("a finalized campaign is never changed or removed", finalized_stay)
+
+    new_opt_outs = after.opt_outs.size() - before.opt_outs.size()
+    recipients_stay = after.tallies.all_changes(before.tallies, (name, was, now) => {
+      is_final = after.campaigns.get(name)?.is_final() else false
+      not is_final or (was?.recipients else 0) - (now?.recipients else 0) <= new_opt_outs
+    })
+
+    tx.guard_rule("a finalized campaign only loses recipients who opt out", recipients_stay)
+
+    rosters_fit = after.campaigns.all_changes(before.campaigns, (_, _, now) => {
+      not (now?.is_final() else false) or after.all_reservations_fit()
+    })
+
+    tx.guard_rule("the finalized campaigns keep every customer within the limit", rosters_fit)
   }
+}
+
+fn State.all_reservations_fit(self) -> Bool {
+  lineup = @lineup()
+  every id in 0..@terms.customers { lineup.reservations_fit(id) }
 }
 
 // The tallies depend on the terms, so those can't change once there's a campaign.
@@ -121,10 +143,10 @@ pub fn State.remove_campaign(edit self, name: Name) {
 
 fn State.retally(edit self, direction: Direction, affected: [Customer]) {
   lineup = @lineup()
-  names = lineup.campaigns.map(campaign => campaign.name)
   for rank, found in counts.count(lineup, affected) {
     if found.matches == 0 { continue }
-    edit tally = @tallies.get_to_edit(names[rank]) else panic("every campaign has a tally")
-    tally.apply(direction, found, names)
+    name = lineup.campaigns[rank].name
+    edit tally = @tallies.get_to_edit(name) else panic("every campaign has a tally")
+    tally.apply(direction, found, lineup.rivals_of(rank))
   }
 }
