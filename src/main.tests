@@ -55,9 +55,9 @@ test "a line that isn't a command closes the connection, and later lines aren't 
 
 test "a customer's details show their opt-out" {
   with_server(() => {
-    expect send("ann", "customer 7").ends_with("opted_out=no\nok")
+    expect send("ann", "customer 7").ends_with("opted_out=no\nok 0")
     expect send("ann", "optout 7") == "ok 1"
-    expect send("ann", "customer 7").ends_with("opted_out=yes\nok")
+    expect send("ann", "customer 7").ends_with("opted_out=yes\nok 1")
     expect send("ann", "customer 199").starts_with("customer 199 age=")
 
     request = each("customer 200", "optout 200", "optout -1", "optout 99999999999999999999")
@@ -228,5 +228,23 @@ test "a marketer can insist on the numbers that they saw, even if a rival edits 
 
     has_all = board_lines("ann", "tally spring").contains(" recipients=162 ")
     expect if has_all { replies == ["ok 3", "ok 4"] } else { replies[0].starts_with("error stale") }
+  })
+}
+
+test "opting out takes a customer off even a finalized campaign's list" {
+  with_server(() => {
+    create_rivals()
+    expect send("bo", "finalize vip") == "ok 3"
+    recipients = send("ann", "list vip recipients").lines()
+    expect recipients.size == 17 + 1
+    ["match", "vip", id, "recipient"] = recipients[0].words().list() else panic("not a match")
+    expect send("ann", "customer {id}").contains("\nmatch vip {id} recipient\n")
+
+    expect send("ann", "optout {id}") == "ok 4"
+    expect send("ann", "list vip recipients").lines() == recipients[1..17] + ["ok 4"]
+    expect send("ann", "customer {id}")
+      .ends_with("\nmatch vip {id} opted_out\nmatch spring {id} opted_out\nok 4")
+    expect board_lines("ann", "tally vip")
+      == "tally vip matches=20 recipients=16 opted_out=2 held_out=2 lost=0"
   })
 }

@@ -11,3 +11,14 @@ pub type Outcome =
   | opted_out
   | held_out       // They're in the comparison group.
   | lost_to(Rank)  // That rival took the last of the room that this campaign needed.
+
+// The lists that a campaign's matches are divided into.
+pub type Group = recipients | opted_out | held_out | lost
+
+pub table Outcome.group(self) -> Group? {
+  :unmatched  => none
+  :recipient  => :recipients
+  :opted_out  => :opted_out
+  :held_out   => :held_out
+  :lost_to(_) => :lost
+}

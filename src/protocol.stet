@@ -3,10 +3,16 @@ import ./audience { Audience }
 import ./choices { Choices }
 import ./customers { CustomerId }
 import ./names { Name }
+import ./outcome { Group }
 import ./refusal { Refusal }
 
 pub type Request = query(Query) | change(Change)
-pub type Query = board | customer(CustomerId) | count(Audience)
+
+pub type Query =
+  | board
+  | customer(CustomerId)
+  | count(Audience)
+  | list(Name, Group, from: CustomerId)
 
 pub type Change =
   | create(Name, Choices)
@@ -29,6 +35,9 @@ pub fn parse(line: [u8]) -> Request {
     ["board"] => :query(:board)
     ["customer", id] => :query(:customer(parse_customer_id(id)))
     ["count", ..] => :query(:count(audience.parse(words[1..])))
+    ["list", name, group] => :query(:list(parse_name(name), parse_group(group), 0))
+    ["list", name, group, from] =>
+      :query(:list(parse_name(name), parse_group(group), parse_customer_id(from)))
     ["create", name, _, ..] => :change(:create(parse_name(name), choices.parse(words[2..])))
     ["edit", name, _, ..] => :change(:revise(parse_name(name), choices.parse(words[2..])))
     ["delete", name] => :change(:delete(parse_name(name)))
@@ -41,10 +50,13 @@ pub fn parse(line: [u8]) -> Request {
 }
 
 fn is_command(word: Str) -> Bool {
-  word is "board" | "customer" | "count" | "create" | "edit" | "delete" | "finalize" | "optout"
+  word is "board" | "customer" | "count" | "list" | "create" | "edit" | "delete" | "finalize"
+    | "optout"
 }
 
 fn parse_name(word: Str) -> Name { Name.of(word) else fail Refusal.bad_name }
+
+fn parse_group(word: Str) -> Group { Group.from_name(word) else fail Refusal.bad_group }
 
 fn parse_number(word: Str) -> Int { word.parse_digits(10) else fail Refusal.bad_arguments }
 

@@ -22,6 +22,7 @@ pub table Refusal  | explanation: Literal {
   not_yours        | "only its owner may change a campaign"
   finalized        | "a finalized campaign can't change"
   stale            | "the board has changed since that revision"
+  bad_group        | "the lists are recipients, opted_out, held_out and lost"
 }
 
 pub fn Refusal.reply(self) -> Text { "error {@name} {@explanation}\n" }

@@ -1,6 +1,8 @@
 // The text that clients are sent.
 import ./campaign { Campaign }
 import ./customers { Customer }
+import ./names { Name }
+import ./outcome { Outcome }
 import ./tally { Tally }
 import ./terms { Terms }
 
@@ -30,4 +32,17 @@ pub fn customer_line(customer: Customer) -> Text {
   numbers = "age={age} orders={orders} spend={spend} idle={idle}"
   categories = "region={region.name} tier={tier.name} interest={interest.name}"
   "customer {id} {numbers} {categories} opted_out={if has_opted_out { "yes" } else { "no" }}\n"
+}
+
+// Says what a campaign does about a customer. Returns none if they don't match it.
+pub fn match_line(name: Str, id: Int, outcome: Outcome, rivals: [Name]) -> Text? {
+  words: Text = match outcome {
+    :unmatched => return none
+    :recipient => "recipient"
+    :opted_out => "opted_out"
+    :held_out => "held_out"
+    :lost_to(rival) => "lost to {rivals[rival]}"
+  }
+
+  "match {name} {id} {words}\n"
 }
