@@ -7,8 +7,8 @@ import ./protocol { Change }
 import ./refusal { Refusal }
 import ./state { State }
 
-// Returns the reply.
-pub fn run(edit state: State, marketer: Name, change: Change) -> Text {
+// `request` is the change in the marketer's words, which watchers are shown. Returns the reply.
+pub fn run(edit state: State, marketer: Name, change: Change, request: Str) -> Text {
   revision_before = state.revision
   match change {
     :create(name, choices) => create(edit state, marketer, name, choices)
@@ -20,6 +20,7 @@ pub fn run(edit state: State, marketer: Name, change: Change) -> Text {
   }
 
   if state.revision == revision_before { return "ok {state.revision} unchanged\n" }
+  state.add_to_history("{marketer} {request.words().list().join(" ")}")
   "ok {state.revision}\n"
 }
 

@@ -127,7 +127,8 @@ fn send(edit state: State, request: Str) -> Text? {
   {
     match protocol.parse(request.bytes) {
       :query(query) => queries.run(state, query)
-      :change(change) => run(edit state, "ann", change)
+      :change(change) => run(edit state, "ann", change, request)
+      :watch | :unwatch => panic("only a connection can watch")
     }
   } catch _ {
     none

@@ -1,6 +1,8 @@
 // These tests run the real main on a simulated network, disk and clock.
 import tasks
-import server/scenarios { power_loss, set_disk_fault, start, write_bytes }
+import server/scenarios {
+  checkpoint, power_loss, send_sigterm, set_disk_fault, start, wait, write_bytes,
+}
 
 with scenarios
 
@@ -246,5 +248,67 @@ test "opting out takes a customer off even a finalized campaign's list" {
       .ends_with("\nmatch vip {id} opted_out\nmatch spring {id} opted_out\nok 4")
     expect board_lines("ann", "tally vip")
       == "tally vip matches=20 recipients=16 opted_out=2 held_out=2 lost=0"
+  })
+}
+
+fn receive(connection: Str) -> Text {
+  write_bytes(connection, "", 1s).bytes().utf8_lossy().trim_end()
+}
+
+test "a watcher is shown at once what a rival's edit took" {
+  with_server(() => {
+    expect send("ann", "create spring everyone") == "ok 1"
+    expect send("ann", "watch") == """
+      ok
+      update 1
+      campaign spring ann draft days=mon priority=50 holdout=10 everyone
+      tally spring matches=200 recipients=179 opted_out=5 held_out=16 lost=0
+      order spring
+      end
+      """
+
+    wait(5m)
+    expect send("bo", "create  vip\ttier=gold priority=60") == "ok 2"
+    expect receive("ann") == """
+      update 2
+      change 2 bo create vip tier=gold priority=60
+      campaign vip bo draft days=mon priority=60 holdout=10 tier=gold
+      tally vip matches=20 recipients=17 opted_out=1 held_out=2 lost=0
+      tally spring matches=200 recipients=162 opted_out=5 held_out=16 lost=17
+      lost spring to vip 17
+      shift spring -17
+      order vip spring
+      end
+      """
+
+    expect send("ann", "unwatch") == "ok"
+    expect send("bo", "delete vip") == "ok 3"
+    expect receive("ann") == ""
+  })
+}
+
+test "a watcher hears of every edit that's made at the same time, and ends up with the board" {
+  with_server(() => {
+    create_rivals()
+    sign_in("screen", "ann")
+    first = send("screen", "watch")
+    edits = [("ann", "edit spring age=..50"), ("bo", "edit vip everyone")]
+    _ = simulate(only: [], () => tasks.map(edits, ((who, request)) => send(who, request)))
+
+    pushed = "{first}\n{receive("screen")}"
+    expect pushed.count("\nchange ") == 2
+    for start in ["tally spring", "lost spring", "tally vip"] {
+      expect pushed.lines().last_where(line => line.starts_with(start)) == board_lines("bo", start)
+    }
+  })
+}
+
+test "a shutdown doesn't wait for a watcher" {
+  with_server(() => {
+    expect send("ann", "watch") == "ok\nupdate 0\nend"
+    since = checkpoint()
+    send_sigterm()
+    expect since.exit_codes() == [0]
+    expect checkpoint().at - since.at < 1000
   })
 }

@@ -6,7 +6,7 @@ import ./names { Name }
 import ./outcome { Group }
 import ./refusal { Refusal }
 
-pub type Request = query(Query) | change(Change)
+pub type Request = query(Query) | change(Change) | watch | unwatch
 
 pub type Query =
   | board
@@ -44,6 +44,8 @@ pub fn parse(line: [u8]) -> Request {
     ["finalize", name] => :change(:finalize(parse_name(name), none))
     ["finalize", name, seen] => :change(:finalize(parse_name(name), parse_number(seen)))
     ["optout", id] => :change(:opt_out(parse_customer_id(id)))
+    ["watch"] => :watch
+    ["unwatch"] => :unwatch
     [word, ..] if is_command(word) => fail Refusal.bad_arguments
     else => fail Refusal.unknown_command
   }
@@ -51,7 +53,7 @@ pub fn parse(line: [u8]) -> Request {
 
 fn is_command(word: Str) -> Bool {
   word is "board" | "customer" | "count" | "list" | "create" | "edit" | "delete" | "finalize"
-    | "optout"
+    | "optout" | "watch" | "unwatch"
 }
 
 fn parse_name(word: Str) -> Name { Name.of(word) else fail Refusal.bad_name }

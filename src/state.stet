@@ -12,6 +12,8 @@ import ./refusal { Refusal }
 import ./tally { Direction, Tally }
 import ./terms { Terms }
 
+const max_history = 100
+
 data OptOut {}
 
 pub type State {
@@ -20,6 +22,7 @@ pub type State {
   campaigns: store.Table<Name, Campaign> = store.Table(),
   tallies: store.Table<Name, Tally> = store.Table(),
   opt_outs: store.Table<CustomerId, OptOut> = store.Table(),
+  history: store.Table<Int, Text> = store.Table(),  // The latest changes, by revision.
 }
 
 pub State is store.Tables
@@ -97,6 +100,10 @@ pub fn State.tally(self, name: Name) -> Tally {
   @tallies.get(name) else panic("every campaign has a tally")
 }
 
+pub fn State.history_after(self, revision: Int) -> List<(Int, Text)> {
+  @history.all().after(revision).to_list()
+}
+
 // ## Changing
 //
 // Each change takes the customers that it affects out of the tallies, as they were placed before
@@ -149,4 +156,10 @@ fn State.retally(edit self, direction: Direction, affected: [Customer]) {
     edit tally = @tallies.get_to_edit(name) else panic("every campaign has a tally")
     tally.apply(direction, found, lineup.rivals_of(rank))
   }
+}
+
+// Notes who made the change that led to this revision, and what it was.
+pub fn State.add_to_history(edit self, line: Str) {
+  @history.insert(@revision, line)
+  @history.remove(@revision - max_history)
 }

@@ -11,6 +11,7 @@ import ./refusal { Refusal }
 import ./changes
 import ./queries
 import ./state { database }
+import ./view { View }
 
 const max_line_size = 1_024
 
@@ -28,12 +29,17 @@ pub fn handle_connection(edit connection: listener.Connection, tokens: config.To
 
   connection.send("ok {marketer}\n")
   connection.idle_timeout = forever  // TCP keepalive drops a marketer who has gone.
+  serve_marketer(edit connection, marketer)
+}
+
+fn serve_marketer(edit connection: listener.Connection, marketer: Name) {
+  var view: View? = none  // It's none unless the marketer is watching.
   loop {
-    connection.mark_idle()
-    line = connection.read_line(max_line_size)
+    line = next_line(edit connection, edit view)
     if line.trim().is_empty() { continue }
 
-    reply = respond(marketer, line) catch e {
+    connection.flush()  // Earlier replies mustn't be held back while this request is saved.
+    reply = respond(marketer, line, edit view) catch e {
       match e {
         // The client may be speaking another protocol, so its later lines mustn't run as commands.
         Refusal(:unknown_command) => return connection.send(Refusal.unknown_command.reply())
@@ -46,6 +52,27 @@ pub fn handle_connection(edit connection: listener.Connection, tokens: config.To
   }
 }
 
+// Waits for the next request, and meanwhile pushes updates to a watcher.
+fn next_line(edit connection: listener.Connection, edit view: View?) -> List<u8> {
+  edit shown = view else {
+    connection.mark_idle()
+    return connection.read_line(max_line_size)
+  }
+
+  loop {
+    if shown.catch_up(database.state()) is some(update) { connection.send(update) }
+
+    seen = shown.revision
+    news = database.watch(state => seen != state.revision) catch e {
+      Log.line("can't watch the board: {e}")
+      fail listener.EndReason.aborted
+    }
+
+    connection.mark_idle()
+    return connection.read_line_or(max_line_size, news.key, () => news.is_due()) else continue
+  }
+}
+
 fn sign_in(socket: net.Conn, line: [u8], tokens: config.Tokens) -> Name {
   match auth_throttle.verify_token_text(socket, protocol.parse_login(line), tokens) {
     :valid(name) => Name.of(name) else panic("main checked the names")
@@ -54,11 +81,22 @@ fn sign_in(socket: net.Conn, line: [u8], tokens: config.Tokens) -> Name {
   }
 }
 
-fn respond(marketer: Name, line: [u8]) -> Text {
+fn respond(marketer: Name, line: [u8], edit view: View?) -> Text {
   match protocol.parse(line) {
     :query(query) => queries.run(database.state(), query)
-    :change(change) =>
-      database.change(rules.no_caller(), (state, _) => changes.run(edit state, marketer, change))
+    :change(change) => {
+      database.change(rules.no_caller(), (state, _) => {
+        changes.run(edit state, marketer, change, line.utf8_lossy())
+      })
+    }
+    :watch => {
+      view = View.new()
+      "ok\n"
+    }
+    :unwatch => {
+      view = none
+      "ok\n"
+    }
   }
 }
 
