@@ -1,4 +1,4 @@
-// board --listen HOST:PORT [--data DIR] [--customers N] [--limit N]
+// board --listen HOST:PORT [--data DIR] [--customers N] [--limit N] [--week N]
 //
 // The Campaign Audience Board. TOKENS lists the marketers, as in `ann:TOKEN,bo:TOKEN`. README.md
 // describes the protocol.
@@ -18,17 +18,18 @@ import ./terms { Limit, Terms }
 import ./refusal { Refusal }
 
 data Options is cli.Cli {
-  listen: net.Address,   // where marketers connect
-  data: cli.File?,       // the folder that holds the board (data by default)
+  listen: net.Address,  // where marketers connect
+  data: cli.File?,  // the folder that holds the board (data by default)
   customers: ListSize?,  // how many customers the list has (100,000 at first)
-  limit: Limit?,         // how many messages a customer may get in a week (3 at first)
+  limit: Limit?,  // how many messages a customer may get in a week (3 at first)
+  week: Size?,  // a later week than the saved one clears the campaigns, and keeps the opt-outs
 }
 
 // A flag that's left out keeps its saved value.
 fn apply_terms(options: Options) {
   saved = database.state().terms
   wanted = Terms {
-    ..saved,
+    week: options.week else saved.week,
     customers: options.customers else saved.customers,
     limit: options.limit else saved.limit,
   }

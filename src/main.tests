@@ -312,3 +312,21 @@ test "a shutdown doesn't wait for a watcher" {
     expect checkpoint().at - since.at < 1000
   })
 }
+
+test "the limit can only change along with the week" {
+  with_server(() => {
+    create_rivals()
+    expect send("ann", "finalize spring") == "ok 3"
+    expect send("ann", "optout 7") == "ok 4"
+    send_sigterm()
+
+    since = checkpoint()
+    start(["--listen", "127.0.0.1:8090", "--limit", "2"])
+    expect since.exit_codes() == [2]
+
+    start(["--listen", "127.0.0.1:8090", "--limit", "2", "--week", "2"])
+    sign_in("later", "ann")
+    expect send("later", "board") == "week 2 customers=200 limit=2\nok 4"
+    expect send("later", "optout 7") == "ok 4 unchanged"
+  })
+}

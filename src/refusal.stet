@@ -17,6 +17,7 @@ pub table Refusal  | explanation: Literal {
   too_many_days    | "that's more sending days than the weekly limit"
   name_taken       | "a campaign already has that name"
   board_full       | "the week has no room for another campaign"
+  week_over        | "a later week has been started already"
   week_in_progress | "the limit and the list can't change in a week that has campaigns"
   no_campaign      | "no campaign has that name"
   not_yours        | "only its owner may change a campaign"

@@ -36,6 +36,11 @@ pub State is saved_state.Stored {
     opt_outs_stay = after.opt_outs.all_old_rows(before.opt_outs, _ => false)
     tx.guard_rule("an opt-out is never forgotten", opt_outs_stay)
 
+    if after.terms.week > before.terms.week {
+      tx.guard_rule("a week starts with no campaigns", after.campaigns.size() == 0)
+      return
+    }
+
     finalized_stay = after.campaigns.all_old_rows(before.campaigns, was => not was.is_final())
     tx.guard_rule("a finalized campaign is never changed or removed", finalized_stay)
 
@@ -60,9 +65,13 @@ fn State.all_reservations_fit(self) -> Bool {
   every id in 0..@terms.customers { lineup.reservations_fit(id) }
 }
 
-// The tallies depend on the terms, so those can't change once there's a campaign.
+// A later week starts with no campaigns. Within a week the tallies depend on the terms, so those
+// can't change once there's a campaign.
 pub fn State.set_terms(edit self, wanted: Terms) {
-  if @campaigns.size() > 0 { fail Refusal.week_in_progress }
+  if wanted.week < @terms.week { fail Refusal.week_over }
+  if wanted.week == @terms.week and @campaigns.size() > 0 { fail Refusal.week_in_progress }
+  @campaigns.clear()
+  @tallies.clear()
   @terms = wanted
 }
 
