@@ -330,3 +330,25 @@ test "the limit can only change along with the week" {
     expect send("later", "optout 7") == "ok 4 unchanged"
   })
 }
+
+// This runs many times, each with a different fault inside `simulate`: a crash, a power loss, a
+// full disk or a failed sync, at each write and sync in turn.
+test "whatever fails, a change is kept whole or not at all, and a confirmed one is kept" {
+  with_server(() => {
+    create_rivals()
+    before = send("ann", "board")
+    (request, after) = each(
+      ("edit spring priority=70", "lost vip to spring 17"),
+      ("finalize spring", "campaign spring ann final"),
+      ("optout 7", "opted_out=6"),
+    )
+
+    reply = simulate(() => send("ann", request))
+
+    sign_in("reader", "bo")
+    board = send("reader", "board")
+    was_saved = board.contains(after) and board.ends_with("ok 3")
+    was_dropped = board == before and not reply.starts_with("ok")
+    expect if reply.starts_with("error not_saved") { was_dropped } else { was_saved or was_dropped }
+  })
+}
