@@ -12,10 +12,10 @@ import server/rules
 import server/saved_state
 import ./customers { ListSize }
 import ./names { Name }
+import ./refusal { Refusal }
 import ./state { database }
 import ./talk
 import ./terms { Limit, Terms }
-import ./refusal { Refusal }
 
 data Options is cli.Cli {
   listen: net.Address,  // where marketers connect

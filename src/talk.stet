@@ -5,11 +5,11 @@ import server/auth_throttle
 import server/config
 import server/listener
 import server/rules
+import ./changes
 import ./names { Name }
 import ./protocol
-import ./refusal { Refusal }
-import ./changes
 import ./queries
+import ./refusal { Refusal }
 import ./state { database }
 import ./view { View }
 
@@ -18,6 +18,7 @@ const max_line_size = 1_024
 pub const options: listener.Options = listener.Options {
   request_read_timeout: 30s,
   shutdown_timeout: 4s,
+  memory_per_connection: 2 << 20,  // A watcher keeps every campaign's losses to every rival.
 }
 
 pub fn handle_connection(edit connection: listener.Connection, tokens: config.Tokens) {
