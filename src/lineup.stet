@@ -46,6 +46,13 @@ pub spec fn messages(campaigns: [Campaign], outcomes: [Outcome], count: Int) -> 
   })
 }
 
+// Whether a draft may mail this customer, if they have room.
+pub spec fn is_eligible(campaign: Campaign, customer: Customer) -> Bool {
+  campaign.audience.matches(customer)
+    and not customer.has_opted_out
+    and not campaign.holds_out(customer.id)
+}
+
 // Returns what each campaign does about a customer, by rank.
 pub fn Lineup.place(self, customer: Customer) -> List<Outcome> {
   claim result.size == @campaigns.size
@@ -66,6 +73,36 @@ pub fn Lineup.place(self, customer: Customer) -> List<Outcome> {
     }
   }
 
+  // **Finalizing.** A draft only has recipients who'd still fit if it were finalized.
+  claim every rank, campaign in @campaigns {
+    if not campaign.is_final() and result[rank] is :recipient {
+      @campaigns.sum(each => each.reserved(customer.id)) + campaign.days.size <= @limit
+    }
+  }
+
+  // **Drafts.** A draft accounts for just the customers who match it. Its comparison group doesn't
+  // depend on its rivals, and it gets every eligible customer who has room when its turn comes.
+  claim every rank, campaign in @campaigns {
+    if not campaign.is_final() {
+      spec matches = campaign.audience.matches(customer)
+      spec has_room = messages(@campaigns, result, rank) + campaign.days.size <= @limit
+      match result[rank] {
+        :unmatched => not matches
+        :opted_out => matches and customer.has_opted_out
+        :held_out => matches and not customer.has_opted_out and campaign.holds_out(customer.id)
+        :recipient => is_eligible(campaign, customer) and has_room
+        :lost_to(_) => is_eligible(campaign, customer) and not has_room
+      }
+    }
+  }
+
+  // **Blame.** The rival that a draft loses a customer to picked earlier, and does mail them.
+  claim every rank, campaign in @campaigns {
+    if not campaign.is_final() and result[rank] is :lost_to(rival) {
+      rival < rank and result[rival] is :recipient
+    }
+  }
+
   var outcomes = List<Outcome>(), senders = List<Rank>()  // The sender of each message so far.
   outcomes.reserve(@campaigns.size)
   for rank, campaign in @campaigns {
@@ -75,6 +112,13 @@ pub fn Lineup.place(self, customer: Customer) -> List<Outcome> {
       or senders.size <= @campaigns[..rank].sum(each => each.reserved(customer.id))
     invariant if rank < @campaigns.size and @campaigns[rank].is_final() {
       senders.size <= @campaigns[..rank].sum(each => each.reserved(customer.id))
+    }
+
+    invariant every sender in senders { sender < rank and outcomes[sender] is :recipient }
+    invariant every at, each in @campaigns[..rank] {
+      if not each.is_final() and outcomes[at] is :lost_to(rival) {
+        rival < at and outcomes[rival] is :recipient
+      }
     }
 
     outcome = match campaign.roster {
