@@ -3,6 +3,7 @@
 //     days=tue,fri priority=70 holdout=5 age=30..45 region=north
 import ./audience { Audience }
 import ./campaign { Campaign, Day, Days, Holdout }
+import ./customers { CustomerId }
 import ./refusal { Refusal }
 
 // What's left out stays as it is, so edits to different settings never undo each other.
@@ -14,6 +15,18 @@ pub data Choices {
 }
 
 pub fn Choices.applied_to(self, campaign: Campaign) -> Campaign {
+  // **The comparison group.** No edit draws it again. Raising the percentage only adds customers,
+  // lowering it only removes some, and any other edit leaves the group as it was.
+  claim every id: CustomerId {
+    if result.holdout >= campaign.holdout and campaign.holds_out(id) { result.holds_out(id) }
+  }
+
+  claim every id: CustomerId {
+    if result.holdout <= campaign.holdout and result.holds_out(id) { campaign.holds_out(id) }
+  }
+
+  claim if @holdout is none { result.holdout == campaign.holdout }
+
   Campaign {
     ..campaign,
     days: @days else campaign.days,
