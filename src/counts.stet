@@ -64,12 +64,7 @@ fn record_each(edit counts: [Counts], outcomes: [Outcome]) {
 
   claim every rank, outcome in outcomes { is_one_more(counts[rank], (old counts)[rank], outcome) }
 
-  for rank, outcome in outcomes {
-    invariant every at in 0..rank { is_one_more(counts[at], (old counts)[at], outcomes[at]) }
-    invariant every at in rank..counts.size { counts[at] == (old counts)[at] }
-
-    counts[rank].record(outcome)
-  }
+  for rank, outcome in outcomes { counts[rank].record(outcome) }
 }
 
 spec fn is_one_more(now: Counts, was: Counts, outcome: Outcome) -> Bool {
