@@ -13,3 +13,18 @@
 5. My comparison group never gets my mailing, and no edit moves a customer between the group and the recipients, unless I change its percentage.
 6. I only lose a customer who has no room left for my campaign, and the rival that's named really has that customer.
 7. An edit that was confirmed is kept, and what I'm shown is the whole board at one moment.
+
+## Other rules that a user would notice
+- Only its owner may edit, delete or finalize a campaign. Any marketer may see everything, and record an opt-out.
+- If an owner edits one setting from two connections, the later edit wins.
+- A name is 1 to 40 of a-z, 0-9, `-` and `_`. A holdout is 1 to 99 percent, so every campaign has one.
+- A campaign can't have more sending days than the weekly limit, since it could reach nobody.
+- A customer gets all of a campaign's days or none, so a later campaign with fewer days may fit where an earlier one didn't.
+- A held-out customer uses none of their limit for that campaign, so a rival may mail them.
+- The comparison group is drawn by week and campaign name, so deleting a campaign and creating it again gives the same group.
+- A finalized campaign's losses name its rivals as they were then, even if one is later deleted.
+- Finalizing changes nobody's recipients. But the campaign then picks earlier, so another draft's losses may be listed under a different rival.
+- About 4% of the made-up customers have opted out from the start.
+- Each page of a list is from the revision that it names, so a draft's list is only whole if those agree.
+- A watcher who falls behind gets one update for all that they missed, which names at most the latest 100 changes.
+- A failed sign-in, a line that's too long or a word that isn't a command closes the connection. A blank line after sign-in is ignored, and a marketer who has signed in may stay silent for any time.

@@ -1,2 +1,89 @@
 # Campaign Audience Board
-A TCP server that shows email marketers, live, how their edits take recipients from one another's campaigns under a shared weekly limit on messages.
+A TCP server that shows email marketers, live, how their edits take recipients from one another's campaigns under a shared weekly limit on messages. The customers are made up, and no mail is sent.
+
+    stet build
+    TOKENS=ann:ann-secret-0123456789,bo:bo-secret-0123456789 tmp/main --listen 127.0.0.1:7000 --limit 2
+
+TOKENS lists the marketers. Give each a random token of 16 bytes or more. The connection isn't encrypted, so use a tunnel to reach it from another machine.
+
+| Flag | Sets | At first |
+|-|-|-|
+| `--data DIR` | The folder that the board is saved in | data |
+| `--limit N` | How many messages a customer may get in the week, up to 100 | 3 |
+| `--customers N` | The size of the list, up to 1,000,000 | 100,000 |
+| `--week N` | The week. A later one **clears every campaign**, and keeps the opt-outs | 1 |
+
+The last three are remembered. Once a week has campaigns, its limit and list can't change.
+
+Connect with any client that sends lines, such as nc. Ann sends the lines marked `>`, and then Bo, on another connection, creates a rival:
+
+    > login ann-secret-0123456789
+    ok ann
+    > create spring days=tue,fri age=25..45
+    ok 1
+    > watch
+    ok
+    update 1
+    campaign spring ann draft days=tue,fri priority=50 holdout=10 age=25..45
+    tally spring matches=31405 recipients=27195 opted_out=1199 held_out=3011 lost=0
+    order spring
+    end
+    update 2
+    change 2 bo create vip priority=80 days=thu tier=silver,gold
+    campaign vip bo draft days=thu priority=80 holdout=10 tier=silver,gold
+    tally vip matches=29090 recipients=25095 opted_out=1133 held_out=2862 lost=0
+    tally spring matches=31405 recipients=20020 opted_out=1199 held_out=3011 lost=7175
+    lost spring to vip 7175
+    shift spring -7175
+    order vip spring
+    end
+
+## Who gets a customer
+Finalized campaigns pick first, in the order in which they were finalized. Drafts follow by higher priority, then earlier first sending day, then age. A customer who matches a draft goes under the first of these that applies:
+1. **opted_out.** They have opted out.
+2. **held_out.** They're in the campaign's comparison group. To measure the effect, compare it with the recipients and the lost together, since rivals would have taken some of the group too.
+3. **lost.** They have no room left for a message on each of the campaign's days. They're listed under the rival whose messages first left too little room.
+4. **recipients.** They get a message on each of its days.
+
+Finalizing fixes those four lists as they stand. After that, only an opt-out moves anyone.
+
+## The protocol
+A request is one line, of up to 1,024 bytes. A reply's last line begins with `ok`, or is `error CODE explanation` (src/refusal.stet has the requests' codes). REV is the board's revision, which goes up by one with each change.
+
+| Request | Does | Reply |
+|-|-|-|
+| `login TOKEN` | Signs in, and has to come first | `ok NAME` |
+| `create NAME CHOICES` | Adds a draft, which needs an audience. A week has room for 100 campaigns | `ok REV` |
+| `edit NAME CHOICES` | Changes just what's given. Conditions replace the whole audience | `ok REV` |
+| `delete NAME` | Removes a draft | `ok REV` |
+| `finalize NAME [REV]` | Finalizes a draft for good. With REV, only if the board is still at that revision | `ok REV` |
+| `optout ID` | Opts a customer out for good. They're numbered from 0 | `ok REV` |
+| `board` | Shows every campaign, in the order of their picks | `week`, `campaign`, `tally` and `lost` lines, and `ok REV` |
+| `list NAME GROUP [FROM]` | Lists up to 1,000 of its `recipients`, `opted_out`, `held_out` or `lost` | `match` lines, and `ok REV` or `ok REV next FROM` |
+| `customer ID` | Shows a customer, and what each campaign does about them | `customer` and `match` lines, and `ok REV` |
+| `count CONDITIONS` | Sizes up an audience | `ok MATCHES` |
+| `watch`, `unwatch` | Starts or stops updates | `ok` |
+
+A change is confirmed once it's on disk, and one that alters nothing gets `ok REV unchanged`. After `error not_saved` nothing has changed. After `error unconfirmed`, or no reply, look at the board.
+
+**Choices** are `days=tue,fri` (mon by default), `priority=80` (50), `holdout=5` (10, in percent) and conditions, in any order. **Conditions** are `everyone`, or any of these, which a customer has to meet all of:
+- `age`, `orders` and `spend` (in the last year, in dollars) and `idle` (days since the last order) take a range that includes its ends: `age=30`, `age=30..45`, `spend=500..` or `idle=..90`.
+- `region` (north, south, east, west, central), `tier` (basic, silver, gold) and `interest` (apparel, shoes, home, beauty, outdoor, toys) take alternatives: `region=north,west`.
+
+**An update** runs from `update REV` to `end`, and never comes in the middle of a reply. The first has every campaign, and later ones have only what differs. A `tally` line and the `lost` lines under it replace all of that campaign's numbers, and `shift` is the change in its recipients. `change` says who did what, `deleted NAME` that a campaign has gone, and `order` who picks first.
+
+## What's proved
+These are about the functions that place one customer, count outcomes and apply an edit's choices.
+- A customer who has opted out is never a recipient, even of a finalized campaign.
+- Drafts never take a customer past the weekly limit, provided that the finalized campaigns are within it. A draft's recipients would still be within it if the draft were finalized.
+- Every tally's matches equal its recipients, opt-outs, comparison group and losses to each rival. Counting a batch of customers puts each under the right heading, once.
+- Finalizing records just the outcomes that the draft had. Whatever the other campaigns are, its recipients are then the recorded ones who haven't opted out.
+- A draft gets every matching customer who hasn't opted out, isn't held out and has room. The rival that it loses one to picked earlier, and does mail them.
+- A draft's comparison group doesn't depend on its rivals. Of the customers who match, only a new percentage changes who's held out: a higher one only adds to the group, and a lower one only removes.
+
+**Checked on every change,** which is refused if it breaks one: the finalized campaigns together are within the limit, an opt-out is never removed, and during its week a finalized campaign is never changed and its count only falls by opt-outs.
+
+**Only tested:** matching conditions, the order of picks, which earlier rival is named, the size of a comparison group, that the saved tallies equal a full recount (against a plain model), the protocol, sign-in and ownership, updates, simultaneous edits, and surviving crashes and disk faults.
+
+## Speed
+An edit reassigns only the customers who match the campaign's old or new audience, and the server does nothing else meanwhile. With 100,000 customers and 20 campaigns, an edit that affects everyone took 0.05 s. With 1,000,000 and 100 it took 2.5 s, finalizing took up to 4 s, and the server used 230 MB with all of them finalized.
