@@ -39,7 +39,7 @@ Connect with any client that sends lines, such as nc. Ann sends the lines marked
     end
 
 ## Who gets a customer
-Finalized campaigns pick first, in the order in which they were finalized. Drafts follow by higher priority, then earlier first sending day, then age. A customer who matches a draft goes under the first of these that applies:
+Finalized campaigns pick first, in the order in which they were finalized. Drafts follow, highest priority first. A tie goes to the earlier first sending day, and then to the older campaign. A customer who matches a draft goes under the first of these that applies:
 1. **opted_out.** They have opted out.
 2. **held_out.** They're in the campaign's comparison group. To measure the effect, compare it with the recipients and the lost together, since rivals would have taken some of the group too.
 3. **lost.** They have no room left for a message on each of the campaign's days. They're listed under the rival whose messages first left too little room.
