@@ -58,8 +58,20 @@ fn draw(seed: u64, id: CustomerId) -> Int {
   rng.below(100)
 }
 
-// Campaigns get their pick of the customers in the order of this key, lowest first. Finalized ones
-// come before every draft.
+// Finalized campaigns pick first, in the order in which they were finalized. Drafts follow, highest
+// priority first. A tie goes to the earlier first sending day, and then to the older campaign.
+pub spec fn Campaign.picks_before(self, other: Campaign) -> Bool {
+  match (@roster, other.roster) {
+    (some(mine), some(theirs)) => mine.finalized_at < theirs.finalized_at
+    (some(_), none) => true
+    (none, some(_)) => false
+    (none, none) if @priority != other.priority => @priority > other.priority
+    (none, none) if @days[0] != other.days[0] => Int(@days[0]) < Int(other.days[0])
+    (none, none) => @created_at < other.created_at
+  }
+}
+
+// The key that sorts campaigns into the order of `picks_before`.
 pub fn Campaign.pick_order(self) -> (Int, Int, Int, Int) {
   if @roster is some(roster) { return (0, 0, 0, roster.finalized_at) }
   (1, -@priority, Int(@days[0]), @created_at)

@@ -20,6 +20,13 @@ fn finalized_come_first(campaigns: [Campaign]) -> Bool {
 }
 
 pub fn Lineup.new(limit: Limit, take campaigns: List<Campaign>) -> Lineup {
+  // **The order of picks.** Every campaign is there once, and none comes after one that it should
+  // pick before.
+  claim result.limit == limit and is_permutation(result.campaigns, old campaigns)
+  claim every later, campaign in result.campaigns {
+    every earlier in 0..later { not campaign.picks_before(result.campaigns[earlier]) }
+  }
+
   campaigns.sort_by(campaign => campaign.pick_order())
   Lineup { limit, campaigns }
 }
@@ -103,6 +110,14 @@ pub fn Lineup.place(self, customer: Customer) -> List<Outcome> {
     }
   }
 
+  // **Blame.** The draft still fitted before that rival's messages, and no longer did after them.
+  claim every rank, campaign in @campaigns {
+    if not campaign.is_final() and result[rank] is :lost_to(rival) {
+      spec spare = @limit - campaign.days.size
+      messages(@campaigns, result, rival) <= spare < messages(@campaigns, result, rival + 1)
+    }
+  }
+
   var outcomes = List<Outcome>(), senders = List<Rank>()  // The sender of each message so far.
   outcomes.reserve(@campaigns.size)
   for rank, campaign in @campaigns {
@@ -118,6 +133,17 @@ pub fn Lineup.place(self, customer: Customer) -> List<Outcome> {
     invariant every at, each in @campaigns[..rank] {
       if not each.is_final() and outcomes[at] is :lost_to(rival) {
         rival < at and outcomes[rival] is :recipient
+      }
+    }
+
+    invariant every at, sender in senders {
+      messages(@campaigns, outcomes, sender) <= at < messages(@campaigns, outcomes, sender + 1)
+    }
+
+    invariant every at, each in @campaigns[..rank] {
+      if not each.is_final() and outcomes[at] is :lost_to(rival) {
+        spec spare = @limit - each.days.size
+        messages(@campaigns, outcomes, rival) <= spare < messages(@campaigns, outcomes, rival + 1)
       }
     }
 
