@@ -29,6 +29,7 @@ pub data Customer {
 // Returns the customer as they were before the board recorded any opt-outs.
 pub fn make_up(id: CustomerId) -> Customer {
   claim result.id == id
+  claim never panics
 
   var rng = random.stream(list_seed, id)
   age = 18 + rng.below(30) + rng.below(40)

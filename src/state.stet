@@ -77,7 +77,34 @@ pub fn State.set_terms(edit self, wanted: Terms) {
 
 // ## Reading
 
+pub spec fn State.has_recorded_opt_out(self, id: CustomerId) -> Bool {
+  @opt_outs.row(id) is not none
+}
+
+// A customer as the board knows them.
+pub spec fn State.known_customer(self, id: CustomerId) -> Customer {
+  opaque
+
+  claim result.id == id
+
+  // **Opting out.** A recorded opt-out sets the customer's flag.
+  claim if @has_recorded_opt_out(id) { result.has_opted_out }
+
+  made_up = customers.make_up(id)
+  Customer { ..made_up, has_opted_out: made_up.has_opted_out or @has_recorded_opt_out(id) }
+}
+
+// The whole list, in the order of the customers' numbers.
+pub spec fn State.everyone(self) -> [Customer] {
+  claim result.size == @terms.customers
+  claim every id, customer in result { customer == @known_customer(id) }
+
+  range_list(0, @terms.customers).map(id => @known_customer(id))
+}
+
 pub fn State.customer(self, id: CustomerId) -> Customer {
+  claim if id < @terms.customers { succeeds and result == @known_customer(id) } else { fails }
+
   if id >= @terms.customers { fail Refusal.no_customer }
   var customer = customers.make_up(id)
   if @opt_outs.has(id) { customer.has_opted_out = true }
@@ -86,15 +113,26 @@ pub fn State.customer(self, id: CustomerId) -> Customer {
 
 // Returns the customers who pass a test, in the order of their numbers.
 pub fn State.customers_where(self, is_wanted: fn(Customer) -> Bool) -> List<Customer> {
-  opted_out = BitSet.of(@opt_outs.all().map(row => Size(row.key())))
+  claim result == @everyone().filter(is_wanted)
+
+  opted_out = @opt_out_set()
   var found = List<Customer>()
   for id in 0..@terms.customers {
+    invariant found == @everyone()[..id].filter(is_wanted)
+
     var customer = customers.make_up(id)
     if opted_out.has(id) { customer.has_opted_out = true }
+    prove customer == @known_customer(id)
     if is_wanted(customer) { found.push(customer) }
   }
 
   found
+}
+
+fn State.opt_out_set(self) -> BitSet {
+  claim every id: CustomerId { result.has(id) == @has_recorded_opt_out(id) }
+
+  BitSet.of(@opt_outs.all().keys().map(id => Size(id)))
 }
 
 pub fn State.has_campaign(self, name: Name) -> Bool { @campaigns.has(name) }
@@ -119,6 +157,12 @@ pub fn State.history_after(self, revision: Int) -> List<(Int, Text)> {
 // it, and then puts them back in. Customers are placed independently, so nobody else can move.
 
 pub fn State.opt_out(edit self, id: CustomerId) {
+  // **Opting out.** It's accepted for anyone on the list, and changes no other customer.
+  claim if id < @terms.customers { succeeds and @known_customer(id).has_opted_out } else { fails }
+  claim every other: CustomerId {
+    other == id or @known_customer(other) == (old self).known_customer(other)
+  }
+
   customer = @customer(id)
   if customer.has_opted_out { return }
 
