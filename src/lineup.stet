@@ -5,6 +5,7 @@ import ./customers { Customer, CustomerId }
 import ./names { Name }
 import ./outcome { max_campaigns, Outcome, Rank }
 import ./terms { Limit }
+import ./week { Week }
 
 pub type Lineup { pub readonly limit: Limit, pub readonly campaigns: List<Campaign> }
   where campaigns.size <= max_campaigns
@@ -35,8 +36,18 @@ pub fn Lineup.rank_of(self, name: Name) -> Size? {
   @campaigns.find_where(each => each.name == name)
 }
 
-// Returns the name for each rank that a campaign's outcomes mention.
+pub spec fn Lineup.week(self) -> Week { Week { limit: @limit, campaigns: @campaigns } }
+
+// The name for each rank that a campaign's outcomes mention.
+pub spec fn Lineup.names_for(self, campaign: Campaign) -> [Name] {
+  if campaign.roster is some(roster) { roster.rivals } else { @campaigns.map(each => each.name) }
+}
+
 pub fn Lineup.rivals_of(self, rank: Size) -> List<Name> {
+  require rank < @campaigns.size
+
+  claim result == @names_for(@campaigns[rank])
+
   if @campaigns[rank].roster is some(roster) { return roster.rivals }
   @campaigns.map(campaign => campaign.name)
 }
@@ -118,6 +129,13 @@ pub fn Lineup.place(self, customer: Customer) -> List<Outcome> {
     }
   }
 
+  // Each outcome is the one that the plain rules give.
+  claim if @week().is_in_order() {
+    every rank, campaign in @campaigns {
+      result[rank].named(@names_for(campaign)) == @week().verdict(campaign, customer)
+    }
+  }
+
   var outcomes = List<Outcome>(), senders = List<Rank>()  // The sender of each message so far.
   outcomes.reserve(@campaigns.size)
   for rank, campaign in @campaigns {
@@ -147,11 +165,24 @@ pub fn Lineup.place(self, customer: Customer) -> List<Outcome> {
       }
     }
 
+    spec names = week.senders(@campaigns[..rank], @limit, customer)
+
+    invariant names.size == senders.size
+    invariant every at, sender in senders { names[at] == @campaigns[sender].name }
+    invariant if @week().is_in_order() {
+      every at, each in @campaigns[..rank] {
+        outcomes[at].named(@names_for(each)) == @week().verdict(each, customer)
+      }
+    }
+
     outcome = match campaign.roster {
       some(roster) => recall(roster, customer)
       none => decide(campaign, customer, senders, @limit)
     }
 
+    prove outcome.named(@names_for(campaign))
+      == week.verdict_after(names, @limit, campaign, customer)
+    proof if @week().is_in_order() { week.verdict_at_rank(@week(), rank, customer) }
     if outcome is :recipient { senders.grow_by(campaign.days.size, Rank(rank)) }
     outcomes.push(outcome)
   }

@@ -1,4 +1,5 @@
 // What a campaign does about one customer.
+import ./names { Name }
 
 pub const max_campaigns = 100
 
@@ -11,6 +12,19 @@ pub type Outcome =
   | opted_out
   | held_out       // They're in the comparison group.
   | lost_to(Rank)  // That rival took the last of the room that this campaign needed.
+
+// An outcome as a marketer is shown it, with the rival's name in place of its rank.
+pub spec type Verdict = unmatched | recipient | opted_out | held_out | lost_to(Name?)
+
+pub spec fn Outcome.named(self, rivals: [Name]) -> Verdict {
+  match self {
+    :unmatched => :unmatched
+    :recipient => :recipient
+    :opted_out => :opted_out
+    :held_out => :held_out
+    :lost_to(rival) => :lost_to(rivals.get(rival))
+  }
+}
 
 // The lists that a campaign's matches are divided into.
 pub type Group = recipients | opted_out | held_out | lost
