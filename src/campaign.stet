@@ -2,7 +2,7 @@
 import random
 import sha256
 import ./audience { Audience }
-import ./customers { CustomerId }
+import ./customers { CustomerId, ListSize }
 import ./names { Name }
 import ./outcome { Outcome }
 
@@ -35,6 +35,20 @@ pub data Campaign {
 }
 
 pub fn Campaign.is_final(self) -> Bool { @roster is not none }
+
+pub spec fn Campaign.is_dated_before(self, revision: Int) -> Bool {
+  @created_at < revision and if @roster is some(roster) { roster.finalized_at < revision }
+}
+
+// Whether its roster, if any, has just the customers who match, and mails none who are held out.
+pub spec fn Campaign.has_true_roster(self, list_size: ListSize) -> Bool {
+  roster = @roster else return true
+  every id in 0..list_size {
+    roster.outcomes.get(id) is some(outcome)
+      and (outcome is not :unmatched) == @audience.matches(customers.make_up(id))
+      and not (outcome is :recipient and @holds_out(id))
+  }
+}
 
 // How many of a customer's messages are reserved because this campaign was finalized.
 pub fn Campaign.reserved(self, id: CustomerId) -> Int {

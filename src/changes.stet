@@ -5,10 +5,12 @@ import ./choices { Choices }
 import ./names { Name }
 import ./protocol { Change }
 import ./refusal { Refusal }
-import ./state { State }
+import ./state { fixed_lists_fit, State }
 
 // `request` is the change in the marketer's words, which watchers are shown. Returns the reply.
 pub fn run(edit state: State, marketer: Name, change: Change, request: Str) -> Text {
+  claim if succeeds and (old state).is_valid() { state.is_valid() }
+
   revision_before = state.revision
   match change {
     :create(name, choices) => create(edit state, marketer, name, choices)
@@ -25,6 +27,8 @@ pub fn run(edit state: State, marketer: Name, change: Change, request: Str) -> T
 }
 
 fn create(edit state: State, owner: Name, name: Name, choices: Choices) {
+  claim if (old state).is_valid() { state.is_valid() }
+
   if state.has_campaign(name) { fail Refusal.name_taken }
   blank = Campaign {
     name,
@@ -39,12 +43,30 @@ fn create(edit state: State, owner: Name, name: Name, choices: Choices) {
 
 // `seen` is the revision whose numbers the marketer is agreeing to.
 fn finalize(edit state: State, draft: Campaign, seen: Int?) {
+  proved require if state.is_valid() { state.has_draft(draft) }
+  claim if (old state).is_valid() { state.is_valid() }
+
   if seen is some(revision) and revision != state.revision { fail Refusal.stale }
+  state.put_campaign(with_roster(state, draft))
+}
+
+// Returns the draft as a finalized campaign, with its lists fixed as they stand.
+fn with_roster(state: State, draft: Campaign) -> Campaign {
+  claim if state.is_valid() and state.has_draft(draft) { state.may_put(result) }
 
   lineup = state.lineup()
   rank = lineup.rank_of(draft.name) else panic("the draft came from this state")
-  roster = lineup.roster_for(rank, state.customers_where(_ => true), state.revision)
-  state.put_campaign(Campaign { ..draft, roster: Frozen.of(roster) })
+  everyone = state.customers_where(_ => true)
+  prove everyone == state.everyone()
+  roster = lineup.roster_for(rank, everyone, state.revision)
+  finalized = Campaign { ..draft, roster: Frozen.of(roster) }
+  proof if state.is_valid() and state.has_draft(draft) {
+    prove state.has_one_order()
+    prove identical(lineup.campaigns[rank], draft)
+    fixed_lists_fit(state, draft, finalized)
+  }
+
+  finalized
 }
 
 fn own_draft(state: State, marketer: Name, name: Name) -> Campaign {

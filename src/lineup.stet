@@ -76,7 +76,7 @@ pub fn Lineup.place(self, customer: Customer) -> List<Outcome> {
   claim result.size == @campaigns.size
 
   // **The limit.** No customer gets more messages than the limit, provided that the finalized
-  // campaigns fit. State.rules checks that they do.
+  // campaigns fit. They do in every valid State.
   claim if @reservations_fit(customer.id) { messages(@campaigns, result, result.size) <= @limit }
 
   // **Opting out.** Nobody who has opted out is a recipient.
@@ -215,6 +215,11 @@ pub fn Lineup.roster_for(self, rank: Size, everyone: [Customer], revision: Int) 
   // **Finalizing.** The roster has just the recipients and exclusions that the draft had.
   claim result.outcomes.size == everyone.size
   claim every id, customer in everyone { result.outcomes[id] == @place(customer)[rank] }
+  claim if not @campaigns[rank].is_final() {
+    every id, customer in everyone {
+      @week().may_fix(@campaigns[rank], customer, result.outcomes[id])
+    }
+  }
 
   outcomes = everyone.map(customer => @place(customer)[rank])
   Roster { finalized_at: revision, outcomes, rivals: @rivals_of(rank) }

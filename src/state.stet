@@ -11,6 +11,9 @@ import ./outcome { max_campaigns }
 import ./refusal { Refusal }
 import ./tally { Direction, Tally }
 import ./terms { Terms }
+import ./week { Week }
+
+part promises, proofs/state
 
 const max_history = 100
 
@@ -29,10 +32,18 @@ pub State is store.Tables
 
 pub const database = saved_state.Database<State>.new()
 
-pub fn State.new() -> State { State {} }
+pub fn State.new() -> State {
+  claim result.is_valid()
+
+  State {}
+}
 
 pub State is saved_state.Stored {
   fn rules(before: State, after: State, edit tx: saved_state.Tx) {
+    if not tx.skips_proof {
+      proved require if before.is_valid() { after.is_valid() }
+    }
+
     opt_outs_stay = after.opt_outs.all_old_rows(before.opt_outs, _ => false)
     tx.guard_rule("an opt-out is never forgotten", opt_outs_stay)
 
@@ -68,6 +79,8 @@ fn State.all_reservations_fit(self) -> Bool {
 // A later week starts with no campaigns. Within a week the tallies depend on the terms, so those
 // can't change once there's a campaign.
 pub fn State.set_terms(edit self, wanted: Terms) {
+  claim if succeeds { @is_valid() }
+
   if wanted.week < @terms.week { fail Refusal.week_over }
   if wanted.week == @terms.week and @campaigns.size() > 0 { fail Refusal.week_in_progress }
   @campaigns.clear()
@@ -135,13 +148,40 @@ fn State.opt_out_set(self) -> BitSet {
   BitSet.of(@opt_outs.all().keys().map(id => Size(id)))
 }
 
+pub spec fn State.saved_campaign(self, name: Name) -> Campaign? { @campaigns.row(name) }
+
+pub spec fn State.has_draft(self, draft: Campaign) -> Bool {
+  identical(@campaigns.row(draft.name), some(draft)) and not draft.is_final()
+}
+
 pub fn State.has_campaign(self, name: Name) -> Bool { @campaigns.has(name) }
 
 pub fn State.campaign(self, name: Name) -> Campaign {
   @campaigns.get(name) else fail Refusal.no_campaign
 }
 
-pub fn State.lineup(self) -> Lineup { Lineup(@terms.limit, @campaigns.all().values()) }
+pub spec fn State.week(self) -> Week {
+  Week {
+    limit: @terms.limit,
+    campaigns: week.in_pick_order(@campaigns.entries().map(row => row.1)),
+  }
+}
+
+pub fn State.lineup(self) -> Lineup {
+  claim if @has_one_order() { identical(result.week(), @week()) and @week().is_in_order() }
+  claim if @has_one_order() {
+    every each in result.campaigns { identical(@saved_campaign(each.name), some(each)) }
+  }
+
+  lineup = Lineup(@terms.limit, @campaigns.all().values())
+  proof if @has_one_order() {
+    week_lists_the_table(self)
+    prove is_permutation(lineup.campaigns, @week().campaigns)
+    permutation_sorted(lineup.campaigns, @week().campaigns, (a, b) => a.picks_before(b))
+  }
+
+  lineup
+}
 
 pub fn State.tally(self, name: Name) -> Tally {
   @tallies.get(name) else panic("every campaign has a tally")
@@ -163,6 +203,8 @@ pub fn State.opt_out(edit self, id: CustomerId) {
     other == id or @known_customer(other) == (old self).known_customer(other)
   }
 
+  claim if (old self).is_valid() { @is_valid() }
+
   customer = @customer(id)
   if customer.has_opted_out { return }
 
@@ -174,6 +216,9 @@ pub fn State.opt_out(edit self, id: CustomerId) {
 
 // Adds a campaign, or replaces the one that has its name.
 pub fn State.put_campaign(edit self, campaign: Campaign) {
+  claim if (old self).is_valid() and (old self).may_put(campaign) { @is_valid() }
+
+  spec was = self
   previous = @campaigns.get(campaign.name)
   if previous == campaign { return }
   if previous is none and @campaigns.size() >= max_campaigns { fail Refusal.board_full }
@@ -189,9 +234,13 @@ pub fn State.put_campaign(edit self, campaign: Campaign) {
   if previous is none { @tallies.insert(campaign.name, Tally.new()) }
   @retally(:add, affected)
   @revision += 1
+  proof if was.is_valid() and was.may_put(campaign) { one_row_changed(was, self, campaign.name) }
 }
 
 pub fn State.remove_campaign(edit self, name: Name) {
+  claim if (old self).is_valid() { @is_valid() }
+
+  spec was = self
   audience = @campaign(name).audience
   affected = @customers_where(customer => audience.matches(customer))
   @retally(:subtract, affected)
@@ -199,9 +248,12 @@ pub fn State.remove_campaign(edit self, name: Name) {
   @tallies.remove(name)
   @retally(:add, affected)
   @revision += 1
+  proof if was.is_valid() { one_row_changed(was, self, name) }
 }
 
 fn State.retally(edit self, direction: Direction, affected: [Customer]) {
+  claim identical(self, State { ..old self, tallies: @tallies })
+
   lineup = @lineup()
   for rank, found in counts.count(lineup, affected) {
     if found.matches == 0 { continue }
@@ -213,6 +265,8 @@ fn State.retally(edit self, direction: Direction, affected: [Customer]) {
 
 // Notes who made the change that led to this revision, and what it was.
 pub fn State.add_to_history(edit self, line: Str) {
+  claim if (old self).is_valid() { @is_valid() }
+
   @history.insert(@revision, line)
   @history.remove(@revision - max_history)
 }

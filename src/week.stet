@@ -2,9 +2,9 @@
 // runs. It names rivals where the code ranks them, so it can compare a week before an edit and
 // after.
 import ./campaign { Campaign }
-import ./customers { Customer }
+import ./customers { Customer, CustomerId }
 import ./names { Name }
-import ./outcome { Verdict }
+import ./outcome { Outcome, Verdict }
 import ./terms { Limit }
 
 part proofs/week
@@ -50,4 +50,33 @@ pub spec fn verdict_after(
   if campaign.holds_out(customer.id) { return :held_out }
   if earlier.size + campaign.days.size <= limit { return :recipient }
   :lost_to(earlier.get(limit - campaign.days.size))
+}
+
+// How many messages a customer gets in all.
+pub spec fn Week.messages_to(self, customer: Customer) -> Int {
+  @campaigns.sum(each => if @verdict(each, customer) is :recipient { each.days.size } else { 0 })
+}
+
+// How many of a customer's messages the finalized campaigns have reserved.
+pub spec fn Week.reserved(self, id: CustomerId) -> Int { @campaigns.sum(each => each.reserved(id)) }
+
+// Whether a draft can safely keep this outcome for good.
+pub spec fn Week.may_fix(self, draft: Campaign, customer: Customer, outcome: Outcome) -> Bool {
+  has_room = @reserved(customer.id) + draft.days.size <= @limit
+  (outcome is not :unmatched) == draft.audience.matches(customer)
+    and if outcome is :recipient { has_room and not draft.holds_out(customer.id) }
+}
+
+pub spec fn in_pick_order(campaigns: [Campaign]) -> [Campaign] {
+  opaque
+
+  claim is_permutation(result, campaigns)
+  claim every later, campaign in result {
+    every earlier in 0..later { not campaign.picks_before(result[earlier]) }
+  }
+
+  last = campaigns.last() else return []
+  others = in_pick_order(campaigns[..campaigns.size - 1])
+  at = others.find_where(other => last.picks_before(other)) else others.size
+  others[..at] + [last] + others[at..]
 }

@@ -17,3 +17,32 @@ pub proof fn verdict_at_rank(week: Week, rank: Int, customer: Customer) {
     week.campaigns[..rank],
   )
 }
+
+// Finalized campaigns pick first and only send what they've reserved, and a draft needs room.
+pub proof fn stays_within_limit(week: Week, customer: Customer) {
+  require week.is_in_order(), week.reserved(customer.id) <= week.limit
+
+  claim week.messages_to(customer) <= week.limit
+
+  first_picks_fit(week, week.campaigns.size, customer)
+}
+
+proof fn first_picks_fit(week: Week, count: Int, customer: Customer) {
+  require week.is_in_order(), 0 <= count <= week.campaigns.size
+
+  spec first = week.campaigns[..count]
+  spec sent = senders(first, week.limit, customer).size
+  claim sent == first.sum(each => if week.verdict(each, customer) is :recipient {
+    each.days.size
+  } else {
+    0
+  })
+
+  claim sent <= first.sum(each => each.reserved(customer.id))
+    or (sent <= week.limit and count > 0 and not first[count - 1].is_final())
+
+  if count > 0 {
+    first_picks_fit(week, count - 1, customer)
+    verdict_at_rank(week, count - 1, customer)
+  }
+}
