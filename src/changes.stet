@@ -2,14 +2,38 @@
 // command is refused.
 import ./campaign { Campaign }
 import ./choices { Choices }
+import ./customers { CustomerId }
 import ./names { Name }
 import ./protocol { Change }
 import ./refusal { Refusal }
 import ./state { fixed_lists_fit, State }
+import ./week
 
 // `request` is the change in the marketer's words, which watchers are shown. Returns the reply.
 pub fn run(edit state: State, marketer: Name, change: Change, request: Str) -> Text {
-  claim if succeeds and (old state).is_valid() { state.is_valid() }
+  claim if succeeds and (old state).is_valid() { state.is_valid() and state.may_follow(old state) }
+
+  // **Opting out.** `optout` opts out the customer that it names. No command affects anyone else's.
+  claim if succeeds {
+    every id: CustomerId {
+      state.known_customer(id).has_opted_out
+        == ((old state).known_customer(id).has_opted_out or change == :opt_out(id))
+    }
+  }
+
+  // **Finalizing.** `finalize` fixes the campaign's four lists just as they stood.
+  claim if succeeds and (old state).is_valid() and change is :finalize(name, _) {
+    is_fixed_as_it_was(old state, state, name)
+  }
+
+  // **Owners.** No command changes or removes another marketer's campaign.
+  claim if succeeds and (old state).is_valid() {
+    every name: Name {
+      if (old state).saved_campaign(name) is some(theirs) and theirs.owner != marketer {
+        identical(state.saved_campaign(name), some(theirs))
+      }
+    }
+  }
 
   revision_before = state.revision
   match change {
@@ -27,7 +51,7 @@ pub fn run(edit state: State, marketer: Name, change: Change, request: Str) -> T
 }
 
 fn create(edit state: State, owner: Name, name: Name, choices: Choices) {
-  claim if (old state).is_valid() { state.is_valid() }
+  claim if (old state).is_valid() { state.is_valid() and state.may_follow(old state) }
 
   if state.has_campaign(name) { fail Refusal.name_taken }
   blank = Campaign {
@@ -41,10 +65,18 @@ fn create(edit state: State, owner: Name, name: Name, choices: Choices) {
   state.put_campaign(choices.applied_to(blank))
 }
 
+spec fn is_fixed_as_it_was(was: State, now: State, name: Name) -> Bool {
+  now.saved_campaign(name) is some(found)
+    and found.is_final()
+    and every id: CustomerId { now.verdict(name, id) == was.verdict(name, id) }
+}
+
 // `seen` is the revision whose numbers the marketer is agreeing to.
 fn finalize(edit state: State, draft: Campaign, seen: Int?) {
   proved require if state.is_valid() { state.has_draft(draft) }
-  claim if (old state).is_valid() { state.is_valid() }
+  claim if (old state).is_valid() { state.is_valid() and state.may_follow(old state) }
+  claim if succeeds and (old state).is_valid() { is_fixed_as_it_was(old state, state, draft.name) }
+  claim state.differs_only_in(old state, draft.name)
 
   if seen is some(revision) and revision != state.revision { fail Refusal.stale }
   state.put_campaign(with_roster(state, draft))
@@ -53,6 +85,13 @@ fn finalize(edit state: State, draft: Campaign, seen: Int?) {
 // Returns the draft as a finalized campaign, with its lists fixed as they stand.
 fn with_roster(state: State, draft: Campaign) -> Campaign {
   claim if state.is_valid() and state.has_draft(draft) { state.may_put(result) }
+  claim result.name == draft.name and result.is_final()
+  claim if state.is_valid() and state.has_draft(draft) {
+    every id in 0..state.terms.customers {
+      week.verdict_after([], state.terms.limit, result, state.known_customer(id))
+        == state.verdict(draft.name, id)
+    }
+  }
 
   lineup = state.lineup()
   rank = lineup.rank_of(draft.name) else panic("the draft came from this state")

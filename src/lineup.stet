@@ -221,6 +221,12 @@ pub fn Lineup.roster_for(self, rank: Size, everyone: [Customer], revision: Int) 
     }
   }
 
+  claim if @week().is_in_order() {
+    every id, customer in everyone {
+      result.outcomes[id].named(result.rivals) == @week().verdict(@campaigns[rank], customer)
+    }
+  }
+
   outcomes = everyone.map(customer => @place(customer)[rank])
   Roster { finalized_at: revision, outcomes, rivals: @rivals_of(rank) }
 }

@@ -38,22 +38,46 @@ spec fn State.has_room_for_rosters(self) -> Bool {
 }
 
 // Whether `put_campaign` keeps the State valid. The campaign has to be new, or replace a draft.
-pub spec fn State.may_put(self, campaign: Campaign) -> Bool {
-  is_next_version = match @saved_campaign(campaign.name) {
-    none => campaign.created_at == @revision
-    some(was) => not was.is_final() and campaign.created_at == was.created_at
+pub spec fn State.may_put(self, next: Campaign) -> Bool {
+  is_next_version = match @saved_campaign(next.name) {
+    none => next.created_at == @revision
+    some(was) => not was.is_final()
+      and next.created_at == was.created_at
+      and next.holdout_seed == was.holdout_seed
   }
 
-  roster = campaign.roster else return is_next_version
+  roster = next.roster else return is_next_version
   is_next_version
     and roster.finalized_at == @revision
-    and campaign.has_true_roster(@terms.customers)
-    and every id in 0..@terms.customers {
-      @week().reserved(id) + campaign.reserved(id) <= @terms.limit
+    and next.has_true_roster(@terms.customers)
+    and every id in 0..@terms.customers { @week().reserved(id) + next.reserved(id) <= @terms.limit }
+}
+
+// Whether a change from `was` keeps every opt-out, and within a week, every finalized campaign and
+// the draw of every comparison group.
+pub spec fn State.may_follow(self, was: State) -> Bool {
+  keeps_opt_outs = every id: CustomerId {
+    if was.has_recorded_opt_out(id) { @has_recorded_opt_out(id) }
+  }
+
+  keeps_campaigns = every name: Name {
+    if was.campaigns.row(name) is some(earlier) {
+      @terms == was.terms
+        and (not earlier.is_final() or identical(@campaigns.row(name), some(earlier)))
+        and if @campaigns.row(name) is some(later) { later.holdout_seed == earlier.holdout_seed }
     }
+  }
+
+  keeps_opt_outs and (@terms.week > was.terms.week or keeps_campaigns)
 }
 
 // ## The promises
+
+// What the campaign with this name does about a customer.
+pub spec fn State.verdict(self, name: Name, id: CustomerId) -> Verdict {
+  found = @campaigns.row(name) else return :unmatched
+  if id < @terms.customers { @week().verdict(found, @known_customer(id)) } else { :unmatched }
+}
 
 // **The limit.** No customer gets more messages in the week than the limit.
 pub proof fn nobody_exceeds_the_limit(state: State, id: CustomerId) {
@@ -63,4 +87,34 @@ pub proof fn nobody_exceeds_the_limit(state: State, id: CustomerId) {
 
   week_lists_the_table(state)
   week.stays_within_limit(state.week(), state.known_customer(id))
+}
+
+// **Opting out.** Nobody who has opted out is a recipient, even of a finalized campaign.
+pub proof fn no_opt_out_is_mailed(state: State, name: Name, id: CustomerId) {
+  require state.has_recorded_opt_out(id) or state.known_customer(id).has_opted_out
+
+  claim state.verdict(name, id) is :opted_out | :unmatched
+}
+
+// **Opting out.** No change opts a customer back in, not even a new week.
+pub proof fn no_opt_out_is_undone(was: State, now: State, id: CustomerId) {
+  require now.may_follow(was), was.known_customer(id).has_opted_out
+
+  claim now.known_customer(id).has_opted_out
+}
+
+// **Finalizing.** During its week, only an opt-out moves a customer on a finalized campaign's
+// lists.
+pub proof fn finalized_lists_stay(was: State, now: State, name: Name, id: CustomerId) {
+  require now.may_follow(was), now.terms.week == was.terms.week
+  require was.saved_campaign(name) is some(found) and found.is_final()
+
+  claim now.verdict(name, id) == was.verdict(name, id) or now.has_recorded_opt_out(id)
+}
+
+// **The comparison group.** A campaign never mails its own, even once it's finalized.
+pub proof fn no_comparison_group_is_mailed(state: State, name: Name, id: CustomerId) {
+  require state.is_valid(), state.saved_campaign(name) is some(found) and found.holds_out(id)
+
+  claim state.verdict(name, id) is not :recipient
 }

@@ -7,7 +7,7 @@ import ./counts
 import ./customers { Customer, CustomerId }
 import ./lineup { Lineup }
 import ./names { Name }
-import ./outcome { max_campaigns }
+import ./outcome { max_campaigns, Verdict }
 import ./refusal { Refusal }
 import ./tally { Direction, Tally }
 import ./terms { Terms }
@@ -40,8 +40,10 @@ pub fn State.new() -> State {
 
 pub State is saved_state.Stored {
   fn rules(before: State, after: State, edit tx: saved_state.Tx) {
+    // These never run. Every change that the server can make has to prove them.
     if not tx.skips_proof {
       proved require if before.is_valid() { after.is_valid() }
+      proved require if before.is_valid() { after.may_follow(before) }
     }
 
     opt_outs_stay = after.opt_outs.all_old_rows(before.opt_outs, _ => false)
@@ -79,7 +81,7 @@ fn State.all_reservations_fit(self) -> Bool {
 // A later week starts with no campaigns. Within a week the tallies depend on the terms, so those
 // can't change once there's a campaign.
 pub fn State.set_terms(edit self, wanted: Terms) {
-  claim if succeeds { @is_valid() }
+  claim if succeeds { @is_valid() and @may_follow(old self) }
 
   if wanted.week < @terms.week { fail Refusal.week_over }
   if wanted.week == @terms.week and @campaigns.size() > 0 { fail Refusal.week_in_progress }
@@ -203,7 +205,7 @@ pub fn State.opt_out(edit self, id: CustomerId) {
     other == id or @known_customer(other) == (old self).known_customer(other)
   }
 
-  claim if (old self).is_valid() { @is_valid() }
+  claim if (old self).is_valid() { @is_valid() and @may_follow(old self) }
 
   customer = @customer(id)
   if customer.has_opted_out { return }
@@ -214,9 +216,21 @@ pub fn State.opt_out(edit self, id: CustomerId) {
   @revision += 1
 }
 
+// Whether the terms, the opt-outs and all the other campaigns are as they were.
+pub spec fn State.differs_only_in(self, was: State, name: Name) -> Bool {
+  @terms == was.terms and identical(@opt_outs, was.opt_outs) and every other: Name {
+    other == name or identical(@campaigns.row(other), was.campaigns.row(other))
+  }
+}
+
 // Adds a campaign, or replaces the one that has its name.
 pub fn State.put_campaign(edit self, campaign: Campaign) {
-  claim if (old self).is_valid() and (old self).may_put(campaign) { @is_valid() }
+  claim if (old self).is_valid() and (old self).may_put(campaign) {
+    @is_valid() and @may_follow(old self)
+  }
+
+  claim @differs_only_in(old self, campaign.name)
+  claim if succeeds { identical(@saved_campaign(campaign.name), some(campaign)) }
 
   spec was = self
   previous = @campaigns.get(campaign.name)
@@ -239,6 +253,8 @@ pub fn State.put_campaign(edit self, campaign: Campaign) {
 
 pub fn State.remove_campaign(edit self, name: Name) {
   claim if (old self).is_valid() { @is_valid() }
+  claim if (old self).saved_campaign(name)?.is_final() != true { @may_follow(old self) }
+  claim @differs_only_in(old self, name) and @saved_campaign(name) is none
 
   spec was = self
   audience = @campaign(name).audience
@@ -265,7 +281,7 @@ fn State.retally(edit self, direction: Direction, affected: [Customer]) {
 
 // Notes who made the change that led to this revision, and what it was.
 pub fn State.add_to_history(edit self, line: Str) {
-  claim if (old self).is_valid() { @is_valid() }
+  claim if (old self).is_valid() { @is_valid() and @may_follow(old self) }
 
   @history.insert(@revision, line)
   @history.remove(@revision - max_history)
