@@ -1,7 +1,11 @@
 // Counts what each campaign in a lineup does about some customers.
+import ./campaign { Campaign }
 import ./customers { Customer }
 import ./lineup { Lineup }
-import ./outcome { max_campaigns, Outcome }
+import ./names { Name }
+import ./outcome { Heading, max_campaigns, Outcome }
+
+part proofs/counts
 
 pub type Counts {
   pub readonly matches: Int = 0,
@@ -12,6 +16,23 @@ pub type Counts {
 }
   claim @lost.size == max_campaigns
   claim @matches == @recipients + @opted_out + @held_out + @lost.sum()
+
+// `rivals` has the name for each rank.
+pub spec fn Counts.under(self, heading: Heading, rivals: [Name]) -> Int {
+  match heading {
+    :matches => @matches
+    :recipients => @recipients
+    :opted_out => @opted_out
+    :held_out => @held_out
+    :lost_to(rival) => lost_to(rival, @lost, rivals, max_campaigns)
+  }
+}
+
+// Adds up the losses at those of the first `ranks` that have this rival's name.
+pub spec fn lost_to(rival: Name, lost: [Int], rivals: [Name], ranks: Int) -> Int {
+  range_list(0, ranks)
+    .sum(rank => if rivals.get(rank) == rival { lost.get(rank) else 0 } else { 0 })
+}
 
 fn Counts.record(edit self, outcome: Outcome) {
   match outcome {
@@ -41,10 +62,26 @@ pub spec fn outcomes_at(lineup: Lineup, rank: Int, customers: [Customer]) -> [Ou
   customers.map(customer => lineup.place(customer).get(rank) else :unmatched)
 }
 
+// Whether `counts` has the numbers that the plain rules give for these customers.
+pub spec fn is_recount(
+  counts: Counts,
+  lineup: Lineup,
+  campaign: Campaign,
+  customers: [Customer],
+) -> Bool {
+  every heading: Heading {
+    counts.under(heading, lineup.names_for(campaign))
+      == lineup.week().recount(campaign, heading, customers)
+  }
+}
+
 // Returns each campaign's counts, by rank.
 pub fn count(lineup: Lineup, customers: [Customer]) -> List<Counts> {
   claim result.size == lineup.campaigns.size
   claim every rank, found in result { is_count_of(found, outcomes_at(lineup, rank, customers)) }
+  claim if lineup.week().is_in_order() {
+    every rank, found in result { is_recount(found, lineup, lineup.campaigns[rank], customers) }
+  }
 
   var counts = List.filled(lineup.campaigns.size, Counts {})
   for done, customer in customers {
@@ -53,7 +90,27 @@ pub fn count(lineup: Lineup, customers: [Customer]) -> List<Counts> {
       is_count_of(found, outcomes_at(lineup, rank, customers[..done]))
     }
 
-    record_each(edit counts, lineup.place(customer))
+    invariant if lineup.week().is_in_order() {
+      every rank, found in counts {
+        is_recount(found, lineup, lineup.campaigns[rank], customers[..done])
+      }
+    }
+
+    spec before = counts
+    outcomes = lineup.place(customer)
+    record_each(edit counts, outcomes)
+    proof if lineup.week().is_in_order() {
+      prove every rank in 0..counts.size {
+        is_recount(counts[rank], lineup, lineup.campaigns[rank], customers[..done + 1])
+      } by {
+        one_more_by_name(
+          counts[rank],
+          before[rank],
+          outcomes[rank],
+          lineup.names_for(lineup.campaigns[rank]),
+        )
+      }
+    }
   }
 
   counts

@@ -26,6 +26,19 @@ pub spec fn Outcome.named(self, rivals: [Name]) -> Verdict {
   }
 }
 
+// One of the numbers that the board shows for a campaign.
+pub type Heading = matches | recipients | opted_out | held_out | lost_to(Name)
+
+pub spec fn Verdict.is_under(self, heading: Heading) -> Bool {
+  match heading {
+    :matches => self is not :unmatched
+    :recipients => self is :recipient
+    :opted_out => self is :opted_out
+    :held_out => self is :held_out
+    :lost_to(rival) => self is :lost_to(some(winner)) and winner == rival
+  }
+}
+
 // The lists that a campaign's matches are divided into.
 pub type Group = recipients | opted_out | held_out | lost
 

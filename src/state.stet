@@ -7,7 +7,7 @@ import ./counts
 import ./customers { Customer, CustomerId }
 import ./lineup { Lineup }
 import ./names { Name }
-import ./outcome { max_campaigns, Verdict }
+import ./outcome { Heading, max_campaigns, Verdict }
 import ./refusal { Refusal }
 import ./tally { Direction, Tally }
 import ./terms { Terms }
@@ -185,7 +185,18 @@ pub fn State.lineup(self) -> Lineup {
   lineup
 }
 
+pub spec fn State.saved_count(self, name: Name, heading: Heading) -> Int {
+  if @tallies.row(name) is some(saved) { saved.under(heading) } else { 0 }
+}
+
+// What that number is for these customers, when it's worked out from nothing.
+pub spec fn State.recount(self, name: Name, heading: Heading, counted: [Customer]) -> Int {
+  if @campaigns.row(name) is some(found) { @week().recount(found, heading, counted) } else { 0 }
+}
+
 pub fn State.tally(self, name: Name) -> Tally {
+  claim every heading: Heading { result.under(heading) == @saved_count(name, heading) }
+
   @tallies.get(name) else panic("every campaign has a tally")
 }
 
@@ -269,13 +280,44 @@ pub fn State.remove_campaign(edit self, name: Name) {
 
 fn State.retally(edit self, direction: Direction, affected: [Customer]) {
   claim identical(self, State { ..old self, tallies: @tallies })
+  claim if (old self).has_one_order() {
+    every name: Name { is_retallied(old self, self, name, direction, affected) }
+  }
 
+  spec was = self
   lineup = @lineup()
+  proof if was.has_one_order() { week_lists_the_table(was) }
   for rank, found in counts.count(lineup, affected) {
+    invariant identical(self, State { ..was, tallies: @tallies })
+    invariant if was.has_one_order() {
+      every at in 0..rank {
+        is_retallied(was, self, lineup.campaigns[at].name, direction, affected)
+      }
+    }
+
+    invariant every other: Name {
+      (any at in 0..rank { lineup.campaigns[at].name == other })
+        or identical(@tallies.row(other), was.tallies.row(other))
+    }
+
     if found.matches == 0 { continue }
     name = lineup.campaigns[rank].name
-    edit tally = @tallies.get_to_edit(name) else panic("every campaign has a tally")
+    var tally = @tally(name)
     tally.apply(direction, found, lineup.rivals_of(rank))
+    @tallies.put(name, tally)
+  }
+}
+
+spec fn is_retallied(
+  was: State,
+  now: State,
+  name: Name,
+  direction: Direction,
+  affected: [Customer],
+) -> Bool {
+  every heading: Heading {
+    now.saved_count(name, heading)
+      == was.saved_count(name, heading) + direction.signed(was.recount(name, heading, affected))
   }
 }
 

@@ -1,7 +1,8 @@
 // The numbers that the board shows for a campaign. They name its rivals, since ranks change.
 import server/store
-import ./counts { Counts }
+import ./counts { Counts, lost_to }
 import ./names { Name }
+import ./outcome { Heading }
 
 pub type Tally {
   pub readonly matches: Int = 0,
@@ -17,17 +18,40 @@ pub Tally is store.Row
 
 pub fn Tally.new() -> Tally { Tally {} }
 
+pub spec fn Tally.under(self, heading: Heading) -> Int {
+  match heading {
+    :matches => @matches
+    :recipients => @recipients
+    :opted_out => @opted_out
+    :held_out => @held_out
+    :lost_to(rival) => @lost.get(rival) else 0
+  }
+}
+
 // Whether some customers are being put into a tally, or taken out of it.
 pub table Direction | sign: Int {
   add               | 1
   subtract          | -1
 }
 
+pub spec fn Direction.signed(self, count: Int) -> Int {
+  if self is :add { count } else { -count }
+}
+
 // `rivals` has the name for each rank in `counts`.
 pub fn Tally.apply(edit self, direction: Direction, counts: Counts, rivals: [Name]) {
+  claim every heading: Heading {
+    @under(heading) == (old self).under(heading) + direction.signed(counts.under(heading, rivals))
+  }
+
   sign = direction.sign
   for rank, lost in counts.lost {
     invariant @lost.values().sum() == (old @lost).values().sum() + sign * counts.lost[..rank].sum()
+    invariant every rival: Name {
+      (@lost.get(rival) else 0)
+        == ((old @lost).get(rival) else 0)
+          + direction.signed(lost_to(rival, counts.lost, rivals, rank))
+    }
 
     if lost != 0 { add_loss(edit @lost, rivals[rank], sign * lost) }
   }
@@ -40,6 +64,10 @@ pub fn Tally.apply(edit self, direction: Direction, counts: Counts, rivals: [Nam
 
 fn add_loss(edit lost: Map<Name, Int>, rival: Name, change: Int) {
   claim lost.values().sum() == (old lost).values().sum() + change
+  claim every name: Name {
+    (lost.get(name) else 0)
+      == ((old lost).get(name) else 0) + if name == rival { change } else { 0 }
+  }
 
   total = (lost.get(rival) else 0) + change
   if total == 0 { lost.swap_remove(rival) } else { lost[rival] = total }

@@ -4,7 +4,7 @@
 import ./campaign { Campaign }
 import ./customers { Customer, CustomerId }
 import ./names { Name }
-import ./outcome { Outcome, Verdict }
+import ./outcome { Heading, Outcome, Verdict }
 import ./terms { Limit }
 
 part proofs/week
@@ -50,6 +50,11 @@ pub spec fn verdict_after(
   if campaign.holds_out(customer.id) { return :held_out }
   if earlier.size + campaign.days.size <= limit { return :recipient }
   :lost_to(earlier.get(limit - campaign.days.size))
+}
+
+// How many of these customers a campaign has under a heading.
+pub spec fn Week.recount(self, campaign: Campaign, heading: Heading, customers: [Customer]) -> Int {
+  customers.count(customer => @verdict(campaign, customer).is_under(heading))
 }
 
 // How many messages a customer gets in all.

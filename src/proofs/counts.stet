@@ -1,0 +1,36 @@
+// Lemmas about Counts.
+part of counts
+
+proof fn one_more_by_name(now: Counts, was: Counts, outcome: Outcome, rivals: [Name]) {
+  require is_one_more(now, was, outcome)
+
+  claim every heading: Heading {
+    now.under(heading, rivals)
+      == was.under(heading, rivals) + Int(outcome.named(rivals).is_under(heading))
+  }
+
+  prove every rival: Name {
+    lost_to(rival, now.lost, rivals, max_campaigns)
+      == lost_to(rival, was.lost, rivals, max_campaigns)
+        + Int(outcome is :lost_to(winner) and rivals.get(winner) == rival)
+  } by {
+    one_more_loss(now, was, outcome, rivals, rival, max_campaigns)
+  }
+}
+
+proof fn one_more_loss(
+  now: Counts,
+  was: Counts,
+  outcome: Outcome,
+  rivals: [Name],
+  rival: Name,
+  ranks: Int,
+) {
+  require is_one_more(now, was, outcome), 0 <= ranks <= max_campaigns
+
+  spec is_theirs = outcome is :lost_to(winner) and winner < ranks and rivals.get(winner) == rival
+  claim lost_to(rival, now.lost, rivals, ranks)
+    == lost_to(rival, was.lost, rivals, ranks) + Int(is_theirs)
+
+  if ranks > 0 { one_more_loss(now, was, outcome, rivals, rival, ranks - 1) }
+}
