@@ -4,7 +4,7 @@ part of state
 
 pub spec fn State.is_valid(self) -> Bool {
   opaque
-  @has_one_order() and @has_sound_campaigns() and @has_room_for_rosters()
+  @has_one_order() and @has_sound_campaigns() and @has_room_for_rosters() and @has_true_tallies()
 }
 
 // Each campaign is saved under its own name, and no two were created or finalized at one revision.
@@ -35,6 +35,15 @@ spec fn State.has_sound_campaigns(self) -> Bool {
 
 spec fn State.has_room_for_rosters(self) -> Bool {
   every id in 0..@terms.customers { @week().reserved(id) <= @terms.limit }
+}
+
+// Every campaign has a tally, and each of its numbers is what a recount of everyone would give.
+spec fn State.has_true_tallies(self) -> Bool {
+  every name: Name {
+    (@tallies.row(name) is none) == (@campaigns.row(name) is none) and every heading: Heading {
+      @saved_count(name, heading) == @recount(name, heading, @everyone())
+    }
+  }
 }
 
 // Whether `put_campaign` keeps the State valid. The campaign has to be new, or replace a draft.
@@ -117,4 +126,20 @@ pub proof fn no_comparison_group_is_mailed(state: State, name: Name, id: Custome
   require state.is_valid(), state.saved_campaign(name) is some(found) and found.holds_out(id)
 
   claim state.verdict(name, id) is not :recipient
+}
+
+// The customers that a campaign has under a heading, in order.
+pub spec fn State.members(self, name: Name, heading: Heading) -> [Int] {
+  range_list(0, @terms.customers).filter(id => @verdict(name, id).is_under(heading))
+}
+
+// **The tallies.** Each saved number is how many customers the campaign has under that heading.
+pub proof fn tallies_are_exact(state: State, name: Name, heading: Heading) {
+  require state.is_valid()
+
+  claim state.saved_count(name, heading) == state.members(name, heading).size
+
+  prove state.has_true_tallies()
+
+  recount_by_id(state, name, heading, state.terms.customers)
 }

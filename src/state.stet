@@ -221,10 +221,12 @@ pub fn State.opt_out(edit self, id: CustomerId) {
   customer = @customer(id)
   if customer.has_opted_out { return }
 
+  spec was = self
   @retally(:subtract, [customer])
   @opt_outs.insert(id, OptOut {})
   @retally(:add, [@customer(id)])
   @revision += 1
+  proof if was.is_valid() { opt_out_keeps_valid(was, self, id) }
 }
 
 // Whether the terms, the opt-outs and all the other campaigns are as they were.
@@ -259,7 +261,9 @@ pub fn State.put_campaign(edit self, campaign: Campaign) {
   if previous is none { @tallies.insert(campaign.name, Tally.new()) }
   @retally(:add, affected)
   @revision += 1
-  proof if was.is_valid() and was.may_put(campaign) { one_row_changed(was, self, campaign.name) }
+  proof if was.is_valid() and was.may_put(campaign) {
+    edit_keeps_valid(was, self, campaign.name, affected)
+  }
 }
 
 pub fn State.remove_campaign(edit self, name: Name) {
@@ -275,7 +279,7 @@ pub fn State.remove_campaign(edit self, name: Name) {
   @tallies.remove(name)
   @retally(:add, affected)
   @revision += 1
-  proof if was.is_valid() { one_row_changed(was, self, name) }
+  proof if was.is_valid() { edit_keeps_valid(was, self, name, affected) }
 }
 
 fn State.retally(edit self, direction: Direction, affected: [Customer]) {
@@ -315,7 +319,7 @@ spec fn is_retallied(
   direction: Direction,
   affected: [Customer],
 ) -> Bool {
-  every heading: Heading {
+  (now.tallies.row(name) is none) == (was.tallies.row(name) is none) and every heading: Heading {
     now.saved_count(name, heading)
       == was.saved_count(name, heading) + direction.signed(was.recount(name, heading, affected))
   }

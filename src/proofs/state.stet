@@ -107,3 +107,163 @@ pub proof fn fixed_lists_fit(state: State, draft: Campaign, finalized: Campaign)
     }
   }
 }
+
+// ## Why it's enough to retally the customers that a change affects
+
+spec fn State.is_in_audience(self, name: Name, customer: Customer) -> Bool {
+  @campaigns.row(name) is some(found) and found.audience.matches(customer)
+}
+
+spec fn is_affected(was: State, now: State, changed: Name, customer: Customer) -> Bool {
+  was.is_in_audience(changed, customer) or now.is_in_audience(changed, customer)
+}
+
+spec fn is_edit_of(was: State, now: State, changed: Name) -> Bool {
+  was.has_one_order()
+    and was.has_sound_campaigns()
+    and now.has_one_order()
+    and now.has_sound_campaigns()
+    and now.terms == was.terms
+    and identical(now.opt_outs, was.opt_outs)
+    and now.campaigns.differs_only_at(was.campaigns, changed)
+}
+
+proof fn outsider_is_placed_without(state: State, changed: Name, found: Campaign, id: CustomerId) {
+  require state.has_one_order(), state.has_sound_campaigns(), id < state.terms.customers
+  require not state.is_in_audience(changed, state.known_customer(id))
+
+  spec customer = state.known_customer(id)
+  spec others = state.week().campaigns.filter(each => each.name != changed)
+  claim state.verdict(changed, id) is :unmatched
+  claim state.week().verdict(found, customer)
+    == Week { limit: state.terms.limit, campaigns: others }.verdict(found, customer)
+
+  week_lists_the_table(state)
+  if state.campaigns.row(changed) is some(bystander) {
+    prove bystander.has_true_roster(state.terms.customers)
+    prove not bystander.audience.matches(customers.make_up(id)) by {
+      unfold state.known_customer(id)
+    }
+
+    prove week.verdict_after([], state.terms.limit, bystander, customer) is :unmatched
+  }
+
+  week.bystander_is_ignored(state.week(), changed, found, customer)
+}
+
+proof fn unaffected_stay(was: State, now: State, changed: Name, name: Name, id: CustomerId) {
+  require is_edit_of(was, now, changed), id < was.terms.customers
+  require not is_affected(was, now, changed, was.known_customer(id))
+
+  claim now.verdict(name, id) == was.verdict(name, id)
+
+  prove now.known_customer(id) == was.known_customer(id)
+
+  others_keep_their_order(was, now, changed)
+  if (was.campaigns.row(name) else now.campaigns.row(name)) is some(found) {
+    outsider_is_placed_without(was, changed, found, id)
+    outsider_is_placed_without(now, changed, found, id)
+  }
+}
+
+spec fn shift(was: State, now: State, name: Name, heading: Heading, counted: [Customer]) -> Int {
+  now.recount(name, heading, counted) - was.recount(name, heading, counted)
+}
+
+proof fn only_the_affected_shift(
+  was: State,
+  now: State,
+  changed: Name,
+  name: Name,
+  heading: Heading,
+  count: Int,
+) {
+  require is_edit_of(was, now, changed), 0 <= count <= was.terms.customers
+
+  spec first = was.everyone()[..count]
+  spec affected = first.filter(customer => is_affected(was, now, changed, customer))
+  claim shift(was, now, name, heading, first) == shift(was, now, name, heading, affected)
+
+  if count > 0 {
+    id = count - 1
+    only_the_affected_shift(was, now, changed, name, heading, id)
+    prove was.everyone()[id] == was.known_customer(id),
+      now.known_customer(id) == was.known_customer(id)
+    if not is_affected(was, now, changed, was.known_customer(id)) {
+      unaffected_stay(was, now, changed, name, id)
+    }
+  }
+}
+
+// Whether `taken` were taken out of the tallies as they were placed, and `put` put in as they now
+// are.
+spec fn is_moved(was: State, now: State, taken: [Customer], put: [Customer]) -> Bool {
+  every name: Name {
+    (now.tallies.row(name) is none) == (now.campaigns.row(name) is none)
+      and every heading: Heading {
+        now.campaigns.row(name) is none
+          or now.saved_count(name, heading)
+            == was.saved_count(name, heading)
+              - was.recount(name, heading, taken)
+              + now.recount(name, heading, put)
+      }
+  }
+}
+
+proof fn edit_keeps_valid(was: State, now: State, changed: Name, affected: [Customer]) {
+  require was.is_valid(), now.terms == was.terms, now.revision == was.revision + 1
+  require identical(now.opt_outs, was.opt_outs),
+    now.campaigns.differs_only_at(was.campaigns, changed)
+  require if now.campaigns.row(changed) is some(next) { next.name == changed and was.may_put(next) }
+  require affected == was.everyone().filter(customer => is_affected(was, now, changed, customer))
+  require is_moved(was, now, affected, affected)
+
+  claim now.is_valid()
+
+  prove was.has_one_order() and was.has_sound_campaigns() and was.has_true_tallies()
+
+  one_row_changed(was, now, changed)
+  prove now.everyone() == was.everyone()
+  prove every name: Name {
+    every heading: Heading {
+      now.saved_count(name, heading) == now.recount(name, heading, now.everyone())
+    }
+  } by {
+    only_the_affected_shift(was, now, changed, name, heading, was.terms.customers)
+  }
+}
+
+proof fn opt_out_keeps_valid(was: State, now: State, id: CustomerId) {
+  require was.is_valid(), now.terms == was.terms, now.revision == was.revision + 1
+  require identical(now.campaigns, was.campaigns), now.opt_outs.differs_only_at(was.opt_outs, id)
+  require id < was.terms.customers,
+    is_moved(was, now, [was.known_customer(id)], [now.known_customer(id)])
+
+  claim now.is_valid()
+
+  prove was.has_true_tallies()
+  prove now.everyone() == was.everyone().with_item_at(id, now.known_customer(id))
+  prove every name: Name {
+    every heading: Heading {
+      now.saved_count(name, heading) == now.recount(name, heading, now.everyone())
+    }
+  } by {
+    if was.campaigns.row(name) is some(found) {
+      count_with(
+        was.everyone(),
+        id,
+        now.known_customer(id),
+        customer => was.week().verdict(found, customer).is_under(heading),
+      )
+    }
+  }
+}
+
+proof fn recount_by_id(state: State, name: Name, heading: Heading, count: Int) {
+  require 0 <= count <= state.terms.customers
+
+  claim state.recount(name, heading, state.everyone()[..count])
+    == range_list(0, count).count(id => state.verdict(name, id).is_under(heading))
+
+  if count > 0 { recount_by_id(state, name, heading, count - 1) }
+}

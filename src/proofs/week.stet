@@ -46,3 +46,40 @@ proof fn first_picks_fit(week: Week, count: Int, customer: Customer) {
     verdict_at_rank(week, count - 1, customer)
   }
 }
+
+// A campaign that a customer doesn't match makes no difference to what the others do about them.
+pub proof fn bystander_is_ignored(
+  week: Week,
+  bystander: Name,
+  campaign: Campaign,
+  customer: Customer,
+) {
+  require every each in week.campaigns {
+    if each.name == bystander { verdict_after([], week.limit, each, customer) is :unmatched }
+  }
+
+  spec without = Week { ..week, campaigns: week.campaigns.filter(each => each.name != bystander) }
+  claim week.verdict(campaign, customer) == without.verdict(campaign, customer)
+
+  bystander_sends_nothing(week.campaigns, week.limit, bystander, campaign, customer)
+}
+
+proof fn bystander_sends_nothing(
+  campaigns: [Campaign],
+  limit: Limit,
+  bystander: Name,
+  campaign: Campaign,
+  customer: Customer,
+) {
+  require every each in campaigns {
+    if each.name == bystander { verdict_after([], limit, each, customer) is :unmatched }
+  }
+
+  spec others = campaigns.filter(each => each.name != bystander)
+  claim senders(campaigns.filter(rival => rival.picks_before(campaign)), limit, customer)
+    == senders(others.filter(rival => rival.picks_before(campaign)), limit, customer)
+
+  if campaigns.size > 0 {
+    bystander_sends_nothing(campaigns[..campaigns.size - 1], limit, bystander, campaign, customer)
+  }
+}
