@@ -49,3 +49,12 @@ pub table Outcome.group(self) -> Group? {
   :held_out   => :held_out
   :lost_to(_) => :lost
 }
+
+pub spec fn Verdict.is_in(self, group: Group) -> Bool {
+  match group {
+    :recipients => self is :recipient
+    :opted_out => self is :opted_out
+    :held_out => self is :held_out
+    :lost => self is :lost_to(_)
+  }
+}

@@ -83,9 +83,9 @@ pub spec fn State.may_follow(self, was: State) -> Bool {
 // ## The promises
 
 // What the campaign with this name does about a customer.
-pub spec fn State.verdict(self, name: Name, id: CustomerId) -> Verdict {
+pub spec fn State.verdict(self, name: Name, id: Int) -> Verdict {
   found = @campaigns.row(name) else return :unmatched
-  if id < @terms.customers { @week().verdict(found, @known_customer(id)) } else { :unmatched }
+  if 0 <= id < @terms.customers { @week().verdict(found, @known_customer(id)) } else { :unmatched }
 }
 
 // **The limit.** No customer gets more messages in the week than the limit.
@@ -142,4 +142,41 @@ pub proof fn tallies_are_exact(state: State, name: Name, heading: Heading) {
   prove state.has_true_tallies()
 
   recount_by_id(state, name, heading, state.terms.customers)
+}
+
+// **The sum.** A campaign's lists account for every customer in its audience, and nobody else.
+pub proof fn lists_cover_the_audience(state: State, name: Name, id: CustomerId) {
+  require state.is_valid(), id < state.terms.customers
+
+  claim if state.saved_campaign(name) is some(found) {
+    (state.verdict(name, id) is not :unmatched) == found.audience.matches(state.known_customer(id))
+  }
+
+  prove state.has_sound_campaigns()
+
+  unfold state.known_customer(id)
+}
+
+// The part of a campaign's list that starts at customer `from`, and stops before `to`.
+pub spec fn State.listed(self, name: Name, group: Group, from: Int, to: Int) -> [Int] {
+  range_list(from, to).filter(id => @verdict(name, id).is_in(group))
+}
+
+pub spec fn State.saved_tally(self, name: Name) -> Tally? { @tallies.row(name) }
+
+// **The sum.** Every campaign has a tally, which has the size of each of its four lists.
+pub proof fn tallies_agree_with_lists(state: State, name: Name, group: Group) {
+  require state.is_valid(), state.saved_campaign(name) is not none
+
+  claim state.saved_tally(name) is some(saved)
+    and saved.size_of(group) == state.listed(name, group, 0, state.terms.customers).size
+
+  prove state.has_true_tallies()
+  prove every heading: Heading {
+    state.saved_count(name, heading) == count_under(state, name, heading, state.terms.customers)
+  } by {
+    recount_by_id(state, name, heading, state.terms.customers)
+  }
+
+  lists_by_heading(state, name, group, state.terms.customers)
 }

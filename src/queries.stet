@@ -1,11 +1,11 @@
 // The commands that only read.
 import ./customers { CustomerId }
 import ./names { Name }
-import ./outcome { Group }
+import ./outcome { Group, Outcome }
 import ./protocol { Query }
 import ./refusal { Refusal }
 import ./replies
-import ./state { State }
+import ./state { lists_cover_the_audience, State }
 
 const page_size = 1_000
 
@@ -41,23 +41,61 @@ fn explain_customer(state: State, id: CustomerId) -> Text {
   reply + "ok {state.revision}\n"
 }
 
-// Lists up to `size` of a group's customers, and says where the next page starts if there are more.
 fn list_page(state: State, name: Name, group: Group, from: CustomerId, size: Size) -> Text {
-  lineup = state.lineup()
-  rank = lineup.rank_of(name) else fail Refusal.no_campaign
-  rivals = lineup.rivals_of(rank)
-
-  var reply = "", listed = 0
-  for id in from..state.terms.customers {
-    customer = state.customer(id)
-    if not lineup.campaigns[rank].audience.matches(customer) { continue }
-    outcome = lineup.place(customer)[rank]
-    if outcome.group() != group { continue }
-    if listed == size { return reply + "ok {state.revision} next {id}\n" }
-
-    reply += replies.match_line(name, id, outcome, rivals) else panic("only matches have a group")
-    listed += 1
+  page = find_page(state, name, group, from, size)
+  var reply = ""
+  for (id, outcome) in page.members {
+    reply += replies.match_line(name, id, outcome, page.rivals)
+      else panic("only matches have a group")
   }
 
+  if page.next is some(id) { return reply + "ok {state.revision} next {id}\n" }
   reply + "ok {state.revision}\n"
+}
+
+data Page {
+  rivals: List<Name>,  // The name for each rank that the outcomes mention.
+  members: List<(CustomerId, Outcome)> = [],
+  next: CustomerId? = none,
+}
+
+// Finds up to `size` of a group's customers, and where the next page starts if there are more.
+fn find_page(state: State, name: Name, group: Group, from: CustomerId, size: Size) -> Page {
+  // **The lists.** A page has just the group's customers from `from` to where the next one starts,
+  // each with the right reason. Only the last page is short.
+  claim if state.is_valid() { succeeds == (state.saved_campaign(name) is not none) }
+  claim if succeeds and state.is_valid() {
+    is_page_of(result, state, name, group, from, result.next else state.terms.customers)
+  }
+
+  claim if succeeds and result.next is not none { result.members.size == size }
+
+  lineup = state.lineup()
+  prove if state.is_valid() { state.has_one_order() }
+  rank = lineup.rank_of(name) else fail Refusal.no_campaign
+
+  var page = Page { rivals: lineup.rivals_of(rank) }
+  for id in from..state.terms.customers {
+    invariant page.next is none and page.rivals == lineup.names_for(lineup.campaigns[rank])
+    invariant if state.is_valid() { is_page_of(page, state, name, group, from, id) }
+
+    customer = state.customer(id)
+    proof if state.is_valid() { lists_cover_the_audience(state, name, id) }
+    if not lineup.campaigns[rank].audience.matches(customer) { continue }
+    outcome = lineup.place(customer)[rank]
+    prove if state.is_valid() { outcome.named(page.rivals) == state.verdict(name, id) }
+    if outcome.group() != group { continue }
+    if page.members.size == size { return Page { ..page, next: id } }
+
+    page.members.push((id, outcome))
+  }
+
+  page
+}
+
+spec fn is_page_of(page: Page, state: State, name: Name, group: Group, from: Int, to: Int) -> Bool {
+  page.members.map(member => Int(member.0)) == state.listed(name, group, from, to)
+    and every (id, outcome) in page.members {
+      outcome.named(page.rivals) == state.verdict(name, id)
+    }
 }

@@ -7,7 +7,7 @@ import ./counts
 import ./customers { Customer, CustomerId }
 import ./lineup { Lineup }
 import ./names { Name }
-import ./outcome { Heading, max_campaigns, Verdict }
+import ./outcome { Group, Heading, max_campaigns, Verdict }
 import ./refusal { Refusal }
 import ./tally { Direction, Tally }
 import ./terms { Terms }
@@ -175,6 +175,12 @@ pub fn State.lineup(self) -> Lineup {
     every each in result.campaigns { identical(@saved_campaign(each.name), some(each)) }
   }
 
+  claim if @has_one_order() {
+    every name: Name {
+      @saved_campaign(name) is none or any each in result.campaigns { each.name == name }
+    }
+  }
+
   lineup = Lineup(@terms.limit, @campaigns.all().values())
   proof if @has_one_order() {
     week_lists_the_table(self)
@@ -195,6 +201,7 @@ pub spec fn State.recount(self, name: Name, heading: Heading, counted: [Customer
 }
 
 pub fn State.tally(self, name: Name) -> Tally {
+  claim identical(@saved_tally(name), some(result))
   claim every heading: Heading { result.under(heading) == @saved_count(name, heading) }
 
   @tallies.get(name) else panic("every campaign has a tally")

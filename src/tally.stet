@@ -2,7 +2,7 @@
 import server/store
 import ./counts { Counts, lost_to }
 import ./names { Name }
-import ./outcome { Heading }
+import ./outcome { Group, Heading }
 
 pub type Tally {
   pub readonly matches: Int = 0,
@@ -25,6 +25,15 @@ pub spec fn Tally.under(self, heading: Heading) -> Int {
     :opted_out => @opted_out
     :held_out => @held_out
     :lost_to(rival) => @lost.get(rival) else 0
+  }
+}
+
+pub spec fn Tally.size_of(self, group: Group) -> Int {
+  match group {
+    :recipients => @recipients
+    :opted_out => @opted_out
+    :held_out => @held_out
+    :lost => @lost.values().sum()
   }
 }
 

@@ -267,3 +267,21 @@ proof fn recount_by_id(state: State, name: Name, heading: Heading, count: Int) {
 
   if count > 0 { recount_by_id(state, name, heading, count - 1) }
 }
+
+spec fn count_under(state: State, name: Name, heading: Heading, count: Int) -> Int {
+  range_list(0, count).count(id => state.verdict(name, id).is_under(heading))
+}
+
+proof fn lists_by_heading(state: State, name: Name, group: Group, count: Int) {
+  spec recipients = count_under(state, name, :recipients, count)
+  spec opted_out = count_under(state, name, :opted_out, count)
+  spec held_out = count_under(state, name, :held_out, count)
+  claim state.listed(name, group, 0, count).size == match group {
+    :recipients => recipients
+    :opted_out => opted_out
+    :held_out => held_out
+    :lost => count_under(state, name, :matches, count) - recipients - opted_out - held_out
+  }
+
+  if count > 0 { lists_by_heading(state, name, group, count - 1) }
+}
