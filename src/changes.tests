@@ -1,14 +1,14 @@
 // Compares the board with a slow model that's written from README.md's rules. The model starts from
 // nothing for every answer, and shares only the customer list and the comparison groups' draw.
 import random
-import ./customers { Customer }
+import ./customers { Customer, ListSize }
 import ./queries
 import ./samples
 import ./terms { Limit, Terms }
 
-const list_size = 40
-
-type Who = a | b | c | d | e
+// A campaign's number. A run folds these into as many names as it wants.
+type Who = Int where 0 <= it <= 100
+type Marketer = ann | bo
 
 table Target | conditions: Str {
   everyone   | "everyone"
@@ -33,22 +33,38 @@ table When | days: Str | first: Int | messages: Int {
 }
 
 type Level = Int where 0 <= it <= 2
-type Member = Int where 0 <= it < list_size
+type Member = Int where 0 <= it < 45  // Some weeks' lists are shorter than this.
 data Setup { target: Target, when: When, priority: Level, holds_out_half: Bool }
-type Step = put(Who, Setup) | delete(Who) | finalize(Who) | opt_out(Member)
 
-fn Setup.holdout(self) -> campaign.Holdout {
-  if @holds_out_half { 50 } else { 10 }
+// `put` creates a campaign or edits all of it, and the next four edit one setting.
+type Action =
+  | put(Setup)
+  | aim(Target)
+  | move(When)
+  | rank(Level)
+  | hold_out(half: Bool)
+  | delete
+  | finalize
+  | finalize_seen(changes_ago: Level)
+
+type Step =
+  | act(Marketer, Who, Action)
+  | opt_out(Member)
+  | next_week(more_messages: Level, last_customer: Member)
+
+fn percent(is_half: Bool) -> campaign.Holdout {
+  if is_half { 50 } else { 10 }
 }
 
 // ## The model
 
 // `fixed` has the verdict for each customer at the time that the campaign was finalized.
-data Plan { name: Name, setup: Setup, fixed: List<Text>? = none }
+data Plan { name: Name, owner: Marketer, setup: Setup, fixed: List<Text>? = none }
 
 // The drafts are in the order of their creation, and the finals in that of their finalizing.
 data Model {
-  limit: Int,
+  terms: Terms,
+  revision: Int = 0,
   drafts: List<Plan> = [],
   finals: List<Plan> = [],
   opted_out: List<Int> = [],
@@ -58,93 +74,154 @@ fn Model.in_order(self) -> List<Plan> {
   @finals + @drafts.sorted_by(plan => (-plan.setup.priority, plan.setup.when.first))
 }
 
-// Returns the words that `list` has for this campaign and customer, or "" if they don't match.
-fn Model.verdict(self, plan: Plan, id: Member) -> Text {
-  customer = customers.make_up(id)
-  if not plan.setup.target.covers(customer) { return "" }
-  if customer.has_opted_out or @opted_out.has(id) { return "opted_out" }
-  if plan.fixed is some(verdicts) { return verdicts[id] }
-  if Campaign { ..samples.draft(plan.name, 0), holdout: plan.setup.holdout() }.holds_out(id) {
-    return "held_out"
-  }
-
-  var room = @limit
-  for rival in @in_order() {
-    if rival.name == plan.name { break }
-    if @verdict(rival, id) == "recipient" { room -= rival.setup.when.messages }
-    if room < plan.setup.when.messages { return "lost to {rival.name}" }
-  }
-
-  "recipient"
+fn Model.has_opted_out(self, id: CustomerId) -> Bool {
+  customers.make_up(id).has_opted_out or @opted_out.has(id)
 }
 
-fn Model.verdicts(self, plan: Plan) -> List<Text> {
-  List.filled_by(list_size, id => @verdict(plan, Member(id)))
-}
-
-// Returns false if the step should be refused.
-fn Model.apply(edit self, step: Step) -> Bool {
-  match step {
-    :put(who, setup) => {
-      if setup.when.messages > @limit or @finals.any(plan => plan.name == who.name) { return false }
-      match @drafts.find_where(plan => plan.name == who.name) {
-        some(at) => @drafts[at].setup = setup
-        none => @drafts.push(Plan { name: Name(who.name), setup })
-      }
-    }
-    :delete(who) => {
-      at = @drafts.find_where(plan => plan.name == who.name) else return false
-      _ = @drafts.remove(at)
-    }
-    :finalize(who) => {
-      at = @drafts.find_where(plan => plan.name == who.name) else return false
-      fixed = @verdicts(@drafts[at])
-      @finals.push(Plan { ..@drafts.remove(at), fixed })
-    }
-    :opt_out(id) => @opted_out.push(id)
+// Returns the words that `list` has for each customer, or "" if they don't match. `earlier` has
+// those of the first `plans`, and this is for the next one.
+fn Model.next_verdicts(self, plans: [Plan], earlier: [List<Text>]) -> List<Text> {
+  plan = plans[earlier.size]
+  draw = Campaign {
+    ..samples.draft(plan.name, 0),
+    holdout_seed: campaign.holdout_seed(@terms.week, plan.name),
+    holdout: percent(plan.setup.holds_out_half),
   }
 
-  true
+  List.filled_by(@terms.customers, id => {
+    if not plan.setup.target.covers(customers.make_up(id)) { return "" }
+    if @has_opted_out(id) { return "opted_out" }
+    if plan.fixed is some(verdicts) { return verdicts[id] }
+    if draw.holds_out(id) { return "held_out" }
+
+    var room = Int(@terms.limit)
+    for at, theirs in earlier {
+      if theirs[id] == "recipient" { room -= plans[at].setup.when.messages }
+      if room < plan.setup.when.messages { return "lost to {plans[at].name}" }
+    }
+
+    "recipient"
+  })
+}
+
+// By campaign, in the order of their picks, and then by customer.
+fn Model.verdicts(self) -> List<List<Text>> {
+  plans = @in_order()
+  var verdicts = List<List<Text>>()
+  for _ in plans { verdicts.push(@next_verdicts(plans, verdicts)) }
+
+  verdicts
+}
+
+fn Model.act(edit self, marketer: Marketer, name: Name, action: Action) {
+  rank = @in_order().find_where(plan => plan.name == name) else {
+    :put(setup) = action else fail Refusal.no_campaign
+    if setup.when.messages > @terms.limit { fail Refusal.too_many_days }
+    return @drafts.push(Plan { name, owner: marketer, setup })
+  }
+
+  if @in_order()[rank].owner != marketer { fail Refusal.not_yours }
+  at = @drafts.find_where(plan => plan.name == name) else fail Refusal.finalized
+  var setup = @drafts[at].setup
+  match action {
+    :put(wanted) => setup = wanted
+    :aim(target) => setup.target = target
+    :move(when) => setup.when = when
+    :rank(priority) => setup.priority = priority
+    :hold_out(half) => setup.holds_out_half = half
+    :delete => return @drafts.retain(plan => plan.name != name)
+    :finalize_seen(changes_ago) if changes_ago > 0 => fail Refusal.stale
+    :finalize | :finalize_seen(_) => {
+      fixed = @verdicts()[rank]
+      return @finals.push(Plan { ..@drafts.remove(at), fixed })
+    }
+  }
+
+  if setup.when.messages > @terms.limit { fail Refusal.too_many_days }
+  @drafts[at].setup = setup
+}
+
+fn Model.opt_out(edit self, id: Member) {
+  if id >= @terms.customers { fail Refusal.no_customer }
+  if not @has_opted_out(id) { @opted_out.push(id) }
+}
+
+// Makes a change, and returns the reply that it should get.
+fn Model.reply_to(edit self, change: fn(edit Model) fails Refusal) -> Text {
+  before = copy self
+  change(edit self) catch reason { return reason.reply() }
+  if self == before { return "ok {@revision} unchanged\n" }
+  @revision += 1
+  "ok {@revision}\n"
 }
 
 // ## The comparison
 
-fn request_for(state: State, step: Step) -> Text {
+fn request_for(state: State, name: Name, action: Action) -> Text {
+  match action {
+    :put(Setup { target, when, priority, holds_out_half }) => {
+      verb = if state.has_campaign(name) { "edit" } else { "create" }
+      settings = "days={when.days} priority={priority} holdout={percent(holds_out_half)}"
+      "{verb} {name} {settings} {target.conditions}"
+    }
+    :aim(target) => "edit {name} {target.conditions}"
+    :move(when) => "edit {name} days={when.days}"
+    :rank(priority) => "edit {name} priority={priority}"
+    :hold_out(half) => "edit {name} holdout={percent(half)}"
+    :delete => "delete {name}"
+    :finalize => "finalize {name}"
+    :finalize_seen(changes_ago) => "finalize {name} {max(state.revision - changes_ago, 0)}"
+  }
+}
+
+fn send(edit state: State, marketer: Marketer, request: Str) -> Text {
+  :change(change) = protocol.parse(request.bytes) else panic("not a change")
+  run(edit state, Name(marketer.name), change, request) catch reason { reason.reply() }
+}
+
+fn ask(state: State, request: Str) -> Text {
+  :query(query) = protocol.parse(request.bytes) else panic("not a query")
+  queries.run(state, query)
+}
+
+// The real board and the model, side by side.
+data Trial { state: State, model: Model, names: Int }
+
+fn Trial.new(terms: Terms, names: Int) -> Trial {
+  var state = State.new()
+  state.set_terms(terms)
+  Trial { state, model: Model { terms }, names }
+}
+
+fn Trial.take_step(edit self, step: Step) {
   match step {
-    :put(who, setup) => {
-      verb = if state.has_campaign(Name(who.name)) { "edit" } else { "create" }
-      settings = "days={setup.when.days} priority={setup.priority} holdout={setup.holdout()}"
-      "{verb} {who.name} {settings} {setup.target.conditions}"
+    :act(marketer, who, action) => {
+      name = Name("c{who % @names}")
+      reply = send(edit @state, marketer, request_for(@state, name, action))
+      expect reply == @model.reply_to(model => model.act(marketer, name, action))
     }
-    :delete(who) => "delete {who.name}"
-    :finalize(who) => "finalize {who.name}"
-    :opt_out(id) => "optout {id}"
+    :opt_out(id) =>
+      expect send(edit @state, :bo, "optout {id}") == @model.reply_to(model => model.opt_out(id))
+    :next_week(more_messages, last_customer) => {
+      terms = Terms {
+        week: @model.terms.week + 1,
+        customers: last_customer + 1,
+        limit: more_messages + 1,
+      }
+
+      @state.set_terms(terms)
+      @model = Model { ..@model, terms, drafts: [], finals: [] }
+    }
   }
 }
 
-// Returns the reply, or none if the request was refused.
-fn send(edit state: State, request: Str) -> Text? {
-  {
-    match protocol.parse(request.bytes) {
-      :query(query) => queries.run(state, query)
-      :change(change) => run(edit state, "ann", change, request)
-      :watch | :unwatch => panic("only a connection can watch")
-    }
-  } catch _ {
-    none
-  }
-}
-
-fn expect_campaign_agrees(edit state: State, name: Name, verdicts: [Text]) {
+fn expect_campaign_agrees(state: State, name: Name, verdicts: [Text]) {
   tally = state.tally(name)
   expect tally.matches == verdicts.count(verdict => verdict != "")
   expect tally.recipients == verdicts.count(verdict => verdict == "recipient")
   expect tally.opted_out == verdicts.count(verdict => verdict == "opted_out")
   expect tally.held_out == verdicts.count(verdict => verdict == "held_out")
-  for rival in Who.all {
-    lost = verdicts.count(verdict => verdict == "lost to {rival.name}")
-    expect tally.lost.get(Name(rival.name)) == if lost == 0 { none } else { some(lost) }
-  }
+  expect tally.lost == losses_in(verdicts)
 
   for (group, word) in [
     ("recipients", "rec"),
@@ -157,54 +234,97 @@ fn expect_campaign_agrees(edit state: State, name: Name, verdicts: [Text]) {
       if verdict.starts_with(word) { expected.add("match {name} {id} {verdict}\n") }
     }
 
-    expect send(edit state, "list {name} {group}") == expected + "ok {state.revision}\n"
+    expect ask(state, "list {name} {group}") == expected + "ok {state.revision}\n"
   }
 }
 
-fn expect_agreement(limit: Limit, steps: [Step]) {
-  var state = State.new(), model = Model { limit }
-  state.set_terms(Terms { customers: list_size, limit })
-  for step in steps {
-    was_accepted = send(edit state, request_for(state, step)) is not none
-    expect was_accepted == model.apply(step)
+fn losses_in(verdicts: [Text]) -> Map<Name, Int> {
+  var losses = Map<Name, Int>()
+  for verdict in verdicts {
+    if verdict.strip_prefix("lost to ") is some(rival) { losses.increment(Name(rival)) }
+  }
 
-    plans = model.in_order()
-    expect state.lineup().campaigns.map(each => each.name) == plans.map(plan => plan.name)
-    var messages = List.filled(list_size, 0)
-    for plan in plans {
-      verdicts = model.verdicts(plan)
-      expect_campaign_agrees(edit state, plan.name, verdicts)
-      for id, verdict in verdicts {
-        if verdict == "recipient" { messages[id] += plan.setup.when.messages }
-      }
+  losses
+}
+
+fn Trial.expect_agreement(self) {
+  plans = @model.in_order()
+  expect @state.lineup().campaigns.map(each => each.name) == plans.map(plan => plan.name)
+
+  var messages = List.filled(@model.terms.customers, 0)
+  for rank, verdicts in @model.verdicts() {
+    expect_campaign_agrees(@state, plans[rank].name, verdicts)
+    for id, verdict in verdicts {
+      if verdict == "recipient" { messages[id] += plans[rank].setup.when.messages }
     }
+  }
 
-    expect messages.all(count => count <= limit)
+  expect messages.all(count => count <= @model.terms.limit)
+}
+
+fn Trial.follow(edit self, steps: [Step]) {
+  for step in steps {
+    @take_step(step)
+    @expect_agreement()
   }
 }
 
 test "the board agrees with the model after any steps" (limit: Level, steps: List<Step>) {
-  expect_agreement(limit + 1, steps)
+  var trial = Trial(Terms { customers: 40, limit: limit + 1 }, 5)
+  trial.follow(steps)
 }
 
-// Generated lists are mostly short, so these runs make sure that the board fills up.
-test "the board agrees with the model through a busy week" {
+// Generated lists are mostly short, so these runs make sure that the board fills up. The list
+// shrinks and then grows again, which mustn't lose the opt-outs at its end.
+test "the board agrees with the model through three busy weeks" {
   var rng = random.new(each(0..12))
-  steps = List.filled_by(40, _ => random_step(edit rng))
-  expect_agreement(Limit(1 + rng.below(3)), steps)
+  var trial = Trial(Terms { customers: 40, limit: Limit(1 + rng.below(3)) }, 5)
+  trial.follow(List.filled_by(60, _ => random_step(edit rng, 5)))
+  for last_customer in [9, 44] {
+    trial.follow([:next_week(Level(rng.below(3)), Member(last_customer))])
+    trial.follow(List.filled_by(20, _ => random_step(edit rng, 5)))
+  }
 }
 
-fn random_step(edit rng: random.Rng) -> Step {
-  who = Who.all[rng.below(Who.all.size)]
-  match rng.below(10) {
-    0 => :finalize(who)
-    1 => :delete(who)
-    2 => :opt_out(Member(rng.below(list_size)))
-    else => :put(who, Setup {
-      target: Target.all[rng.below(Target.all.size)],
-      when: When.all[rng.below(When.all.size)],
-      priority: Level(rng.below(3)),
-      holds_out_half: rng.chance(0.2),
-    })
+test "the board agrees with the model when it has a hundred campaigns" {
+  limit: Limit = each(3, 60)
+  var rng = random.new(limit), trial = Trial(Terms { customers: 130, limit }, 100)
+  for who in 0..100 {
+    trial.take_step(:act(usual_owner(who), who, :put(random_setup(edit rng))))
   }
+
+  for _ in 0..4 {
+    for _ in 0..15 { trial.take_step(random_step(edit rng, 100)) }
+
+    trial.expect_agreement()
+  }
+}
+
+fn usual_owner(who: Int) -> Marketer { Marketer.all[who % 2] }
+
+fn random_setup(edit rng: random.Rng) -> Setup {
+  Setup {
+    target: Target.all[rng.below(Target.all.size)],
+    when: When.all[rng.below(When.all.size)],
+    priority: Level(rng.below(3)),
+    holds_out_half: rng.chance(0.2),
+  }
+}
+
+fn random_step(edit rng: random.Rng, names: Int) -> Step {
+  if rng.chance(0.1) { return :opt_out(Member(rng.below(45))) }
+
+  who = Who(rng.below(names))
+  marketer = usual_owner(if rng.chance(0.1) { who + 1 } else { who })
+  setup = random_setup(edit rng)
+  :act(marketer, who, match rng.below(16) {
+    0 => :finalize
+    1 => :finalize_seen(Level(rng.below(2)))
+    2 | 3 => :delete
+    4 => :aim(setup.target)
+    5 => :move(setup.when)
+    6 => :rank(setup.priority)
+    7 => :hold_out(rng.chance(0.5))
+    else => :put(setup)
+  })
 }
