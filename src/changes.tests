@@ -5,6 +5,7 @@ import ./customers { Customer, ListSize }
 import ./queries
 import ./samples
 import ./terms { Limit, Terms }
+import ./view { View }
 
 // A campaign's number. A run folds these into as many names as it wants.
 type Who = Int where 0 <= it <= 100
@@ -55,6 +56,14 @@ type Step =
 fn percent(is_half: Bool) -> campaign.Holdout {
   if is_half { 50 } else { 10 }
 }
+
+// Each list, and how its customers' verdicts begin.
+const groups: List<(Text, Text)> = [
+  ("recipients", "rec"),
+  ("opted_out", "opt"),
+  ("held_out", "held"),
+  ("lost", "lost"),
+]
 
 // ## The model
 
@@ -155,6 +164,73 @@ fn Model.reply_to(edit self, change: fn(edit Model) fails Refusal) -> Text {
   "ok {@revision}\n"
 }
 
+fn Model.board(self) -> Text {
+  plans = @in_order()
+  var lines = ""
+  for rank, verdicts in @verdicts() {
+    lines += plans[rank].line() + tally_lines(plans[rank].name, verdicts)
+  }
+
+  lines
+}
+
+fn Plan.line(self) -> Text {
+  Setup { target, when, priority, holds_out_half } = @setup
+  stage = if @fixed is none { "draft" } else { "final" }
+  settings = "days={when.days} priority={priority} holdout={percent(holds_out_half)}"
+
+  // The board has its own order.
+  conditions = target.conditions.replace("west,north", "north,west")
+  "campaign {@name} {@owner.name} {stage} {settings} {conditions}\n"
+}
+
+fn tally_lines(name: Name, verdicts: [Text]) -> Text {
+  var lines = "tally {name} matches={verdicts.count(verdict => verdict != "")}"
+  for (group, word) in groups {
+    lines.add(" {group}={verdicts.count(verdict => verdict.starts_with(word))}")
+  }
+
+  for (fewer, rival) in losses_in(verdicts).map((rival, lost) => (-lost, rival)).sorted() {
+    lines.add("\nlost {name} to {rival} {-fewer}")
+  }
+
+  lines + "\n"
+}
+
+// ## A watcher's screen
+
+// What a client can piece together from its updates, by README.md's description of them.
+data Screen {
+  view: View = View.new(),
+  order: List<Text> = [],
+  settings: Map<Text, Text> = Map(),
+  numbers: Map<Text, Text> = Map(),
+}
+
+fn Screen.catch_up(edit self, state: State) {
+  update = @view.catch_up(state) else return
+  for line in update.lines() {
+    words = line.words().list()
+    match words {
+      ["campaign", name, ..] => @settings[name] = "{line}\n"
+      ["tally", name, ..] => @numbers[name] = "{line}\n"
+      ["lost", name, ..] => @numbers[name].add("{line}\n")
+      ["deleted", name] => {
+        @order.retain(each => each != name)
+        @settings.swap_remove(name)
+        @numbers.swap_remove(name)
+      }
+      ["order", ..] => @order = words[1..].map(name => "{name}")
+      else => expect words[0] is "update" | "change" | "shift" | "end"
+    }
+  }
+}
+
+fn Screen.board(self) -> Text {
+  expect @settings.size == @order.size
+  @order.map(name => @settings[name] + @numbers[name]).join("")
+}
+
 // ## The comparison
 
 fn request_for(state: State, name: Name, action: Action) -> Text {
@@ -184,8 +260,25 @@ fn ask(state: State, request: Str) -> Text {
   queries.run(state, query)
 }
 
+// Returns a line for each recipient of each campaign, which finalizing mustn't change.
+fn mailings(state: State) -> Set<Text> {
+  var lines = Set<Text>()
+  for each in state.lineup().campaigns {
+    for line in ask(state, "list {each.name} recipients").lines() {
+      if line.starts_with("match") { lines.add(line) }
+    }
+  }
+
+  lines
+}
+
 // The real board and the model, side by side.
-data Trial { state: State, model: Model, names: Int }
+data Trial {
+  state: State,
+  model: Model,
+  names: Int,
+  screens: List<Screen> = [Screen {}, Screen {}],
+}
 
 fn Trial.new(terms: Terms, names: Int) -> Trial {
   var state = State.new()
@@ -197,8 +290,10 @@ fn Trial.take_step(edit self, step: Step) {
   match step {
     :act(marketer, who, action) => {
       name = Name("c{who % @names}")
+      before = copy @state
       reply = send(edit @state, marketer, request_for(@state, name, action))
       expect reply == @model.reply_to(model => model.act(marketer, name, action))
+      if action is :finalize | :finalize_seen(_) { expect mailings(@state) == mailings(before) }
     }
     :opt_out(id) =>
       expect send(edit @state, :bo, "optout {id}") == @model.reply_to(model => model.opt_out(id))
@@ -211,6 +306,7 @@ fn Trial.take_step(edit self, step: Step) {
 
       @state.set_terms(terms)
       @model = Model { ..@model, terms, drafts: [], finals: [] }
+      @screens = [Screen {}, Screen {}]  // A new week takes a restart, so watchers connect again.
     }
   }
 }
@@ -223,12 +319,7 @@ fn expect_campaign_agrees(state: State, name: Name, verdicts: [Text]) {
   expect tally.held_out == verdicts.count(verdict => verdict == "held_out")
   expect tally.lost == losses_in(verdicts)
 
-  for (group, word) in [
-    ("recipients", "rec"),
-    ("opted_out", "opt"),
-    ("held_out", "held"),
-    ("lost", "lost"),
-  ] {
+  for (group, word) in groups {
     var expected = ""
     for id, verdict in verdicts {
       if verdict.starts_with(word) { expected.add("match {name} {id} {verdict}\n") }
@@ -247,7 +338,7 @@ fn losses_in(verdicts: [Text]) -> Map<Name, Int> {
   losses
 }
 
-fn Trial.expect_agreement(self) {
+fn Trial.expect_agreement(edit self) {
   plans = @model.in_order()
   expect @state.lineup().campaigns.map(each => each.name) == plans.map(plan => plan.name)
 
@@ -260,6 +351,34 @@ fn Trial.expect_agreement(self) {
   }
 
   expect messages.all(count => count <= @model.terms.limit)
+  @expect_board_shown()
+  @expect_customer_explained(@model.revision % @model.terms.customers)
+}
+
+// One watcher gets an update after each change, and the other falls behind.
+fn Trial.expect_board_shown(edit self) {
+  board = @model.board()
+  terms = @model.terms
+  heading = "week {terms.week} customers={terms.customers} limit={terms.limit}"
+  expect ask(@state, "board") == "{heading}\n{board}ok {@model.revision}\n"
+
+  for at, interval in [1, 5] {
+    if @model.revision % interval != 0 { continue }
+    @screens[at].catch_up(@state)
+    expect @screens[at].board() == board
+  }
+}
+
+fn Trial.expect_customer_explained(self, id: CustomerId) {
+  plans = @model.in_order()
+  var expected = " opted_out={if @model.has_opted_out(id) { "yes" } else { "no" }}\n"
+  for rank, verdicts in @model.verdicts() {
+    if verdicts[id] != "" {
+      expected.add("match {plans[rank].name} {id} {verdicts[id]}\n")
+    }
+  }
+
+  expect ask(@state, "customer {id}").ends_with("{expected}ok {@model.revision}\n")
 }
 
 fn Trial.follow(edit self, steps: [Step]) {
