@@ -233,6 +233,34 @@ test "a marketer can insist on the numbers that they saw, even if a rival edits 
   })
 }
 
+fn recipients_of(campaign: Str) -> List<Int> {
+  lines = send("ann", "list {campaign} recipients").lines().map(line => "{line}")
+  lines.filter_map(line => line.words().get(2)?.to_int())
+}
+
+test "rivals who finalize during an edit and an opt-out share nobody, and mail no opt-out" {
+  with_server(() => {
+    create_rivals()
+    leaver = recipients_of("vip")[0]
+    for connection in ["ann-at-home", "help-desk"] { sign_in(connection, "ann") }
+    requests: List<(Text, Text)> = [
+      ("ann", "finalize spring"),
+      ("bo", "finalize vip"),
+      ("help-desk", "optout {leaver}"),
+      ("ann-at-home", "edit spring priority=70"),
+    ]
+
+    replies = simulate(only: [], () => tasks.map(requests, ((who, line)) => send(who, line)))
+    expect replies[..3].all(reply => reply.starts_with("ok "))
+    was_edited = board_lines("bo", "campaign spring").contains(" priority=70 ")
+    expect replies[3].starts_with(if was_edited { "ok " } else { "error finalized " })
+
+    mailed = recipients_of("spring") + recipients_of("vip")
+    expect Set.of(mailed).size == mailed.size and not mailed.has(leaver)
+    expect mailed.size == 162 + 17 - 1
+  })
+}
+
 test "opting out takes a customer off even a finalized campaign's list" {
   with_server(() => {
     create_rivals()
