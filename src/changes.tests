@@ -1,6 +1,7 @@
 // Compares the board with a slow model that's written from README.md's rules. The model starts from
 // nothing for every answer, and shares only the customer list and the comparison groups' draw.
 import random
+import server/saved_state
 import ./customers { Customer, ListSize }
 import ./queries
 import ./samples
@@ -287,10 +288,10 @@ fn Trial.new(terms: Terms, names: Int) -> Trial {
 }
 
 fn Trial.take_step(edit self, step: Step) {
+  before = copy @state
   match step {
     :act(marketer, who, action) => {
       name = Name("c{who % @names}")
-      before = copy @state
       reply = send(edit @state, marketer, request_for(@state, name, action))
       expect reply == @model.reply_to(model => model.act(marketer, name, action))
       if action is :finalize | :finalize_seen(_) { expect mailings(@state) == mailings(before) }
@@ -309,6 +310,11 @@ fn Trial.take_step(edit self, step: Step) {
       @screens = [Screen {}, Screen {}]  // A new week takes a restart, so watchers connect again.
     }
   }
+
+  // The store's own checks have to let every fair change through.
+  var tx = saved_state.fake_tx("", Moment.epoch())
+  saved_state.run_rules(before, @state, edit tx)
+  expect tx.broken_rule is none
 }
 
 fn expect_campaign_agrees(state: State, name: Name, verdicts: [Text]) {
