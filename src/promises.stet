@@ -153,8 +153,6 @@ pub proof fn lists_cover_the_audience(state: State, name: Name, id: CustomerId) 
   }
 
   prove state.has_sound_campaigns()
-
-  unfold state.known_customer(id)
 }
 
 // The part of a campaign's list that starts at customer `from`, and stops before `to`.

@@ -76,14 +76,12 @@ fn find_page(state: State, name: Name, group: Group, from: CustomerId, size: Siz
 
   var page = Page { rivals: lineup.rivals_of(rank) }
   for id in from..state.terms.customers {
-    invariant page.next is none and page.rivals == lineup.names_for(lineup.campaigns[rank])
     invariant if state.is_valid() { is_page_of(page, state, name, group, from, id) }
 
     customer = state.customer(id)
     proof if state.is_valid() { lists_cover_the_audience(state, name, id) }
     if not lineup.campaigns[rank].audience.matches(customer) { continue }
     outcome = lineup.place(customer)[rank]
-    prove if state.is_valid() { outcome.named(page.rivals) == state.verdict(name, id) }
     if outcome.group() != group { continue }
     if page.members.size == size { return Page { ..page, next: id } }
 

@@ -47,7 +47,6 @@ proof fn reserved_splits(state: State, name: Name, id: CustomerId) {
 
   week_lists_the_table(state)
   listed = state.week().campaigns
-  filter_sum(listed, each => each.name != name, each => each.reserved(id))
   if listed.find_where(each => each.name == name) is some(at) {
     sum_differs_at(
       listed,
@@ -69,9 +68,6 @@ proof fn one_row_changed(was: State, now: State, name: Name) {
 
   claim now.has_one_order(), now.has_sound_campaigns(), now.has_room_for_rosters()
 
-  prove was.has_one_order() and was.has_sound_campaigns() and was.has_room_for_rosters()
-  prove now.has_one_order()
-
   others_keep_their_order(was, now, name)
   prove every id in 0..now.terms.customers { now.week().reserved(id) <= now.terms.limit } by {
     reserved_splits(was, name, id)
@@ -91,7 +87,6 @@ pub proof fn fixed_lists_fit(state: State, draft: Campaign, finalized: Campaign)
 
   claim state.may_put(finalized)
 
-  prove state.has_room_for_rosters()
   prove every id in 0..state.terms.customers {
     finalized.roster is some(fixed)
       and fixed.outcomes.get(id) is some(outcome)
@@ -100,11 +95,6 @@ pub proof fn fixed_lists_fit(state: State, draft: Campaign, finalized: Campaign)
       and state.week().reserved(id) + finalized.reserved(id) <= state.terms.limit
   } by {
     prove state.everyone()[id] == state.known_customer(id)
-    unfold state.known_customer(id)
-    prove state.everyone()[id].id == id
-    if finalized.roster is some(kept) {
-      prove state.week().may_fix(draft, state.everyone()[id], kept.outcomes[id])
-    }
   }
 }
 
@@ -140,12 +130,7 @@ proof fn outsider_is_placed_without(state: State, changed: Name, found: Campaign
 
   week_lists_the_table(state)
   if state.campaigns.row(changed) is some(bystander) {
-    prove bystander.has_true_roster(state.terms.customers)
-    prove not bystander.audience.matches(customers.make_up(id)) by {
-      unfold state.known_customer(id)
-    }
-
-    prove week.verdict_after([], state.terms.limit, bystander, customer) is :unmatched
+    prove not bystander.audience.matches(customers.make_up(id))
   }
 
   week.bystander_is_ignored(state.week(), changed, found, customer)
@@ -156,8 +141,6 @@ proof fn unaffected_stay(was: State, now: State, changed: Name, name: Name, id: 
   require not is_affected(was, now, changed, was.known_customer(id))
 
   claim now.verdict(name, id) == was.verdict(name, id)
-
-  prove now.known_customer(id) == was.known_customer(id)
 
   others_keep_their_order(was, now, changed)
   if (was.campaigns.row(name) else now.campaigns.row(name)) is some(found) {
@@ -223,7 +206,6 @@ proof fn edit_keeps_valid(was: State, now: State, changed: Name, affected: [Cust
   prove was.has_one_order() and was.has_sound_campaigns() and was.has_true_tallies()
 
   one_row_changed(was, now, changed)
-  prove now.everyone() == was.everyone()
   prove every name: Name {
     every heading: Heading {
       now.saved_count(name, heading) == now.recount(name, heading, now.everyone())

@@ -10,8 +10,6 @@ pub proof fn verdict_at_rank(week: Week, rank: Int, customer: Customer) {
   claim week.verdict(campaign, customer) == verdict_after(earlier, week.limit, campaign, customer)
 
   filter_all(week.campaigns[..rank], rival => rival.picks_before(campaign))
-  filter_none(week.campaigns[rank..], rival => rival.picks_before(campaign))
-  filter_join(week.campaigns[..rank], week.campaigns[rank..], rival => rival.picks_before(campaign))
   prove identical(
     week.campaigns.filter(rival => rival.picks_before(campaign)),
     week.campaigns[..rank],
