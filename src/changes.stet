@@ -13,7 +13,15 @@ import ./week
 pub fn run(edit state: State, marketer: Name, change: Change, request: Str) -> Text {
   claim if succeeds and (old state).is_valid() { state.is_valid() and state.may_follow(old state) }
 
-  // **Opting out.** `optout` opts out the customer that it names. No command affects anyone else's.
+  // No command can get round `may_follow` by starting a new week.
+  claim state.terms == (old state).terms
+
+  // **Revisions.** Whatever changes, the revision does too. Watchers and `finalize` rely on that.
+  claim if succeeds {
+    identical(state, old state) or state.revision == (old state).revision + 1
+  }
+
+  // **Opting out.** `optout` opts out the customer that it names, and nothing else sets a flag.
   claim if succeeds {
     every id: CustomerId {
       state.known_customer(id).has_opted_out

@@ -160,8 +160,6 @@ pub spec fn State.listed(self, name: Name, group: Group, from: Int, to: Int) -> 
   range_list(from, to).filter(id => @verdict(name, id).is_in(group))
 }
 
-pub spec fn State.saved_tally(self, name: Name) -> Tally? { @tallies.row(name) }
-
 // **The sum.** Every campaign has a tally, which has the size of each of its four lists.
 pub proof fn tallies_agree_with_lists(state: State, name: Name, group: Group) {
   require state.is_valid(), state.saved_campaign(name) is not none

@@ -191,6 +191,8 @@ pub fn State.lineup(self) -> Lineup {
   lineup
 }
 
+pub spec fn State.saved_tally(self, name: Name) -> Tally? { @tallies.row(name) }
+
 pub spec fn State.saved_count(self, name: Name, heading: Heading) -> Int {
   if @tallies.row(name) is some(saved) { saved.under(heading) } else { 0 }
 }
