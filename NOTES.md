@@ -24,6 +24,7 @@
 - The comparison group is drawn by week and campaign name, so deleting a campaign and creating it again gives the same group.
 - A finalized campaign's losses name its rivals as they were then, even if one is later deleted.
 - Finalizing changes nobody's recipients. But the campaign then picks earlier, so another draft's losses may be listed under a different rival.
+- If a later week has a shorter list, the opt-outs of those who are left off it still apply when it grows again.
 - About 4% of the made-up customers have opted out from the start.
 - Each page of a list is from the revision that it names, so a draft's list is only whole if those agree.
 - A watcher who falls behind gets one update for all that they missed, which names at most the latest 100 changes.

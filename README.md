@@ -73,17 +73,31 @@ A change is confirmed once it's on disk, and one that alters nothing gets `ok RE
 **An update** runs from `update REV` to `end`, and never comes in the middle of a reply. The first has every campaign, and later ones have only what differs. A `tally` line and the `lost` lines under it replace all of that campaign's numbers, and `shift` is the change in its recipients. `change` says who did what, `deleted NAME` that a campaign has gone, and `order` who picks first.
 
 ## What's proved
-These are about the functions that place one customer, count outcomes and apply an edit's choices.
-- A customer who has opted out is never a recipient, even of a finalized campaign.
-- Drafts never take a customer past the weekly limit, provided that the finalized campaigns are within it. A draft's recipients would still be within it if the draft were finalized.
-- Every tally's matches equal its recipients, opt-outs, comparison group and losses to each rival. Counting a batch of customers puts each under the right heading, once.
-- Finalizing records just the outcomes that the draft had. Whatever the other campaigns are, its recipients are then the recorded ones who haven't opted out.
-- A draft gets every matching customer who hasn't opted out, isn't held out and has room. The rival that it loses one to picked earlier, and does mail them.
+These hold of the saved board after any sequence of commands and new weeks. A command that's added later has to keep them too (src/promises.stet).
+- No customer gets more messages than the weekly limit, from drafts and finalized campaigns together.
+- A customer who has opted out is never a recipient, even of a finalized campaign, and no change undoes an opt-out.
+- Each customer in a campaign's audience is on just one of its four lists, and nobody else is.
+- Every saved number equals a full recount, including the losses to each rival. So a tally has the sizes of those four lists, which add up to its matches.
+- During its week a finalized campaign is never changed or removed, and a customer only moves between its lists by opting out.
+- A campaign never mails its own comparison group, and no edit draws the group again.
+
+These hold of today's commands, once a request has been parsed:
+- Campaigns pick in the order that "Who gets a customer" gives, ties included. A draft gets every matching customer who hasn't opted out, isn't held out and has room.
+- The rival that a draft loses a customer to does mail them, and is the one whose messages first left too little room. A finalized campaign keeps the rivals that it named as a draft.
+- `optout` is accepted for anyone on the list, and opts out just that customer.
+- `finalize` fixes the campaign's four lists just as they stood.
+- A page of `list` has just the group's customers from FROM to where the next page starts, each with the right reason.
+- No command changes another marketer's campaign's settings, and any that changes something raises the revision by one.
 - A draft's comparison group doesn't depend on its rivals. Of the customers who match, only a new percentage changes who's held out: a higher one only adds to the group, and a lower one only removes.
 
-**Checked on every change,** which is refused if it breaks one: the finalized campaigns together are within the limit, an opt-out is never removed, and during its week a finalized campaign is never changed and its count only falls by opt-outs.
+**Where the proofs stop.** They start from an empty board, and nothing recounts one that's loaded from disk. So a release has to keep the same made-up customers, matching and comparison groups, which tests check by samples. They take the store's word for its tables, and for discarding a refused change. They don't rule out a panic, and they end at the values that a reply is written from.
 
-**Only tested:** matching conditions, the order of picks, which earlier rival is named, the size of a comparison group, that the saved tallies equal a full recount (against a plain model), the protocol, sign-in and ownership, updates, simultaneous edits, and surviving crashes and disk faults.
+**Checked on every change** as well, which is refused if it breaks one: the finalized campaigns together are within the limit, an opt-out is never removed, a week starts with no campaigns, and during its week a finalized campaign is never changed and its count only falls by opt-outs.
+
+**Only tested:**
+- Against a plain model, with two owners, several weeks and up to 100 campaigns: which changes to a campaign are accepted, that they set what was asked, that finalizing changes no rival's recipients, the text of replies, and that a watcher's updates add up to the board.
+- By examples: parsing, matching conditions, the size of a comparison group, and sign-in.
+- By simulation: simultaneous changes, and surviving crashes and disk faults. test/load.py runs the built server at its largest size.
 
 ## Speed
 An edit reassigns only the customers who match the campaign's old or new audience, and the server does nothing else meanwhile. With 100,000 customers and 20 campaigns, an edit that affects everyone took 0.05 s. With 1,000,000 and 100 it took 2.5 s, finalizing took up to 4 s, and the server used 230 MB with all of them finalized.
