@@ -8,6 +8,7 @@ import socket
 import subprocess
 import threading
 import time
+from concurrent.futures import ThreadPoolExecutor
 
 CUSTOMERS = 1_000_000
 CAMPAIGNS = 100
@@ -103,6 +104,20 @@ def fill_board():
         share.join()
 
 
+def check_long_read_blocks_nobody(ann):
+    """Bo asks for an empty list, which means placing every customer, and Ann carries on."""
+    bo = Client("bo")
+    answered = 0
+    with ThreadPoolExecutor() as pool:
+        listing = pool.submit(bo.ask, "list all lost")
+        time.sleep(0.02)  # This lets Bo's request begin first.
+        while not listing.done():
+            ann.ask("customer 0")
+            answered += 1
+    assert len(listing.result()) == 1, "the list wasn't empty"
+    assert answered >= 10, f"Ann only got {answered} replies while Bo's list was worked out"
+
+
 def check_week():
     """Returns the board as it was left."""
     watchers = [Client("bo") for _ in range(WATCHERS)]
@@ -115,6 +130,7 @@ def check_week():
     ann.ask("create extra everyone", "error board_full")
     ann.timed("edit c0 priority=99")
     ann.timed("edit all priority=12")
+    check_long_read_blocks_nobody(ann)
     ann.timed("finalize all")
 
     recipients = ann.members("all", "recipients")
