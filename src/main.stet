@@ -10,12 +10,18 @@ import server/config
 import server/listener
 import server/rules
 import server/saved_state
+import ./changes
 import ./customers { ListSize }
 import ./names { Name }
+import ./queries
 import ./refusal { Refusal }
 import ./state { database }
 import ./talk
 import ./terms { Limit, Terms }
+
+// Going through the customers can take seconds, and mustn't keep the other marketers waiting. A
+// query is run aside, and the store pauses a change regularly.
+claim never uses customers.make_up except [queries.run_aside, changes.run]
 
 data Options is cli.Cli {
   listen: net.Address,  // where marketers connect

@@ -1,4 +1,5 @@
 // The commands that only read.
+import cores
 import ./customers { CustomerId }
 import ./names { Name }
 import ./outcome { Group, Outcome }
@@ -8,6 +9,11 @@ import ./replies
 import ./state { lists_cover_the_audience, State }
 
 const page_size = 1_000
+
+// Runs the query on a helper thread, so that other requests carry on meanwhile.
+pub fn run_aside(state: Frozen<State>, query: Query) -> Text {
+  cores.compute(() => run(state, query)) else fail Refusal.interrupted
+}
 
 // Returns the reply.
 pub fn run(state: State, query: Query) -> Text {

@@ -24,6 +24,7 @@ pub table Refusal  | explanation: Literal {
   finalized        | "a finalized campaign can't change"
   stale            | "the board has changed since that revision"
   bad_group        | "the lists are recipients, opted_out, held_out and lost"
+  interrupted      | "the server is stopping, so try again later"
 }
 
 pub fn Refusal.reply(self) -> Text { "error {@name} {@explanation}\n" }
