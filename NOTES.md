@@ -29,3 +29,4 @@
 - Each page of a list is from the revision that it names, so a draft's list is only whole if those agree.
 - A watcher who falls behind gets one update for all that they missed, which names at most the latest 100 changes.
 - A failed sign-in, a line that's too long or a word that isn't a command closes the connection. A blank line after sign-in is ignored, and a marketer who has signed in may stay silent for any time.
+- A read that a shutdown cuts short gets `error interrupted`.

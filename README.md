@@ -100,4 +100,6 @@ These hold of today's commands, once a request has been parsed:
 - By simulation: simultaneous changes, and surviving crashes and disk faults. test/load.py runs the built server at its largest size.
 
 ## Speed
-An edit reassigns only the customers who match the campaign's old or new audience, and the server does nothing else meanwhile. With 100,000 customers and 20 campaigns, an edit that affects everyone took 0.05 s. With 1,000,000 and 100 it took 2.5 s, finalizing took up to 4 s, and the server used 230 MB with all of them finalized.
+An edit reassigns only the customers who match the campaign's old or new audience. Other changes, opt-outs included, wait their turn behind it. Reads and updates carry on meanwhile, and a long read holds up nobody else.
+
+With 100,000 customers and 20 campaigns, an edit that affects everyone took 0.05 s. With 1,000,000 and 100 campaigns that all match everyone, it took 2.5 to 4.5 s, finalizing took up to 6 s, and a page of a list up to 1.6 s. The server used 230 MB with all of them finalized.

@@ -84,6 +84,13 @@ test "a blank line is ignored, and one that's too long closes the connection" {
   })
 }
 
+test "reads and changes that are sent together are answered in order" {
+  with_server(() => {
+    expect send("ann", "count everyone\noptout 7\nboard\noptout 8")
+      == "ok 200\nok 1\nweek 1 customers=200 limit=1\nok 1\nok 2"
+  })
+}
+
 test "an audience can be sized up without a campaign" {
   with_server(() => {
     expect send("ann", "count everyone") == "ok 200"

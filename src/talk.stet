@@ -84,7 +84,7 @@ fn sign_in(socket: net.Conn, line: [u8], tokens: config.Tokens) -> Name {
 
 fn respond(marketer: Name, line: [u8], edit view: View?) -> Text {
   match protocol.parse(line) {
-    :query(query) => queries.run(database.state(), query)
+    :query(query) => queries.run_aside(database.state(), query)
     :change(change) => {
       database.change(rules.no_caller(), (state, _) => {
         changes.run(edit state, marketer, change, line.utf8_lossy())
