@@ -3,6 +3,8 @@ import tasks
 import server/scenarios {
   checkpoint, power_loss, send_sigterm, set_disk_fault, start, wait, write_bytes,
 }
+import ./campaign { Campaign, Roster }
+import ./samples { draft }
 
 with scenarios
 
@@ -363,6 +365,38 @@ test "the limit can only change along with the week" {
     sign_in("later", "ann")
     expect send("later", "board") == "week 2 customers=200 limit=2\nok 4"
     expect send("later", "optout 7") == "ok 4 unchanged"
+  })
+}
+
+// Saves a board as a release would have that put every customer in the gold tier.
+fn earlier_release() {
+  roster = Roster { finalized_at: 0, outcomes: List.filled(200, :held_out), rivals: [] }
+  vip = Campaign { ..draft("vip", 1, who: "tier=gold"), roster: Frozen.of(roster) }
+  with saved_state.Store = database.open_in("data", saved_state.Options {}) {
+    database.change(rules.no_caller(), (state, _) => {
+      state.set_terms(Terms { customers: 200 })
+      state.put_campaign(vip)
+      state.opt_out(7)
+    })
+  }
+}
+
+fn either_release() -> u8 {
+  if not Env.args().is_empty() { return main() }
+  earlier_release() catch _ { return 1 }
+  0
+}
+
+test "a board that was saved under other rules isn't served, but a new week can follow it" {
+  scenarios.run(either_release, autostart: false, settings: [tokens], () => {
+    since = checkpoint()
+    start([])
+    start(["--listen", "127.0.0.1:8090"])
+    expect since.exit_codes() == [0, 4]
+
+    start(["--listen", "127.0.0.1:8090", "--week", "2"])
+    sign_in("ann", "ann")
+    expect send("ann", "optout 7") == "ok 2 unchanged"
   })
 }
 
