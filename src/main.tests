@@ -3,8 +3,9 @@ import tasks
 import server/scenarios {
   checkpoint, power_loss, send_sigterm, set_disk_fault, start, wait, write_bytes,
 }
-import ./campaign { Campaign, Roster }
-import ./samples { draft }
+import ./campaign { Campaign }
+import ./lineup { Lineup }
+import ./samples { draft, first_customers }
 
 with scenarios
 
@@ -368,27 +369,42 @@ test "the limit can only change along with the week" {
   })
 }
 
-// Saves a board as a release would have that put every customer in the gold tier.
-fn earlier_release() {
-  roster = Roster { finalized_at: 0, outcomes: List.filled(200, :held_out), rivals: [] }
-  vip = Campaign { ..draft("vip", 1, who: "tier=gold"), roster: Frozen.of(roster) }
+// A rule that an earlier release had differently.
+type OldRule = wider_match | narrower_match | other_draw
+
+// Finalizes a campaign for the gold tier, as a release with that rule would have.
+fn finalized_under(rule: OldRule) -> Campaign {
+  vip = draft("vip", 1, who: "tier=gold")
+  as_it_was = match rule {
+    :wider_match => draft("vip", 1, who: "spend=900..")
+    :narrower_match => draft("vip", 1, who: "spend=1500..")
+    :other_draw => Campaign { ..vip, holdout_seed: 0 }
+  }
+
+  roster = Lineup(3, [as_it_was]).roster_for(0, first_customers(200), 0)
+  Campaign { ..vip, roster: Frozen.of(roster) }
+}
+
+// Without arguments, this saves a board as the earlier release. With them, it's today's server.
+fn either_release(rule: OldRule) -> u8 {
+  if not Env.args().is_empty() { return main() }
+  save_board(finalized_under(rule)) catch _ { return 1 }
+  0
+}
+
+fn save_board(finalized: Campaign) {
   with saved_state.Store = database.open_in("data", saved_state.Options {}) {
     database.change(rules.no_caller(), (state, _) => {
       state.set_terms(Terms { customers: 200 })
-      state.put_campaign(vip)
+      state.put_campaign(finalized)
       state.opt_out(7)
     })
   }
 }
 
-fn either_release() -> u8 {
-  if not Env.args().is_empty() { return main() }
-  earlier_release() catch _ { return 1 }
-  0
-}
-
 test "a board that was saved under other rules isn't served, but a new week can follow it" {
-  scenarios.run(either_release, autostart: false, settings: [tokens], () => {
+  rule = each(OldRule.all)
+  scenarios.run(() => either_release(rule), autostart: false, settings: [tokens], () => {
     since = checkpoint()
     start([])
     start(["--listen", "127.0.0.1:8090"])
