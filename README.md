@@ -15,6 +15,8 @@ TOKENS lists the marketers. Give each a random token of 16 bytes or more. The co
 
 The last three are remembered. Once a week has campaigns, its limit and list can't change.
 
+The server recounts the saved board as it starts, and exits with 4 if they disagree. That happens if a new release has other customers or rules, so finish the week with the old release, or give a later `--week`.
+
 Connect with any client that sends lines, such as nc. Ann sends the lines marked `>`, and then Bo, on another connection, creates a rival:
 
     > login ann-secret-0123456789
@@ -90,9 +92,11 @@ These hold of today's commands, once a request has been parsed:
 - No command changes another marketer's campaign's settings, and any that changes something raises the revision by one.
 - A draft's comparison group doesn't depend on its rivals. Of the customers who match, only a new percentage changes who's held out: a higher one only adds to the group, and a lower one only removes.
 
-**Where the proofs stop.** They start from an empty board, and nothing recounts one that's loaded from disk. So a release has to keep the same made-up customers, matching and comparison groups, which tests check by samples. They take the store's word for its tables, and for discarding a refused change. They don't rule out a panic, and they end at the values that a reply is written from.
+**Where the proofs stop.** They start from an empty board, so they don't cover one that a release with other rules saved. They take the store's word for its tables, and for discarding a refused change. They don't rule out a panic, and they end at the values that a reply is written from.
 
 **Checked on every change** as well, which is refused if it breaks one: the finalized campaigns together are within the limit, an opt-out is never removed, a week starts with no campaigns, and during its week a finalized campaign is never changed and its count only falls by opt-outs.
+
+**Checked at every start:** the saved numbers equal a full recount, and each finalized campaign's lists have just the customers who match it, with none of its comparison group among the recipients. It's proved that this never turns away a board that this release saved. That it notices a wrong one is only tested.
 
 **Only tested:**
 - Against a plain model, with two owners, several weeks and up to 100 campaigns: which changes to a campaign are accepted, that they set what was asked, that finalizing changes no rival's recipients, the text of replies, and that a watcher's updates add up to the board.
@@ -102,4 +106,4 @@ These hold of today's commands, once a request has been parsed:
 ## Speed
 An edit reassigns only the customers who match the campaign's old or new audience. Other changes, opt-outs included, wait their turn behind it. Reads and updates carry on meanwhile, and a long read holds up nobody else.
 
-With 100,000 customers and 20 campaigns, an edit that affects everyone took 0.05 s. With 1,000,000 and 100 campaigns that all match everyone, it took 2.5 to 4.5 s, finalizing took up to 6 s, and a page of a list up to 1.6 s. The server used 230 MB with all of them finalized.
+With 100,000 customers and 20 campaigns, an edit that affects everyone took 0.05 s. With 1,000,000 and 100 campaigns that all match everyone, it took 2.5 to 4.5 s, finalizing took up to 6 s, a page of a list up to 1.6 s, and starting up to 2.5 s. The server used 230 MB with all of them finalized.

@@ -357,6 +357,7 @@ fn Trial.expect_agreement(edit self) {
   }
 
   expect messages.all(count => count <= @model.terms.limit)
+  expect @state.passes_audit()
   @expect_board_shown()
   @expect_customer_explained(@model.revision % @model.terms.customers)
 }

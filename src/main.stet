@@ -20,8 +20,9 @@ import ./talk
 import ./terms { Limit, Terms }
 
 // Going through the customers can take seconds, and mustn't keep the other marketers waiting. A
-// query is run aside, and the store pauses a change regularly.
-claim never uses customers.make_up except [queries.run_aside, changes.run]
+// query is run aside, the store pauses a change regularly, and the audit is over before anyone
+// connects.
+claim never uses customers.make_up except [queries.run_aside, changes.run, audit_board]
 
 data Options is cli.Cli {
   listen: net.Address,  // where marketers connect
@@ -46,6 +47,14 @@ fn apply_terms(options: Options) {
   }
 }
 
+fn audit_board() {
+  if database.state().passes_audit() { return }
+  fail config.exit_error(
+    4,
+    "the saved board doesn't agree with a recount, so run the release that saved it, or a later --week",
+  )
+}
+
 fn read_tokens() -> config.Tokens {
   tokens = config.tokens_from_env("TOKENS")
   if tokens.names().any(name => Name.of(name) is none) {
@@ -67,8 +76,8 @@ fn run_listener(address: net.Address, tokens: config.Tokens) {
   if not has_listened { tasks.quit(1) }
 }
 
-// The exit code is 2 for a bad setting, 3 if the data is in use, 4 if it's damaged, and 1 for any
-// other failure.
+// The exit code is 2 for a bad setting, 3 if the data is in use, 4 if it's damaged or fails its
+// audit, and 1 for any other failure.
 fn main() {
   system.private_file_modes()
   options = cli.read<Options>("board")
@@ -76,6 +85,7 @@ fn main() {
   folder: Path = options.data?.path() else "data"
   with saved_state.Store = database.open_in(folder, saved_state.Options {}) {
     apply_terms(options)
+    audit_board()
     database.upkeep().run(() => run_listener(options.listen, tokens))
   }
 }

@@ -13,7 +13,7 @@ import ./tally { Direction, Tally }
 import ./terms { Terms }
 import ./week { Week }
 
-part promises, proofs/state
+part audit, promises, proofs/state
 
 const max_history = 100
 

@@ -46,3 +46,22 @@ test "a new week has no campaigns, and keeps the opt-outs" {
     expect state.set_terms(Terms { week: 1 }) fails :week_over
   })
 }
+
+test "the audit notices a draft whose numbers were worked out by another rule" {
+  var state = State.new()
+  state.set_terms(Terms { customers: 200, limit: 1 })
+  vip = Campaign { ..draft("vip", 2, who: "tier=gold"), created_at: 1 }
+  state.put_campaign(draft("spring", 1))
+  state.put_campaign(vip)
+  expect state.passes_audit()
+
+  state.campaigns.put(
+    "vip",
+    each(
+      Campaign { ..vip, audience: draft("vip", 2, who: "spend=900..").audience },
+      Campaign { ..vip, holdout_seed: 0 },
+      Campaign { ..vip, priority: 0 },
+    ),
+  )
+  expect not state.passes_audit()
+}

@@ -37,6 +37,25 @@ pub spec fn Tally.size_of(self, group: Group) -> Int {
   }
 }
 
+pub fn Tally.has_same_numbers(self, other: Tally) -> Bool {
+  claim result == every heading: Heading { @under(heading) == other.under(heading) }
+
+  proof if every heading: Heading { @under(heading) == other.under(heading) } {
+    prove @under(:matches) == other.under(:matches)
+    prove @under(:recipients) == other.under(:recipients)
+    prove @under(:opted_out) == other.under(:opted_out)
+    prove @under(:held_out) == other.under(:held_out)
+    prove every rival: Name { @under(:lost_to(rival)) == other.under(:lost_to(rival)) }
+  }
+
+  @matches == other.matches
+    and @recipients == other.recipients
+    and @opted_out == other.opted_out
+    and @held_out == other.held_out
+    and @lost.all((rival, count) => count == (other.lost.get(rival) else 0))
+    and other.lost.all((rival, count) => count == (@lost.get(rival) else 0))
+}
+
 // Whether some customers are being put into a tally, or taken out of it.
 pub table Direction | sign: Int {
   add               | 1
