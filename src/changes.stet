@@ -1,6 +1,6 @@
 // The commands that change the board. Each edits a draft of the State, which is discarded if the
 // command is refused.
-import ./campaign { Campaign }
+import ./campaign { Campaign, Holdout }
 import ./choices { Choices }
 import ./customers { CustomerId }
 import ./names { Name }
@@ -26,6 +26,19 @@ pub fn run(edit state: State, marketer: Name, change: Change, request: Str) -> T
     every id: CustomerId {
       state.known_customer(id).has_opted_out
         == ((old state).known_customer(id).has_opted_out or change == :opt_out(id))
+    }
+  }
+
+  // **Opting out.** It's never refused for anyone on the list, whoever asks.
+  claim if change is :opt_out(id) and id < state.terms.customers { succeeds }
+
+  // **The comparison group.** It only changes when an edit gives that campaign a new percentage.
+  claim if succeeds and (old state).is_valid() {
+    every name: Name {
+      if (old state).saved_campaign(name) is some(was) and state.saved_campaign(name) is some(now) {
+        now.holdout_seed == was.holdout_seed
+          and now.holdout == (holdout_asked_for(change, name) else was.holdout)
+      }
     }
   }
 
@@ -56,6 +69,10 @@ pub fn run(edit state: State, marketer: Name, change: Change, request: Str) -> T
   if state.revision == revision_before { return "ok {state.revision} unchanged\n" }
   state.add_to_history("{marketer} {request.words().list().join(" ")}")
   "ok {state.revision}\n"
+}
+
+spec fn holdout_asked_for(change: Change, name: Name) -> Holdout? {
+  if change is :revise(edited, choices) and edited == name { choices.holdout } else { none }
 }
 
 fn create(edit state: State, owner: Name, name: Name, choices: Choices) {
