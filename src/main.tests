@@ -49,6 +49,25 @@ test "a change that can't be saved isn't confirmed" {
   })
 }
 
+test "nobody is told of an opt-out before it's on disk, even by `unchanged`" {
+  with_server(() => {
+    sign_in("screen", "ann")
+    _ = send("screen", "watch")
+    set_disk_fault(:slow(5s))
+    for marketer in ["ann", "bo"] {
+      expect write_bytes(marketer, "optout 7\n", 500ms).bytes().is_empty()
+    }
+
+    expect receive("screen") == ""
+    expect send("screen", "customer 7").ends_with("opted_out=no\nok 0")
+
+    wait(20s)
+    expect receive("ann") == "ok 1"
+    expect receive("bo") == "ok 1 unchanged"
+    expect receive("screen") == "update 1\nchange 1 ann optout 7\nend"
+  })
+}
+
 test "a line that isn't a command closes the connection, and later lines aren't run" {
   with_server(() => {
     reply = write_bytes("bo", "EHLO\noptout 7\n", 1s)
