@@ -101,7 +101,7 @@ These hold of today's commands, once a request has been parsed:
 **Only tested:**
 - Against a plain model, with two owners, several weeks and up to 100 campaigns: which changes to a campaign are accepted, that they set what was asked, that finalizing changes no rival's recipients, the text of replies, and that a watcher's updates add up to the board.
 - By examples: parsing, matching conditions, the size of a comparison group, and sign-in.
-- By simulation: simultaneous changes, and surviving crashes and disk faults. test/load.py runs the built server at its largest size.
+- By simulation: simultaneous changes, and surviving crashes and disk faults. test/load.py runs the built server at its largest size, and sees that a long read holds up nobody else.
 
 ## Speed
 An edit reassigns only the customers who match the campaign's old or new audience. Other changes, opt-outs included, wait their turn behind it. Reads and updates carry on meanwhile, and a long read holds up nobody else.
