@@ -1,7 +1,7 @@
 // These tests run the real main on a simulated network, disk and clock.
 import tasks
 import server/scenarios {
-  checkpoint, power_loss, send_sigterm, set_disk_fault, start, wait, write_bytes,
+  checkpoint, close, power_loss, send_sigterm, set_disk_fault, start, wait, write_bytes,
 }
 import ./campaign { Campaign }
 import ./lineup { Lineup }
@@ -12,12 +12,28 @@ with scenarios
 const tokens = "TOKENS=ann:token-of-ann-0123456789,bo:token-of-bo-0123456789"
 
 // Runs `scenario` with a connection named ann and one named bo, each signed in as that marketer.
-fn with_server(scenario: fn()) {
-  settings = [tokens, "--listen", "127.0.0.1:8090", "--customers", "200", "--limit", "1"]
-  scenarios.run(main, settings: settings, () => {
-    for marketer in ["ann", "bo"] { sign_in(marketer, marketer) }
+fn with_flags(flags: Str, scenario: fn()) {
+  scenarios.run(main, autostart: false, settings: [tokens], () => {
+    start_and_sign_in(flags)
     scenario()
   })
+}
+
+fn with_server(scenario: fn()) { with_flags("--customers 200 --limit 1", scenario) }
+
+fn start_and_sign_in(flags: Str) {
+  start("--listen 127.0.0.1:8090 {flags}".words().map(word => "{word}"))
+  for marketer in ["ann", "bo"] { sign_in(marketer, marketer) }
+}
+
+fn stop() {
+  for marketer in ["ann", "bo"] { close(marketer) }
+  send_sigterm()
+}
+
+fn restart(flags: Str) {
+  stop()
+  start_and_sign_in(flags)
 }
 
 fn sign_in(connection: Str, marketer: Str) {
@@ -385,6 +401,31 @@ test "the limit can only change along with the week" {
     sign_in("later", "ann")
     expect send("later", "board") == "week 2 customers=200 limit=2\nok 4"
     expect send("later", "optout 7") == "ok 4 unchanged"
+  })
+}
+
+test "a customer who opts out while the list is shorter isn't mailed when it grows again" {
+  with_flags("--customers 1000", () => {
+    restart("--week 2 --customers 500")
+    for (request, reply) in [
+      ("create news everyone", "ok 1"),
+      ("optout 700", "ok 2"),
+      ("optout 700", "ok 2 unchanged"),
+      ("optout 705", "ok 2 unchanged"),  // They opted out from the start.
+      ("optout 999999", "ok 3"),
+      ("optout 1000000", "error no_customer no customer has that number"),
+      ("customer 700", "error no_customer no customer has that number"),
+    ] {
+      expect send("ann", request) == reply
+      expect board_lines("ann", "tally")
+        == "tally news matches=500 recipients=433 opted_out=19 held_out=48 lost=0"
+    }
+
+    restart("--week 3 --customers 1000")
+    expect send("ann", "create news everyone") == "ok 4"
+    expect board_lines("ann", "tally")
+      == "tally news matches=1000 recipients=864 opted_out=41 held_out=95 lost=0"
+    expect send("ann", "customer 700").ends_with(" opted_out=yes\nmatch news 700 opted_out\nok 4")
   })
 }
 
