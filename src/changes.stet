@@ -29,8 +29,8 @@ pub fn run(edit state: State, marketer: Name, change: Change, request: Str) -> T
     }
   }
 
-  // **Opting out.** It's never refused for anyone on the list, whoever asks.
-  claim if change is :opt_out(id) and id < state.terms.customers { succeeds }
+  // **Opting out.** It's never refused for anyone who could be on a list, whoever asks.
+  claim if change is :opt_out(_) { succeeds }
 
   // **The comparison group.** It only changes when an edit gives that campaign a new percentage.
   claim if succeeds and (old state).is_valid() {

@@ -152,7 +152,6 @@ fn Model.act(edit self, marketer: Marketer, name: Name, action: Action) {
 }
 
 fn Model.opt_out(edit self, id: Member) {
-  if id >= @terms.customers { fail Refusal.no_customer }
   if not @has_opted_out(id) { @opted_out.push(id) }
 }
 
