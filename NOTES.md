@@ -4,14 +4,13 @@
 - **Is there a daily limit too?** SPEC.md only gives a weekly one, so two campaigns may reach a customer on the same day. Days matter in two ways: each sending day is one message against the weekly limit, and the earlier day wins a tie in priority.
 - **Is the comparison group chosen before or after rivals take their share?** Before, since that's what keeps it stable. So it has to be compared with the campaign's recipients and lost customers together, and not with the recipients alone.
 - **May a finalized campaign gain recipients, or be reopened?** Neither, since its list may already have gone to whoever sends the mail. So if a rival takes its audience just before a `finalize` that has no REV, and is then deleted, those customers stay lost for the week. The alternative is to require REV, or to allow reopening.
-- **May someone who has been left off this week's list opt out?** No, `optout` gets `no_customer`. So a customer who was mailed last week, and asks to leave while the list is shorter, is mailed again once it grows, unless someone repeats the request. The alternative is to accept any number below 1,000,000, typos included, or never to let the list shrink.
 - **Should a past week's lists be kept?** A later `--week` clears them for good, even if the number was a typo or that start then fails. So the recipients and the comparison group have to be copied out first, to measure the effect. The alternative is to keep finalized campaigns readable.
 - **Is it live enough at the largest size?** There, one edit can take several seconds, and every later change waits, even an opt-out. Ten such edits at once kept one waiting for 43 s. The alternative is a smaller largest list, or keeping each campaign's recipients in memory.
 - **Will marketers connect across a network?** Tokens and customers' details travel unencrypted, so that takes a tunnel. The alternative is TLS, which needs a certificate and rules out plain nc.
 
 ## Rules that must always hold
 1. No customer gets more messages in the week than the limit.
-2. Nobody who has opted out is a recipient, even of a finalized campaign, and an opt-out is never forgotten.
+2. An opt-out is never refused for anyone who could be on a list, and is never forgotten. They're never a recipient afterwards, in any week, even of a finalized campaign.
 3. A campaign's matches equal its recipients plus its listed exclusions, exactly.
 4. Once I finalize my campaign, nobody's edit takes a recipient from it.
 5. My comparison group never gets my mailing, and no edit moves a customer between the group and the recipients, unless I change its percentage.
@@ -28,7 +27,7 @@
 - The comparison group is drawn by week and campaign name, so deleting a campaign and creating it again gives the same group.
 - A finalized campaign's losses name its rivals as they were then, even if one is later edited or deleted, or its name is used again.
 - Finalizing changes nobody's recipients. But the campaign then picks earlier, so another draft's losses may be listed under a different rival.
-- If a later week has a shorter list, the opt-outs of those who are left off it still apply when it grows again.
+- An opt-out for someone who's off this week's list is a change like any other, but it moves no tally, and `customer` still gives `no_customer` for them.
 - About 4% of the made-up customers have opted out from the start.
 - Each page of a list is from the revision that it names, so a draft's list is only whole if those agree.
 - A watcher who falls behind gets one update for all that they missed, which names at most the latest 100 changes.

@@ -59,7 +59,7 @@ A request is one line, of up to 1,024 bytes. A reply's last line begins with `ok
 | `edit NAME CHOICES` | Changes just what's given. Conditions replace the whole audience | `ok REV` |
 | `delete NAME` | Removes a draft | `ok REV` |
 | `finalize NAME [REV]` | Finalizes a draft for good. With REV, only if the board is still at that revision | `ok REV` |
-| `optout ID` | Opts a customer out for good. They're numbered from 0 | `ok REV` |
+| `optout ID` | Opts a customer out for good. They're numbered from 0 to 999,999, and needn't be on this week's list | `ok REV` |
 | `board` | Shows every campaign, in the order of their picks | `week`, `campaign`, `tally` and `lost` lines, and `ok REV` |
 | `list NAME GROUP [FROM]` | Lists up to 1,000 of its `recipients`, `opted_out`, `held_out` or `lost` | `match` lines, and `ok REV` or `ok REV next FROM` |
 | `customer ID` | Shows a customer, and what each campaign does about them | `customer` and `match` lines, and `ok REV` |
@@ -86,7 +86,7 @@ These hold of the saved board after any sequence of commands and new weeks. A co
 These hold of today's commands, once a request has been parsed:
 - Campaigns pick in the order that "Who gets a customer" gives, ties included. A draft gets every matching customer who hasn't opted out, isn't held out and has room.
 - The rival that a draft loses a customer to does mail them, and is the one whose messages first left too little room. A finalized campaign keeps the rivals that it named as a draft.
-- `optout` is accepted for anyone on the list, and opts out just that customer.
+- `optout` is accepted for anyone who could be on a list, even if they're off this week's, and opts out just that customer.
 - `finalize` fixes the campaign's four lists just as they stood.
 - A page of `list` has just the group's customers from FROM to where the next page starts, each with the right reason.
 - No command changes another marketer's campaign's settings, and any that changes something raises the revision by one.

@@ -100,7 +100,7 @@ test "a customer's details show their opt-out" {
     expect send("ann", "customer 7").ends_with("opted_out=yes\nok 1")
     expect send("ann", "customer 199").starts_with("customer 199 age=")
 
-    request = each("customer 200", "optout 200", "optout -1", "optout 99999999999999999999")
+    request = each("customer 200", "optout 1000000", "optout -1", "optout 99999999999999999999")
     expect send("ann", request) == "error no_customer no customer has that number"
   })
 }

@@ -121,6 +121,13 @@ pub fn State.customer(self, id: CustomerId) -> Customer {
   claim if id < @terms.customers { succeeds and result == @known_customer(id) } else { fails }
 
   if id >= @terms.customers { fail Refusal.no_customer }
+  @look_up(id)
+}
+
+// Returns a customer, whether or not they're on this week's list.
+fn State.look_up(self, id: CustomerId) -> Customer {
+  claim result == @known_customer(id)
+
   var customer = customers.make_up(id)
   if @opt_outs.has(id) { customer.has_opted_out = true }
   customer
@@ -219,21 +226,22 @@ pub fn State.history_after(self, revision: Int) -> List<(Int, Text)> {
 // it, and then puts them back in. Customers are placed independently, so nobody else can move.
 
 pub fn State.opt_out(edit self, id: CustomerId) {
-  // **Opting out.** It's accepted for anyone on the list, and changes no other customer.
-  claim if id < @terms.customers { succeeds and @known_customer(id).has_opted_out } else { fails }
+  // **Opting out.** It works for anyone who could be on a list, and changes no other customer.
+  claim @known_customer(id).has_opted_out
   claim every other: CustomerId {
     other == id or @known_customer(other) == (old self).known_customer(other)
   }
 
   claim if (old self).is_valid() { @is_valid() and @may_follow(old self) }
 
-  customer = @customer(id)
+  customer = @look_up(id)
   if customer.has_opted_out { return }
 
   spec was = self
-  @retally(:subtract, [customer])
+  is_on_list = id < @terms.customers
+  if is_on_list { @retally(:subtract, [customer]) }
   @opt_outs.insert(id, OptOut {})
-  @retally(:add, [@customer(id)])
+  if is_on_list { @retally(:add, [@look_up(id)]) }
   @revision += 1
   proof if was.is_valid() { opt_out_keeps_valid(was, self, id) }
 }

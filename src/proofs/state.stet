@@ -218,12 +218,21 @@ proof fn edit_keeps_valid(was: State, now: State, changed: Name, affected: [Cust
 proof fn opt_out_keeps_valid(was: State, now: State, id: CustomerId) {
   require was.is_valid(), now.terms == was.terms, now.revision == was.revision + 1
   require identical(now.campaigns, was.campaigns), now.opt_outs.differs_only_at(was.opt_outs, id)
-  require id < was.terms.customers,
+  require if id < was.terms.customers {
     is_moved(was, now, [was.known_customer(id)], [now.known_customer(id)])
+  } else {
+    identical(now.tallies, was.tallies)
+  }
 
   claim now.is_valid()
 
   prove was.has_true_tallies()
+
+  if id >= was.terms.customers {
+    prove now.everyone() == was.everyone()
+    return
+  }
+
   prove now.everyone() == was.everyone().with_item_at(id, now.known_customer(id))
   prove every name: Name {
     every heading: Heading {
