@@ -278,6 +278,67 @@ test "a marketer can insist on the numbers that they saw, even if a rival edits 
   })
 }
 
+// Sends a request, and returns the reply without any error's explanation.
+fn answer(connection: Str, request: Str) -> Text {
+  reply = send(connection, request)
+  if reply.words().list() is ["error", code, ..] { "error {code}" } else { reply }
+}
+
+test "a rival that comes and goes can't leave a campaign finalized with numbers nobody saw" {
+  with_flags("--customers 1000 --limit 1", () => {
+    expect answer("ann", "create spring region=north") == "ok 1"
+    expect board_lines("ann", "tally spring").contains(" recipients=178 ")
+    expect answer("bo", "create blast everyone priority=90 holdout=1") == "ok 2"
+    expect answer("ann", "finalize spring") == "error bad_arguments"
+    expect answer("ann", "finalize spring 1") == "error stale"
+
+    expect answer("bo", "delete blast") == "ok 3"
+    for seen in [1, 2, 4] {
+      expect answer("ann", "finalize spring {seen}") == "error stale"
+    }
+
+    expect answer("ann", "finalize spring 3") == "ok 4"
+    expect board_lines("ann", "tally spring").contains(" recipients=178 ")
+  })
+}
+
+test "opt-outs, unrelated changes and a restart don't stop a marketer from finalizing" {
+  with_flags("--customers 1000 --limit 1", () => {
+    expect answer("ann", "create spring region=north") == "ok 1"
+    expect answer("bo", "create sun region=south priority=90") == "ok 2"
+    expect answer("bo", "create late everyone priority=10") == "ok 3"
+    expect answer("bo", "optout 0") == "ok 4"
+    for edits in 1..=120 {
+      expect answer("bo", "edit sun priority={90 + edits}") == "ok {4 + edits}"
+    }
+
+    restart("")
+    expect answer("ann", "finalize spring 1") == "ok 125"
+    expect board_lines("ann", "tally spring")
+      == "tally spring matches=207 recipients=177 opted_out=12 held_out=18 lost=0"
+  })
+}
+
+test "a revision from before a campaign was created or edited is stale" {
+  with_flags("--customers 1000 --limit 1", () => {
+    expect answer("ann", "create spring region=north") == "ok 1"
+    expect answer("ann", "finalize spring 0") == "error stale"
+    expect answer("ann", "edit spring days=fri") == "ok 2"
+    expect answer("ann", "finalize spring 1") == "error stale"
+    expect board_lines("ann", "tally spring").contains(" recipients=178 ")
+
+    expect answer("ann", "delete spring") == "ok 3"
+    expect answer("ann", "finalize spring 9") == "error no_campaign"
+    expect answer("ann", "create spring region=north days=fri") == "ok 4"
+    expect answer("ann", "finalize spring 2") == "error stale"
+    expect answer("bo", "finalize spring 2") == "error not_yours"
+
+    expect answer("ann", "edit spring days=fri") == "ok 4 unchanged"
+    expect answer("ann", "finalize spring 4") == "ok 5"
+    expect answer("ann", "finalize spring 0") == "error finalized"
+  })
+}
+
 fn recipients_of(campaign: Str) -> List<Int> {
   lines = send("ann", "list {campaign} recipients").lines().map(line => "{line}")
   lines.filter_map(line => line.words().get(2)?.to_int())
