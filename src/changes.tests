@@ -35,6 +35,7 @@ table When | days: Str | first: Int | messages: Int {
 }
 
 type Level = Int where 0 <= it <= 2
+type Lag = Int where -1 <= it <= 8    // -1 is a revision that the board hasn't reached.
 type Member = Int where 0 <= it < 45  // Some weeks' lists are shorter than this.
 data Setup { target: Target, when: When, priority: Level, holds_out_half: Bool }
 
@@ -46,8 +47,8 @@ type Action =
   | rank(Level)
   | hold_out(half: Bool)
   | delete
-  | finalize
-  | finalize_seen(changes_ago: Level)
+  | finalize(changes_ago: Lag)
+  | finalize_blindly
 
 type Step =
   | act(Marketer, Who, Action)
@@ -71,6 +72,9 @@ const groups: List<(Text, Text)> = [
 // `fixed` has the verdict for each customer at the time that the campaign was finalized.
 data Plan { name: Name, owner: Marketer, setup: Setup, fixed: List<Text>? = none }
 
+// Each draft's settings and number of recipients at a revision, and whether an opt-out led to it.
+data Snapshot { drafts: Map<Name, (Setup, Int)> = Map(), is_opt_out: Bool = false }
+
 // The drafts are in the order of their creation, and the finals in that of their finalizing.
 data Model {
   terms: Terms,
@@ -78,6 +82,7 @@ data Model {
   drafts: List<Plan> = [],
   finals: List<Plan> = [],
   opted_out: List<Int> = [],
+  snapshots: List<Snapshot> = [Snapshot {}],  // By revision.
 }
 
 fn Model.in_order(self) -> List<Plan> {
@@ -123,7 +128,29 @@ fn Model.verdicts(self) -> List<List<Text>> {
   verdicts
 }
 
+fn Model.snapshot(self, is_opt_out: Bool) -> Snapshot {
+  plans = @in_order()
+  var snapshot = Snapshot { is_opt_out }
+  for rank, verdicts in @verdicts() {
+    if plans[rank].fixed is not none { continue }
+    recipients = verdicts.count(verdict => verdict == "recipient")
+    snapshot.drafts[plans[rank].name] = (plans[rank].setup, recipients)
+  }
+
+  snapshot
+}
+
+fn Model.is_stale(self, name: Name, seen: Int) -> Bool {
+  for later in seen + 1..=@revision {
+    has_changed = @snapshots[later].drafts.get(name) != @snapshots[later - 1].drafts.get(name)
+    if has_changed and not @snapshots[later].is_opt_out { return true }
+  }
+
+  seen > @revision
+}
+
 fn Model.act(edit self, marketer: Marketer, name: Name, action: Action) {
+  if action is :finalize_blindly { fail Refusal.bad_arguments }
   rank = @in_order().find_where(plan => plan.name == name) else {
     :put(setup) = action else fail Refusal.no_campaign
     if setup.when.messages > @terms.limit { fail Refusal.too_many_days }
@@ -140,8 +167,9 @@ fn Model.act(edit self, marketer: Marketer, name: Name, action: Action) {
     :rank(priority) => setup.priority = priority
     :hold_out(half) => setup.holds_out_half = half
     :delete => return @drafts.retain(plan => plan.name != name)
-    :finalize_seen(changes_ago) if changes_ago > 0 => fail Refusal.stale
-    :finalize | :finalize_seen(_) => {
+    :finalize_blindly => panic("that was refused above")
+    :finalize(changes_ago) => {
+      if @is_stale(name, max(@revision - changes_ago, 0)) { fail Refusal.stale }
       fixed = @verdicts()[rank]
       return @finals.push(Plan { ..@drafts.remove(at), fixed })
     }
@@ -161,6 +189,7 @@ fn Model.reply_to(edit self, change: fn(edit Model) fails Refusal) -> Text {
   change(edit self) catch reason { return reason.reply() }
   if self == before { return "ok {@revision} unchanged\n" }
   @revision += 1
+  @snapshots.push(@snapshot(is_opt_out: @opted_out != before.opted_out))
   "ok {@revision}\n"
 }
 
@@ -245,13 +274,14 @@ fn request_for(state: State, name: Name, action: Action) -> Text {
     :rank(priority) => "edit {name} priority={priority}"
     :hold_out(half) => "edit {name} holdout={percent(half)}"
     :delete => "delete {name}"
-    :finalize => "finalize {name}"
-    :finalize_seen(changes_ago) => "finalize {name} {max(state.revision - changes_ago, 0)}"
+    :finalize(changes_ago) => "finalize {name} {max(state.revision - changes_ago, 0)}"
+    :finalize_blindly => "finalize {name}"
   }
 }
 
 fn send(edit state: State, marketer: Marketer, request: Str) -> Text {
-  :change(change) = protocol.parse(request.bytes) else panic("not a change")
+  parsed = protocol.parse(request.bytes) catch reason { return reason.reply() }
+  :change(change) = parsed else panic("not a change")
   run(edit state, Name(marketer.name), change, request) catch reason { reason.reply() }
 }
 
@@ -293,7 +323,7 @@ fn Trial.take_step(edit self, step: Step) {
       name = Name("c{who % @names}")
       reply = send(edit @state, marketer, request_for(@state, name, action))
       expect reply == @model.reply_to(model => model.act(marketer, name, action))
-      if action is :finalize | :finalize_seen(_) { expect mailings(@state) == mailings(before) }
+      if action is :finalize(_) { expect mailings(@state) == mailings(before) }
     }
     :opt_out(id) =>
       expect send(edit @state, :bo, "optout {id}") == @model.reply_to(model => model.opt_out(id))
@@ -359,6 +389,17 @@ fn Trial.expect_agreement(edit self) {
   expect @state.passes_audit()
   @expect_board_shown()
   @expect_customer_explained(@model.revision % @model.terms.customers)
+  for draft in @model.drafts.first_items(5) { @expect_stale_revisions_refused(draft) }
+}
+
+// Tries to finalize the draft at every revision, each time on a copy of the board.
+fn Trial.expect_stale_revisions_refused(self, draft: Plan) {
+  accepted = "ok {@model.revision + 1}\n"
+  for seen in 0..=@model.revision + 1 {
+    var state = copy @state
+    expect send(edit state, draft.owner, "finalize {draft.name} {seen}")
+      == if @model.is_stale(draft.name, seen) { Refusal.stale.reply() } else { accepted }
+  }
 }
 
 // One watcher gets an update after each change, and the other falls behind.
@@ -443,8 +484,8 @@ fn random_step(edit rng: random.Rng, names: Int) -> Step {
   marketer = usual_owner(if rng.chance(0.1) { who + 1 } else { who })
   setup = random_setup(edit rng)
   :act(marketer, who, match rng.below(16) {
-    0 => :finalize
-    1 => :finalize_seen(Level(rng.below(2)))
+    0 => :finalize(0)
+    1 => :finalize(Lag(rng.below(5) - 1))
     2 | 3 => :delete
     4 => :aim(setup.target)
     5 => :move(setup.when)
