@@ -3,7 +3,6 @@
 ## Open questions
 - **Is there a daily limit too?** SPEC.md only gives a weekly one, so two campaigns may reach a customer on the same day. Days matter in two ways: each sending day is one message against the weekly limit, and the earlier day wins a tie in priority.
 - **Is the comparison group chosen before or after rivals take their share?** Before, since that's what keeps it stable. So it has to be compared with the campaign's recipients and lost customers together, and not with the recipients alone.
-- **May a finalized campaign gain recipients, or be reopened?** Neither, since its list may already have gone to whoever sends the mail. So if a rival takes its audience just before a `finalize` that has no REV, and is then deleted, those customers stay lost for the week. The alternative is to require REV, or to allow reopening.
 - **Should a past week's lists be kept?** A later `--week` clears them for good, even if the number was a typo or that start then fails. So the recipients and the comparison group have to be copied out first, to measure the effect. The alternative is to keep finalized campaigns readable.
 - **Is it live enough at the largest size?** There, one edit can take several seconds, and every later change waits, even an opt-out. Ten such edits at once kept one waiting for 43 s. The alternative is a smaller largest list, or keeping each campaign's recipients in memory.
 - **Will marketers connect across a network?** Tokens and customers' details travel unencrypted, so that takes a tunnel. The alternative is TLS, which needs a certificate and rules out plain nc.
@@ -16,6 +15,7 @@
 5. My comparison group never gets my mailing, and no edit moves a customer between the group and the recipients, unless I change its percentage.
 6. My draft only loses a customer who has no room left for it, and the rival that's named really has that customer.
 7. An edit that was confirmed is kept, and what I'm shown is the whole board at one moment.
+8. My campaign is only finalized with the settings and the number of recipients that it had at the revision I gave, less any recipients who have opted out since. Changes that left those alone never stop me.
 
 ## Other rules that a user would notice
 - Only its owner may edit, delete or finalize a campaign. Any marketer may see everything, and record an opt-out.
@@ -25,6 +25,9 @@
 - A customer gets all of a campaign's days or none, so a later campaign with fewer days may fit where an earlier one didn't.
 - A held-out customer uses none of their limit for that campaign, so a rival may mail them.
 - The comparison group is drawn by week and campaign name, so deleting a campaign and creating it again gives the same group.
+- A finalized campaign never gains recipients, and can't be reopened.
+- `finalize` goes by the number of recipients, so a rival's edit that takes as many as it gives back doesn't make it stale.
+- In a board that was saved before `finalize` needed REV, every draft counts as last changed at that board's saved revision.
 - A finalized campaign's losses name its rivals as they were then, even if one is later edited or deleted, or its name is used again.
 - Finalizing changes nobody's recipients. But the campaign then picks earlier, so another draft's losses may be listed under a different rival.
 - An opt-out for someone who's off this week's list is a change like any other, but it moves no tally, and `customer` still gives `no_customer` for them.

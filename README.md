@@ -58,7 +58,7 @@ A request is one line, of up to 1,024 bytes. A reply's last line begins with `ok
 | `create NAME CHOICES` | Adds a draft, which needs an audience. A week has room for 100 campaigns | `ok REV` |
 | `edit NAME CHOICES` | Changes just what's given. Conditions replace the whole audience | `ok REV` |
 | `delete NAME` | Removes a draft | `ok REV` |
-| `finalize NAME [REV]` | Finalizes a draft for good. With REV, only if the board is still at that revision | `ok REV` |
+| `finalize NAME REV` | Finalizes a draft for good, if it's still as you saw it at that revision | `ok REV` |
 | `optout ID` | Opts a customer out for good. They're numbered from 0 to 999,999, and needn't be on this week's list | `ok REV` |
 | `board` | Shows every campaign, in the order of their picks | `week`, `campaign`, `tally` and `lost` lines, and `ok REV` |
 | `list NAME GROUP [FROM]` | Lists up to 1,000 of its `recipients`, `opted_out`, `held_out` or `lost` | `match` lines, and `ok REV` or `ok REV next FROM` |
@@ -67,6 +67,8 @@ A request is one line, of up to 1,024 bytes. A reply's last line begins with `ok
 | `watch`, `unwatch` | Starts or stops updates | `ok` |
 
 A change is confirmed once it's on disk, and one that alters nothing gets `ok REV unchanged`. After `error not_saved` nothing has changed. After `error unconfirmed`, or no reply, look at the board.
+
+**`finalize` gets `error stale`** if REV is later than the board's revision, or if a change after REV created the campaign, changed its settings, or changed its number of recipients other than by an opt-out. That holds even if a later change put things back, and nothing else makes it stale. `no_campaign`, `not_yours` and `finalized` come first.
 
 **Choices** are `days=tue,fri` (mon by default), `priority=80` (50), `holdout=5` (10, in percent) and conditions, in any order. **Conditions** are `everyone`, or any of these, which a customer has to meet all of:
 - `age`, `orders` and `spend` (in the last year, in dollars) and `idle` (days since the last order) take a range that includes its ends: `age=30`, `age=30..45`, `spend=500..` or `idle=..90`.

@@ -97,13 +97,13 @@ spec fn is_fixed_as_it_was(was: State, now: State, name: Name) -> Bool {
 }
 
 // `seen` is the revision whose numbers the marketer is agreeing to.
-fn finalize(edit state: State, draft: Campaign, seen: Int?) {
+fn finalize(edit state: State, draft: Campaign, seen: Int) {
   proved require if state.is_valid() { state.has_draft(draft) }
   claim if (old state).is_valid() { state.is_valid() and state.may_follow(old state) }
   claim if succeeds and (old state).is_valid() { is_fixed_as_it_was(old state, state, draft.name) }
   claim state.differs_only_in(old state, draft.name)
 
-  if seen is some(revision) and revision != state.revision { fail Refusal.stale }
+  if seen < state.last_changed(draft.name) or seen > state.revision { fail Refusal.stale }
   state.put_campaign(with_roster(state, draft))
 }
 

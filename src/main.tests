@@ -1,7 +1,7 @@
 // These tests run the real main on a simulated network, disk and clock.
 import tasks
 import server/scenarios {
-  checkpoint, close, power_loss, send_sigterm, set_disk_fault, start, wait, write_bytes,
+  checkpoint, close, power_loss, send_sigterm, set_disk_fault, start, wait, write_bytes, write_file,
 }
 import ./campaign { Campaign }
 import ./lineup { Lineup }
@@ -244,16 +244,16 @@ test "a finalized campaign keeps its recipients, whatever its rivals do" {
   with_server(() => {
     create_rivals()
     tally = board_lines("ann", "tally spring")
-    expect send("ann", "finalize spring") == "ok 3"
+    expect send("ann", "finalize spring 2") == "ok 3"
     expect board_lines("ann", "tally spring") == tally
     expect board_lines("ann", "tally vip").contains(" recipients=17 ")
 
-    for request in ["edit vip everyone priority=1000", "finalize vip", "create x everyone"] {
+    for request in ["edit vip everyone priority=1000", "finalize vip 4", "create x everyone"] {
       expect send("bo", request).starts_with("ok")
       expect board_lines("ann", "tally spring") == tally
     }
 
-    request = each("edit spring priority=1", "delete spring", "finalize spring")
+    request = each("edit spring priority=1", "delete spring", "finalize spring 6")
     expect send("ann", request).starts_with("error finalized")
   })
 }
@@ -261,7 +261,7 @@ test "a finalized campaign keeps its recipients, whatever its rivals do" {
 test "a finalized campaign still names a rival that has been deleted" {
   with_server(() => {
     create_rivals()
-    expect send("ann", "finalize spring") == "ok 3"
+    expect send("ann", "finalize spring 2") == "ok 3"
     expect send("bo", "delete vip") == "ok 4"
     expect board_lines("ann", "lost") == "lost spring to vip 17"
   })
@@ -339,9 +339,40 @@ test "a revision from before a campaign was created or edited is stale" {
   })
 }
 
+// The last release that didn't date its campaigns' changes wrote these files, after Ann's
+// `create spring region=north` and Bo's `create sun region=south`. The log's padding is cut off.
+const undated_board: [(Str, [u8])] = embed "testdata/undated-board/"
+
+test "an earlier release's drafts count as last changed at the revision that it saved" {
+  scenarios.run(main, autostart: false, settings: [tokens], () => {
+    for (name, contents) in undated_board { write_file("data/{name}", contents) }
+    start_and_sign_in("--customers 1000 --limit 1")
+    expect send("ann", "board") == """
+      week 1 customers=1000 limit=1
+      campaign spring ann draft days=mon priority=50 holdout=10 region=north
+      tally spring matches=207 recipients=178 opted_out=11 held_out=18 lost=0
+      campaign sun bo draft days=mon priority=50 holdout=10 region=south
+      tally sun matches=195 recipients=161 opted_out=6 held_out=28 lost=0
+      ok 2
+      """
+
+    expect answer("ann", "finalize spring 1") == "error stale"
+    expect answer("ann", "optout 0") == "ok 3"
+    if each(false, true) { restart("") }
+    expect answer("ann", "finalize spring 1") == "error stale"
+    expect answer("ann", "finalize spring 2") == "ok 4"
+    expect answer("bo", "finalize sun 2") == "ok 5"
+  })
+}
+
 fn recipients_of(campaign: Str) -> List<Int> {
   lines = send("ann", "list {campaign} recipients").lines().map(line => "{line}")
   lines.filter_map(line => line.words().get(2)?.to_int())
+}
+
+fn finalize_as_it_stands(owner: Str, campaign: Str) {
+  revision = board_lines(owner, "ok ")
+  expect send(owner, "finalize {campaign} {revision.trim_prefix("ok ")}").starts_with("ok ")
 }
 
 test "rivals who finalize during an edit and an opt-out share nobody, and mail no opt-out" {
@@ -350,16 +381,22 @@ test "rivals who finalize during an edit and an opt-out share nobody, and mail n
     leaver = recipients_of("vip")[0]
     for connection in ["ann-at-home", "help-desk"] { sign_in(connection, "ann") }
     requests: List<(Text, Text)> = [
-      ("ann", "finalize spring"),
-      ("bo", "finalize vip"),
+      ("ann", "finalize spring 2"),
+      ("bo", "finalize vip 2"),
       ("help-desk", "optout {leaver}"),
       ("ann-at-home", "edit spring priority=70"),
     ]
 
     replies = simulate(only: [], () => tasks.map(requests, ((who, line)) => send(who, line)))
-    expect replies[..3].all(reply => reply.starts_with("ok "))
     was_edited = board_lines("bo", "campaign spring").contains(" priority=70 ")
+    has_vip_lost = board_lines("bo", "lost vip") != ""
+    expect replies[0].starts_with(if was_edited { "error stale " } else { "ok " })
+    expect replies[1].starts_with(if has_vip_lost { "error stale " } else { "ok " })
+    expect replies[2].starts_with("ok ")
     expect replies[3].starts_with(if was_edited { "ok " } else { "error finalized " })
+
+    if was_edited { finalize_as_it_stands("ann", "spring") }
+    if has_vip_lost { finalize_as_it_stands("bo", "vip") }
 
     mailed = recipients_of("spring") + recipients_of("vip")
     expect Set.of(mailed).size == mailed.size and not mailed.has(leaver)
@@ -370,7 +407,7 @@ test "rivals who finalize during an edit and an opt-out share nobody, and mail n
 test "opting out takes a customer off even a finalized campaign's list" {
   with_server(() => {
     create_rivals()
-    expect send("bo", "finalize vip") == "ok 3"
+    expect send("bo", "finalize vip 2") == "ok 3"
     recipients = send("ann", "list vip recipients").lines()
     expect recipients.size == 17 + 1
     ["match", "vip", id, "recipient"] = recipients[0].words().list() else panic("not a match")
@@ -450,7 +487,7 @@ test "a shutdown doesn't wait for a watcher" {
 test "the limit can only change along with the week" {
   with_server(() => {
     create_rivals()
-    expect send("ann", "finalize spring") == "ok 3"
+    expect send("ann", "finalize spring 2") == "ok 3"
     expect send("ann", "optout 7") == "ok 4"
     send_sigterm()
 
@@ -545,7 +582,7 @@ test "whatever fails, a change is kept whole or not at all, and a confirmed one 
     before = send("ann", "board")
     (request, after) = each(
       ("edit spring priority=70", "lost vip to spring 17"),
-      ("finalize spring", "campaign spring ann final"),
+      ("finalize spring 2", "campaign spring ann final"),
       ("optout 7", "opted_out=6"),
     )
 

@@ -18,7 +18,7 @@ pub type Change =
   | create(Name, Choices)
   | revise(Name, Choices)
   | delete(Name)
-  | finalize(Name, seen: Int?)
+  | finalize(Name, seen: Int)
   | opt_out(CustomerId)
 
 // Returns the token from a connection's first line.
@@ -41,7 +41,6 @@ pub fn parse(line: [u8]) -> Request {
     ["create", name, _, ..] => :change(:create(parse_name(name), choices.parse(words[2..])))
     ["edit", name, _, ..] => :change(:revise(parse_name(name), choices.parse(words[2..])))
     ["delete", name] => :change(:delete(parse_name(name)))
-    ["finalize", name] => :change(:finalize(parse_name(name), none))
     ["finalize", name, seen] => :change(:finalize(parse_name(name), parse_number(seen)))
     ["optout", id] => :change(:opt_out(parse_customer_id(id)))
     ["watch"] => :watch

@@ -22,7 +22,7 @@ pub table Refusal  | explanation: Literal {
   no_campaign      | "no campaign has that name"
   not_yours        | "only its owner may change a campaign"
   finalized        | "a finalized campaign can't change"
-  stale            | "the board has changed since that revision"
+  stale            | "the campaign has changed since that revision, or the board hasn't reached it"
   bad_group        | "the lists are recipients, opted_out, held_out and lost"
   interrupted      | "the server is stopping, so try again later"
 }

@@ -26,6 +26,10 @@ pub type State {
   tallies: store.Table<Name, Tally> = store.Table(),
   opt_outs: store.Table<CustomerId, OptOut> = store.Table(),
   history: store.Table<Int, Text> = store.Table(),  // The latest changes, by revision.
+
+  // Read these through `last_changed`.
+  changed_at: store.Table<Name, Int> = store.Table(),
+  dated_since: Int? = none,  // The revision that the board had before `changed_at` was first kept.
 }
 
 pub State is store.Tables
@@ -87,6 +91,7 @@ pub fn State.set_terms(edit self, wanted: Terms) {
   if wanted.week == @terms.week and @campaigns.size() > 0 { fail Refusal.week_in_progress }
   @campaigns.clear()
   @tallies.clear()
+  @changed_at.clear()
   @terms = wanted
 }
 
@@ -216,6 +221,13 @@ pub fn State.tally(self, name: Name) -> Tally {
   @tallies.get(name) else panic("every campaign has a tally")
 }
 
+// The revision at which a campaign was created, or last had its settings or its number of
+// recipients changed, other than by an opt-out. An earlier release didn't record that, so its
+// campaigns count as changed at the last revision that it saved.
+pub fn State.last_changed(self, name: Name) -> Int {
+  @changed_at.get(name) else @dated_since else @revision
+}
+
 pub fn State.history_after(self, revision: Int) -> List<(Int, Text)> {
   @history.all().after(revision).to_list()
 }
@@ -242,7 +254,7 @@ pub fn State.opt_out(edit self, id: CustomerId) {
   if is_on_list { @retally(:subtract, [customer]) }
   @opt_outs.insert(id, OptOut {})
   if is_on_list { @retally(:add, [@look_up(id)]) }
-  @revision += 1
+  @next_revision()
   proof if was.is_valid() { opt_out_keeps_valid(was, self, id) }
 }
 
@@ -273,11 +285,14 @@ pub fn State.put_campaign(edit self, campaign: Campaign) {
     previous_audience.matches(customer) or campaign.audience.matches(customer)
   })
 
+  recipients_before = @recipient_counts()
   @retally(:subtract, affected)
   @campaigns.put(campaign.name, campaign)
   if previous is none { @tallies.insert(campaign.name, Tally.new()) }
   @retally(:add, affected)
-  @revision += 1
+  @next_revision()
+  @date_shifts(recipients_before)
+  @changed_at.put(campaign.name, @revision)
   proof if was.is_valid() and was.may_put(campaign) {
     edit_keeps_valid(was, self, campaign.name, affected)
   }
@@ -291,12 +306,42 @@ pub fn State.remove_campaign(edit self, name: Name) {
   spec was = self
   audience = @campaign(name).audience
   affected = @customers_where(customer => audience.matches(customer))
+  recipients_before = @recipient_counts()
   @retally(:subtract, affected)
   @campaigns.remove(name)
   @tallies.remove(name)
   @retally(:add, affected)
-  @revision += 1
+  @next_revision()
+  @date_shifts(recipients_before)
+  @changed_at.remove(name)
   proof if was.is_valid() { edit_keeps_valid(was, self, name, affected) }
+}
+
+fn State.next_revision(edit self) {
+  if @dated_since is none { @dated_since = @revision }
+  @revision += 1
+}
+
+fn State.recipient_counts(self) -> Map<Name, Int> {
+  claim every name: Name { result.get(name) == @saved_tally(name)?.recipients }
+
+  var recipients = Map<Name, Int>()
+  for name in @tallies.all().keys() { recipients[name] = @tally(name).recipients }
+
+  recipients
+}
+
+// Marks each campaign whose number of recipients differs from `before` as changed at this revision.
+fn State.date_shifts(edit self, before: Map<Name, Int>) {
+  claim identical(self, State { ..old self, changed_at: @changed_at })
+  claim every name: Name {
+    has_shifted = @saved_tally(name) is some(saved) and before.get(name) != saved.recipients
+    @changed_at.row(name) == if has_shifted { @revision } else { (old @changed_at).row(name) }
+  }
+
+  for name, recipients in @recipient_counts() {
+    if before.get(name) != recipients { @changed_at.put(name, @revision) }
+  }
 }
 
 fn State.retally(edit self, direction: Direction, affected: [Customer]) {

@@ -131,7 +131,8 @@ def check_week():
     ann.timed("edit c0 priority=99")
     ann.timed("edit all priority=12")
     check_long_read_blocks_nobody(ann)
-    ann.timed("finalize all")
+    seen = ann.ask("board")[-1][1]
+    ann.timed(f"finalize all {seen}")
 
     recipients = ann.members("all", "recipients")
     ann.timed("edit c4 everyone priority=1000 days=mon,tue,wed")

@@ -1,0 +1,2 @@
+
+2121365973 3041 7 2 2408
