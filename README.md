@@ -84,12 +84,14 @@ These hold of the saved board after any sequence of commands and new weeks. A co
 - Every saved number equals a full recount, including the losses to each rival. So a tally has the sizes of those four lists, which add up to its matches.
 - During its week a finalized campaign is never changed or removed, and a customer only moves between its lists by opting out.
 - A campaign never mails its own comparison group, and no edit draws the group again.
+- The board knows each campaign's last change: the latest that created it, changed its settings, or changed its number of recipients by anything but those recipients' opting out.
 
 These hold of today's commands, once a request has been parsed:
 - Campaigns pick in the order that "Who gets a customer" gives, ties included. A draft gets every matching customer who hasn't opted out, isn't held out and has room.
 - The rival that a draft loses a customer to does mail them, and is the one whose messages first left too little room. A finalized campaign keeps the rivals that it named as a draft.
 - `optout` is accepted for anyone who could be on a list, even if they're off this week's, and opts out just that customer.
-- `finalize` fixes the campaign's four lists just as they stood.
+- `finalize` fixes the campaign's settings and its four lists just as they stood, and no other command finalizes one.
+- A draft's owner can finalize it with any REV from its last change up to the board's revision. Any other REV is stale.
 - A page of `list` has just the group's customers from FROM to where the next page starts, each with the right reason.
 - No command changes another marketer's campaign's settings, and any that changes something raises the revision by one.
 - A draft's comparison group doesn't depend on its rivals. Of the customers who match, only a new percentage changes who's held out: a higher one only adds to the group, and a lower one only removes.
@@ -101,8 +103,8 @@ These hold of today's commands, once a request has been parsed:
 **Checked at every start:** the saved numbers equal a full recount, and each finalized campaign's lists have just the customers who match it, with none of its comparison group among the recipients. It's proved that this never turns away a board that this release saved. That it notices a wrong one is only tested.
 
 **Only tested:**
-- Against a plain model, with two owners, several weeks and up to 100 campaigns: which changes to a campaign are accepted, that they set what was asked, that finalizing changes no rival's recipients, the text of replies, and that a watcher's updates add up to the board.
-- By examples: parsing, matching conditions, the size of a comparison group, and sign-in.
+- Against a plain model, with two owners, several weeks and up to 100 campaigns: which creates, edits and deletes are accepted, that they set what was asked, that finalizing changes no rival's recipients, the text of replies, and that a watcher's updates add up to the board.
+- By examples: parsing, matching conditions, the size of a comparison group, sign-in, and opening a board that was saved before `finalize` needed REV.
 - By simulation: simultaneous changes, and surviving crashes and disk faults. test/load.py runs the built server at its largest size, and sees that a long read holds up nobody else.
 
 ## Speed

@@ -12,6 +12,7 @@ import ./week
 // `request` is the change in the marketer's words, which watchers are shown. Returns the reply.
 pub fn run(edit state: State, marketer: Name, change: Change, request: Str) -> Text {
   claim if succeeds and (old state).is_valid() { state.is_valid() and state.may_follow(old state) }
+  claim if succeeds and (old state).is_valid() { state.dates_changes_since(old state) }
 
   // No command can get round `may_follow` by starting a new week.
   claim state.terms == (old state).terms
@@ -42,9 +43,33 @@ pub fn run(edit state: State, marketer: Name, change: Change, request: Str) -> T
     }
   }
 
-  // **Finalizing.** `finalize` fixes the campaign's four lists just as they stood.
+  // **Finalizing.** `finalize` fixes the campaign's settings and its four lists just as they stood.
   claim if succeeds and (old state).is_valid() and change is :finalize(name, _) {
     is_fixed_as_it_was(old state, state, name)
+  }
+
+  // **Finalizing what was seen.** A draft's owner may give any revision from its last change to the
+  // board's, and any other is stale.
+  claim if (old state).is_valid() and change is :finalize(name, seen) {
+    if (old state).saved_campaign(name) is some(mine)
+        and mine.owner == marketer
+        and not mine.is_final() {
+      if (old state).last_changed(name) <= seen <= (old state).revision {
+        succeeds
+      } else {
+        fails Refusal.stale
+      }
+    }
+  }
+
+  // **Finalizing what was seen.** No other command finalizes a campaign.
+  claim if succeeds and (old state).is_valid() {
+    every name: Name {
+      if state.saved_campaign(name)?.is_final() == true {
+        (old state).saved_campaign(name)?.is_final() == true
+          or (change is :finalize(named, _) and named == name)
+      }
+    }
   }
 
   // **Owners.** No command changes or removes another marketer's campaign.
@@ -77,6 +102,7 @@ spec fn holdout_asked_for(change: Change, name: Name) -> Holdout? {
 
 fn create(edit state: State, owner: Name, name: Name, choices: Choices) {
   claim if (old state).is_valid() { state.is_valid() and state.may_follow(old state) }
+  claim if (old state).is_valid() { state.dates_changes_since(old state) }
 
   if state.has_campaign(name) { fail Refusal.name_taken }
   blank = Campaign {
@@ -93,6 +119,7 @@ fn create(edit state: State, owner: Name, name: Name, choices: Choices) {
 spec fn is_fixed_as_it_was(was: State, now: State, name: Name) -> Bool {
   now.saved_campaign(name) is some(found)
     and found.is_final()
+    and identical(was.saved_campaign(name), some(Campaign { ..found, roster: none }))
     and every id: CustomerId { now.verdict(name, id) == was.verdict(name, id) }
 }
 
@@ -100,6 +127,7 @@ spec fn is_fixed_as_it_was(was: State, now: State, name: Name) -> Bool {
 fn finalize(edit state: State, draft: Campaign, seen: Int) {
   proved require if state.is_valid() { state.has_draft(draft) }
   claim if (old state).is_valid() { state.is_valid() and state.may_follow(old state) }
+  claim if (old state).is_valid() { state.dates_changes_since(old state) }
   claim if succeeds and (old state).is_valid() { is_fixed_as_it_was(old state, state, draft.name) }
   claim state.differs_only_in(old state, draft.name)
 
@@ -110,7 +138,7 @@ fn finalize(edit state: State, draft: Campaign, seen: Int) {
 // Returns the draft as a finalized campaign, with its lists fixed as they stand.
 fn with_roster(state: State, draft: Campaign) -> Campaign {
   claim if state.is_valid() and state.has_draft(draft) { state.may_put(result) }
-  claim result.name == draft.name and result.is_final()
+  claim identical(result, Campaign { ..draft, roster: result.roster }) and result.is_final()
   claim if state.is_valid() and state.has_draft(draft) {
     every id in 0..state.terms.customers {
       week.verdict_after([], state.terms.limit, result, state.known_customer(id))

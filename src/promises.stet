@@ -80,6 +80,26 @@ pub spec fn State.may_follow(self, was: State) -> Bool {
   keeps_opt_outs and (@terms.week > was.terms.week or keeps_campaigns)
 }
 
+// Whether a change from `was` left the campaign with the same settings, and the same number of
+// recipients less any who opted out. The recount is of the old campaigns, with the new opt-outs.
+pub spec fn State.leaves_alone(self, was: State, name: Name) -> Bool {
+  identical(@saved_campaign(name), was.saved_campaign(name))
+    and @saved_count(name, :recipients) == was.recount(name, :recipients, @everyone())
+}
+
+// Whether a change from `was` gave its new revision to just the campaigns that it didn't leave
+// alone.
+pub spec fn State.dates_changes_since(self, was: State) -> Bool {
+  @revision >= was.revision and every name: Name {
+    @saved_campaign(name) is none
+      or if @leaves_alone(was, name) {
+        @last_changed(name) == was.last_changed(name)
+      } else {
+        @last_changed(name) == @revision and @revision > was.revision
+      }
+  }
+}
+
 // ## The promises
 
 // What the campaign with this name does about a customer.
@@ -119,6 +139,27 @@ pub proof fn finalized_lists_stay(was: State, now: State, name: Name, id: Custom
   require was.saved_campaign(name) is some(found) and found.is_final()
 
   claim now.verdict(name, id) == was.verdict(name, id) or now.has_recorded_opt_out(id)
+}
+
+// Whether every change after revision `seen`, as far as `boards[last]`, left the campaign alone.
+spec fn is_left_alone(boards: [State], last: Int, name: Name, seen: Int) -> Bool {
+  every at in 1..last + 1 {
+    if boards[at].revision > seen { boards[at].leaves_alone(boards[at - 1], name) }
+  }
+}
+
+// **Finalizing what was seen.** The one revision that's saved for a campaign gives the same answer
+// as the board's whole past, which starts from before the campaign was created.
+pub proof fn last_changed_sums_up_the_past(boards: [State], last: Int, name: Name, seen: Int) {
+  require 0 <= last < boards.size, boards[0].saved_campaign(name) is none
+  require every at in 1..boards.size { boards[at].dates_changes_since(boards[at - 1]) }
+
+  claim every at in 0..last { boards[at].revision <= boards[last].revision }
+  claim if boards[last].saved_campaign(name) is not none {
+    (boards[last].last_changed(name) <= seen) == is_left_alone(boards, last, name, seen)
+  }
+
+  if last > 0 { last_changed_sums_up_the_past(boards, last - 1, name, seen) }
 }
 
 // **The comparison group.** A campaign never mails its own, even once it's finalized.

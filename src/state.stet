@@ -48,6 +48,7 @@ pub State is saved_state.Stored {
     if not tx.skips_proof {
       proved require if before.is_valid() { after.is_valid() }
       proved require if before.is_valid() { after.may_follow(before) }
+      proved require if before.is_valid() { after.dates_changes_since(before) }
     }
 
     opt_outs_stay = after.opt_outs.all_old_rows(before.opt_outs, _ => false)
@@ -85,7 +86,9 @@ fn State.all_reservations_fit(self) -> Bool {
 // A later week starts with no campaigns. Within a week the tallies depend on the terms, so those
 // can't change once there's a campaign.
 pub fn State.set_terms(edit self, wanted: Terms) {
-  claim if succeeds { @is_valid() and @may_follow(old self) }
+  claim if succeeds {
+    @is_valid() and @may_follow(old self) and @dates_changes_since(old self)
+  }
 
   if wanted.week < @terms.week { fail Refusal.week_over }
   if wanted.week == @terms.week and @campaigns.size() > 0 { fail Refusal.week_in_progress }
@@ -245,6 +248,7 @@ pub fn State.opt_out(edit self, id: CustomerId) {
   }
 
   claim if (old self).is_valid() { @is_valid() and @may_follow(old self) }
+  claim if (old self).is_valid() { @dates_changes_since(old self) }
 
   customer = @look_up(id)
   if customer.has_opted_out { return }
@@ -268,7 +272,7 @@ pub spec fn State.differs_only_in(self, was: State, name: Name) -> Bool {
 // Adds a campaign, or replaces the one that has its name.
 pub fn State.put_campaign(edit self, campaign: Campaign) {
   claim if (old self).is_valid() and (old self).may_put(campaign) {
-    @is_valid() and @may_follow(old self)
+    @is_valid() and @may_follow(old self) and @dates_changes_since(old self)
   }
 
   claim @differs_only_in(old self, campaign.name)
@@ -295,11 +299,12 @@ pub fn State.put_campaign(edit self, campaign: Campaign) {
   @changed_at.put(campaign.name, @revision)
   proof if was.is_valid() and was.may_put(campaign) {
     edit_keeps_valid(was, self, campaign.name, affected)
+    recount_stays_without_opt_outs(was, self)
   }
 }
 
 pub fn State.remove_campaign(edit self, name: Name) {
-  claim if (old self).is_valid() { @is_valid() }
+  claim if (old self).is_valid() { @is_valid() and @dates_changes_since(old self) }
   claim if (old self).saved_campaign(name)?.is_final() != true { @may_follow(old self) }
   claim @differs_only_in(old self, name) and @saved_campaign(name) is none
 

@@ -250,6 +250,17 @@ proof fn opt_out_keeps_valid(was: State, now: State, id: CustomerId) {
   }
 }
 
+proof fn recount_stays_without_opt_outs(was: State, now: State) {
+  require was.is_valid(), now.terms == was.terms, identical(now.opt_outs, was.opt_outs)
+
+  claim every name: Name {
+    was.recount(name, :recipients, now.everyone()) == was.saved_count(name, :recipients)
+  }
+
+  prove was.has_true_tallies()
+  prove now.everyone() == was.everyone()
+}
+
 proof fn recount_by_id(state: State, name: Name, heading: Heading, count: Int) {
   require 0 <= count <= state.terms.customers
 
