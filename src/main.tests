@@ -1,7 +1,8 @@
 // These tests run the real main on a simulated network, disk and clock.
 import tasks
 import server/scenarios {
-  checkpoint, close, power_loss, send_sigterm, set_disk_fault, start, wait, write_bytes, write_file,
+  checkpoint, close, listen_at, power_loss, send_sigterm, set_disk_fault, start, wait, write_bytes,
+  write_file,
 }
 import ./campaign { Campaign }
 import ./lineup { Lineup }
@@ -499,6 +500,26 @@ test "the limit can only change along with the week" {
     sign_in("later", "ann")
     expect send("later", "board") == "week 2 customers=200 limit=2\nok 4"
     expect send("later", "optout 7") == "ok 4 unchanged"
+  })
+}
+
+test "a start on a port that's in use doesn't erase the week" {
+  with_flags("--customers 1000", () => {
+    expect send("ann", "create news everyone") == "ok 1"
+    expect send("ann", "finalize news 1") == "ok 2"
+    board = send("ann", "board")
+    expect board.starts_with("week 1 customers=1000 limit=3\ncampaign news ann final ")
+    stop()
+
+    listen_at("another program", 7000)
+    since = checkpoint()
+    start(["--listen", "127.0.0.1:7000", "--week", "2", "--limit", "5"])
+    expect since.exit_codes() == [1]
+
+    start_and_sign_in("")
+    expect send("ann", "board") == board
+    restart("--week 2 --limit 5")
+    expect send("ann", "board") == "week 2 customers=1000 limit=5\nok 2"
   })
 }
 
