@@ -24,6 +24,9 @@ import ./terms { Limit, Terms }
 // connects.
 claim never uses customers.make_up except [queries.run_aside, changes.run, audit_board]
 
+// A start that fails before it listens changes nothing that's saved.
+claim before saved_state.Database.change(_, _, _) { Net.listen returned :ok(_) }
+
 data Options is cli.Cli {
   listen: net.Address,  // where marketers connect
   data: cli.File?,  // the folder that holds the board (data by default)

@@ -1,8 +1,8 @@
 // These tests run the real main on a simulated network, disk and clock.
 import tasks
 import server/scenarios {
-  checkpoint, close, listen_at, power_loss, send_sigterm, set_disk_fault, start, wait, write_bytes,
-  write_file,
+  checkpoint, close, listen_at, power_loss, send_sigterm, set_disk_fault, start, run_command,
+  stored_rows, wait, write_bytes, write_file,
 }
 import ./campaign { Campaign }
 import ./lineup { Lineup }
@@ -520,6 +520,40 @@ test "a start on a port that's in use doesn't erase the week" {
     expect send("ann", "board") == board
     restart("--week 2 --limit 5")
     expect send("ann", "board") == "week 2 customers=1000 limit=5\nok 2"
+  })
+}
+
+table Obstacle    | command: Str                    | exit_code: Int {
+  port_in_use     | "--listen 127.0.0.1:7000"       | 1
+  unknown_host    | "--listen nowhere.invalid:8090" | 1
+  full_disk       | "--listen 127.0.0.1:8090"       | 1
+  bad_tokens      | "TOKENS=Ann:token-of-ann-0123456789 --listen 127.0.0.1:8090" | 2
+  already_running | "--listen 127.0.0.1:8090"       | 3
+}
+
+test "whatever stops a start, and whatever it asked for, nothing that's saved changes" {
+  with_flags("--week 2 --customers 200", () => {
+    expect send("ann", "optout 7") == "ok 1"
+    has_campaign = each(false, true)
+    if has_campaign { expect send("ann", "create news everyone") == "ok 2" }
+    (flags, is_refused) = each(
+      ("--week 3", false),
+      ("--week 3 --limit 5 --customers 50", false),
+      ("--limit 5", has_campaign),
+      ("--customers 50", has_campaign),
+      ("--week 1", true),
+    )
+
+    obstacle = each(Obstacle.all)
+    if obstacle is not :already_running { stop() }
+    saved = stored_rows()
+    if obstacle is :port_in_use { listen_at("another program", 7000) }
+    if obstacle is :full_disk { set_disk_fault(:full, optional: is_refused) }
+
+    // Refused flags are reported ahead of a failure to listen or to save.
+    expect run_command("{obstacle.command} {flags}").exit_code
+      == if is_refused and obstacle.exit_code == 1 { 2 } else { obstacle.exit_code }
+    expect stored_rows() == saved
   })
 }
 
