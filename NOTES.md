@@ -3,7 +3,6 @@
 ## Open questions
 - **Is there a daily limit too?** SPEC.md only gives a weekly one, so two campaigns may reach a customer on the same day. Days matter in two ways: each sending day is one message against the weekly limit, and the earlier day wins a tie in priority.
 - **Is the comparison group chosen before or after rivals take their share?** Before, since that's what keeps it stable. So it has to be compared with the campaign's recipients and lost customers together, and not with the recipients alone.
-- **Should a past week's lists be kept?** A later `--week` clears them for good, even if the number was a typo or that start then fails. So the recipients and the comparison group have to be copied out first, to measure the effect. The alternative is to keep finalized campaigns readable.
 - **Is it live enough at the largest size?** There, one edit can take several seconds, and every later change waits, even an opt-out. Ten such edits at once kept one waiting for 43 s. The alternative is a smaller largest list, or keeping each campaign's recipients in memory.
 - **Will marketers connect across a network?** Tokens and customers' details travel unencrypted, so that takes a tunnel. The alternative is TLS, which needs a certificate and rules out plain nc.
 
@@ -16,6 +15,7 @@
 6. My draft only loses a customer who has no room left for it, and the rival that's named really has that customer.
 7. An edit that was confirmed is kept, and what I'm shown is the whole board at one moment.
 8. My campaign is only finalized with the settings and the number of recipients that it had at the revision I gave, less any recipients who have opted out since. Changes that left those alone never stop me.
+9. A start that fails before it listens changes nothing that's saved.
 
 ## Other rules that a user would notice
 - Only its owner may edit, delete or finalize a campaign. Any marketer may see everything, and record an opt-out.
@@ -36,4 +36,5 @@
 - A watcher who falls behind gets one update for all that they missed, which names at most the latest 100 changes.
 - A failed sign-in, a line that's too long or a word that isn't a command closes the connection. A blank line after sign-in is ignored, and a marketer who has signed in may stay silent for any time.
 - A read that a shutdown cuts short gets `error interrupted`.
+- A past week's lists aren't kept, so copy out the recipients and the comparison group before giving a later `--week`.
 - Starting a new week leaves the revision as it was, so a client that reconnects has to compare the week too.

@@ -13,7 +13,7 @@ TOKENS lists the marketers. Give each a random token of 16 bytes or more. The co
 | `--customers N` | The size of the list, up to 1,000,000 | 100,000 |
 | `--week N` | The week. A later one **clears every campaign**, and keeps the opt-outs | 1 |
 
-The last three are remembered. Once a week has campaigns, its limit and list can't change.
+The last three are remembered. Once a week has campaigns, its limit and list can't change. They're saved once the server has its port, and before it prints `listening` or answers anyone, so a start that fails before it listens changes nothing.
 
 The server recounts the saved board as it starts, and exits with 4 if they disagree. That happens if a new release has other customers or rules, so finish the week with the old release, or give a later `--week`.
 
@@ -96,6 +96,8 @@ These hold of today's commands, once a request has been parsed:
 - No command changes another marketer's campaign's settings, and any that changes something raises the revision by one.
 - A draft's comparison group doesn't depend on its rivals. Of the customers who match, only a new percentage changes who's held out: a higher one only adds to the group, and a lower one only removes.
 
+It's also proved that the server makes no change to the board before it has its port.
+
 **Where the proofs stop.** They start from an empty board, so they don't cover one that a release with other rules saved. They take the store's word for its tables, and for discarding a refused change. They don't rule out a panic, and they end at the values that a reply is written from.
 
 **Checked on every change** as well, which is refused if it breaks one: the finalized campaigns together are within the limit, an opt-out is never removed, a week starts with no campaigns, and during its week a finalized campaign is never changed and its count only falls by opt-outs.
@@ -105,7 +107,7 @@ These hold of today's commands, once a request has been parsed:
 **Only tested:**
 - Against a plain model, with two owners, several weeks and up to 100 campaigns: which creates, edits and deletes are accepted, that they set what was asked, that finalizing changes no rival's recipients, the text of replies, and that a watcher's updates add up to the board.
 - By examples: parsing, matching conditions, the size of a comparison group, sign-in, and opening a board that was saved before `finalize` needed REV.
-- By simulation: simultaneous changes, and surviving crashes and disk faults. test/load.py runs the built server at its largest size, and sees that a long read holds up nobody else.
+- By simulation: simultaneous changes, surviving crashes and disk faults, the exit code and saved data after a failed start, and that nobody is answered before a new week is saved. test/load.py runs the built server at its largest size, and sees that a long read holds up nobody else.
 
 ## Speed
 An edit reassigns only the customers who match the campaign's old or new audience. Other changes, opt-outs included, wait their turn behind it. Reads and updates carry on meanwhile, and a long read holds up nobody else.

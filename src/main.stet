@@ -3,6 +3,7 @@
 // The Campaign Audience Board. TOKENS lists the marketers, as in `ann:TOKEN,bo:TOKEN`. README.md
 // describes the protocol.
 import cli
+import error
 import net
 import system
 import tasks
@@ -14,7 +15,6 @@ import ./changes
 import ./customers { ListSize }
 import ./names { Name }
 import ./queries
-import ./refusal { Refusal }
 import ./state { database }
 import ./talk
 import ./terms { Limit, Terms }
@@ -35,8 +35,9 @@ data Options is cli.Cli {
   week: Size?,  // a later week than the saved one clears the campaigns, and keeps the opt-outs
 }
 
-// A flag that's left out keeps its saved value.
-fn apply_terms(options: Options) {
+// Returns the terms that the flags ask for, or none if those are saved already. A flag that's left
+// out keeps its saved value.
+fn new_terms(options: Options) -> Terms? {
   saved = database.state().terms
   wanted = Terms {
     week: options.week else saved.week,
@@ -44,9 +45,19 @@ fn apply_terms(options: Options) {
     limit: options.limit else saved.limit,
   }
 
-  if wanted == saved { return }
-  database.change(rules.no_caller(), (state, _) => state.set_terms(wanted)) catch Refusal(reason) {
+  if wanted == saved { return none }
+  database.state().check_terms(wanted) catch reason {
     fail config.exit_error(2, "{reason.explanation}")
+  }
+
+  wanted
+}
+
+fn save_terms_or_quit(terms: Terms) {
+  database.change(rules.no_caller(), (state, _) => state.set_terms(terms)) catch e {
+    error.Error(failure) = e else panic("new_terms checked them")
+    Log.line("can't save the week, limit and list size: {failure}")
+    tasks.quit(failure.exit_code())
   }
 }
 
@@ -67,12 +78,16 @@ fn read_tokens() -> config.Tokens {
   tokens
 }
 
-fn run_listener(address: net.Address, tokens: config.Tokens) {
+// Saves any new terms once it has the port, and before it accepts a connection.
+fn run_listener(address: net.Address, tokens: config.Tokens, terms: Terms?) {
   has_listened = listener.serve(
     address.host,
     address.port,
     talk.options,
-    port => Console.line("listening on {address.line_with_port(port)}"),
+    port => {
+      if terms is some(wanted) { save_terms_or_quit(wanted) }
+      Console.line("listening on {address.line_with_port(port)}")
+    },
     connection => talk.handle_connection(edit connection, tokens),
     talk.send_goodbye,
   )
@@ -87,8 +102,8 @@ fn main() {
   tokens = read_tokens()
   folder: Path = options.data?.path() else "data"
   with saved_state.Store = database.open_in(folder, saved_state.Options {}) {
-    apply_terms(options)
-    audit_board()
-    database.upkeep().run(() => run_listener(options.listen, tokens))
+    terms = new_terms(options)
+    if terms is none { audit_board() }  // New terms leave no campaigns to recount.
+    database.upkeep().run(() => run_listener(options.listen, tokens, terms))
   }
 }

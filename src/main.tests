@@ -2,7 +2,7 @@
 import tasks
 import server/scenarios {
   checkpoint, close, listen_at, power_loss, send_sigterm, set_disk_fault, start, run_command,
-  stored_rows, wait, write_bytes, write_file,
+  start_command, stored_rows, wait, write_bytes, write_file,
 }
 import ./campaign { Campaign }
 import ./lineup { Lineup }
@@ -554,6 +554,37 @@ test "whatever stops a start, and whatever it asked for, nothing that's saved ch
     expect run_command("{obstacle.command} {flags}").exit_code
       == if is_refused and obstacle.exit_code == 1 { 2 } else { obstacle.exit_code }
     expect stored_rows() == saved
+  })
+}
+
+test "a marketer who connects while a new week is being saved isn't answered until it is" {
+  with_server(() => {
+    create_rivals()
+    stop()
+    set_disk_fault(:slow(5s))
+    _ = start_command("--listen 127.0.0.1:8090 --week 2")
+
+    requests = "login token-of-ann-0123456789\nboard\n"
+    while write_bytes("ann", requests, 1s).end is :refused { wait(100ms) }
+    wait(10s)
+    expect receive("ann") == "ok ann\nweek 2 customers=200 limit=1\nok 2"
+  })
+}
+
+test "whichever sync fails, a start either begins the new week or leaves the old one" {
+  with_server(() => {
+    create_rivals()
+    stop()
+    saved = stored_rows()
+    set_disk_fault(:error_after(each(0..40)), optional: true)
+
+    server = start_command("--listen 127.0.0.1:8090 --week 2")
+    if server.wait_for_exit(20s) is some(code) {
+      expect code == 1 and server.stdout() == "" and stored_rows() == saved
+    } else {
+      sign_in("ann", "ann")
+      expect send("ann", "board") == "week 2 customers=200 limit=1\nok 2"
+    }
   })
 }
 

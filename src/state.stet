@@ -83,15 +83,19 @@ fn State.all_reservations_fit(self) -> Bool {
   every id in 0..@terms.customers { lineup.reservations_fit(id) }
 }
 
-// A later week starts with no campaigns. Within a week the tallies depend on the terms, so those
-// can't change once there's a campaign.
+// Within a week the tallies depend on the terms, so those can't change once there's a campaign.
+pub fn State.check_terms(self, wanted: Terms) {
+  if wanted.week < @terms.week { fail Refusal.week_over }
+  if wanted.week == @terms.week and @campaigns.size() > 0 { fail Refusal.week_in_progress }
+}
+
+// A later week starts with no campaigns.
 pub fn State.set_terms(edit self, wanted: Terms) {
   claim if succeeds {
     @is_valid() and @may_follow(old self) and @dates_changes_since(old self)
   }
 
-  if wanted.week < @terms.week { fail Refusal.week_over }
-  if wanted.week == @terms.week and @campaigns.size() > 0 { fail Refusal.week_in_progress }
+  @check_terms(wanted)
   @campaigns.clear()
   @tallies.clear()
   @changed_at.clear()
