@@ -1,10 +1,7 @@
 # Notes
 
 ## Open questions
-- **Is there a daily limit too?** SPEC.md only gives a weekly one, so two campaigns may reach a customer on the same day. Days matter in two ways: each sending day is one message against the weekly limit, and the earlier day wins a tie in priority.
-- **Is the comparison group chosen before or after rivals take their share?** Before, since that's what keeps it stable. So it has to be compared with the campaign's recipients and lost customers together, and not with the recipients alone.
-- **Is it live enough at the largest size?** There, one edit can take several seconds, and every later change waits, even an opt-out. Ten such edits at once kept one waiting for 43 s. The alternative is a smaller largest list, or keeping each campaign's recipients in memory.
-- **Will marketers connect across a network?** Tokens and customers' details travel unencrypted, so that takes a tunnel. The alternative is TLS, which needs a certificate and rules out plain nc.
+There are none.
 
 ## Rules that must always hold
 1. No customer gets more messages in the week than the limit.
@@ -21,13 +18,15 @@
 - Only its owner may edit, delete or finalize a campaign. Any marketer may see everything, and record an opt-out.
 - If an owner edits one setting from two connections, the later edit wins.
 - A name is 1 to 40 of a-z, 0-9, `-` and `_`. A holdout is 1 to 99 percent, so every campaign has one.
+- There's no daily limit, so two campaigns may reach a customer on the same day.
 - A campaign can't have more sending days than the weekly limit, since it could reach nobody.
 - A customer gets all of a campaign's days or none, so a later campaign with fewer days may fit where an earlier one didn't.
 - A held-out customer uses none of their limit for that campaign, so a rival may mail them.
 - The comparison group is drawn by week and campaign name, so deleting a campaign and creating it again gives the same group.
 - A finalized campaign never gains recipients, and can't be reopened.
 - `finalize` goes by the number of recipients, so a rival's edit that takes as many as it gives back doesn't make it stale.
-- In a board that was saved before `finalize` needed REV, every draft counts as last changed at that board's saved revision.
+- A REV that isn't a whole number below 2^63 gets `bad_arguments`.
+- In a board that was saved before `finalize` needed REV, every draft counts as last changed at that board's saved revision. After the first change to it, the release that saved it can no longer open it.
 - A finalized campaign's losses name its rivals as they were then, even if one is later edited or deleted, or its name is used again.
 - Finalizing changes nobody's recipients. But the campaign then picks earlier, so another draft's losses may be listed under a different rival.
 - An opt-out for someone who's off this week's list is a change like any other, but it moves no tally, and `customer` still gives `no_customer` for them.
