@@ -303,7 +303,7 @@ pub fn State.put_campaign(edit self, campaign: Campaign) {
   @changed_at.put(campaign.name, @revision)
   proof if was.is_valid() and was.may_put(campaign) {
     edit_keeps_valid(was, self, campaign.name, affected)
-    recount_stays_without_opt_outs(was, self)
+    edit_is_dated(was, self, campaign.name)
   }
 }
 

@@ -250,14 +250,20 @@ proof fn opt_out_keeps_valid(was: State, now: State, id: CustomerId) {
   }
 }
 
-proof fn recount_stays_without_opt_outs(was: State, now: State) {
-  require was.is_valid(), now.terms == was.terms, identical(now.opt_outs, was.opt_outs)
-
-  claim every name: Name {
-    was.recount(name, :recipients, now.everyone()) == was.saved_count(name, :recipients)
+proof fn edit_is_dated(was: State, now: State, changed: Name) {
+  require was.is_valid(), now.revision == was.revision + 1, now.differs_only_in(was, changed)
+  require not identical(now.saved_campaign(changed), was.saved_campaign(changed))
+  require now.is_valid(), now.last_changed(changed) == now.revision
+  require every name: Name {
+    if name != changed and now.saved_tally(name) is some(saved) {
+      has_shifted = was.saved_tally(name)?.recipients != saved.recipients
+      now.last_changed(name) == if has_shifted { now.revision } else { was.last_changed(name) }
+    }
   }
 
-  prove was.has_true_tallies()
+  claim now.dates_changes_since(was)
+
+  prove was.has_true_tallies() and now.has_true_tallies()
   prove now.everyone() == was.everyone()
 }
 
