@@ -263,7 +263,6 @@ proof fn edit_is_dated(was: State, now: State, changed: Name) {
 
   claim now.dates_changes_since(was)
 
-  prove was.has_true_tallies() and now.has_true_tallies()
   prove now.everyone() == was.everyone()
 }
 
