@@ -13,7 +13,7 @@ TOKENS lists the marketers. Give each a random token of 16 bytes or more. The co
 | `--customers N` | The size of the list, up to 1,000,000 | 100,000 |
 | `--week N` | The week. A later one **clears every campaign**, and keeps the opt-outs | 1 |
 
-The last three are remembered. Once a week has campaigns, its limit and list can't change. They're saved once the server has its port, and before it prints `listening` or answers anyone, so a start that fails before it listens changes nothing.
+The last three are remembered. Once a week has campaigns, its limit and list can't change. New values are saved once the server has its port, and before it prints `listening` or answers anyone, so a start that fails before it listens changes nothing.
 
 The server recounts the saved board as it starts, and exits with 4 if they disagree. That happens if a new release has other customers or rules, so finish the week with the old release, or give a later `--week`.
 
