@@ -72,8 +72,9 @@ const groups: List<(Text, Text)> = [
 // `fixed` has the verdict for each customer at the time that the campaign was finalized.
 data Plan { name: Name, owner: Marketer, setup: Setup, fixed: List<Text>? = none }
 
-// Each draft's settings and number of recipients at a revision, and whether an opt-out led to it.
-data Snapshot { drafts: Map<Name, (Setup, Int)> = Map(), is_opt_out: Bool = false }
+// Each draft's week, settings and number of recipients at a revision, and whether an opt-out led to
+// it.
+data Snapshot { drafts: Map<Name, (Size, Setup, Int)> = Map(), is_opt_out: Bool = false }
 
 // The drafts are in the order of their creation, and the finals in that of their finalizing.
 data Model {
@@ -134,7 +135,7 @@ fn Model.snapshot(self, is_opt_out: Bool) -> Snapshot {
   for rank, verdicts in @verdicts() {
     if plans[rank].fixed is not none { continue }
     recipients = verdicts.count(verdict => verdict == "recipient")
-    snapshot.drafts[plans[rank].name] = (plans[rank].setup, recipients)
+    snapshot.drafts[plans[rank].name] = (@terms.week, plans[rank].setup, recipients)
   }
 
   snapshot
@@ -438,6 +439,18 @@ fn Trial.follow(edit self, steps: [Step]) {
 test "the board agrees with the model after any steps" (limit: Level, steps: List<Step>) {
   var trial = Trial(Terms { customers: 40, limit: limit + 1 }, 5)
   trial.follow(steps)
+}
+
+test "an earlier week's revision is stale, even if the campaign is created again just as it was" {
+  setup = Setup { target: :everyone, when: :early, priority: 0, holds_out_half: false }
+  var trial = Trial(Terms { week: 14, customers: 41, limit: 1 }, 5)
+  trial.follow([:act(:ann, 0, :put(setup))])
+  recipients = trial.state.tally("c0").recipients
+
+  for _ in 0..3 { trial.follow([:next_week(0, 43)]) }
+  trial.follow([:act(:ann, 0, :put(setup))])
+  expect trial.state.tally("c0").recipients == recipients
+  expect send(edit trial.state, :ann, "finalize c0 1") == Refusal.stale.reply()
 }
 
 // Generated lists are mostly short, so these runs make sure that the board fills up. The list
