@@ -366,6 +366,31 @@ test "an earlier release's drafts count as last changed at the revision that it 
   })
 }
 
+// The last release that had only a weekly limit wrote these files, after Bo's
+// `create vip days=tue priority=90 tier=silver,gold`, and Ann's `create news everyone days=tue,thu`
+// and `finalize news 2`. The log's padding is cut off.
+const weekly_board: [(Str, [u8])] = embed "testdata/weekly-board/"
+
+test "a board from before the daily limit opens with the same lists and stale revisions" {
+  scenarios.run(main, autostart: false, settings: [tokens], () => {
+    for (name, contents) in weekly_board { write_file("data/{name}", contents) }
+    start_and_sign_in("")
+    expect send("ann", "board") == """
+      week 1 customers=1000 limit=3
+      campaign news ann final days=tue,thu priority=50 holdout=10 everyone
+      tally news matches=1000 recipients=874 opted_out=40 held_out=86 lost=0
+      campaign vip bo draft days=tue priority=90 holdout=10 tier=silver,gold
+      tally vip matches=291 recipients=250 opted_out=10 held_out=31 lost=0
+      ok 3
+      """
+
+    recipients = send("ann", "list news recipients")
+    expect recipients.lines().size == 874 + 1
+    expect answer("bo", "finalize vip 0") == "error stale"
+    expect answer("bo", "finalize vip 1") == "ok 4"
+  })
+}
+
 fn recipients_of(campaign: Str) -> List<Int> {
   lines = send("ann", "list {campaign} recipients").lines().map(line => "{line}")
   lines.filter_map(line => line.words().get(2)?.to_int())
