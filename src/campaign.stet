@@ -3,14 +3,9 @@ import random
 import sha256
 import ./audience { Audience }
 import ./customers { CustomerId, ListSize }
+import ./days { Days }
 import ./names { Name }
 import ./outcome { Outcome }
-
-pub type Day = mon | tue | wed | thu | fri | sat | sun
-
-// A campaign sends each of its recipients one message on each of these days.
-pub type Days = List<Day>
-  where 1 <= it.size <= 7 and every i in 1..it.size { Int(it[i - 1]) < Int(it[i]) }
 
 // The share of a campaign's audience that's held out, in percent.
 pub type Holdout = Int where 1 <= it <= 99

@@ -2,8 +2,9 @@
 //
 //     days=tue,fri priority=70 holdout=5 age=30..45 region=north
 import ./audience { Audience }
-import ./campaign { Campaign, Day, Days, Holdout }
+import ./campaign { Campaign, Holdout }
 import ./customers { CustomerId }
+import ./days { Day, Days }
 import ./refusal { Refusal }
 
 // What's left out stays as it is, so edits to different settings never undo each other.

@@ -1,7 +1,8 @@
 // Campaigns and customers for the other tests.
 import ./audience
-import ./campaign { Campaign, Days }
+import ./campaign { Campaign }
 import ./customers { Customer }
+import ./days { Days }
 import ./names { Name }
 
 pub fn draft(name: Name, priority: Size, days: Days = [:mon], who: Str = "everyone") -> Campaign {
