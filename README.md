@@ -10,10 +10,11 @@ TOKENS lists the marketers. Give each a random token of 16 bytes or more. The co
 |-|-|-|
 | `--data DIR` | The folder that the board is saved in | data |
 | `--limit N` | How many messages a customer may get in the week, up to 100 | 3 |
+| `--daily N` | How many messages a customer may get on one day, up to 100, which never binds | 100 |
 | `--customers N` | The size of the list, up to 1,000,000 | 100,000 |
 | `--week N` | The week. A later one **clears every campaign**, and keeps the opt-outs | 1 |
 
-The last three are remembered. Once a week has campaigns, its limit and list can't change. New values are saved once the server has its port, and before it prints `listening` or answers anyone, so a start that fails before it listens changes nothing.
+The last four are remembered. Once a week has campaigns, its limits and list can't change. New values are saved once the server has its port, and before it prints `listening` or answers anyone, so a start that fails before it listens changes nothing.
 
 The server recounts the saved board as it starts, and exits with 4 if they disagree. That happens if a new release has other customers or rules, so finish the week with the old release, or give a later `--week`.
 

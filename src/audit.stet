@@ -26,6 +26,6 @@ fn is_roster_plausible(saved: Campaign, everyone: [Customer]) -> Bool {
   everyone.all(customer => match roster.outcomes[customer.id] {
     :unmatched => not saved.audience.matches(customer)
     :recipient => saved.audience.matches(customer) and not saved.holds_out(customer.id)
-    :opted_out | :held_out | :lost_to(_) => saved.audience.matches(customer)
+    :opted_out | :held_out | :lost_to(_) | :clash_with(_) => saved.audience.matches(customer)
   })
 }

@@ -3,7 +3,7 @@ import random
 import sha256
 import ./audience { Audience }
 import ./customers { CustomerId, ListSize }
-import ./days { Days }
+import ./days { Days, DaySet }
 import ./names { Name }
 import ./outcome { Outcome }
 
@@ -52,6 +52,11 @@ pub fn Campaign.reserved(self, id: CustomerId) -> Int {
   } else {
     0
   }
+}
+
+// The days on which a customer who has this outcome gets its messages.
+pub fn Campaign.days_for(self, outcome: Outcome) -> DaySet {
+  if outcome is :recipient { DaySet.of(@days) } else { DaySet.new() }
 }
 
 // Each campaign has a comparison group of its own, and deleting the campaign and creating it again

@@ -141,8 +141,7 @@ fn with_roster(state: State, draft: Campaign) -> Campaign {
   claim identical(result, Campaign { ..draft, roster: result.roster }) and result.is_final()
   claim if state.is_valid() and state.has_draft(draft) {
     every id in 0..state.terms.customers {
-      week.verdict_after([], state.terms.limit, result, state.known_customer(id))
-        == state.verdict(draft.name, id)
+      week.fixed_verdict(result, state.known_customer(id)) == state.verdict(draft.name, id)
     }
   }
 

@@ -28,11 +28,22 @@ fn Target.covers(self, customer: Customer) -> Bool {
   }
 }
 
-table When | days: Str | first: Int | messages: Int {
-  early    | "mon"     | 0          | 1
-  late     | "fri"     | 4          | 1
-  twice    | "tue,fri" | 1          | 2
+table When    | days: Str | first: Int | messages: Int {
+  early       | "mon"     | 0          | 1
+  late        | "fri"     | 4          | 1
+  twice       | "tue,fri" | 1          | 2
+  twice_early | "mon,tue" | 0          | 2
 }
+
+table Daily | limit: Limit {
+  unlimited | 100
+  one       | 1
+  two       | 2
+}
+
+const week_days: List<Text> = ["mon", "tue", "wed", "thu", "fri", "sat", "sun"]
+
+fn days_in(words: Str) -> List<Text> { words.split(',').map(day => "{day}") }
 
 type Level = Int where 0 <= it <= 2
 type Lag = Int where -1 <= it <= 8    // -1 is a revision that the board hasn't reached.
@@ -53,7 +64,7 @@ type Action =
 type Step =
   | act(Marketer, Who, Action)
   | opt_out(Member)
-  | next_week(more_messages: Level, last_customer: Member)
+  | next_week(more_messages: Level, last_customer: Member, daily: Daily)
 
 fn percent(is_half: Bool) -> campaign.Holdout {
   if is_half { 50 } else { 10 }
@@ -116,8 +127,25 @@ fn Model.next_verdicts(self, plans: [Plan], earlier: [List<Text>]) -> List<Text>
       if room < plan.setup.when.messages { return "lost to {plans[at].name}" }
     }
 
+    var booked = List<Text>()  // The day of each message so far.
+    for at, theirs in earlier {
+      booked.extend(plans[at].days_of(theirs[id]))
+      if days_in(plan.setup.when.days).any(day => @is_full(day, booked)) {
+        return "lost to {plans[at].name} clash"
+      }
+    }
+
     "recipient"
   })
+}
+
+fn Model.is_full(self, day: Str, booked: [Text]) -> Bool {
+  booked.count(other => other == day) >= @terms.daily
+}
+
+// The days on which a customer who has this verdict is mailed.
+fn Plan.days_of(self, verdict: Str) -> List<Text> {
+  if verdict == "recipient" { days_in(@setup.when.days) } else { [] }
 }
 
 // By campaign, in the order of their picks, and then by customer.
@@ -222,6 +250,8 @@ fn tally_lines(name: Name, verdicts: [Text]) -> Text {
 
   for (fewer, rival) in losses_in(verdicts).map((rival, lost) => (-lost, rival)).sorted() {
     lines.add("\nlost {name} to {rival} {-fewer}")
+    clashes = verdicts.count(verdict => verdict == "lost to {rival} clash")
+    if clashes > 0 { lines.add(" clash={clashes}") }
   }
 
   lines + "\n"
@@ -328,11 +358,12 @@ fn Trial.take_step(edit self, step: Step) {
     }
     :opt_out(id) =>
       expect send(edit @state, :bo, "optout {id}") == @model.reply_to(model => model.opt_out(id))
-    :next_week(more_messages, last_customer) => {
+    :next_week(more_messages, last_customer, daily) => {
       terms = Terms {
         week: @model.terms.week + 1,
         customers: last_customer + 1,
         limit: more_messages + 1,
+        daily: daily.limit,
       }
 
       @state.set_terms(terms)
@@ -368,7 +399,9 @@ fn expect_campaign_agrees(state: State, name: Name, verdicts: [Text]) {
 fn losses_in(verdicts: [Text]) -> Map<Name, Int> {
   var losses = Map<Name, Int>()
   for verdict in verdicts {
-    if verdict.strip_prefix("lost to ") is some(rival) { losses.increment(Name(rival)) }
+    if verdict.strip_prefix("lost to ") is some(rival) {
+      losses.increment(Name(rival.trim_suffix(" clash")))
+    }
   }
 
   losses
@@ -408,7 +441,8 @@ fn Trial.expect_board_shown(edit self) {
   board = @model.board()
   terms = @model.terms
   heading = "week {terms.week} customers={terms.customers} limit={terms.limit}"
-  expect ask(@state, "board") == "{heading}\n{board}ok {@model.revision}\n"
+  daily = if terms.daily == 100 { "" } else { " daily={terms.daily}" }
+  expect ask(@state, "board") == "{heading}{daily}\n{board}ok {@model.revision}\n"
 
   for at, interval in [1, 5] {
     if @model.revision % interval != 0 { continue }
@@ -436,8 +470,12 @@ fn Trial.follow(edit self, steps: [Step]) {
   }
 }
 
-test "the board agrees with the model after any steps" (limit: Level, steps: List<Step>) {
-  var trial = Trial(Terms { customers: 40, limit: limit + 1 }, 5)
+test "the board agrees with the model after any steps" (
+  limit: Level,
+  daily: Daily,
+  steps: List<Step>,
+) {
+  var trial = Trial(Terms { customers: 40, limit: limit + 1, daily: daily.limit }, 5)
   trial.follow(steps)
 }
 
@@ -447,7 +485,7 @@ test "an earlier week's revision is stale, even if the campaign is created again
   trial.follow([:act(:ann, 0, :put(setup))])
   recipients = trial.state.tally("c0").recipients
 
-  for _ in 0..3 { trial.follow([:next_week(0, 43)]) }
+  for _ in 0..3 { trial.follow([:next_week(0, 43, :unlimited)]) }
   trial.follow([:act(:ann, 0, :put(setup))])
   expect trial.state.tally("c0").recipients == recipients
   expect send(edit trial.state, :ann, "finalize c0 1") == Refusal.stale.reply()
@@ -457,17 +495,19 @@ test "an earlier week's revision is stale, even if the campaign is created again
 // shrinks and then grows again, which mustn't lose the opt-outs at its end.
 test "the board agrees with the model through three busy weeks" {
   var rng = random.new(each(0..12))
-  var trial = Trial(Terms { customers: 40, limit: Limit(1 + rng.below(3)) }, 5)
+  daily = each(Daily.all)
+  var trial = Trial(Terms { customers: 40, limit: Limit(1 + rng.below(3)), daily: daily.limit }, 5)
   trial.follow(List.filled_by(60, _ => random_step(edit rng, 5)))
   for last_customer in [9, 44] {
-    trial.follow([:next_week(Level(rng.below(3)), Member(last_customer))])
+    trial.follow([:next_week(Level(rng.below(3)), Member(last_customer), daily)])
     trial.follow(List.filled_by(20, _ => random_step(edit rng, 5)))
   }
 }
 
 test "the board agrees with the model when it has a hundred campaigns" {
-  limit: Limit = each(3, 60)
-  var rng = random.new(limit), trial = Trial(Terms { customers: 130, limit }, 100)
+  (limit, daily) = each((3, 100), (60, 100), (9, 2))
+  var rng = random.new(limit)
+  var trial = Trial(Terms { customers: 130, limit: Limit(limit), daily: Limit(daily) }, 100)
   for who in 0..100 {
     trial.take_step(:act(usual_owner(who), who, :put(random_setup(edit rng))))
   }

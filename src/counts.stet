@@ -12,9 +12,10 @@ pub type Counts {
   pub readonly recipients: Int = 0,
   pub readonly opted_out: Int = 0,
   pub readonly held_out: Int = 0,
-  pub readonly lost: List<Int> = List.filled(max_campaigns, 0),  // By the rival's rank.
+  pub readonly lost: List<Int> = List.filled(max_campaigns, 0),     // By the rival's rank.
+  pub readonly clashes: List<Int> = List.filled(max_campaigns, 0),  // Those of `lost` that clashed.
 }
-  claim @lost.size == max_campaigns
+  claim @lost.size == max_campaigns and @clashes.size == max_campaigns
   claim @matches == @recipients + @opted_out + @held_out + @lost.sum()
 
 // `rivals` has the name for each rank.
@@ -25,6 +26,7 @@ pub spec fn Counts.under(self, heading: Heading, rivals: [Name]) -> Int {
     :opted_out => @opted_out
     :held_out => @held_out
     :lost_to(rival) => lost_to(rival, @lost, rivals, max_campaigns)
+    :clashes_with(rival) => lost_to(rival, @clashes, rivals, max_campaigns)
   }
 }
 
@@ -41,6 +43,10 @@ fn Counts.record(edit self, outcome: Outcome) {
     :opted_out => @opted_out += 1
     :held_out => @held_out += 1
     :lost_to(rival) => @lost[rival] += 1
+    :clash_with(rival) => {
+      @lost[rival] += 1
+      @clashes[rival] += 1
+    }
   }
 
   @matches += 1
@@ -53,7 +59,10 @@ pub spec fn is_count_of(counts: Counts, outcomes: [Outcome]) -> Bool {
     and counts.opted_out == outcomes.count(outcome => outcome is :opted_out)
     and counts.held_out == outcomes.count(outcome => outcome is :held_out)
     and every rival, lost in counts.lost {
-      lost == outcomes.count(outcome => outcome is :lost_to(winner) and winner == rival)
+      lost == outcomes.count(outcome => outcome.rival() is some(winner) and winner == rival)
+    }
+    and every rival, clashes in counts.clashes {
+      clashes == outcomes.count(outcome => outcome is :clash_with(winner) and winner == rival)
     }
 }
 
@@ -131,6 +140,10 @@ spec fn is_one_more(now: Counts, was: Counts, outcome: Outcome) -> Bool {
     and now.held_out == was.held_out + Int(outcome is :held_out)
     and now.lost.size == was.lost.size
     and every rival, lost in now.lost {
-      lost == was.lost[rival] + Int(outcome is :lost_to(winner) and winner == rival)
+      lost == was.lost[rival] + Int(outcome.rival() is some(winner) and winner == rival)
+    }
+    and now.clashes.size == was.clashes.size
+    and every rival, clashes in now.clashes {
+      clashes == was.clashes[rival] + Int(outcome is :clash_with(winner) and winner == rival)
     }
 }

@@ -1,13 +1,19 @@
 // The week's campaigns in the order in which they get their pick, and the rule that shares a
 // customer out among them.
+import ./calendar { Calendar }
 import ./campaign { Campaign, Roster }
 import ./customers { Customer, CustomerId }
+import ./days { DaySet }
 import ./names { Name }
 import ./outcome { max_campaigns, Outcome, Rank }
 import ./terms { Limit }
 import ./week { Week }
 
-pub type Lineup { pub readonly limit: Limit, pub readonly campaigns: List<Campaign> }
+pub type Lineup {
+  pub readonly limit: Limit,
+  pub readonly daily: Limit,
+  pub readonly campaigns: List<Campaign>,
+}
   where campaigns.size <= max_campaigns
     and every each in campaigns { each.days.size <= limit }
     and finalized_come_first(campaigns)
@@ -20,23 +26,26 @@ fn finalized_come_first(campaigns: [Campaign]) -> Bool {
   }
 }
 
-pub fn Lineup.new(limit: Limit, take campaigns: List<Campaign>) -> Lineup {
+pub fn Lineup.new(limit: Limit, daily: Limit, take campaigns: List<Campaign>) -> Lineup {
   // **The order of picks.** Every campaign is there once, and none comes after one that it should
   // pick before.
-  claim result.limit == limit and is_permutation(result.campaigns, old campaigns)
+  claim result.limit == limit and result.daily == daily
+  claim is_permutation(result.campaigns, old campaigns)
   claim every later, campaign in result.campaigns {
     every earlier in 0..later { not campaign.picks_before(result.campaigns[earlier]) }
   }
 
   campaigns.sort_by(campaign => campaign.pick_order())
-  Lineup { limit, campaigns }
+  Lineup { limit, daily, campaigns }
 }
 
 pub fn Lineup.rank_of(self, name: Name) -> Size? {
   @campaigns.find_where(each => each.name == name)
 }
 
-pub spec fn Lineup.week(self) -> Week { Week { limit: @limit, campaigns: @campaigns } }
+pub spec fn Lineup.week(self) -> Week {
+  Week { limit: @limit, daily: @daily, campaigns: @campaigns }
+}
 
 // The name for each rank that a campaign's outcomes mention.
 pub spec fn Lineup.names_for(self, campaign: Campaign) -> [Name] {
@@ -104,19 +113,22 @@ pub fn Lineup.place(self, customer: Customer) -> List<Outcome> {
     if not campaign.is_final() {
       spec matches = campaign.audience.matches(customer)
       spec has_room = messages(@campaigns, result, rank) + campaign.days.size <= @limit
+      spec earlier = week.inbox(@campaigns[..rank], @limit, @daily, customer)
+      spec has_days = week.has_days_for(campaign, earlier.mailings, @daily)
       match result[rank] {
         :unmatched => not matches
         :opted_out => matches and customer.has_opted_out
         :held_out => matches and not customer.has_opted_out and campaign.holds_out(customer.id)
-        :recipient => is_eligible(campaign, customer) and has_room
+        :recipient => is_eligible(campaign, customer) and has_room and has_days
         :lost_to(_) => is_eligible(campaign, customer) and not has_room
+        :clash_with(_) => is_eligible(campaign, customer) and has_room and not has_days
       }
     }
   }
 
   // **Blame.** The rival that a draft loses a customer to picked earlier, and does mail them.
   claim every rank, campaign in @campaigns {
-    if not campaign.is_final() and result[rank] is :lost_to(rival) {
+    if not campaign.is_final() and result[rank].rival() is some(rival) {
       rival < rank and result[rival] is :recipient
     }
   }
@@ -137,6 +149,7 @@ pub fn Lineup.place(self, customer: Customer) -> List<Outcome> {
   }
 
   var outcomes = List<Outcome>(), senders = List<Rank>()  // The sender of each message so far.
+  var calendar = Calendar(@daily)
   outcomes.reserve(@campaigns.size)
   for rank, campaign in @campaigns {
     invariant outcomes.size == rank
@@ -149,7 +162,7 @@ pub fn Lineup.place(self, customer: Customer) -> List<Outcome> {
 
     invariant every sender in senders { sender < rank and outcomes[sender] is :recipient }
     invariant every at, each in @campaigns[..rank] {
-      if not each.is_final() and outcomes[at] is :lost_to(rival) {
+      if not each.is_final() and outcomes[at].rival() is some(rival) {
         rival < at and outcomes[rival] is :recipient
       }
     }
@@ -165,7 +178,8 @@ pub fn Lineup.place(self, customer: Customer) -> List<Outcome> {
       }
     }
 
-    spec names = week.senders(@campaigns[..rank], @limit, customer)
+    spec inbox = week.inbox(@campaigns[..rank], @limit, @daily, customer)
+    spec names = inbox.senders
 
     invariant names.size == senders.size
     invariant every at, sender in senders { names[at] == @campaigns[sender].name }
@@ -177,13 +191,17 @@ pub fn Lineup.place(self, customer: Customer) -> List<Outcome> {
 
     outcome = match campaign.roster {
       some(roster) => recall(roster, customer)
-      none => decide(campaign, customer, senders, @limit)
+      none => decide(campaign, customer, senders, @limit, calendar)
     }
 
     prove outcome.named(@names_for(campaign))
-      == week.verdict_after(names, @limit, campaign, customer)
+      == week.verdict_after(inbox, @limit, @daily, campaign, customer)
     proof if @week().is_in_order() { week.verdict_at_rank(@week(), rank, customer) }
-    if outcome is :recipient { senders.grow_by(campaign.days.size, Rank(rank)) }
+    if outcome is :recipient {
+      senders.grow_by(campaign.days.size, Rank(rank))
+      calendar.book(Rank(rank), campaign.days_for(outcome))
+    }
+
     outcomes.push(outcome)
   }
 
@@ -196,7 +214,13 @@ fn recall(roster: Roster, customer: Customer) -> Outcome {
   if customer.has_opted_out and outcome is not :unmatched { :opted_out } else { outcome }
 }
 
-fn decide(campaign: Campaign, customer: Customer, senders: [Rank], limit: Limit) -> Outcome {
+fn decide(
+  campaign: Campaign,
+  customer: Customer,
+  senders: [Rank],
+  limit: Limit,
+  calendar: Calendar,
+) -> Outcome {
   require campaign.days.size <= limit
 
   if not campaign.audience.matches(customer) { return :unmatched }
@@ -205,7 +229,10 @@ fn decide(campaign: Campaign, customer: Customer, senders: [Rank], limit: Limit)
 
   // The campaign fits after this many messages, so whoever sends the next one is in its way.
   spare = limit - campaign.days.size
-  if senders.size > spare { :lost_to(senders[spare]) } else { :recipient }
+  if senders.size > spare { return :lost_to(senders[spare]) }
+
+  blocker = calendar.blocker(DaySet.of(campaign.days), campaign.days.size)
+  if blocker is some(rival) { :clash_with(rival) } else { :recipient }
 }
 
 // Records what a campaign now does about each customer. `everyone` is the whole list, in order.

@@ -1,11 +1,11 @@
 import ./samples { draft, first_customers, reachable }
 
 fn names_in_order(campaigns: List<Campaign>) -> Text {
-  Lineup(3, campaigns).campaigns.map(campaign => campaign.name).join(" ")
+  Lineup(3, 100, campaigns).campaigns.map(campaign => campaign.name).join(" ")
 }
 
 fn outcomes_for(limit: Limit, campaigns: List<Campaign>) -> List<Outcome> {
-  Lineup(limit, campaigns).place(reachable(campaigns))
+  Lineup(limit, 100, campaigns).place(reachable(campaigns))
 }
 
 test "the higher priority picks first, then the earlier day, and then the older campaign" {
@@ -41,12 +41,26 @@ test "a customer who's held out of one campaign is free for the next" {
     first.holds_out(it.id) and not second.holds_out(it.id) and not it.has_opted_out
   }) else panic("nobody is held out")
 
-  expect Lineup(1, [first, second]).place(customer) == [:held_out, :recipient]
+  expect Lineup(1, 100, [first, second]).place(customer) == [:held_out, :recipient]
 }
 
 test "opting out comes before every other reason" {
-  lineup = Lineup(1, [draft("a", 2), draft("b", 1)])
+  lineup = Lineup(1, 100, [draft("a", 2), draft("b", 1)])
   for customer in first_customers(50) {
     expect lineup.place(Customer { ..customer, has_opted_out: true }) == [:opted_out, :opted_out]
   }
+}
+
+fn outcomes_with_daily(daily: Limit, campaigns: List<Campaign>) -> List<Outcome> {
+  Lineup(9, daily, campaigns).place(reachable(campaigns))
+}
+
+test "a clash names the rival that filled one of the days first, whichever day that was" {
+  campaigns = [draft("a", 3, [:fri]), draft("b", 2, [:mon]), draft("c", 1, [:mon, :fri])]
+  expect outcomes_with_daily(1, campaigns) == [:recipient, :recipient, :clash_with(0)]
+}
+
+test "a campaign that clashes takes none of its days" {
+  campaigns = [draft("a", 3, [:fri]), draft("b", 2, [:mon, :fri]), draft("c", 1, [:mon])]
+  expect outcomes_with_daily(1, campaigns) == [:recipient, :clash_with(0), :recipient]
 }

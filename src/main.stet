@@ -1,4 +1,4 @@
-// board --listen HOST:PORT [--data DIR] [--customers N] [--limit N] [--week N]
+// board --listen HOST:PORT [--data DIR] [--customers N] [--limit N] [--daily N] [--week N]
 //
 // The Campaign Audience Board. TOKENS lists the marketers, as in `ann:TOKEN,bo:TOKEN`. README.md
 // describes the protocol.
@@ -32,6 +32,7 @@ data Options is cli.Cli {
   data: cli.File?,  // the folder that holds the board (data by default)
   customers: ListSize?,  // how many customers the list has (100,000 at first)
   limit: Limit?,  // how many messages a customer may get in a week (3 at first)
+  daily: Limit?,  // how many messages a customer may get on one day (100 at first)
   week: Size?,  // a later week than the saved one clears the campaigns, and keeps the opt-outs
 }
 
@@ -43,6 +44,7 @@ fn new_terms(options: Options) -> Terms? {
     week: options.week else saved.week,
     customers: options.customers else saved.customers,
     limit: options.limit else saved.limit,
+    daily: options.daily else saved.daily,
   }
 
   if wanted == saved { return none }
@@ -56,7 +58,7 @@ fn new_terms(options: Options) -> Terms? {
 fn save_terms_or_quit(terms: Terms) {
   database.change(rules.no_caller(), (state, _) => state.set_terms(terms)) catch e {
     error.Error(failure) = e else panic("new_terms checked them")
-    Log.line("can't save the week, limit and list size: {failure}")
+    Log.line("can't save the week, limits and list size: {failure}")
     tasks.quit(failure.exit_code())
   }
 }

@@ -565,6 +565,7 @@ test "whatever stops a start, and whatever it asked for, nothing that's saved ch
       ("--week 3", false),
       ("--week 3 --limit 5 --customers 50", false),
       ("--limit 5", has_campaign),
+      ("--daily 1", has_campaign),
       ("--customers 50", has_campaign),
       ("--week 1", true),
     )
@@ -650,7 +651,7 @@ fn finalized_under(rule: OldRule) -> Campaign {
     :other_draw => Campaign { ..vip, holdout_seed: 0 }
   }
 
-  roster = Lineup(3, [as_it_was]).roster_for(0, first_customers(200), 0)
+  roster = Lineup(3, 100, [as_it_was]).roster_for(0, first_customers(200), 0)
   Campaign { ..vip, roster: Frozen.of(roster) }
 }
 
@@ -704,5 +705,57 @@ test "whatever fails, a change is kept whole or not at all, and a confirmed one 
     was_saved = board.contains(after) and board.ends_with("ok 3")
     was_dropped = board == before and not reply.starts_with("ok")
     expect if reply.starts_with("error not_saved") { was_dropped } else { was_saved or was_dropped }
+  })
+}
+
+// ## The daily limit
+
+// Bo's vip has 250 recipients on Tuesday, and Ann's news wants that day too.
+fn create_tuesday_rivals() {
+  expect send("bo", "create vip days=tue priority=90 tier=silver,gold") == "ok 1"
+  expect send("ann", "create news everyone days=tue") == "ok 2"
+}
+
+test "a customer whose day is full is lost by a clash" {
+  with_flags("--customers 1000 --daily 1", () => {
+    create_tuesday_rivals()
+    expect send("ann", "board") == """
+      week 1 customers=1000 limit=3 daily=1
+      campaign vip bo draft days=tue priority=90 holdout=10 tier=silver,gold
+      tally vip matches=291 recipients=250 opted_out=10 held_out=31 lost=0
+      campaign news ann draft days=tue priority=50 holdout=10 everyone
+      tally news matches=1000 recipients=643 opted_out=40 held_out=86 lost=231
+      lost news to vip 231 clash=231
+      ok 2
+      """
+    expect send("ann", "customer 9")
+      .ends_with("\nmatch vip 9 recipient\nmatch news 9 lost to vip clash\nok 2")
+  })
+}
+
+test "a clash names the rival whose message reached the daily limit" {
+  with_flags("--customers 1000 --daily 2", () => {
+    for (name, recipients) in [("a", 853), ("b", 841), ("c", 190)] {
+      expect send("ann", "create {name} everyone days=tue").starts_with("ok ")
+      expect board_lines("ann", "tally {name}").contains(" recipients={recipients} ")
+    }
+
+    expect board_lines("ann", "lost") == "lost c to b 679 clash=679"
+  })
+}
+
+test "the daily limit is checked, remembered, and can only change along with the week" {
+  with_flags("--customers 1000 --daily 1", () => {
+    create_tuesday_rivals()
+    stop()
+    flags = each("--daily 2", "--week 2 --daily 0", "--week 2 --daily 101")
+    expect run_command("--listen 127.0.0.1:8090 {flags}").exit_code == 2
+
+    start_and_sign_in("")
+    expect board_lines("ann", "week") == "week 1 customers=1000 limit=3 daily=1"
+    restart("--week 2")
+    expect send("ann", "board") == "week 2 customers=1000 limit=3 daily=1\nok 2"
+    restart("--daily 100")
+    expect send("ann", "board") == "week 2 customers=1000 limit=3\nok 2"
   })
 }

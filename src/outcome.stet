@@ -10,11 +10,23 @@ pub type Outcome =
   | unmatched
   | recipient
   | opted_out
-  | held_out       // They're in the comparison group.
-  | lost_to(Rank)  // That rival took the last of the room that this campaign needed.
+  | held_out          // They're in the comparison group.
+  | lost_to(Rank)     // That rival took the last of the week's room that this campaign needed.
+  | clash_with(Rank)  // The week had room, but that rival left too few of the days open.
+
+// The rival that the customer was lost to, whether by the weekly limit or by a clash.
+pub fn Outcome.rival(self) -> Rank? {
+  if self is :lost_to(rival) | :clash_with(rival) { rival } else { none }
+}
 
 // An outcome as a marketer is shown it, with the rival's name in place of its rank.
-pub spec type Verdict = unmatched | recipient | opted_out | held_out | lost_to(Name?)
+pub spec type Verdict =
+  | unmatched
+  | recipient
+  | opted_out
+  | held_out
+  | lost_to(Name?)
+  | clash_with(Name?)
 
 pub spec fn Outcome.named(self, rivals: [Name]) -> Verdict {
   match self {
@@ -23,11 +35,18 @@ pub spec fn Outcome.named(self, rivals: [Name]) -> Verdict {
     :opted_out => :opted_out
     :held_out => :held_out
     :lost_to(rival) => :lost_to(rivals.get(rival))
+    :clash_with(rival) => :clash_with(rivals.get(rival))
   }
 }
 
 // One of the numbers that the board shows for a campaign.
-pub type Heading = matches | recipients | opted_out | held_out | lost_to(Name)
+pub type Heading =
+  | matches
+  | recipients
+  | opted_out
+  | held_out
+  | lost_to(Name)  // This includes the clashes.
+  | clashes_with(Name)
 
 pub spec fn Verdict.is_under(self, heading: Heading) -> Bool {
   match heading {
@@ -35,7 +54,9 @@ pub spec fn Verdict.is_under(self, heading: Heading) -> Bool {
     :recipients => self is :recipient
     :opted_out => self is :opted_out
     :held_out => self is :held_out
-    :lost_to(rival) => self is :lost_to(some(winner)) and winner == rival
+    :lost_to(rival) =>
+      self is :lost_to(some(winner)) | :clash_with(some(winner)) and winner == rival
+    :clashes_with(rival) => self is :clash_with(some(winner)) and winner == rival
   }
 }
 
@@ -43,11 +64,12 @@ pub spec fn Verdict.is_under(self, heading: Heading) -> Bool {
 pub type Group = recipients | opted_out | held_out | lost
 
 pub table Outcome.group(self) -> Group? {
-  :unmatched  => none
-  :recipient  => :recipients
-  :opted_out  => :opted_out
-  :held_out   => :held_out
-  :lost_to(_) => :lost
+  :unmatched     => none
+  :recipient     => :recipients
+  :opted_out     => :opted_out
+  :held_out      => :held_out
+  :lost_to(_)    => :lost
+  :clash_with(_) => :lost
 }
 
 pub spec fn Verdict.is_in(self, group: Group) -> Bool {
@@ -55,6 +77,6 @@ pub spec fn Verdict.is_in(self, group: Group) -> Bool {
     :recipients => self is :recipient
     :opted_out => self is :opted_out
     :held_out => self is :held_out
-    :lost => self is :lost_to(_)
+    :lost => self is :lost_to(_) | :clash_with(_)
   }
 }

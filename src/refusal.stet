@@ -18,7 +18,7 @@ pub table Refusal  | explanation: Literal {
   name_taken       | "a campaign already has that name"
   board_full       | "the week has no room for another campaign"
   week_over        | "a later week has been started already"
-  week_in_progress | "the limit and the list can't change in a week that has campaigns"
+  week_in_progress | "the limits and the list can't change in a week that has campaigns"
   no_campaign      | "no campaign has that name"
   not_yours        | "only its owner may change a campaign"
   finalized        | "a finalized campaign can't change"

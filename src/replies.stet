@@ -4,10 +4,11 @@ import ./customers { Customer }
 import ./names { Name }
 import ./outcome { Outcome }
 import ./tally { Tally }
-import ./terms { Terms }
+import ./terms { no_daily_limit, Terms }
 
 pub fn terms_line(terms: Terms) -> Text {
-  "week {terms.week} customers={terms.customers} limit={terms.limit}\n"
+  daily = if terms.daily < no_daily_limit { " daily={terms.daily}" } else { "" }
+  "week {terms.week} customers={terms.customers} limit={terms.limit}{daily}\n"
 }
 
 pub fn campaign_line(campaign: Campaign) -> Text {
@@ -22,7 +23,10 @@ pub fn tally_lines(name: Str, tally: Tally) -> Text {
   lost = losses.sum(((_, count)) => count)
   excluded = "opted_out={tally.opted_out} held_out={tally.held_out} lost={lost}"
   var lines = "tally {name} matches={tally.matches} recipients={tally.recipients} {excluded}\n"
-  for (rival, count) in losses { lines.add("lost {name} to {rival} {count}\n") }
+  for (rival, count) in losses {
+    clash = if tally.clashes.get(rival) is some(clashes) { " clash={clashes}" } else { "" }
+    lines.add("lost {name} to {rival} {count}{clash}\n")
+  }
 
   lines
 }
@@ -42,6 +46,7 @@ pub fn match_line(name: Str, id: Int, outcome: Outcome, rivals: [Name]) -> Text?
     :opted_out => "opted_out"
     :held_out => "held_out"
     :lost_to(rival) => "lost to {rivals[rival]}"
+    :clash_with(rival) => "lost to {rivals[rival]} clash"
   }
 
   "match {name} {id} {words}\n"

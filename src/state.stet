@@ -184,6 +184,7 @@ pub fn State.campaign(self, name: Name) -> Campaign {
 pub spec fn State.week(self) -> Week {
   Week {
     limit: @terms.limit,
+    daily: @terms.daily,
     campaigns: week.in_pick_order(@campaigns.entries().map(row => row.1)),
   }
 }
@@ -200,7 +201,7 @@ pub fn State.lineup(self) -> Lineup {
     }
   }
 
-  lineup = Lineup(@terms.limit, @campaigns.all().values())
+  lineup = Lineup(@terms.limit, @terms.daily, @campaigns.all().values())
   proof if @has_one_order() {
     week_lists_the_table(self)
     prove is_permutation(lineup.campaigns, @week().campaigns)

@@ -9,7 +9,8 @@ pub type Tally {
   pub readonly recipients: Int = 0,
   pub readonly opted_out: Int = 0,
   pub readonly held_out: Int = 0,
-  pub readonly lost: Map<Name, Int> = Map(),  // Only rivals who took somebody are listed.
+  pub readonly lost: Map<Name, Int> = Map(),     // Only rivals who took somebody are listed.
+  pub readonly clashes: Map<Name, Int> = Map(),  // How many of those losses were clashes, if any.
 }
   // **The sum.** The matches equal the recipients plus the listed exclusions.
   claim @matches == @recipients + @opted_out + @held_out + @lost.values().sum()
@@ -25,6 +26,7 @@ pub spec fn Tally.under(self, heading: Heading) -> Int {
     :opted_out => @opted_out
     :held_out => @held_out
     :lost_to(rival) => @lost.get(rival) else 0
+    :clashes_with(rival) => @clashes.get(rival) else 0
   }
 }
 
@@ -46,14 +48,22 @@ pub fn Tally.has_same_numbers(self, other: Tally) -> Bool {
     prove @under(:opted_out) == other.under(:opted_out)
     prove @under(:held_out) == other.under(:held_out)
     prove every rival: Name { @under(:lost_to(rival)) == other.under(:lost_to(rival)) }
+    prove every rival: Name {
+      @under(:clashes_with(rival)) == other.under(:clashes_with(rival))
+    }
   }
 
   @matches == other.matches
     and @recipients == other.recipients
     and @opted_out == other.opted_out
     and @held_out == other.held_out
-    and @lost.all((rival, count) => count == (other.lost.get(rival) else 0))
-    and other.lost.all((rival, count) => count == (@lost.get(rival) else 0))
+    and are_same_losses(@lost, other.lost)
+    and are_same_losses(@clashes, other.clashes)
+}
+
+fn are_same_losses(one: Map<Name, Int>, other: Map<Name, Int>) -> Bool {
+  one.all((rival, count) => count == (other.get(rival) else 0))
+    and other.all((rival, count) => count == (one.get(rival) else 0))
 }
 
 // Whether some customers are being put into a tally, or taken out of it.
@@ -73,21 +83,38 @@ pub fn Tally.apply(edit self, direction: Direction, counts: Counts, rivals: [Nam
   }
 
   sign = direction.sign
-  for rank, lost in counts.lost {
-    invariant @lost.values().sum() == (old @lost).values().sum() + sign * counts.lost[..rank].sum()
-    invariant every rival: Name {
-      (@lost.get(rival) else 0)
-        == ((old @lost).get(rival) else 0)
-          + direction.signed(lost_to(rival, counts.lost, rivals, rank))
-    }
-
-    if lost != 0 { add_loss(edit @lost, rivals[rank], sign * lost) }
-  }
-
+  apply_losses(edit @lost, direction, counts.lost, rivals)
+  apply_losses(edit @clashes, direction, counts.clashes, rivals)
   @matches += sign * counts.matches
   @recipients += sign * counts.recipients
   @opted_out += sign * counts.opted_out
   @held_out += sign * counts.held_out
+}
+
+fn apply_losses(
+  edit by_name: Map<Name, Int>,
+  direction: Direction,
+  by_rank: [Int],
+  rivals: [Name],
+) {
+  claim by_name.values().sum() == (old by_name).values().sum() + direction.signed(by_rank.sum())
+  claim every rival: Name {
+    (by_name.get(rival) else 0)
+      == ((old by_name).get(rival) else 0)
+        + direction.signed(lost_to(rival, by_rank, rivals, by_rank.size))
+  }
+
+  for rank, lost in by_rank {
+    invariant by_name.values().sum()
+      == (old by_name).values().sum() + direction.signed(by_rank[..rank].sum())
+    invariant every rival: Name {
+      (by_name.get(rival) else 0)
+        == ((old by_name).get(rival) else 0)
+          + direction.signed(lost_to(rival, by_rank, rivals, rank))
+    }
+
+    if lost != 0 { add_loss(edit by_name, rivals[rank], direction.sign * lost) }
+  }
 }
 
 fn add_loss(edit lost: Map<Name, Int>, rival: Name, change: Int) {

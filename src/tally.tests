@@ -5,7 +5,7 @@ const rivals: List<Name> = ["gold", "silver", "all"]
 
 // The counts of a campaign that comes after two others, for the first `size` customers.
 fn last_counts(size: Size) -> Counts {
-  lineup = Lineup(1, [
+  lineup = Lineup(1, 100, [
     draft("gold", 3, who: "tier=gold"),
     draft("silver", 2, who: "tier=silver"),
     draft("all", 1),

@@ -3,13 +3,14 @@
 // after.
 import ./campaign { Campaign }
 import ./customers { Customer, CustomerId }
+import ./days { Day, DaySet }
 import ./names { Name }
 import ./outcome { Heading, Outcome, Verdict }
 import ./terms { Limit }
 
 part proofs/week
 
-pub spec data Week { limit: Limit, campaigns: List<Campaign> }
+pub spec data Week { limit: Limit, daily: Limit, campaigns: List<Campaign> }
 
 // Whether the campaigns are in the order of their picks, with no ties.
 pub spec fn Week.is_in_order(self) -> Bool {
@@ -22,34 +23,72 @@ pub spec fn Week.is_in_order(self) -> Bool {
 pub spec fn Week.verdict(self, campaign: Campaign, customer: Customer) -> Verdict {
   opaque
   rivals = @campaigns.filter(rival => rival.picks_before(campaign))
-  verdict_after(senders(rivals, @limit, customer), @limit, campaign, customer)
+  verdict_after(inbox(rivals, @limit, @daily, customer), @limit, @daily, campaign, customer)
 }
 
-// The sender of each message that a customer gets from these campaigns, as they pick in turn.
-pub spec fn senders(campaigns: [Campaign], limit: Limit, customer: Customer) -> [Name] {
-  last = campaigns.last() else return []
-  earlier = senders(campaigns[..campaigns.size - 1], limit, customer)
-  if verdict_after(earlier, limit, last, customer) is not :recipient { return earlier }
-  earlier + last.days.map(_ => last.name)
+// One campaign's messages to a customer.
+pub spec data Mailing { sender: Name, days: DaySet }
+
+// What a customer has been sent so far, in the order of the picks. `senders` has one name for each
+// message.
+pub spec data Inbox { senders: List<Name> = [], mailings: List<Mailing> = [] }
+
+// What a customer gets from these campaigns, as they pick in turn.
+pub spec fn inbox(campaigns: [Campaign], limit: Limit, daily: Limit, customer: Customer) -> Inbox {
+  last = campaigns.last() else return Inbox {}
+  earlier = inbox(campaigns[..campaigns.size - 1], limit, daily, customer)
+  if verdict_after(earlier, limit, daily, last, customer) is not :recipient { return earlier }
+  Inbox {
+    senders: earlier.senders + last.days.map(_ => last.name),
+    mailings: earlier.mailings + [Mailing { sender: last.name, days: DaySet.of(last.days) }],
+  }
 }
 
-// What a campaign does about a customer who already has a message from each of `earlier`.
+pub spec fn messages_on(mailings: [Mailing], day: Day) -> Int {
+  mailings.count(mailing => mailing.days.has(day))
+}
+
+pub spec fn full_days(mailings: [Mailing], daily: Limit) -> DaySet {
+  DaySet.of(Day.all.filter(day => messages_on(mailings, day) >= daily))
+}
+
+// Whether enough of the days that a campaign may use are still open.
+pub spec fn has_days_for(campaign: Campaign, mailings: [Mailing], daily: Limit) -> Bool {
+  DaySet.of(campaign.days).without(full_days(mailings, daily)).size() >= campaign.days.size
+}
+
+// The rival whose messages first left too few of those days open, if any did.
+pub spec fn blocker(campaign: Campaign, mailings: [Mailing], daily: Limit) -> Name? {
+  last = mailings.last() else return none
+  if blocker(campaign, mailings[..mailings.size - 1], daily) is some(rival) { return rival }
+  if has_days_for(campaign, mailings, daily) { none } else { last.sender }
+}
+
+// What a finalized campaign does about a customer, whatever its rivals do.
+pub spec fn fixed_verdict(campaign: Campaign, customer: Customer) -> Verdict {
+  roster = campaign.roster else return :unmatched
+  fixed = (roster.outcomes.get(customer.id) else :unmatched).named(roster.rivals)
+  if customer.has_opted_out and fixed is not :unmatched { :opted_out } else { fixed }
+}
+
+// What a campaign does about a customer who already has the messages in `earlier`.
 pub spec fn verdict_after(
-  earlier: [Name],
+  earlier: Inbox,
   limit: Limit,
+  daily: Limit,
   campaign: Campaign,
   customer: Customer,
 ) -> Verdict {
-  if campaign.roster is some(roster) {
-    fixed = (roster.outcomes.get(customer.id) else :unmatched).named(roster.rivals)
-    return if customer.has_opted_out and fixed is not :unmatched { :opted_out } else { fixed }
-  }
-
+  if campaign.is_final() { return fixed_verdict(campaign, customer) }
   if not campaign.audience.matches(customer) { return :unmatched }
   if customer.has_opted_out { return :opted_out }
   if campaign.holds_out(customer.id) { return :held_out }
-  if earlier.size + campaign.days.size <= limit { return :recipient }
-  :lost_to(earlier.get(limit - campaign.days.size))
+  if earlier.senders.size + campaign.days.size > limit {
+    return :lost_to(earlier.senders.get(limit - campaign.days.size))
+  }
+
+  if has_days_for(campaign, earlier.mailings, daily) { return :recipient }
+  :clash_with(blocker(campaign, earlier.mailings, daily))
 }
 
 // How many of these customers a campaign has under a heading.

@@ -126,7 +126,7 @@ proof fn outsider_is_placed_without(state: State, changed: Name, found: Campaign
   spec others = state.week().campaigns.filter(each => each.name != changed)
   claim state.verdict(changed, id) is :unmatched
   claim state.week().verdict(found, customer)
-    == Week { limit: state.terms.limit, campaigns: others }.verdict(found, customer)
+    == Week { ..state.week(), campaigns: others }.verdict(found, customer)
 
   week_lists_the_table(state)
   if state.campaigns.row(changed) is some(bystander) {

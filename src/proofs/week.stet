@@ -6,8 +6,9 @@ pub proof fn verdict_at_rank(week: Week, rank: Int, customer: Customer) {
   require week.is_in_order(), 0 <= rank < week.campaigns.size
 
   spec campaign = week.campaigns[rank]
-  spec earlier = senders(week.campaigns[..rank], week.limit, customer)
-  claim week.verdict(campaign, customer) == verdict_after(earlier, week.limit, campaign, customer)
+  spec earlier = inbox(week.campaigns[..rank], week.limit, week.daily, customer)
+  claim week.verdict(campaign, customer)
+    == verdict_after(earlier, week.limit, week.daily, campaign, customer)
 
   filter_all(week.campaigns[..rank], rival => rival.picks_before(campaign))
   prove identical(
@@ -29,7 +30,7 @@ proof fn first_picks_fit(week: Week, count: Int, customer: Customer) {
   require week.is_in_order(), 0 <= count <= week.campaigns.size
 
   spec first = week.campaigns[..count]
-  spec sent = senders(first, week.limit, customer).size
+  spec sent = inbox(first, week.limit, week.daily, customer).senders.size
   claim sent == first.sum(each => if week.verdict(each, customer) is :recipient {
     each.days.size
   } else {
@@ -53,31 +54,43 @@ pub proof fn bystander_is_ignored(
   customer: Customer,
 ) {
   require every each in week.campaigns {
-    if each.name == bystander { verdict_after([], week.limit, each, customer) is :unmatched }
+    if each.name == bystander {
+      verdict_after(Inbox {}, week.limit, week.daily, each, customer) is :unmatched
+    }
   }
 
   spec without = Week { ..week, campaigns: week.campaigns.filter(each => each.name != bystander) }
   claim week.verdict(campaign, customer) == without.verdict(campaign, customer)
 
-  bystander_sends_nothing(week.campaigns, week.limit, bystander, campaign, customer)
+  bystander_sends_nothing(week.campaigns, week.limit, week.daily, bystander, campaign, customer)
 }
 
 proof fn bystander_sends_nothing(
   campaigns: [Campaign],
   limit: Limit,
+  daily: Limit,
   bystander: Name,
   campaign: Campaign,
   customer: Customer,
 ) {
   require every each in campaigns {
-    if each.name == bystander { verdict_after([], limit, each, customer) is :unmatched }
+    if each.name == bystander {
+      verdict_after(Inbox {}, limit, daily, each, customer) is :unmatched
+    }
   }
 
   spec others = campaigns.filter(each => each.name != bystander)
-  claim senders(campaigns.filter(rival => rival.picks_before(campaign)), limit, customer)
-    == senders(others.filter(rival => rival.picks_before(campaign)), limit, customer)
+  claim inbox(campaigns.filter(rival => rival.picks_before(campaign)), limit, daily, customer)
+    == inbox(others.filter(rival => rival.picks_before(campaign)), limit, daily, customer)
 
   if campaigns.size > 0 {
-    bystander_sends_nothing(campaigns[..campaigns.size - 1], limit, bystander, campaign, customer)
+    bystander_sends_nothing(
+      campaigns[..campaigns.size - 1],
+      limit,
+      daily,
+      bystander,
+      campaign,
+      customer,
+    )
   }
 }
