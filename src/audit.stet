@@ -25,7 +25,8 @@ fn is_roster_plausible(saved: Campaign, everyone: [Customer]) -> Bool {
   roster = saved.roster else return true
   everyone.all(customer => match roster.outcomes[customer.id] {
     :unmatched => not saved.audience.matches(customer)
-    :recipient => saved.audience.matches(customer) and not saved.holds_out(customer.id)
+    :recipient | :recipient_on(_) =>
+      saved.audience.matches(customer) and not saved.holds_out(customer.id)
     :opted_out | :held_out | :lost_to(_) | :clash_with(_) => saved.audience.matches(customer)
   })
 }

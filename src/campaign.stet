@@ -3,7 +3,7 @@ import random
 import sha256
 import ./audience { Audience }
 import ./customers { CustomerId, ListSize }
-import ./days { Days, DaySet }
+import ./days { Day, Days, DaySet }
 import ./names { Name }
 import ./outcome { Outcome }
 
@@ -24,6 +24,7 @@ pub data Campaign {
   holdout_seed: u64,
   audience: Audience,
   days: Days = [:mon],
+  backup: List<Day> = [],  // In order of preference.
   priority: Size = 50,
   holdout: Holdout = 10,
   roster: Frozen<Roster>? = none,  // A draft has none.
@@ -41,13 +42,15 @@ pub spec fn Campaign.has_true_roster(self, list_size: ListSize) -> Bool {
   every id in 0..list_size {
     roster.outcomes.get(id) is some(outcome)
       and (outcome is not :unmatched) == @audience.matches(customers.make_up(id))
-      and not (outcome is :recipient and @holds_out(id))
+      and not (outcome.is_recipient() and @holds_out(id))
   }
 }
 
 // How many of a customer's messages are reserved because this campaign was finalized.
 pub fn Campaign.reserved(self, id: CustomerId) -> Int {
-  if @roster is some(roster) and roster.outcomes.get(id) is some(:recipient) {
+  if @roster is some(roster)
+      and roster.outcomes.get(id) is some(outcome)
+      and outcome.is_recipient() {
     @days.size
   } else {
     0
@@ -56,7 +59,35 @@ pub fn Campaign.reserved(self, id: CustomerId) -> Int {
 
 // The days on which a customer who has this outcome gets its messages.
 pub fn Campaign.days_for(self, outcome: Outcome) -> DaySet {
-  if outcome is :recipient { DaySet.of(@days) } else { DaySet.new() }
+  match outcome {
+    :recipient => DaySet.of(@days)
+    :recipient_on(days) => days
+    :unmatched | :opted_out | :held_out | :lost_to(_) | :clash_with(_) => DaySet.new()
+  }
+}
+
+// Whether no backup day is repeated, or is also one of its own days.
+pub fn Campaign.has_distinct_days(self) -> Bool {
+  @usable_days().size() == @days.size + @backup.size
+}
+
+// Its own and backup days together.
+pub fn Campaign.usable_days(self) -> DaySet {
+  var usable = DaySet.of(@days)
+  for day in @backup { usable.add(day) }
+
+  usable
+}
+
+// Keeps each of its own days that isn't full, and makes up the rest from its first open backup
+// days.
+pub fn Campaign.days_around(self, full: DaySet) -> DaySet {
+  var chosen = DaySet.of(@days).without(full)
+  for day in @backup {
+    if chosen.size() < @days.size and not full.has(day) { chosen.add(day) }
+  }
+
+  chosen
 }
 
 // Each campaign has a comparison group of its own, and deleting the campaign and creating it again

@@ -35,6 +35,14 @@ table When    | days: Str | first: Int | messages: Int {
   twice_early | "mon,tue" | 0          | 2
 }
 
+table Backup  | days: Str {
+  no_backup   | "none"
+  wed         | "wed"
+  tue         | "tue"
+  fri_wed     | "fri,wed"
+  sat_mon_wed | "sat,mon,wed"
+}
+
 table Daily | limit: Limit {
   unlimited | 100
   one       | 1
@@ -43,18 +51,21 @@ table Daily | limit: Limit {
 
 const week_days: List<Text> = ["mon", "tue", "wed", "thu", "fri", "sat", "sun"]
 
-fn days_in(words: Str) -> List<Text> { words.split(',').map(day => "{day}") }
+fn days_in(words: Str) -> List<Text> {
+  if words == "none" { [] } else { words.split(',').map(day => "{day}") }
+}
 
 type Level = Int where 0 <= it <= 2
 type Lag = Int where -1 <= it <= 8    // -1 is a revision that the board hasn't reached.
 type Member = Int where 0 <= it < 45  // Some weeks' lists are shorter than this.
-data Setup { target: Target, when: When, priority: Level, holds_out_half: Bool }
+data Setup { target: Target, when: When, backup: Backup, priority: Level, holds_out_half: Bool }
 
-// `put` creates a campaign or edits all of it, and the next four edit one setting.
+// `put` creates a campaign or edits all of it, and the next five edit one setting.
 type Action =
   | put(Setup)
   | aim(Target)
   | move(When)
+  | back_up(Backup)
   | rank(Level)
   | hold_out(half: Bool)
   | delete
@@ -123,19 +134,28 @@ fn Model.next_verdicts(self, plans: [Plan], earlier: [List<Text>]) -> List<Text>
 
     var room = Int(@terms.limit)
     for at, theirs in earlier {
-      if theirs[id] == "recipient" { room -= plans[at].setup.when.messages }
+      if is_recipient(theirs[id]) { room -= plans[at].setup.when.messages }
       if room < plan.setup.when.messages { return "lost to {plans[at].name}" }
     }
 
+    own = days_in(plan.setup.when.days)
+    var spare = days_in(plan.setup.backup.days)
     var booked = List<Text>()  // The day of each message so far.
     for at, theirs in earlier {
       booked.extend(plans[at].days_of(theirs[id]))
-      if days_in(plan.setup.when.days).any(day => @is_full(day, booked)) {
+      if (own + spare).count(day => not @is_full(day, booked)) < own.size {
         return "lost to {plans[at].name} clash"
       }
     }
 
-    "recipient"
+    if spare.is_empty() { return "recipient" }
+    spare.retain(day => not @is_full(day, booked))
+    var taken = List<Text>()
+    for day in own {
+      taken.push(if @is_full(day, booked) { spare.remove(0) } else { day })
+    }
+
+    "recipient on {week_days.filter(day => taken.has(day)).join(",")}"
   })
 }
 
@@ -145,7 +165,16 @@ fn Model.is_full(self, day: Str, booked: [Text]) -> Bool {
 
 // The days on which a customer who has this verdict is mailed.
 fn Plan.days_of(self, verdict: Str) -> List<Text> {
+  if verdict.strip_prefix("recipient on ") is some(days) { return days_in(days) }
   if verdict == "recipient" { days_in(@setup.when.days) } else { [] }
+}
+
+fn is_recipient(verdict: Str) -> Bool { verdict.starts_with("recipient") }
+
+fn Model.check_days(self, setup: Setup) {
+  own = days_in(setup.when.days)
+  if days_in(setup.backup.days).any(day => own.has(day)) { fail Refusal.bad_days }
+  if setup.when.messages > @terms.limit { fail Refusal.too_many_days }
 }
 
 // By campaign, in the order of their picks, and then by customer.
@@ -162,7 +191,7 @@ fn Model.snapshot(self, is_opt_out: Bool) -> Snapshot {
   var snapshot = Snapshot { is_opt_out }
   for rank, verdicts in @verdicts() {
     if plans[rank].fixed is not none { continue }
-    recipients = verdicts.count(verdict => verdict == "recipient")
+    recipients = verdicts.count(verdict => is_recipient(verdict))
     snapshot.drafts[plans[rank].name] = (@terms.week, plans[rank].setup, recipients)
   }
 
@@ -182,7 +211,7 @@ fn Model.act(edit self, marketer: Marketer, name: Name, action: Action) {
   if action is :finalize_blindly { fail Refusal.bad_arguments }
   rank = @in_order().find_where(plan => plan.name == name) else {
     :put(setup) = action else fail Refusal.no_campaign
-    if setup.when.messages > @terms.limit { fail Refusal.too_many_days }
+    @check_days(setup)
     return @drafts.push(Plan { name, owner: marketer, setup })
   }
 
@@ -193,6 +222,7 @@ fn Model.act(edit self, marketer: Marketer, name: Name, action: Action) {
     :put(wanted) => setup = wanted
     :aim(target) => setup.target = target
     :move(when) => setup.when = when
+    :back_up(backup) => setup.backup = backup
     :rank(priority) => setup.priority = priority
     :hold_out(half) => setup.holds_out_half = half
     :delete => return @drafts.retain(plan => plan.name != name)
@@ -204,7 +234,7 @@ fn Model.act(edit self, marketer: Marketer, name: Name, action: Action) {
     }
   }
 
-  if setup.when.messages > @terms.limit { fail Refusal.too_many_days }
+  @check_days(setup)
   @drafts[at].setup = setup
 }
 
@@ -233,9 +263,10 @@ fn Model.board(self) -> Text {
 }
 
 fn Plan.line(self) -> Text {
-  Setup { target, when, priority, holds_out_half } = @setup
+  Setup { target, when, backup, priority, holds_out_half } = @setup
   stage = if @fixed is none { "draft" } else { "final" }
-  settings = "days={when.days} priority={priority} holdout={percent(holds_out_half)}"
+  days = "days={when.days} backup={backup.days}".trim_suffix(" backup=none")
+  settings = "{days} priority={priority} holdout={percent(holds_out_half)}"
 
   // The board has its own order.
   conditions = target.conditions.replace("west,north", "north,west")
@@ -295,13 +326,14 @@ fn Screen.board(self) -> Text {
 
 fn request_for(state: State, name: Name, action: Action) -> Text {
   match action {
-    :put(Setup { target, when, priority, holds_out_half }) => {
+    :put(Setup { target, when, backup, priority, holds_out_half }) => {
       verb = if state.has_campaign(name) { "edit" } else { "create" }
       settings = "days={when.days} priority={priority} holdout={percent(holds_out_half)}"
-      "{verb} {name} {settings} {target.conditions}"
+      "{verb} {name} {settings} backup={backup.days} {target.conditions}"
     }
     :aim(target) => "edit {name} {target.conditions}"
     :move(when) => "edit {name} days={when.days}"
+    :back_up(backup) => "edit {name} backup={backup.days}"
     :rank(priority) => "edit {name} priority={priority}"
     :hold_out(half) => "edit {name} holdout={percent(half)}"
     :delete => "delete {name}"
@@ -321,7 +353,8 @@ fn ask(state: State, request: Str) -> Text {
   queries.run(state, query)
 }
 
-// Returns a line for each recipient of each campaign, which finalizing mustn't change.
+// Returns a line for each recipient of each campaign, with their days, which finalizing mustn't
+// change.
 fn mailings(state: State) -> Set<Text> {
   var lines = Set<Text>()
   for each in state.lineup().campaigns {
@@ -381,7 +414,7 @@ fn Trial.take_step(edit self, step: Step) {
 fn expect_campaign_agrees(state: State, name: Name, verdicts: [Text]) {
   tally = state.tally(name)
   expect tally.matches == verdicts.count(verdict => verdict != "")
-  expect tally.recipients == verdicts.count(verdict => verdict == "recipient")
+  expect tally.recipients == verdicts.count(verdict => is_recipient(verdict))
   expect tally.opted_out == verdicts.count(verdict => verdict == "opted_out")
   expect tally.held_out == verdicts.count(verdict => verdict == "held_out")
   expect tally.lost == losses_in(verdicts)
@@ -411,15 +444,21 @@ fn Trial.expect_agreement(edit self) {
   plans = @model.in_order()
   expect @state.lineup().campaigns.map(each => each.name) == plans.map(plan => plan.name)
 
-  var messages = List.filled(@model.terms.customers, 0)
+  var inboxes = List.filled(@model.terms.customers, List<Text>())  // The day of each message.
   for rank, verdicts in @model.verdicts() {
     expect_campaign_agrees(@state, plans[rank].name, verdicts)
     for id, verdict in verdicts {
-      if verdict == "recipient" { messages[id] += plans[rank].setup.when.messages }
+      days = plans[rank].days_of(verdict)
+      expect days.size == if is_recipient(verdict) { plans[rank].setup.when.messages } else { 0 }
+      inboxes[id].extend(days)
     }
   }
 
-  expect messages.all(count => count <= @model.terms.limit)
+  for inbox in inboxes {
+    expect inbox.size <= @model.terms.limit
+    expect inbox.all(day => inbox.count(other => other == day) <= @model.terms.daily)
+  }
+
   expect @state.passes_audit()
   @expect_board_shown()
   @expect_customer_explained(@model.revision % @model.terms.customers)
@@ -480,7 +519,14 @@ test "the board agrees with the model after any steps" (
 }
 
 test "an earlier week's revision is stale, even if the campaign is created again just as it was" {
-  setup = Setup { target: :everyone, when: :early, priority: 0, holds_out_half: false }
+  setup = Setup {
+    target: :everyone,
+    when: :early,
+    backup: :no_backup,
+    priority: 0,
+    holds_out_half: false,
+  }
+
   var trial = Trial(Terms { week: 14, customers: 41, limit: 1 }, 5)
   trial.follow([:act(:ann, 0, :put(setup))])
   recipients = trial.state.tally("c0").recipients
@@ -508,7 +554,8 @@ test "the board agrees with the model when it has a hundred campaigns" {
   (limit, daily) = each((3, 100), (60, 100), (9, 2))
   var rng = random.new(limit)
   var trial = Trial(Terms { customers: 130, limit: Limit(limit), daily: Limit(daily) }, 100)
-  for who in 0..100 {
+  while trial.model.drafts.size < 100 {  // Some setups' backup days are refused.
+    who = Who(trial.model.drafts.size)
     trial.take_step(:act(usual_owner(who), who, :put(random_setup(edit rng))))
   }
 
@@ -525,6 +572,7 @@ fn random_setup(edit rng: random.Rng) -> Setup {
   Setup {
     target: Target.all[rng.below(Target.all.size)],
     when: When.all[rng.below(When.all.size)],
+    backup: Backup.all[rng.below(Backup.all.size)],
     priority: Level(rng.below(3)),
     holds_out_half: rng.chance(0.2),
   }
@@ -536,7 +584,7 @@ fn random_step(edit rng: random.Rng, names: Int) -> Step {
   who = Who(rng.below(names))
   marketer = usual_owner(if rng.chance(0.1) { who + 1 } else { who })
   setup = random_setup(edit rng)
-  :act(marketer, who, match rng.below(16) {
+  :act(marketer, who, match rng.below(18) {
     0 => :finalize(0)
     1 => :finalize(Lag(rng.below(5) - 1))
     2 | 3 => :delete
@@ -544,6 +592,7 @@ fn random_step(edit rng: random.Rng, names: Int) -> Step {
     5 => :move(setup.when)
     6 => :rank(setup.priority)
     7 => :hold_out(rng.chance(0.5))
+    8 => :back_up(setup.backup)
     else => :put(setup)
   })
 }

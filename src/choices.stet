@@ -1,6 +1,6 @@
 // What a marketer asks to have set on a campaign, and how that's written:
 //
-//     days=tue,fri priority=70 holdout=5 age=30..45 region=north
+//     days=tue,fri backup=sat,wed priority=70 holdout=5 age=30..45 region=north
 import ./audience { Audience }
 import ./campaign { Campaign, Holdout }
 import ./customers { CustomerId }
@@ -10,6 +10,7 @@ import ./refusal { Refusal }
 // What's left out stays as it is, so edits to different settings never undo each other.
 pub data Choices {
   days: Days? = none,
+  backup: List<Day>? = none,
   priority: Size? = none,
   holdout: Holdout? = none,
   audience: Audience? = none,
@@ -31,6 +32,7 @@ pub fn Choices.applied_to(self, campaign: Campaign) -> Campaign {
   Campaign {
     ..campaign,
     days: @days else campaign.days,
+    backup: @backup else campaign.backup,
     priority: @priority else campaign.priority,
     holdout: @holdout else campaign.holdout,
     audience: @audience else campaign.audience,
@@ -43,6 +45,7 @@ pub fn parse(words: [Str]) -> Choices {
   for word in words {
     match word.cut('=') {
       ("days", some(value)) => set_once(edit choices.days, parse_days(value))
+      ("backup", some(value)) => set_once(edit choices.backup, parse_backup(value))
       ("priority", some(value)) => set_once(edit choices.priority, parse_priority(value))
       ("holdout", some(value)) => set_once(edit choices.holdout, parse_holdout(value))
       else => conditions.push(word)
@@ -62,6 +65,19 @@ fn parse_days(text: Str) -> Days {
   names = text.split(',').list()
   if names.any(name => Day.from_name(name) is none) { fail Refusal.bad_days }
   Days(Day.all.filter(day => names.has(day.name)))
+}
+
+// Unlike a campaign's own days, these keep their order, and can't be repeated.
+fn parse_backup(text: Str) -> List<Day> {
+  var backup = List<Day>()
+  if text == "none" { return backup }
+  for name in text.split(',') {
+    day = Day.from_name(name) else fail Refusal.bad_days
+    if backup.has(day) { fail Refusal.bad_days }
+    backup.push(day)
+  }
+
+  backup
 }
 
 fn parse_priority(text: Str) -> Size {

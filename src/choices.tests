@@ -12,6 +12,10 @@ expect parsed("priority=1 priority=2") fails :repeated
 expect parsed("priority=-1") fails :bad_priority
 expect parsed("days=") fails :bad_days
 expect parsed("days=mon,someday") fails :bad_days
+expect parsed("backup=fri,wed").backup is some([:fri, :wed])
+expect parsed("backup=none").backup is some([])
+expect parsed("backup=none,fri") fails :bad_days
+expect parsed("backup=fri backup=wed") fails :repeated
 expect parsed("holdout=0") fails :bad_holdout
 expect parsed("holdout=100") fails :bad_holdout
 expect parsed("days") fails :bad_condition

@@ -39,7 +39,7 @@ pub spec fn lost_to(rival: Name, lost: [Int], rivals: [Name], ranks: Int) -> Int
 fn Counts.record(edit self, outcome: Outcome) {
   match outcome {
     :unmatched => return
-    :recipient => @recipients += 1
+    :recipient | :recipient_on(_) => @recipients += 1
     :opted_out => @opted_out += 1
     :held_out => @held_out += 1
     :lost_to(rival) => @lost[rival] += 1
@@ -55,7 +55,7 @@ fn Counts.record(edit self, outcome: Outcome) {
 // Whether `counts` has each of these outcomes under the right heading, and nothing else.
 pub spec fn is_count_of(counts: Counts, outcomes: [Outcome]) -> Bool {
   counts.matches == outcomes.count(outcome => outcome is not :unmatched)
-    and counts.recipients == outcomes.count(outcome => outcome is :recipient)
+    and counts.recipients == outcomes.count(outcome => outcome.is_recipient())
     and counts.opted_out == outcomes.count(outcome => outcome is :opted_out)
     and counts.held_out == outcomes.count(outcome => outcome is :held_out)
     and every rival, lost in counts.lost {
@@ -135,7 +135,7 @@ fn record_each(edit counts: [Counts], outcomes: [Outcome]) {
 
 spec fn is_one_more(now: Counts, was: Counts, outcome: Outcome) -> Bool {
   now.matches == was.matches + Int(outcome is not :unmatched)
-    and now.recipients == was.recipients + Int(outcome is :recipient)
+    and now.recipients == was.recipients + Int(outcome.is_recipient())
     and now.opted_out == was.opted_out + Int(outcome is :opted_out)
     and now.held_out == was.held_out + Int(outcome is :held_out)
     and now.lost.size == was.lost.size

@@ -1,4 +1,6 @@
 // The days of the week, and sets of them.
+import server/store
+
 pub type Day = mon | tue | wed | thu | fri | sat | sun
 
 // A campaign's own days, in week order.
@@ -7,6 +9,8 @@ pub type Days = List<Day>
 
 // It takes one byte, since a finalized campaign may keep one for each customer.
 pub type DaySet { bits: u8 = 0 } where bits < 128
+
+pub DaySet is store.Row
 
 pub fn DaySet.new() -> DaySet { DaySet {} }
 

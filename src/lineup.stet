@@ -3,7 +3,6 @@
 import ./calendar { Calendar }
 import ./campaign { Campaign, Roster }
 import ./customers { Customer, CustomerId }
-import ./days { DaySet }
 import ./names { Name }
 import ./outcome { max_campaigns, Outcome, Rank }
 import ./terms { Limit }
@@ -15,7 +14,7 @@ pub type Lineup {
   pub readonly campaigns: List<Campaign>,
 }
   where campaigns.size <= max_campaigns
-    and every each in campaigns { each.days.size <= limit }
+    and every each in campaigns { each.days.size <= limit and each.has_distinct_days() }
     and finalized_come_first(campaigns)
 
 fn finalized_come_first(campaigns: [Campaign]) -> Bool {
@@ -69,7 +68,11 @@ pub fn Lineup.reservations_fit(self, id: CustomerId) -> Bool {
 // How many messages the first `count` campaigns send to a customer who has these outcomes.
 pub spec fn messages(campaigns: [Campaign], outcomes: [Outcome], count: Int) -> Int {
   range_list(0, count).sum(rank => {
-    if outcomes.get(rank) is some(:recipient) { campaigns.get(rank)?.days.size else 0 } else { 0 }
+    if outcomes.get(rank) is some(outcome) and outcome.is_recipient() {
+      campaigns.get(rank)?.days.size else 0
+    } else {
+      0
+    }
   })
 }
 
@@ -89,20 +92,24 @@ pub fn Lineup.place(self, customer: Customer) -> List<Outcome> {
   claim if @reservations_fit(customer.id) { messages(@campaigns, result, result.size) <= @limit }
 
   // **Opting out.** Nobody who has opted out is a recipient.
-  claim if customer.has_opted_out { not result.has(:recipient) }
+  claim if customer.has_opted_out {
+    every outcome in result { not outcome.is_recipient() }
+  }
 
   // **Finalizing.** Whatever the other campaigns are, a finalized one has the recipients on its
   // roster who haven't opted out since, and no others.
   claim every rank, campaign in @campaigns {
     if campaign.roster is some(roster) {
-      (result[rank] is :recipient)
-        == (roster.outcomes.get(customer.id) is some(:recipient) and not customer.has_opted_out)
+      result[rank].is_recipient()
+        == (roster.outcomes.get(customer.id) is some(fixed)
+          and fixed.is_recipient()
+          and not customer.has_opted_out)
     }
   }
 
   // **Finalizing.** A draft only has recipients who'd still fit if it were finalized.
   claim every rank, campaign in @campaigns {
-    if not campaign.is_final() and result[rank] is :recipient {
+    if not campaign.is_final() and result[rank].is_recipient() {
       @campaigns.sum(each => each.reserved(customer.id)) + campaign.days.size <= @limit
     }
   }
@@ -119,7 +126,7 @@ pub fn Lineup.place(self, customer: Customer) -> List<Outcome> {
         :unmatched => not matches
         :opted_out => matches and customer.has_opted_out
         :held_out => matches and not customer.has_opted_out and campaign.holds_out(customer.id)
-        :recipient => is_eligible(campaign, customer) and has_room and has_days
+        :recipient | :recipient_on(_) => is_eligible(campaign, customer) and has_room and has_days
         :lost_to(_) => is_eligible(campaign, customer) and not has_room
         :clash_with(_) => is_eligible(campaign, customer) and has_room and not has_days
       }
@@ -129,7 +136,7 @@ pub fn Lineup.place(self, customer: Customer) -> List<Outcome> {
   // **Blame.** The rival that a draft loses a customer to picked earlier, and does mail them.
   claim every rank, campaign in @campaigns {
     if not campaign.is_final() and result[rank].rival() is some(rival) {
-      rival < rank and result[rival] is :recipient
+      rival < rank and result[rival].is_recipient()
     }
   }
 
@@ -160,10 +167,10 @@ pub fn Lineup.place(self, customer: Customer) -> List<Outcome> {
       senders.size <= @campaigns[..rank].sum(each => each.reserved(customer.id))
     }
 
-    invariant every sender in senders { sender < rank and outcomes[sender] is :recipient }
+    invariant every sender in senders { sender < rank and outcomes[sender].is_recipient() }
     invariant every at, each in @campaigns[..rank] {
       if not each.is_final() and outcomes[at].rival() is some(rival) {
-        rival < at and outcomes[rival] is :recipient
+        rival < at and outcomes[rival].is_recipient()
       }
     }
 
@@ -197,7 +204,7 @@ pub fn Lineup.place(self, customer: Customer) -> List<Outcome> {
     prove outcome.named(@names_for(campaign))
       == week.verdict_after(inbox, @limit, @daily, campaign, customer)
     proof if @week().is_in_order() { week.verdict_at_rank(@week(), rank, customer) }
-    if outcome is :recipient {
+    if outcome.is_recipient() {
       senders.grow_by(campaign.days.size, Rank(rank))
       calendar.book(Rank(rank), campaign.days_for(outcome))
     }
@@ -231,8 +238,10 @@ fn decide(
   spare = limit - campaign.days.size
   if senders.size > spare { return :lost_to(senders[spare]) }
 
-  blocker = calendar.blocker(DaySet.of(campaign.days), campaign.days.size)
-  if blocker is some(rival) { :clash_with(rival) } else { :recipient }
+  blocker = calendar.blocker(campaign.usable_days(), campaign.days.size)
+  if blocker is some(rival) { return :clash_with(rival) }
+  if campaign.backup.is_empty() { return :recipient }
+  :recipient_on(campaign.days_around(calendar.full))
 }
 
 // Records what a campaign now does about each customer. `everyone` is the whole list, in order.

@@ -1,3 +1,4 @@
+import ./days { Day, Days, DaySet }
 import ./samples { draft, first_customers, reachable }
 
 fn names_in_order(campaigns: List<Campaign>) -> Text {
@@ -63,4 +64,30 @@ test "a clash names the rival that filled one of the days first, whichever day t
 test "a campaign that clashes takes none of its days" {
   campaigns = [draft("a", 3, [:fri]), draft("b", 2, [:mon, :fri]), draft("c", 1, [:mon])]
   expect outcomes_with_daily(1, campaigns) == [:recipient, :clash_with(0), :recipient]
+}
+
+fn with_backup(name: Name, priority: Size, days: Days, backup: List<Day>) -> Campaign {
+  Campaign { ..draft(name, priority, days), backup }
+}
+
+fn on(days: [Day]) -> Outcome { :recipient_on(DaySet.of(days)) }
+
+test "a draft keeps its open days, and takes its first open backup days for the rest" {
+  campaigns = [
+    draft("a", 3, [:mon, :tue, :sat]),
+    with_backup("b", 2, [:mon, :tue, :thu], [:sun, :sat, :wed, :fri]),
+    with_backup("c", 1, [:wed], [:sun, :fri]),
+  ]
+  expect outcomes_with_daily(1, campaigns) == [:recipient, on([:wed, :thu, :sun]), on([:fri])]
+}
+
+test "a clash names the rival that first left too few of the own and backup days together" {
+  campaigns = [
+    draft("a", 5, [:mon]),
+    draft("b", 4, [:sun]),
+    draft("c", 3, [:wed]),
+    draft("d", 2, [:tue]),
+    with_backup("e", 1, [:mon, :tue], [:wed]),
+  ]
+  expect outcomes_with_daily(1, campaigns)[4] == :clash_with(2)
 }

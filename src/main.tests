@@ -759,3 +759,66 @@ test "the daily limit is checked, remembered, and can only change along with the
     expect send("ann", "board") == "week 2 customers=1000 limit=3\nok 2"
   })
 }
+
+// ## Backup days
+
+test "backup days win back the customers whose day is full" {
+  with_flags("--customers 1000 --daily 1", () => {
+    create_tuesday_rivals()
+    expect send("ann", "edit news backup=fri,wed") == "ok 3"
+    expect board_lines("ann", "campaign news")
+      == "campaign news ann draft days=tue backup=fri,wed priority=50 holdout=10 everyone"
+    expect board_lines("ann", "tally news").contains(" recipients=874 ")
+    expect send("ann", "customer 9").ends_with("\nmatch news 9 recipient on fri\nok 3")
+
+    for choices in ["backup=tue", "days=fri", "backup=wed,wed", "backup="] {
+      expect answer("ann", "edit news {choices}") == "error bad_days"
+    }
+
+    expect answer("ann", "create other everyone backup=mon") == "error bad_days"
+    expect send("ann", "edit news backup=fri,wed") == "ok 3 unchanged"
+    expect send("ann", "edit news days=fri backup=tue") == "ok 4"
+    expect send("ann", "edit news days=tue backup=none") == "ok 5"
+    expect board_lines("ann", "lost") == "lost news to vip 231 clash=231"
+  })
+}
+
+// Ann's sale wants Tuesday and Thursday, and Bo has a campaign on each.
+fn create_sale_and_rivals() {
+  expect send("bo", "create vip days=tue priority=90 tier=silver,gold") == "ok 1"
+  expect send("bo", "create north days=thu priority=70 region=north") == "ok 2"
+  expect send("ann", "create sale everyone days=tue,thu backup=sat") == "ok 3"
+}
+
+test "each full day needs a backup day of its own" {
+  with_flags("--customers 1000 --daily 1 --limit 4", () => {
+    create_sale_and_rivals()
+    expect numbers_of("sale") == """
+      tally sale matches=1000 recipients=829 opted_out=40 held_out=87 lost=44
+      lost sale to north 44 clash=44
+      """
+
+    expect send("ann", "edit sale backup=sat,mon") == "ok 4"
+    expect numbers_of("sale") == """
+      tally sale matches=1000 recipients=873 opted_out=40 held_out=87 lost=0
+      """
+    expect send("ann", "customer 27").ends_with("\nmatch sale 27 recipient on mon,sat\nok 4")
+  })
+}
+
+test "the weekly limit comes before a clash" {
+  with_flags("--customers 1000 --daily 1 --limit 3", () => {
+    create_sale_and_rivals()
+    expect numbers_of("sale") == """
+      tally sale matches=1000 recipients=829 opted_out=40 held_out=87 lost=44
+      lost sale to north 44
+      """
+    expect send("ann", "customer 27").ends_with("\nmatch sale 27 lost to north\nok 3")
+  })
+}
+
+// Returns the lines that the board has under a campaign's own.
+fn numbers_of(campaign: Str) -> Text {
+  lines = send("ann", "board").lines().filter(line => line.words().get(1) == campaign)
+  lines[1..].join("\n")
+}

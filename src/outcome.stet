@@ -1,4 +1,5 @@
 // What a campaign does about one customer.
+import ./days { DaySet }
 import ./names { Name }
 
 pub const max_campaigns = 100
@@ -8,11 +9,14 @@ pub type Rank = u8 where it < max_campaigns
 
 pub type Outcome =
   | unmatched
-  | recipient
+  | recipient  // They get a message on each of the campaign's own days.
   | opted_out
-  | held_out          // They're in the comparison group.
-  | lost_to(Rank)     // That rival took the last of the week's room that this campaign needed.
-  | clash_with(Rank)  // The week had room, but that rival left too few of the days open.
+  | held_out              // They're in the comparison group.
+  | lost_to(Rank)         // That rival took the last of the week's room that this campaign needed.
+  | clash_with(Rank)      // The week had room, but that rival left too few of the days open.
+  | recipient_on(DaySet)  // A campaign that has backup days uses this in place of `recipient`.
+
+pub fn Outcome.is_recipient(self) -> Bool { self is :recipient | :recipient_on(_) }
 
 // The rival that the customer was lost to, whether by the weekly limit or by a clash.
 pub fn Outcome.rival(self) -> Rank? {
@@ -27,11 +31,15 @@ pub spec type Verdict =
   | held_out
   | lost_to(Name?)
   | clash_with(Name?)
+  | recipient_on(DaySet)
+
+pub spec fn Verdict.is_recipient(self) -> Bool { self is :recipient | :recipient_on(_) }
 
 pub spec fn Outcome.named(self, rivals: [Name]) -> Verdict {
   match self {
     :unmatched => :unmatched
     :recipient => :recipient
+    :recipient_on(days) => :recipient_on(days)
     :opted_out => :opted_out
     :held_out => :held_out
     :lost_to(rival) => :lost_to(rivals.get(rival))
@@ -51,7 +59,7 @@ pub type Heading =
 pub spec fn Verdict.is_under(self, heading: Heading) -> Bool {
   match heading {
     :matches => self is not :unmatched
-    :recipients => self is :recipient
+    :recipients => @is_recipient()
     :opted_out => self is :opted_out
     :held_out => self is :held_out
     :lost_to(rival) =>
@@ -64,17 +72,18 @@ pub spec fn Verdict.is_under(self, heading: Heading) -> Bool {
 pub type Group = recipients | opted_out | held_out | lost
 
 pub table Outcome.group(self) -> Group? {
-  :unmatched     => none
-  :recipient     => :recipients
-  :opted_out     => :opted_out
-  :held_out      => :held_out
-  :lost_to(_)    => :lost
-  :clash_with(_) => :lost
+  :unmatched       => none
+  :recipient       => :recipients
+  :recipient_on(_) => :recipients
+  :opted_out       => :opted_out
+  :held_out        => :held_out
+  :lost_to(_)      => :lost
+  :clash_with(_)   => :lost
 }
 
 pub spec fn Verdict.is_in(self, group: Group) -> Bool {
   match group {
-    :recipients => self is :recipient
+    :recipients => @is_recipient()
     :opted_out => self is :opted_out
     :held_out => self is :held_out
     :lost => self is :lost_to(_) | :clash_with(_)

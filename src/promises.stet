@@ -166,7 +166,7 @@ pub proof fn last_changed_sums_up_the_past(boards: [State], last: Int, name: Nam
 pub proof fn no_comparison_group_is_mailed(state: State, name: Name, id: CustomerId) {
   require state.is_valid(), state.saved_campaign(name) is some(found) and found.holds_out(id)
 
-  claim state.verdict(name, id) is not :recipient
+  claim not state.verdict(name, id).is_recipient()
 }
 
 // The customers that a campaign has under a heading, in order.

@@ -11,7 +11,7 @@ pub table Refusal  | explanation: Literal {
   bad_choice       | "that isn't a region, tier or interest that customers have"
   repeated         | "the same thing was given twice"
   bad_name         | "a name is 1 to 40 of a-z, 0-9, - and _"
-  bad_days         | "write days as tue or mon,thu"
+  bad_days         | "write days as tue or mon,thu, with no backup day repeated or among the sending days"
   bad_priority     | "a priority is a whole number, from 0 up"
   bad_holdout      | "a holdout is a percentage from 1 to 99"
   too_many_days    | "that's more sending days than the weekly limit"

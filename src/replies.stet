@@ -1,6 +1,7 @@
 // The text that clients are sent.
 import ./campaign { Campaign }
 import ./customers { Customer }
+import ./days { Day }
 import ./names { Name }
 import ./outcome { Outcome }
 import ./tally { Tally }
@@ -12,11 +13,13 @@ pub fn terms_line(terms: Terms) -> Text {
 }
 
 pub fn campaign_line(campaign: Campaign) -> Text {
-  days = campaign.days.map(day => day.name).join(",")
-  settings = "days={days} priority={campaign.priority} holdout={campaign.holdout}"
+  backup = if campaign.backup.is_empty() { "" } else { " backup={day_names(campaign.backup)}" }
+  settings = "days={day_names(campaign.days)}{backup} priority={campaign.priority} holdout={campaign.holdout}"
   stage = if campaign.is_final() { "final" } else { "draft" }
   "campaign {campaign.name} {campaign.owner} {stage} {settings} {campaign.audience.conditions()}\n"
 }
+
+fn day_names(days: [Day]) -> Text { days.map(day => day.name).join(",") }
 
 pub fn tally_lines(name: Str, tally: Tally) -> Text {
   losses = tally.losses()
@@ -43,6 +46,7 @@ pub fn match_line(name: Str, id: Int, outcome: Outcome, rivals: [Name]) -> Text?
   words: Text = match outcome {
     :unmatched => return none
     :recipient => "recipient"
+    :recipient_on(days) => "recipient on {day_names(days.in_week_order())}"
     :opted_out => "opted_out"
     :held_out => "held_out"
     :lost_to(rival) => "lost to {rivals[rival]}"

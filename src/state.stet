@@ -286,6 +286,7 @@ pub fn State.put_campaign(edit self, campaign: Campaign) {
   spec was = self
   previous = @campaigns.get(campaign.name)
   if previous == campaign { return }
+  if not campaign.has_distinct_days() { fail Refusal.bad_days }
   if previous is none and @campaigns.size() >= max_campaigns { fail Refusal.board_full }
   if campaign.days.size > @terms.limit { fail Refusal.too_many_days }
 

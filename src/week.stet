@@ -37,11 +37,18 @@ pub spec data Inbox { senders: List<Name> = [], mailings: List<Mailing> = [] }
 pub spec fn inbox(campaigns: [Campaign], limit: Limit, daily: Limit, customer: Customer) -> Inbox {
   last = campaigns.last() else return Inbox {}
   earlier = inbox(campaigns[..campaigns.size - 1], limit, daily, customer)
-  if verdict_after(earlier, limit, daily, last, customer) is not :recipient { return earlier }
+  verdict = verdict_after(earlier, limit, daily, last, customer)
+  if not verdict.is_recipient() { return earlier }
   Inbox {
     senders: earlier.senders + last.days.map(_ => last.name),
-    mailings: earlier.mailings + [Mailing { sender: last.name, days: DaySet.of(last.days) }],
+    mailings: earlier.mailings + [Mailing { sender: last.name, days: days_for(last, verdict) }],
   }
+}
+
+// The days on which a customer who has this verdict gets the campaign's messages.
+pub spec fn days_for(campaign: Campaign, verdict: Verdict) -> DaySet {
+  if verdict is :recipient_on(days) { return days }
+  if verdict is :recipient { DaySet.of(campaign.days) } else { DaySet.new() }
 }
 
 pub spec fn messages_on(mailings: [Mailing], day: Day) -> Int {
@@ -54,7 +61,7 @@ pub spec fn full_days(mailings: [Mailing], daily: Limit) -> DaySet {
 
 // Whether enough of the days that a campaign may use are still open.
 pub spec fn has_days_for(campaign: Campaign, mailings: [Mailing], daily: Limit) -> Bool {
-  DaySet.of(campaign.days).without(full_days(mailings, daily)).size() >= campaign.days.size
+  campaign.usable_days().without(full_days(mailings, daily)).size() >= campaign.days.size
 }
 
 // The rival whose messages first left too few of those days open, if any did.
@@ -87,8 +94,12 @@ pub spec fn verdict_after(
     return :lost_to(earlier.senders.get(limit - campaign.days.size))
   }
 
-  if has_days_for(campaign, earlier.mailings, daily) { return :recipient }
-  :clash_with(blocker(campaign, earlier.mailings, daily))
+  if not has_days_for(campaign, earlier.mailings, daily) {
+    return :clash_with(blocker(campaign, earlier.mailings, daily))
+  }
+
+  if campaign.backup.is_empty() { return :recipient }
+  :recipient_on(campaign.days_around(full_days(earlier.mailings, daily)))
 }
 
 // How many of these customers a campaign has under a heading.
@@ -98,7 +109,7 @@ pub spec fn Week.recount(self, campaign: Campaign, heading: Heading, customers: 
 
 // How many messages a customer gets in all.
 pub spec fn Week.messages_to(self, customer: Customer) -> Int {
-  @campaigns.sum(each => if @verdict(each, customer) is :recipient { each.days.size } else { 0 })
+  @campaigns.sum(each => if @verdict(each, customer).is_recipient() { each.days.size } else { 0 })
 }
 
 // How many of a customer's messages the finalized campaigns have reserved.
@@ -108,7 +119,7 @@ pub spec fn Week.reserved(self, id: CustomerId) -> Int { @campaigns.sum(each => 
 pub spec fn Week.may_fix(self, draft: Campaign, customer: Customer, outcome: Outcome) -> Bool {
   has_room = @reserved(customer.id) + draft.days.size <= @limit
   (outcome is not :unmatched) == draft.audience.matches(customer)
-    and if outcome is :recipient { has_room and not draft.holds_out(customer.id) }
+    and if outcome.is_recipient() { has_room and not draft.holds_out(customer.id) }
 }
 
 pub spec fn in_pick_order(campaigns: [Campaign]) -> [Campaign] {

@@ -91,7 +91,7 @@ pub proof fn fixed_lists_fit(state: State, draft: Campaign, finalized: Campaign)
     finalized.roster is some(fixed)
       and fixed.outcomes.get(id) is some(outcome)
       and (outcome is not :unmatched) == finalized.audience.matches(customers.make_up(id))
-      and not (outcome is :recipient and finalized.holds_out(id))
+      and not (outcome.is_recipient() and finalized.holds_out(id))
       and state.week().reserved(id) + finalized.reserved(id) <= state.terms.limit
   } by {
     prove state.everyone()[id] == state.known_customer(id)

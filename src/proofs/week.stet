@@ -31,7 +31,7 @@ proof fn first_picks_fit(week: Week, count: Int, customer: Customer) {
 
   spec first = week.campaigns[..count]
   spec sent = inbox(first, week.limit, week.daily, customer).senders.size
-  claim sent == first.sum(each => if week.verdict(each, customer) is :recipient {
+  claim sent == first.sum(each => if week.verdict(each, customer).is_recipient() {
     each.days.size
   } else {
     0
