@@ -257,6 +257,7 @@ fn Model.board(self) -> Text {
   var lines = ""
   for rank, verdicts in @verdicts() {
     lines += plans[rank].line() + tally_lines(plans[rank].name, verdicts)
+    lines += plans[rank].sends_line(verdicts)
   }
 
   lines
@@ -288,6 +289,21 @@ fn tally_lines(name: Name, verdicts: [Text]) -> Text {
   lines + "\n"
 }
 
+fn Plan.messages_on(self, day: Text, verdicts: [Text]) -> Int {
+  verdicts.count(verdict => @days_of(verdict).has(day))
+}
+
+fn Plan.sends_line(self, verdicts: [Text]) -> Text {
+  if @setup.backup is :no_backup { return "" }
+  usable = days_in(@setup.when.days) + days_in(@setup.backup.days)
+  var line = "sends {@name}"
+  for day in week_days {
+    if usable.has(day) { line.add(" {day}={@messages_on(day, verdicts)}") }
+  }
+
+  line + "\n"
+}
+
 // ## A watcher's screen
 
 // What a client can piece together from its updates, by README.md's description of them.
@@ -305,7 +321,7 @@ fn Screen.catch_up(edit self, state: State) {
     match words {
       ["campaign", name, ..] => @settings[name] = "{line}\n"
       ["tally", name, ..] => @numbers[name] = "{line}\n"
-      ["lost", name, ..] => @numbers[name].add("{line}\n")
+      ["lost" | "sends", name, ..] => @numbers[name].add("{line}\n")
       ["deleted", name] => {
         @order.retain(each => each != name)
         @settings.swap_remove(name)

@@ -1,6 +1,7 @@
 // Counts what each campaign in a lineup does about some customers.
 import ./campaign { Campaign }
 import ./customers { Customer }
+import ./days { Day }
 import ./lineup { Lineup }
 import ./names { Name }
 import ./outcome { Heading, max_campaigns, Outcome }
@@ -14,6 +15,7 @@ pub type Counts {
   pub readonly held_out: Int = 0,
   pub readonly lost: List<Int> = List.filled(max_campaigns, 0),     // By the rival's rank.
   pub readonly clashes: List<Int> = List.filled(max_campaigns, 0),  // Those of `lost` that clashed.
+  pub readonly sends: [Int; 7] = [0; 7],                            // By day.
 }
   claim @lost.size == max_campaigns and @clashes.size == max_campaigns
   claim @matches == @recipients + @opted_out + @held_out + @lost.sum()
@@ -27,6 +29,7 @@ pub spec fn Counts.under(self, heading: Heading, rivals: [Name]) -> Int {
     :held_out => @held_out
     :lost_to(rival) => lost_to(rival, @lost, rivals, max_campaigns)
     :clashes_with(rival) => lost_to(rival, @clashes, rivals, max_campaigns)
+    :sends(day) => @sends[Int(day)]
   }
 }
 
@@ -39,7 +42,11 @@ pub spec fn lost_to(rival: Name, lost: [Int], rivals: [Name], ranks: Int) -> Int
 fn Counts.record(edit self, outcome: Outcome) {
   match outcome {
     :unmatched => return
-    :recipient | :recipient_on(_) => @recipients += 1
+    :recipient => @recipients += 1
+    :recipient_on(days) => {
+      @recipients += 1
+      for day in Day.all { @sends[Int(day)] += Int(days.has(day)) }
+    }
     :opted_out => @opted_out += 1
     :held_out => @held_out += 1
     :lost_to(rival) => @lost[rival] += 1
@@ -63,6 +70,10 @@ pub spec fn is_count_of(counts: Counts, outcomes: [Outcome]) -> Bool {
     }
     and every rival, clashes in counts.clashes {
       clashes == outcomes.count(outcome => outcome is :clash_with(winner) and winner == rival)
+    }
+    and every day: Day {
+      counts.sends[Int(day)]
+        == outcomes.count(outcome => outcome is :recipient_on(days) and days.has(day))
     }
 }
 
@@ -145,5 +156,9 @@ spec fn is_one_more(now: Counts, was: Counts, outcome: Outcome) -> Bool {
     and now.clashes.size == was.clashes.size
     and every rival, clashes in now.clashes {
       clashes == was.clashes[rival] + Int(outcome is :clash_with(winner) and winner == rival)
+    }
+    and every day: Day {
+      now.sends[Int(day)]
+        == was.sends[Int(day)] + Int(outcome is :recipient_on(days) and days.has(day))
     }
 }

@@ -783,6 +783,37 @@ test "backup days win back the customers whose day is full" {
   })
 }
 
+test "a watcher is shown messages that move to another day, even if no recipient is lost" {
+  with_flags("--customers 1000 --daily 1", () => {
+    create_tuesday_rivals()
+    sign_in("screen", "ann")
+    _ = send("screen", "watch")
+
+    expect send("ann", "edit news backup=fri,wed") == "ok 3"
+    expect receive("screen") == """
+      update 3
+      change 3 ann edit news backup=fri,wed
+      campaign news ann draft days=tue backup=fri,wed priority=50 holdout=10 everyone
+      tally news matches=1000 recipients=874 opted_out=40 held_out=86 lost=0
+      sends news tue=643 wed=0 fri=231
+      shift news +231
+      end
+      """
+
+    expect send("bo", "create north days=fri priority=70 region=north") == "ok 4"
+    expect receive("screen") == """
+      update 4
+      change 4 bo create north days=fri priority=70 region=north
+      campaign north bo draft days=fri priority=70 holdout=10 region=north
+      tally north matches=207 recipients=178 opted_out=11 held_out=18 lost=0
+      tally news matches=1000 recipients=874 opted_out=40 held_out=86 lost=0
+      sends news tue=643 wed=41 fri=190
+      order vip north news
+      end
+      """
+  })
+}
+
 // Ann's sale wants Tuesday and Thursday, and Bo has a campaign on each.
 fn create_sale_and_rivals() {
   expect send("bo", "create vip days=tue priority=90 tier=silver,gold") == "ok 1"
@@ -796,11 +827,13 @@ test "each full day needs a backup day of its own" {
     expect numbers_of("sale") == """
       tally sale matches=1000 recipients=829 opted_out=40 held_out=87 lost=44
       lost sale to north 44 clash=44
+      sends sale tue=646 thu=708 sat=304
       """
 
     expect send("ann", "edit sale backup=sat,mon") == "ok 4"
     expect numbers_of("sale") == """
       tally sale matches=1000 recipients=873 opted_out=40 held_out=87 lost=0
+      sends sale mon=44 tue=646 thu=708 sat=348
       """
     expect send("ann", "customer 27").ends_with("\nmatch sale 27 recipient on mon,sat\nok 4")
   })
@@ -812,6 +845,7 @@ test "the weekly limit comes before a clash" {
     expect numbers_of("sale") == """
       tally sale matches=1000 recipients=829 opted_out=40 held_out=87 lost=44
       lost sale to north 44
+      sends sale tue=646 thu=708 sat=304
       """
     expect send("ann", "customer 27").ends_with("\nmatch sale 27 lost to north\nok 3")
   })

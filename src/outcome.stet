@@ -1,5 +1,5 @@
 // What a campaign does about one customer.
-import ./days { DaySet }
+import ./days { Day, DaySet }
 import ./names { Name }
 
 pub const max_campaigns = 100
@@ -55,6 +55,7 @@ pub type Heading =
   | held_out
   | lost_to(Name)  // This includes the clashes.
   | clashes_with(Name)
+  | sends(Day)  // Only a campaign that has backup days counts these.
 
 pub spec fn Verdict.is_under(self, heading: Heading) -> Bool {
   match heading {
@@ -65,6 +66,7 @@ pub spec fn Verdict.is_under(self, heading: Heading) -> Bool {
     :lost_to(rival) =>
       self is :lost_to(some(winner)) | :clash_with(some(winner)) and winner == rival
     :clashes_with(rival) => self is :clash_with(some(winner)) and winner == rival
+    :sends(day) => self is :recipient_on(days) and days.has(day)
   }
 }
 

@@ -29,7 +29,7 @@ fn board(state: State) -> Text {
   var reply = replies.terms_line(state.terms)
   for campaign in state.lineup().campaigns {
     reply += replies.campaign_line(campaign)
-    reply += replies.tally_lines(campaign.name, state.tally(campaign.name))
+    reply += replies.tally_lines(campaign, state.tally(campaign.name))
   }
 
   reply + "ok {state.revision}\n"

@@ -14,14 +14,17 @@ pub fn terms_line(terms: Terms) -> Text {
 
 pub fn campaign_line(campaign: Campaign) -> Text {
   backup = if campaign.backup.is_empty() { "" } else { " backup={day_names(campaign.backup)}" }
-  settings = "days={day_names(campaign.days)}{backup} priority={campaign.priority} holdout={campaign.holdout}"
+  days = "days={day_names(campaign.days)}{backup}"
+  settings = "{days} priority={campaign.priority} holdout={campaign.holdout}"
   stage = if campaign.is_final() { "final" } else { "draft" }
   "campaign {campaign.name} {campaign.owner} {stage} {settings} {campaign.audience.conditions()}\n"
 }
 
 fn day_names(days: [Day]) -> Text { days.map(day => day.name).join(",") }
 
-pub fn tally_lines(name: Str, tally: Tally) -> Text {
+// All of a campaign's `tally`, `lost` and `sends` lines.
+pub fn tally_lines(campaign: Campaign, tally: Tally) -> Text {
+  name = campaign.name
   losses = tally.losses()
   lost = losses.sum(((_, count)) => count)
   excluded = "opted_out={tally.opted_out} held_out={tally.held_out} lost={lost}"
@@ -31,7 +34,14 @@ pub fn tally_lines(name: Str, tally: Tally) -> Text {
     lines.add("lost {name} to {rival} {count}{clash}\n")
   }
 
-  lines
+  lines + sends_line(campaign, tally)
+}
+
+// It's empty unless the campaign has backup days.
+pub fn sends_line(campaign: Campaign, tally: Tally) -> Text {
+  if campaign.backup.is_empty() { return "" }
+  sends = campaign.usable_days().in_week_order().map(day => "{day.name}={tally.sends[Int(day)]}")
+  "sends {campaign.name} {sends.join(" ")}\n"
 }
 
 pub fn customer_line(customer: Customer) -> Text {

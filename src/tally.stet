@@ -1,6 +1,7 @@
 // The numbers that the board shows for a campaign. They name its rivals, since ranks change.
 import server/store
 import ./counts { Counts, lost_to }
+import ./days { Day }
 import ./names { Name }
 import ./outcome { Group, Heading }
 
@@ -11,6 +12,10 @@ pub type Tally {
   pub readonly held_out: Int = 0,
   pub readonly lost: Map<Name, Int> = Map(),     // Only rivals who took somebody are listed.
   pub readonly clashes: Map<Name, Int> = Map(),  // How many of those losses were clashes, if any.
+
+  // The messages on each day, if the campaign has backup days. If not, these stay 0, as they are in
+  // an earlier release's tallies, and each of its own days has a message for every recipient.
+  pub readonly sends: [Int; 7] = [0; 7],
 }
   // **The sum.** The matches equal the recipients plus the listed exclusions.
   claim @matches == @recipients + @opted_out + @held_out + @lost.values().sum()
@@ -27,6 +32,7 @@ pub spec fn Tally.under(self, heading: Heading) -> Int {
     :held_out => @held_out
     :lost_to(rival) => @lost.get(rival) else 0
     :clashes_with(rival) => @clashes.get(rival) else 0
+    :sends(day) => @sends[Int(day)]
   }
 }
 
@@ -51,6 +57,8 @@ pub fn Tally.has_same_numbers(self, other: Tally) -> Bool {
     prove every rival: Name {
       @under(:clashes_with(rival)) == other.under(:clashes_with(rival))
     }
+
+    prove every day: Day { @under(:sends(day)) == other.under(:sends(day)) }
   }
 
   @matches == other.matches
@@ -59,6 +67,7 @@ pub fn Tally.has_same_numbers(self, other: Tally) -> Bool {
     and @held_out == other.held_out
     and are_same_losses(@lost, other.lost)
     and are_same_losses(@clashes, other.clashes)
+    and Day.all.all(day => @sends[Int(day)] == other.sends[Int(day)])
 }
 
 fn are_same_losses(one: Map<Name, Int>, other: Map<Name, Int>) -> Bool {
@@ -89,6 +98,7 @@ pub fn Tally.apply(edit self, direction: Direction, counts: Counts, rivals: [Nam
   @recipients += sign * counts.recipients
   @opted_out += sign * counts.opted_out
   @held_out += sign * counts.held_out
+  for day, sends in counts.sends { @sends[day] += sign * sends }
 }
 
 fn apply_losses(

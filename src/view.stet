@@ -1,11 +1,12 @@
 // What one watcher has been shown of the board. An update is the difference between that and the
 // latest state, so a slow watcher skips ahead and nothing queues up for them.
+import ./campaign { Campaign }
 import ./names { Name }
 import ./replies
 import ./state { State }
 import ./tally { Tally }
 
-data Shown { campaign_line: Text, tally: Tally }
+data Shown { campaign_line: Text, sends_line: Text, tally: Tally }
 
 pub type View {
   pub readonly revision: Int? = none,  // It's none until the first update.
@@ -32,12 +33,14 @@ pub fn View.catch_up(edit self, state: State) -> Text? {
 
   lineup = state.lineup()
   for campaign in lineup.campaigns {
+    tally = state.tally(campaign.name)
     now = Shown {
       campaign_line: replies.campaign_line(campaign),
-      tally: state.tally(campaign.name),
+      sends_line: replies.sends_line(campaign, tally),
+      tally,
     }
 
-    update.add(difference(campaign.name, @campaigns.get(campaign.name), now))
+    update.add(difference(campaign, @campaigns.get(campaign.name), now))
     @campaigns[campaign.name] = now
   }
 
@@ -49,16 +52,18 @@ pub fn View.catch_up(edit self, state: State) -> Text? {
   update + "end\n"
 }
 
-fn difference(name: Name, before: read Shown?, now: Shown) -> Text {
-  was = before else return now.campaign_line + replies.tally_lines(name, now.tally)
+fn difference(campaign: Campaign, before: read Shown?, now: Shown) -> Text {
+  was = before else return now.campaign_line + replies.tally_lines(campaign, now.tally)
 
   var lines = ""
   if now.campaign_line != was.campaign_line { lines.add(now.campaign_line) }
-  if now.tally != was.tally { lines.add(replies.tally_lines(name, now.tally)) }
+  if now.tally != was.tally or now.sends_line != was.sends_line {
+    lines.add(replies.tally_lines(campaign, now.tally))
+  }
 
   shift = now.tally.recipients - was.tally.recipients
   if shift != 0 {
-    lines.add("shift {name} {if shift > 0 { "+" } else { "" }}{shift}\n")
+    lines.add("shift {campaign.name} {if shift > 0 { "+" } else { "" }}{shift}\n")
   }
 
   lines

@@ -44,3 +44,20 @@ test "a watcher who has fallen far behind gets one update, with the latest hundr
   expect update.starts_with("update 151\nchange 52 ann edit spring priority=51\n")
   expect update.lines().size == 1 + 100 + 1 + 1
 }
+
+test "a watcher gets all of a campaign's numbers when just its `sends` line differs" {
+  var state = small_state(), view = View.new()
+  change(edit state, "create kids age=..17")
+  _ = view.catch_up(state)
+
+  tally = "tally kids matches=0 recipients=0 opted_out=0 held_out=0 lost=0\n"
+  for (backup, numbers) in [
+    ("wed", "{tally}sends kids mon=0 wed=0\n"),
+    ("fri,thu", "{tally}sends kids mon=0 thu=0 fri=0\n"),
+    ("thu,fri", ""),
+    ("none", "{tally}"),
+  ] {
+    change(edit state, "edit kids backup={backup}")
+    expect view.catch_up(state) is some(update) and update.ends_with(" age=..17\n{numbers}end\n")
+  }
+}
