@@ -5,7 +5,7 @@ import ./audience { Audience }
 import ./customers { CustomerId, ListSize }
 import ./days { Day, Days, DaySet }
 import ./names { Name }
-import ./outcome { Outcome }
+import ./outcome { Group, Outcome }
 
 // The share of a campaign's audience that's held out, in percent.
 pub type Holdout = Int where 1 <= it <= 99
@@ -63,6 +63,17 @@ pub fn Campaign.days_for(self, outcome: Outcome) -> DaySet {
     :recipient => DaySet.of(@days)
     :recipient_on(days) => days
     :unmatched | :opted_out | :held_out | :lost_to(_) | :clash_with(_) => DaySet.new()
+  }
+}
+
+// Whether a customer who has this outcome is on that list.
+pub fn Campaign.lists(self, outcome: Outcome, group: Group) -> Bool {
+  match group {
+    :recipients => outcome.is_recipient()
+    :opted_out => outcome is :opted_out
+    :held_out => outcome is :held_out
+    :lost => outcome.rival() is not none
+    :mailed_on(day) => @days_for(outcome).has(day)
   }
 }
 

@@ -427,7 +427,8 @@ fn Trial.take_step(edit self, step: Step) {
   expect tx.broken_rule is none
 }
 
-fn expect_campaign_agrees(state: State, name: Name, verdicts: [Text]) {
+fn expect_campaign_agrees(state: State, plan: Plan, verdicts: [Text]) {
+  name = plan.name
   tally = state.tally(name)
   expect tally.matches == verdicts.count(verdict => verdict != "")
   expect tally.recipients == verdicts.count(verdict => is_recipient(verdict))
@@ -436,13 +437,21 @@ fn expect_campaign_agrees(state: State, name: Name, verdicts: [Text]) {
   expect tally.lost == losses_in(verdicts)
 
   for (group, word) in groups {
-    var expected = ""
-    for id, verdict in verdicts {
-      if verdict.starts_with(word) { expected.add("match {name} {id} {verdict}\n") }
-    }
-
-    expect ask(state, "list {name} {group}") == expected + "ok {state.revision}\n"
+    expect_list(state, name, group, verdicts, verdict => verdict.starts_with(word))
   }
+
+  for day in week_days {
+    expect_list(state, name, day, verdicts, verdict => plan.days_of(verdict).has(day))
+  }
+}
+
+fn expect_list(state: State, name: Name, group: Str, verdicts: [Text], is_listed: fn(Str) -> Bool) {
+  var expected = ""
+  for id, verdict in verdicts {
+    if is_listed(verdict) { expected.add("match {name} {id} {verdict}\n") }
+  }
+
+  expect ask(state, "list {name} {group}") == expected + "ok {state.revision}\n"
 }
 
 fn losses_in(verdicts: [Text]) -> Map<Name, Int> {
@@ -462,7 +471,7 @@ fn Trial.expect_agreement(edit self) {
 
   var inboxes = List.filled(@model.terms.customers, List<Text>())  // The day of each message.
   for rank, verdicts in @model.verdicts() {
-    expect_campaign_agrees(@state, plans[rank].name, verdicts)
+    expect_campaign_agrees(@state, plans[rank], verdicts)
     for id, verdict in verdicts {
       days = plans[rank].days_of(verdict)
       expect days.size == if is_recipient(verdict) { plans[rank].setup.when.messages } else { 0 }
@@ -567,6 +576,7 @@ test "the board agrees with the model through three busy weeks" {
 }
 
 test "the board agrees with the model when it has a hundred campaigns" {
+  set_time_limit(120s)
   (limit, daily) = each((3, 100), (60, 100), (9, 2))
   var rng = random.new(limit)
   var trial = Trial(Terms { customers: 130, limit: Limit(limit), daily: Limit(daily) }, 100)

@@ -386,8 +386,12 @@ test "a board from before the daily limit opens with the same lists and stale re
 
     recipients = send("ann", "list news recipients")
     expect recipients.lines().size == 874 + 1
+    for day in ["tue", "thu"] { expect send("ann", "list news {day}") == recipients }
+
     expect answer("bo", "finalize vip 0") == "error stale"
     expect answer("bo", "finalize vip 1") == "ok 4"
+    expect send("ann", "create late everyone days=tue backup=wed") == "ok 5"
+    expect board_lines("ann", "sends late").ends_with(" wed=0")
   })
 }
 
@@ -811,6 +815,22 @@ test "a watcher is shown messages that move to another day, even if no recipient
       order vip north news
       end
       """
+  })
+}
+
+test "a day's list has those whom the campaign mails on that day" {
+  with_flags("--customers 1000 --daily 1", () => {
+    create_tuesday_rivals()
+    expect send("ann", "edit news backup=fri,wed") == "ok 3"
+
+    friday = send("ann", "list news fri")
+    expect friday.starts_with("match news 9 recipient on fri\n") and friday.lines().size == 231 + 1
+    expect send("ann", "list news fri 10") == friday.lines()[1..].join("\n")
+    for day in ["wed", "sun"] { expect send("ann", "list news {day}") == "ok 3" }
+
+    tuesday = send("ann", "list vip tue")
+    expect tuesday.starts_with("match vip 9 recipient\n") and tuesday.lines().size == 250 + 1
+    expect answer("ann", "list news friday") == "error bad_group"
   })
 }
 

@@ -70,24 +70,5 @@ pub spec fn Verdict.is_under(self, heading: Heading) -> Bool {
   }
 }
 
-// The lists that a campaign's matches are divided into.
-pub type Group = recipients | opted_out | held_out | lost
-
-pub table Outcome.group(self) -> Group? {
-  :unmatched       => none
-  :recipient       => :recipients
-  :recipient_on(_) => :recipients
-  :opted_out       => :opted_out
-  :held_out        => :held_out
-  :lost_to(_)      => :lost
-  :clash_with(_)   => :lost
-}
-
-pub spec fn Verdict.is_in(self, group: Group) -> Bool {
-  match group {
-    :recipients => @is_recipient()
-    :opted_out => self is :opted_out
-    :held_out => self is :held_out
-    :lost => self is :lost_to(_) | :clash_with(_)
-  }
-}
+// A campaign's lists. Its matches are divided among the first four.
+pub type Group = recipients | opted_out | held_out | lost | mailed_on(Day)

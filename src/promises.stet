@@ -108,6 +108,12 @@ pub spec fn State.verdict(self, name: Name, id: Int) -> Verdict {
   if 0 <= id < @terms.customers { @week().verdict(found, @known_customer(id)) } else { :unmatched }
 }
 
+// The days on which it mails them.
+pub spec fn State.days_for(self, name: Name, id: Int) -> DaySet {
+  found = @campaigns.row(name) else return DaySet.new()
+  week.days_for(found, @verdict(name, id))
+}
+
 // **The limit.** No customer gets more messages in the week than the limit.
 pub proof fn nobody_exceeds_the_limit(state: State, id: CustomerId) {
   require state.is_valid(), id < state.terms.customers
@@ -196,17 +202,30 @@ pub proof fn lists_cover_the_audience(state: State, name: Name, id: CustomerId) 
   prove state.has_sound_campaigns()
 }
 
-// The part of a campaign's list that starts at customer `from`, and stops before `to`.
-pub spec fn State.listed(self, name: Name, group: Group, from: Int, to: Int) -> [Int] {
-  range_list(from, to).filter(id => @verdict(name, id).is_in(group))
+pub spec fn State.is_listed(self, name: Name, group: Group, id: Int) -> Bool {
+  verdict = @verdict(name, id)
+  match group {
+    :recipients => verdict.is_recipient()
+    :opted_out => verdict is :opted_out
+    :held_out => verdict is :held_out
+    :lost => verdict is :lost_to(_) | :clash_with(_)
+    :mailed_on(day) => @days_for(name, id).has(day)
+  }
 }
 
-// **The sum.** Every campaign has a tally, which has the size of each of its four lists.
+// The part of a campaign's list that starts at customer `from`, and stops before `to`.
+pub spec fn State.listed(self, name: Name, group: Group, from: Int, to: Int) -> [Int] {
+  range_list(from, to).filter(id => @is_listed(name, group, id))
+}
+
+// **The sum.** Every campaign has a tally, which has the size of each of its four lists, and of
+// each day's.
 pub proof fn tallies_agree_with_lists(state: State, name: Name, group: Group) {
   require state.is_valid(), state.saved_campaign(name) is not none
 
-  claim state.saved_tally(name) is some(saved)
-    and saved.size_of(group) == state.listed(name, group, 0, state.terms.customers).size
+  claim state.saved_campaign(name) is some(found)
+    and state.saved_tally(name) is some(saved)
+    and saved.size_of(group, found) == state.listed(name, group, 0, state.terms.customers).size
 
   prove state.has_true_tallies()
   prove every heading: Heading {
@@ -215,5 +234,7 @@ pub proof fn tallies_agree_with_lists(state: State, name: Name, group: Group) {
     recount_by_id(state, name, heading, state.terms.customers)
   }
 
-  lists_by_heading(state, name, group, state.terms.customers)
+  if state.saved_campaign(name) is some(found) {
+    lists_by_heading(state, name, found, group, state.terms.customers)
+  }
 }

@@ -2,6 +2,7 @@
 import ./audience { Audience }
 import ./choices { Choices }
 import ./customers { CustomerId }
+import ./days { Day }
 import ./names { Name }
 import ./outcome { Group }
 import ./refusal { Refusal }
@@ -57,7 +58,15 @@ fn is_command(word: Str) -> Bool {
 
 fn parse_name(word: Str) -> Name { Name.of(word) else fail Refusal.bad_name }
 
-fn parse_group(word: Str) -> Group { Group.from_name(word) else fail Refusal.bad_group }
+fn parse_group(word: Str) -> Group {
+  match word {
+    "recipients" => :recipients
+    "opted_out" => :opted_out
+    "held_out" => :held_out
+    "lost" => :lost
+    else => :mailed_on(Day.from_name(word) else fail Refusal.bad_group)
+  }
+}
 
 fn parse_number(word: Str) -> Int { word.parse_digits(10) else fail Refusal.bad_arguments }
 

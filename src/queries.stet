@@ -88,7 +88,7 @@ fn find_page(state: State, name: Name, group: Group, from: CustomerId, size: Siz
     proof if state.is_valid() { lists_cover_the_audience(state, name, id) }
     if not lineup.campaigns[rank].audience.matches(customer) { continue }
     outcome = lineup.place(customer)[rank]
-    if outcome.group() != group { continue }
+    if not lineup.campaigns[rank].lists(outcome, group) { continue }
     if page.members.size == size { return Page { ..page, next: id } }
 
     page.members.push((id, outcome))

@@ -12,13 +12,18 @@ fn two_campaigns() -> State {
 
 test "a list's pages, of any size, join up to make the whole list" {
   state = two_campaigns()
-  whole = list_page(state, "second", :lost, 0, 30).lines().map(line => "{line}")
-  expect whole.size > 20 and whole[0].ends_with(" lost to first")
+  (name, group, reason) = each(
+    (Name("second"), Group.lost, " lost to first"),
+    (Name("first"), Group.mailed_on(:mon), " recipient"),
+  )
+
+  whole = list_page(state, name, group, 0, 30).lines().map(line => "{line}")
+  expect whole.size > 20 and whole[0].ends_with(reason)
 
   size = each(1, 7, whole.size - 1)
   var joined = List<Text>(), from = 0
   loop {
-    page = list_page(state, "second", :lost, from, size)
+    page = list_page(state, name, group, from, size)
     lines = page.lines().map(line => "{line}")
     ["ok", "2", "next", next] = lines[lines.size - 1].words().list() else {
       expect lines.size > 1

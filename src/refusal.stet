@@ -23,7 +23,7 @@ pub table Refusal  | explanation: Literal {
   not_yours        | "only its owner may change a campaign"
   finalized        | "a finalized campaign can't change"
   stale            | "the campaign has changed since that revision, or the board hasn't reached it"
-  bad_group        | "the lists are recipients, opted_out, held_out and lost"
+  bad_group        | "the lists are recipients, opted_out, held_out, lost and mon to sun"
   interrupted      | "the server is stopping, so try again later"
 }
 

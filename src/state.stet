@@ -5,6 +5,7 @@ import server/store
 import ./campaign { Campaign }
 import ./counts
 import ./customers { Customer, CustomerId }
+import ./days { Day, DaySet }
 import ./lineup { Lineup }
 import ./names { Name }
 import ./outcome { Group, Heading, max_campaigns, Verdict }

@@ -1,5 +1,6 @@
 // The numbers that the board shows for a campaign. They name its rivals, since ranks change.
 import server/store
+import ./campaign { Campaign }
 import ./counts { Counts, lost_to }
 import ./days { Day }
 import ./names { Name }
@@ -36,12 +37,14 @@ pub spec fn Tally.under(self, heading: Heading) -> Int {
   }
 }
 
-pub spec fn Tally.size_of(self, group: Group) -> Int {
+pub spec fn Tally.size_of(self, group: Group, campaign: Campaign) -> Int {
   match group {
     :recipients => @recipients
     :opted_out => @opted_out
     :held_out => @held_out
     :lost => @lost.values().sum()
+    :mailed_on(day) if not campaign.backup.is_empty() => @sends[Int(day)]
+    :mailed_on(day) => if campaign.days.has(day) { @recipients } else { 0 }
   }
 }
 

@@ -279,7 +279,9 @@ spec fn count_under(state: State, name: Name, heading: Heading, count: Int) -> I
   range_list(0, count).count(id => state.verdict(name, id).is_under(heading))
 }
 
-proof fn lists_by_heading(state: State, name: Name, group: Group, count: Int) {
+proof fn lists_by_heading(state: State, name: Name, found: Campaign, group: Group, count: Int) {
+  require state.is_valid(), identical(state.saved_campaign(name), some(found))
+
   spec recipients = count_under(state, name, :recipients, count)
   spec opted_out = count_under(state, name, :opted_out, count)
   spec held_out = count_under(state, name, :held_out, count)
@@ -288,7 +290,9 @@ proof fn lists_by_heading(state: State, name: Name, group: Group, count: Int) {
     :opted_out => opted_out
     :held_out => held_out
     :lost => count_under(state, name, :matches, count) - recipients - opted_out - held_out
+    :mailed_on(day) if not found.backup.is_empty() => count_under(state, name, :sends(day), count)
+    :mailed_on(day) => if found.days.has(day) { recipients } else { 0 }
   }
 
-  if count > 0 { lists_by_heading(state, name, group, count - 1) }
+  if count > 0 { lists_by_heading(state, name, found, group, count - 1) }
 }
