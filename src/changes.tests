@@ -94,9 +94,9 @@ const groups: List<(Text, Text)> = [
 // `fixed` has the verdict for each customer at the time that the campaign was finalized.
 data Plan { name: Name, owner: Marketer, setup: Setup, fixed: List<Text>? = none }
 
-// Each draft's week, settings and number of recipients at a revision, and whether an opt-out led to
-// it.
-data Snapshot { drafts: Map<Name, (Size, Setup, Int)> = Map(), is_opt_out: Bool = false }
+// Each draft's week, settings, number of recipients and messages on each day at a revision, and
+// whether an opt-out led to it.
+data Snapshot { drafts: Map<Name, (Size, Setup, Int, List<Int>)> = Map(), is_opt_out: Bool = false }
 
 // The drafts are in the order of their creation, and the finals in that of their finalizing.
 data Model {
@@ -192,7 +192,8 @@ fn Model.snapshot(self, is_opt_out: Bool) -> Snapshot {
   for rank, verdicts in @verdicts() {
     if plans[rank].fixed is not none { continue }
     recipients = verdicts.count(verdict => is_recipient(verdict))
-    snapshot.drafts[plans[rank].name] = (@terms.week, plans[rank].setup, recipients)
+    messages = week_days.map(day => plans[rank].messages_on(day, verdicts))
+    snapshot.drafts[plans[rank].name] = (@terms.week, plans[rank].setup, recipients, messages)
   }
 
   snapshot

@@ -395,8 +395,10 @@ test "a board from before the daily limit opens with the same lists and stale re
   })
 }
 
-fn recipients_of(campaign: Str) -> List<Int> {
-  lines = send("ann", "list {campaign} recipients").lines().map(line => "{line}")
+fn recipients_of(campaign: Str) -> List<Int> { members_of(campaign, "recipients") }
+
+fn members_of(campaign: Str, group: Str) -> List<Int> {
+  lines = send("ann", "list {campaign} {group}").lines().map(line => "{line}")
   lines.filter_map(line => line.words().get(2)?.to_int())
 }
 
@@ -831,6 +833,88 @@ test "a day's list has those whom the campaign mails on that day" {
     tuesday = send("ann", "list vip tue")
     expect tuesday.starts_with("match vip 9 recipient\n") and tuesday.lines().size == 250 + 1
     expect answer("ann", "list news friday") == "error bad_group"
+  })
+}
+
+// Bo's north moves 41 of news's backup messages from Friday to Wednesday.
+fn move_backup_messages() {
+  create_tuesday_rivals()
+  expect send("ann", "edit news backup=fri,wed") == "ok 3"
+  expect send("bo", "create north days=fri priority=70 region=north") == "ok 4"
+}
+
+test "a revision is stale once messages have moved to another day, even if they moved back" {
+  with_flags("--customers 1000 --daily 1", () => {
+    move_backup_messages()
+    expect answer("ann", "finalize news 3") == "error stale"
+
+    expect send("bo", "delete north") == "ok 5"
+    expect board_lines("ann", "sends") == "sends news tue=643 wed=0 fri=231"
+    for seen in [3, 4] {
+      expect answer("ann", "finalize news {seen}") == "error stale"
+    }
+
+    expect send("bo", "optout 9") == "ok 6"
+    expect send("ann", "finalize news 5") == "ok 7"
+  })
+}
+
+test "finalizing fixes each recipient's days, and only an opt-out takes them off a day's list" {
+  with_flags("--customers 1000 --daily 1", () => {
+    move_backup_messages()
+    expect send("ann", "finalize news 4") == "ok 5"
+    expect board_lines("ann", "sends") == "sends news tue=643 wed=41 fri=190"
+    expect board_lines("ann", "tally vip").contains(" recipients=250 ")
+    expect board_lines("ann", "tally north").contains(" recipients=178 ")
+
+    expect send("bo", "delete vip") == "ok 6"
+    expect send("bo", "edit north days=tue priority=99") == "ok 7"
+    expect board_lines("ann", "sends") == "sends news tue=643 wed=41 fri=190"
+    expect numbers_of("north") == """
+      tally north matches=207 recipients=61 opted_out=11 held_out=18 lost=117
+      lost north to news 117 clash=117
+      """
+
+    expect send("bo", "optout 9") == "ok 8"
+    restart("")
+    expect board_lines("ann", "week").ends_with(" daily=1")
+    expect board_lines("ann", "tally news").contains(" recipients=873 ")
+    expect board_lines("ann", "sends") == "sends news tue=643 wed=41 fri=189"
+    expect not send("ann", "list news fri").contains("match news 9 ")
+
+    stop()
+    expect run_command("--listen 127.0.0.1:8090 --daily 2").exit_code == 2
+    start_and_sign_in("--week 2 --daily 100")
+    expect send("ann", "board") == "week 2 customers=1000 limit=3\nok 8"
+  })
+}
+
+test "a finalized campaign's clashes stay clashes once its rival has gone" {
+  with_flags("--customers 1000 --daily 1", () => {
+    create_tuesday_rivals()
+    expect send("ann", "finalize news 2") == "ok 3"
+    expect send("bo", "delete vip") == "ok 4"
+    restart("")
+    expect board_lines("ann", "lost") == "lost news to vip 231 clash=231"
+    expect send("ann", "list news lost").starts_with("match news 9 lost to vip clash\n")
+  })
+}
+
+test "a rival who takes a backup day during a finalize shares nobody on that day" {
+  with_flags("--customers 200 --daily 1", () => {
+    create_tuesday_rivals()
+    expect send("ann", "edit news backup=fri,wed") == "ok 3"
+    seen = board_lines("ann", "sends")
+
+    requests = [("ann", "finalize news 3"), ("bo", "create blast everyone days=fri priority=70")]
+    replies = simulate(only: [], () => {
+      tasks.map(requests, ((who, request)) => answer(who, request))
+    })
+
+    has_moved = board_lines("ann", "sends") != seen
+    expect replies == if has_moved { ["error stale", "ok 4"] } else { ["ok 4", "ok 5"] }
+    blasted = members_of("blast", "fri")
+    expect not members_of("news", "fri").any(id => blasted.has(id))
   })
 }
 

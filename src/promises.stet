@@ -80,11 +80,15 @@ pub spec fn State.may_follow(self, was: State) -> Bool {
   keeps_opt_outs and (@terms.week > was.terms.week or keeps_campaigns)
 }
 
-// Whether a change from `was` left the campaign with the same settings, and the same number of
-// recipients less any who opted out. The recount is of the old campaigns, with the new opt-outs.
+// Whether a change from `was` left the campaign with the same settings, and the same numbers of
+// recipients and of messages on each day, less any who opted out. The recount is of the old
+// campaigns, with the new opt-outs.
 pub spec fn State.leaves_alone(self, was: State, name: Name) -> Bool {
   identical(@saved_campaign(name), was.saved_campaign(name))
     and @saved_count(name, :recipients) == was.recount(name, :recipients, @everyone())
+    and every day: Day {
+      @saved_count(name, :sends(day)) == was.recount(name, :sends(day), @everyone())
+    }
 }
 
 // Whether a change from `was` gave its new revision to just the campaigns that it didn't leave

@@ -10,7 +10,7 @@ import ./lineup { Lineup }
 import ./names { Name }
 import ./outcome { Group, Heading, max_campaigns, Verdict }
 import ./refusal { Refusal }
-import ./tally { Direction, Tally }
+import ./tally { Direction, Tally, Volume }
 import ./terms { Terms }
 import ./week { Week }
 
@@ -230,9 +230,9 @@ pub fn State.tally(self, name: Name) -> Tally {
   @tallies.get(name) else panic("every campaign has a tally")
 }
 
-// The revision at which a campaign was created, or last had its settings or its number of
-// recipients changed, other than by an opt-out. An earlier release didn't record that, so its
-// campaigns count as changed at the last revision that it saved.
+// The revision at which a campaign was created, or last had its settings, its number of
+// recipients or its number of messages on a day changed, other than by an opt-out. An earlier
+// release didn't record that, so its campaigns count as changed at the last revision that it saved.
 pub fn State.last_changed(self, name: Name) -> Int {
   @changed_at.get(name) else @dated_since else @revision
 }
@@ -296,13 +296,13 @@ pub fn State.put_campaign(edit self, campaign: Campaign) {
     previous_audience.matches(customer) or campaign.audience.matches(customer)
   })
 
-  recipients_before = @recipient_counts()
+  volumes_before = @volumes()
   @retally(:subtract, affected)
   @campaigns.put(campaign.name, campaign)
   if previous is none { @tallies.insert(campaign.name, Tally.new()) }
   @retally(:add, affected)
   @next_revision()
-  @date_shifts(recipients_before)
+  @date_shifts(volumes_before)
   @changed_at.put(campaign.name, @revision)
   proof if was.is_valid() and was.may_put(campaign) {
     edit_keeps_valid(was, self, campaign.name, affected)
@@ -318,13 +318,13 @@ pub fn State.remove_campaign(edit self, name: Name) {
   spec was = self
   audience = @campaign(name).audience
   affected = @customers_where(customer => audience.matches(customer))
-  recipients_before = @recipient_counts()
+  volumes_before = @volumes()
   @retally(:subtract, affected)
   @campaigns.remove(name)
   @tallies.remove(name)
   @retally(:add, affected)
   @next_revision()
-  @date_shifts(recipients_before)
+  @date_shifts(volumes_before)
   @changed_at.remove(name)
   proof if was.is_valid() { edit_keeps_valid(was, self, name, affected) }
 }
@@ -334,25 +334,25 @@ fn State.next_revision(edit self) {
   @revision += 1
 }
 
-fn State.recipient_counts(self) -> Map<Name, Int> {
-  claim every name: Name { result.get(name) == @saved_tally(name)?.recipients }
+fn State.volumes(self) -> Map<Name, Volume> {
+  claim every name: Name { result.get(name) == @saved_tally(name)?.volume() }
 
-  var recipients = Map<Name, Int>()
-  for name in @tallies.all().keys() { recipients[name] = @tally(name).recipients }
+  var volumes = Map<Name, Volume>()
+  for name in @tallies.all().keys() { volumes[name] = @tally(name).volume() }
 
-  recipients
+  volumes
 }
 
-// Marks each campaign whose number of recipients differs from `before` as changed at this revision.
-fn State.date_shifts(edit self, before: Map<Name, Int>) {
+// Marks each campaign whose volume differs from `before` as changed at this revision.
+fn State.date_shifts(edit self, before: Map<Name, Volume>) {
   claim identical(self, State { ..old self, changed_at: @changed_at })
   claim every name: Name {
-    has_shifted = @saved_tally(name) is some(saved) and before.get(name) != saved.recipients
+    has_shifted = @saved_tally(name) is some(saved) and before.get(name) != saved.volume()
     @changed_at.row(name) == if has_shifted { @revision } else { (old @changed_at).row(name) }
   }
 
-  for name, recipients in @recipient_counts() {
-    if before.get(name) != recipients { @changed_at.put(name, @revision) }
+  for name, volume in @volumes() {
+    if before.get(name) != volume { @changed_at.put(name, @revision) }
   }
 }
 

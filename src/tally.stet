@@ -48,6 +48,12 @@ pub spec fn Tally.size_of(self, group: Group, campaign: Campaign) -> Int {
   }
 }
 
+// The numbers that `finalize` goes by. With the campaign's settings, they give its messages on each
+// day.
+pub data Volume { recipients: Int, sends: [Int; 7] }
+
+pub fn Tally.volume(self) -> Volume { Volume { recipients: @recipients, sends: @sends } }
+
 pub fn Tally.has_same_numbers(self, other: Tally) -> Bool {
   claim result == every heading: Heading { @under(heading) == other.under(heading) }
 

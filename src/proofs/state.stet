@@ -256,7 +256,7 @@ proof fn edit_is_dated(was: State, now: State, changed: Name) {
   require now.is_valid(), now.last_changed(changed) == now.revision
   require every name: Name {
     if name != changed and now.saved_tally(name) is some(saved) {
-      has_shifted = was.saved_tally(name)?.recipients != saved.recipients
+      has_shifted = was.saved_tally(name)?.volume() != saved.volume()
       now.last_changed(name) == if has_shifted { now.revision } else { was.last_changed(name) }
     }
   }
