@@ -206,7 +206,9 @@ pub fn Lineup.place(self, customer: Customer) -> List<Outcome> {
     proof if @week().is_in_order() { week.verdict_at_rank(@week(), rank, customer) }
     if outcome.is_recipient() {
       senders.grow_by(campaign.days.size, Rank(rank))
-      calendar.book(Rank(rank), campaign.days_for(outcome))
+
+      // Otherwise no day can be full while the week has room, so an empty calendar will do.
+      if @daily < @limit { calendar.book(Rank(rank), campaign.days_for(outcome)) }
     }
 
     outcomes.push(outcome)
