@@ -5,7 +5,7 @@ import ./audience { Audience }
 import ./customers { CustomerId, ListSize }
 import ./days { Day, Days, DaySet }
 import ./names { Name }
-import ./outcome { Group, Outcome }
+import ./outcome { Group, Outcome, Verdict }
 
 // The share of a campaign's audience that's held out, in percent.
 pub type Holdout = Int where 1 <= it <= 99
@@ -36,13 +36,26 @@ pub spec fn Campaign.is_dated_before(self, revision: Int) -> Bool {
   @created_at < revision and if @roster is some(roster) { roster.finalized_at < revision }
 }
 
-// Whether its roster, if any, has just the customers who match, and mails none who are held out.
+// Whether its roster, if any, has just the customers who match, mails none who are held out, and
+// gives each recipient the right number of days.
 pub spec fn Campaign.has_true_roster(self, list_size: ListSize) -> Bool {
   roster = @roster else return true
   every id in 0..list_size {
     roster.outcomes.get(id) is some(outcome)
       and (outcome is not :unmatched) == @audience.matches(customers.make_up(id))
       and not (outcome.is_recipient() and @holds_out(id))
+      and @has_right_days(outcome.named(roster.rivals))
+  }
+}
+
+// Whether a recipient has as many days as the campaign does, all of them its own or backup days.
+// They're spelled out just if it has backup days.
+pub spec fn Campaign.has_right_days(self, verdict: Verdict) -> Bool {
+  opaque
+  if verdict is :recipient { return @backup.is_empty() }
+  :recipient_on(chosen) = verdict else return true
+  not @backup.is_empty() and chosen.size() == @days.size and every day: Day {
+    if chosen.has(day) { @days.has(day) or @backup.has(day) }
   }
 }
 
@@ -84,6 +97,9 @@ pub fn Campaign.has_distinct_days(self) -> Bool {
 
 // Its own and backup days together.
 pub fn Campaign.usable_days(self) -> DaySet {
+  claim every day: Day { result.has(day) == (@days.has(day) or @backup.has(day)) }
+  claim never panics
+
   var usable = DaySet.of(@days)
   for day in @backup { usable.add(day) }
 
@@ -93,8 +109,27 @@ pub fn Campaign.usable_days(self) -> DaySet {
 // Keeps each of its own days that isn't full, and makes up the rest from its first open backup
 // days.
 pub fn Campaign.days_around(self, full: DaySet) -> DaySet {
+  spec open = @usable_days().without(full)
+  claim every day: Day {
+    if result.has(day) { open.has(day) }
+  }
+
+  claim every day in @days { result.has(day) or full.has(day) }
+  claim if open.size() >= @days.size { result.size() == @days.size }
+  claim never panics
+
+  proof days.own_days_are_distinct(@days)
   var chosen = DaySet.of(@days).without(full)
-  for day in @backup {
+  for at, day in @backup {
+    invariant every each: Day {
+      if chosen.has(each) { open.has(each) }
+    }
+
+    invariant every each in @days { chosen.has(each) or full.has(each) }
+    invariant chosen.size() <= @days.size
+    invariant chosen.size() == @days.size
+      or every each in @backup[..at] { chosen.has(each) or full.has(each) }
+
     if chosen.size() < @days.size and not full.has(day) { chosen.add(day) }
   }
 

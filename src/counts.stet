@@ -61,6 +61,7 @@ fn Counts.record(edit self, outcome: Outcome) {
 
 // Whether `counts` has each of these outcomes under the right heading, and nothing else.
 pub spec fn is_count_of(counts: Counts, outcomes: [Outcome]) -> Bool {
+  opaque
   counts.matches == outcomes.count(outcome => outcome is not :unmatched)
     and counts.recipients == outcomes.count(outcome => outcome.is_recipient())
     and counts.opted_out == outcomes.count(outcome => outcome is :opted_out)
@@ -119,6 +120,14 @@ pub fn count(lineup: Lineup, customers: [Customer]) -> List<Counts> {
     spec before = counts
     outcomes = lineup.place(customer)
     record_each(edit counts, outcomes)
+    prove every rank in 0..counts.size {
+      is_count_of(counts[rank], outcomes_at(lineup, rank, customers[..done + 1]))
+    } by {
+      spec earlier = outcomes_at(lineup, rank, customers[..done])
+      prove outcomes_at(lineup, rank, customers[..done + 1]) == earlier + [outcomes[rank]]
+      one_more_outcome(counts[rank], before[rank], earlier, outcomes[rank])
+    }
+
     proof if lineup.week().is_in_order() {
       prove every rank in 0..counts.size {
         is_recount(counts[rank], lineup, lineup.campaigns[rank], customers[..done + 1])

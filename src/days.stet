@@ -1,6 +1,8 @@
 // The days of the week, and sets of them.
 import server/store
 
+part proofs/days
+
 pub type Day = mon | tue | wed | thu | fri | sat | sun
 
 // A campaign's own days, in week order.
@@ -16,6 +18,7 @@ pub fn DaySet.new() -> DaySet { DaySet {} }
 
 pub fn DaySet.of(days: [Day]) -> DaySet {
   claim every day: Day { result.has(day) == days.has(day) }
+  claim never panics
 
   var set = DaySet {}
   for day in days { set.add(day) }

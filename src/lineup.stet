@@ -3,10 +3,13 @@
 import ./calendar { Calendar }
 import ./campaign { Campaign, Roster }
 import ./customers { Customer, CustomerId }
+import ./days
 import ./names { Name }
 import ./outcome { max_campaigns, Outcome, Rank }
 import ./terms { Limit }
-import ./week { Week }
+import ./week { Inbox, Week }
+
+part proofs/lineup
 
 pub type Lineup {
   pub readonly limit: Limit,
@@ -83,6 +86,30 @@ pub spec fn is_eligible(campaign: Campaign, customer: Customer) -> Bool {
     and not campaign.holds_out(customer.id)
 }
 
+// Whether a draft may give this outcome to a customer who has been `sent` so many messages already.
+pub spec fn Lineup.is_right_for_draft(
+  self,
+  rank: Int,
+  customer: Customer,
+  outcome: Outcome,
+  sent: Int,
+) -> Bool {
+  opaque
+  campaign = @campaigns.get(rank) else return false
+  matches = campaign.audience.matches(customer)
+  has_room = sent + campaign.days.size <= @limit
+  earlier = week.inbox(@campaigns[..rank], @limit, @daily, customer)
+  has_days = week.has_days_for(campaign, earlier.mailings, @daily)
+  match outcome {
+    :unmatched => not matches
+    :opted_out => matches and customer.has_opted_out
+    :held_out => matches and not customer.has_opted_out and campaign.holds_out(customer.id)
+    :recipient | :recipient_on(_) => is_eligible(campaign, customer) and has_room and has_days
+    :lost_to(_) => is_eligible(campaign, customer) and not has_room
+    :clash_with(_) => is_eligible(campaign, customer) and has_room and not has_days
+  }
+}
+
 // Returns what each campaign does about a customer, by rank.
 pub fn Lineup.place(self, customer: Customer) -> List<Outcome> {
   claim result.size == @campaigns.size
@@ -118,18 +145,7 @@ pub fn Lineup.place(self, customer: Customer) -> List<Outcome> {
   // depend on its rivals, and it gets every eligible customer who has room when its turn comes.
   claim every rank, campaign in @campaigns {
     if not campaign.is_final() {
-      spec matches = campaign.audience.matches(customer)
-      spec has_room = messages(@campaigns, result, rank) + campaign.days.size <= @limit
-      spec earlier = week.inbox(@campaigns[..rank], @limit, @daily, customer)
-      spec has_days = week.has_days_for(campaign, earlier.mailings, @daily)
-      match result[rank] {
-        :unmatched => not matches
-        :opted_out => matches and customer.has_opted_out
-        :held_out => matches and not customer.has_opted_out and campaign.holds_out(customer.id)
-        :recipient | :recipient_on(_) => is_eligible(campaign, customer) and has_room and has_days
-        :lost_to(_) => is_eligible(campaign, customer) and not has_room
-        :clash_with(_) => is_eligible(campaign, customer) and has_room and not has_days
-      }
+      @is_right_for_draft(rank, customer, result[rank], messages(@campaigns, result, rank))
     }
   }
 
@@ -158,6 +174,7 @@ pub fn Lineup.place(self, customer: Customer) -> List<Outcome> {
   var outcomes = List<Outcome>(), senders = List<Rank>()  // The sender of each message so far.
   var calendar = Calendar(@daily)
   outcomes.reserve(@campaigns.size)
+  proof calendar_starts_empty(self)
   for rank, campaign in @campaigns {
     invariant outcomes.size == rank
     invariant senders.size == messages(@campaigns, outcomes, rank)
@@ -168,6 +185,10 @@ pub fn Lineup.place(self, customer: Customer) -> List<Outcome> {
     }
 
     invariant every sender in senders { sender < rank and outcomes[sender].is_recipient() }
+    invariant every rival: Rank {
+      if calendar.blames(rival) { rival < rank and outcomes[rival].is_recipient() }
+    }
+
     invariant every at, each in @campaigns[..rank] {
       if not each.is_final() and outcomes[at].rival() is some(rival) {
         rival < at and outcomes[rival].is_recipient()
@@ -185,9 +206,16 @@ pub fn Lineup.place(self, customer: Customer) -> List<Outcome> {
       }
     }
 
+    invariant every at, each in @campaigns[..rank] {
+      if not each.is_final() {
+        @is_right_for_draft(at, customer, outcomes[at], messages(@campaigns, outcomes, at))
+      }
+    }
+
     spec inbox = week.inbox(@campaigns[..rank], @limit, @daily, customer)
     spec names = inbox.senders
 
+    invariant @stands_for(calendar, inbox)
     invariant names.size == senders.size
     invariant every at, sender in senders { names[at] == @campaigns[sender].name }
     invariant if @week().is_in_order() {
@@ -201,9 +229,15 @@ pub fn Lineup.place(self, customer: Customer) -> List<Outcome> {
       none => decide(campaign, customer, senders, @limit, calendar)
     }
 
+    proof if not campaign.is_final() {
+      decision_agrees(self, campaign, customer, senders, calendar, inbox)
+    }
+
     prove outcome.named(@names_for(campaign))
       == week.verdict_after(inbox, @limit, @daily, campaign, customer)
+    prove campaign.is_final() or @is_right_for_draft(rank, customer, outcome, senders.size)
     proof if @week().is_in_order() { week.verdict_at_rank(@week(), rank, customer) }
+    spec unbooked = calendar
     if outcome.is_recipient() {
       senders.grow_by(campaign.days.size, Rank(rank))
 
@@ -211,6 +245,7 @@ pub fn Lineup.place(self, customer: Customer) -> List<Outcome> {
       if @daily < @limit { calendar.book(Rank(rank), campaign.days_for(outcome)) }
     }
 
+    proof calendar_keeps_up(self, rank, customer, outcome, unbooked, calendar)
     outcomes.push(outcome)
   }
 
@@ -231,6 +266,10 @@ fn decide(
   calendar: Calendar,
 ) -> Outcome {
   require campaign.days.size <= limit
+
+  claim if result.is_recipient() { senders.size + campaign.days.size <= limit }
+  claim if result is :lost_to(rival) { senders.get(limit - campaign.days.size) == rival }
+  claim if result is :clash_with(rival) { calendar.blames(rival) }
 
   if not campaign.audience.matches(customer) { return :unmatched }
   if customer.has_opted_out { return :opted_out }

@@ -88,7 +88,10 @@ fn find_page(state: State, name: Name, group: Group, from: CustomerId, size: Siz
     proof if state.is_valid() { lists_cover_the_audience(state, name, id) }
     if not lineup.campaigns[rank].audience.matches(customer) { continue }
     outcome = lineup.place(customer)[rank]
-    if not lineup.campaigns[rank].lists(outcome, group) { continue }
+    is_member = lineup.campaigns[rank].lists(outcome, group)
+    prove if state.is_valid() { outcome.named(page.rivals) == state.verdict(name, id) }
+    prove if state.is_valid() { is_member == state.is_listed(name, group, id) }
+    if not is_member { continue }
     if page.members.size == size { return Page { ..page, next: id } }
 
     page.members.push((id, outcome))

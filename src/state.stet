@@ -378,6 +378,7 @@ fn State.retally(edit self, direction: Direction, affected: [Customer]) {
         or identical(@tallies.row(other), was.tallies.row(other))
     }
 
+    proof week.matches_bound_the_rest(lineup.week(), lineup.campaigns[rank], affected)
     if found.matches == 0 { continue }
     name = lineup.campaigns[rank].name
     var tally = @tally(name)

@@ -56,6 +56,10 @@ pub spec fn messages_on(mailings: [Mailing], day: Day) -> Int {
 }
 
 pub spec fn full_days(mailings: [Mailing], daily: Limit) -> DaySet {
+  opaque
+
+  claim every day: Day { result.has(day) == (messages_on(mailings, day) >= daily) }
+
   DaySet.of(Day.all.filter(day => messages_on(mailings, day) >= daily))
 }
 
@@ -64,11 +68,11 @@ pub spec fn has_days_for(campaign: Campaign, mailings: [Mailing], daily: Limit) 
   campaign.usable_days().without(full_days(mailings, daily)).size() >= campaign.days.size
 }
 
-// The rival whose messages first left too few of those days open, if any did.
-pub spec fn blocker(campaign: Campaign, mailings: [Mailing], daily: Limit) -> Name? {
+// The rival whose messages first left fewer than `needed` of these days open, if any did.
+pub spec fn blocker(usable: DaySet, needed: Int, mailings: [Mailing], daily: Limit) -> Name? {
   last = mailings.last() else return none
-  if blocker(campaign, mailings[..mailings.size - 1], daily) is some(rival) { return rival }
-  if has_days_for(campaign, mailings, daily) { none } else { last.sender }
+  if blocker(usable, needed, mailings[..mailings.size - 1], daily) is some(rival) { return rival }
+  if usable.without(full_days(mailings, daily)).size() < needed { last.sender } else { none }
 }
 
 // What a finalized campaign does about a customer, whatever its rivals do.
@@ -95,7 +99,7 @@ pub spec fn verdict_after(
   }
 
   if not has_days_for(campaign, earlier.mailings, daily) {
-    return :clash_with(blocker(campaign, earlier.mailings, daily))
+    return :clash_with(blocker(campaign.usable_days(), campaign.days.size, earlier.mailings, daily))
   }
 
   if campaign.backup.is_empty() { return :recipient }

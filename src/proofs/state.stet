@@ -83,6 +83,7 @@ pub proof fn fixed_lists_fit(state: State, draft: Campaign, finalized: Campaign)
     and roster.outcomes.size == state.terms.customers
     and every id, customer in state.everyone() {
       state.week().may_fix(draft, customer, roster.outcomes[id])
+        and roster.outcomes[id].named(roster.rivals) == state.week().verdict(draft, customer)
     }
 
   claim state.may_put(finalized)
@@ -92,9 +93,11 @@ pub proof fn fixed_lists_fit(state: State, draft: Campaign, finalized: Campaign)
       and fixed.outcomes.get(id) is some(outcome)
       and (outcome is not :unmatched) == finalized.audience.matches(customers.make_up(id))
       and not (outcome.is_recipient() and finalized.holds_out(id))
+      and finalized.has_right_days(outcome.named(fixed.rivals))
       and state.week().reserved(id) + finalized.reserved(id) <= state.terms.limit
   } by {
     prove state.everyone()[id] == state.known_customer(id)
+    week.draft_has_right_days(state.week(), draft, state.known_customer(id))
   }
 }
 
@@ -294,5 +297,20 @@ proof fn lists_by_heading(state: State, name: Name, found: Campaign, group: Grou
     :mailed_on(day) => if found.days.has(day) { recipients } else { 0 }
   }
 
-  if count > 0 { lists_by_heading(state, name, found, group, count - 1) }
+  if count > 0 {
+    lists_by_heading(state, name, found, group, count - 1)
+    verdict_has_right_days(state, name, found, count - 1)
+  }
+}
+
+proof fn verdict_has_right_days(state: State, name: Name, found: Campaign, id: Int) {
+  require state.is_valid(), identical(state.saved_campaign(name), some(found))
+
+  claim found.has_right_days(state.verdict(name, id))
+
+  prove state.has_sound_campaigns()
+
+  if 0 <= id < state.terms.customers and not found.is_final() {
+    week.draft_has_right_days(state.week(), found, state.known_customer(id))
+  }
 }

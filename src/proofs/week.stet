@@ -94,3 +94,19 @@ proof fn bystander_sends_nothing(
     )
   }
 }
+
+pub proof fn matches_bound_the_rest(week: Week, campaign: Campaign, counted: [Customer]) {
+  claim every heading: Heading {
+    0 <= week.recount(campaign, heading, counted) <= week.recount(campaign, :matches, counted)
+  }
+
+  if counted.size > 0 {
+    matches_bound_the_rest(week, campaign, counted[..counted.size - 1])
+  }
+}
+
+pub proof fn draft_has_right_days(week: Week, draft: Campaign, customer: Customer) {
+  require not draft.is_final()
+
+  claim draft.has_right_days(week.verdict(draft, customer))
+}
