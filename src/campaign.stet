@@ -70,6 +70,16 @@ pub fn Campaign.reserved(self, id: CustomerId) -> Int {
   }
 }
 
+// How many of those are on this day.
+pub spec fn Campaign.reserved_on(self, id: CustomerId, day: Day) -> Int {
+  opaque
+
+  claim 0 <= result <= Int(@is_final())
+
+  roster = @roster else return 0
+  Int(@days_for(roster.outcomes.get(id) else :unmatched).has(day))
+}
+
 // The days on which a customer who has this outcome gets its messages.
 pub fn Campaign.days_for(self, outcome: Outcome) -> DaySet {
   match outcome {
@@ -116,6 +126,14 @@ pub fn Campaign.days_around(self, full: DaySet) -> DaySet {
 
   claim every day in @days { result.has(day) or full.has(day) }
   claim if open.size() >= @days.size { result.size() == @days.size }
+
+  // **Backup days.** None is taken while one that's preferred is left open.
+  claim every later, day in @backup {
+    if result.has(day) and not @days.has(day) and not @backup[..later].has(day) {
+      every preferred in @backup[..later] { result.has(preferred) or full.has(preferred) }
+    }
+  }
+
   claim never panics
 
   proof days.own_days_are_distinct(@days)
@@ -126,6 +144,16 @@ pub fn Campaign.days_around(self, full: DaySet) -> DaySet {
     }
 
     invariant every each in @days { chosen.has(each) or full.has(each) }
+    invariant every each: Day {
+      if chosen.has(each) { @days.has(each) or @backup[..at].has(each) }
+    }
+
+    invariant every later, each in @backup {
+      if chosen.has(each) and not @days.has(each) and not @backup[..later].has(each) {
+        every preferred in @backup[..later] { chosen.has(preferred) or full.has(preferred) }
+      }
+    }
+
     invariant chosen.size() <= @days.size
     invariant chosen.size() == @days.size
       or every each in @backup[..at] { chosen.has(each) or full.has(each) }

@@ -4,7 +4,11 @@ part of state
 
 pub spec fn State.is_valid(self) -> Bool {
   opaque
-  @has_one_order() and @has_sound_campaigns() and @has_room_for_rosters() and @has_true_tallies()
+  @has_one_order()
+    and @has_sound_campaigns()
+    and @has_room_for_rosters()
+    and @has_days_for_rosters()
+    and @has_true_tallies()
 }
 
 // Each campaign is saved under its own name, and no two were created or finalized at one revision.
@@ -37,6 +41,22 @@ spec fn State.has_room_for_rosters(self) -> Bool {
   every id in 0..@terms.customers { @week().reserved(id) <= @terms.limit }
 }
 
+spec fn State.has_days_for_rosters(self) -> Bool {
+  every id in 0..@terms.customers {
+    every day: Day { @week().reserved_on(id, day) <= @terms.daily }
+  }
+}
+
+// Whether a roster would keep every customer within the daily limit, along with those there are.
+spec fn State.has_days_for(self, next: Campaign) -> Bool {
+  opaque
+  every id in 0..@terms.customers {
+    every day: Day {
+      @week().reserved_on(id, day) + next.reserved_on(id, day) <= @terms.daily
+    }
+  }
+}
+
 // Every campaign has a tally, and each of its numbers is what a recount of everyone would give.
 spec fn State.has_true_tallies(self) -> Bool {
   every name: Name {
@@ -59,6 +79,7 @@ pub spec fn State.may_put(self, next: Campaign) -> Bool {
   is_next_version
     and roster.finalized_at == @revision
     and next.has_true_roster(@terms.customers)
+    and @has_days_for(next)
     and every id in 0..@terms.customers { @week().reserved(id) + next.reserved(id) <= @terms.limit }
 }
 
@@ -126,6 +147,16 @@ pub proof fn nobody_exceeds_the_limit(state: State, id: CustomerId) {
 
   week_lists_the_table(state)
   week.stays_within_limit(state.week(), state.known_customer(id))
+}
+
+// **The daily limit.** No customer gets more messages on one day than the daily limit.
+pub proof fn nobody_exceeds_the_daily_limit(state: State, id: CustomerId, day: Day) {
+  require state.is_valid(), id < state.terms.customers
+
+  claim state.week().messages_to_on(state.known_customer(id), day) <= state.terms.daily
+
+  week_lists_the_table(state)
+  week.stays_within_daily_limit(state.week(), state.known_customer(id), day)
 }
 
 // **Opting out.** Nobody who has opted out is a recipient, even of a finalized campaign.
@@ -215,6 +246,25 @@ pub spec fn State.is_listed(self, name: Name, group: Group, id: Int) -> Bool {
     :lost => verdict is :lost_to(_) | :clash_with(_)
     :mailed_on(day) => @days_for(name, id).has(day)
   }
+}
+
+// **The day lists.** A recipient is on as many of them as the campaign has `days`, each for one of
+// its own or backup days, and nobody else is on any.
+pub proof fn day_lists_share_out_the_recipients(state: State, found: Campaign, id: CustomerId) {
+  require state.is_valid(), identical(state.saved_campaign(found.name), some(found))
+
+  claim Day.all.count(day => state.is_listed(found.name, :mailed_on(day), id))
+    == if state.is_listed(found.name, :recipients, id) { found.days.size } else { 0 }
+  claim every day: Day {
+    if state.is_listed(found.name, :mailed_on(day), id) {
+      found.days.has(day) or found.backup.has(day)
+    }
+  }
+
+  verdict_has_right_days(state, found.name, found, id)
+  days.own_days_are_distinct(found.days)
+  prove Day.all.count(day => state.is_listed(found.name, :mailed_on(day), id))
+    == state.days_for(found.name, id).size()
 }
 
 // The part of a campaign's list that starts at customer `from`, and stops before `to`.

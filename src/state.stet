@@ -326,7 +326,10 @@ pub fn State.remove_campaign(edit self, name: Name) {
   @next_revision()
   @date_shifts(volumes_before)
   @changed_at.remove(name)
-  proof if was.is_valid() { edit_keeps_valid(was, self, name, affected) }
+  proof if was.is_valid() {
+    edit_keeps_valid(was, self, name, affected)
+    edit_is_dated(was, self, name)
+  }
 }
 
 fn State.next_revision(edit self) {

@@ -119,6 +119,16 @@ pub spec fn Week.messages_to(self, customer: Customer) -> Int {
 // How many of a customer's messages the finalized campaigns have reserved.
 pub spec fn Week.reserved(self, id: CustomerId) -> Int { @campaigns.sum(each => each.reserved(id)) }
 
+// How many messages a customer gets on one day.
+pub spec fn Week.messages_to_on(self, customer: Customer, day: Day) -> Int {
+  @campaigns.count(each => days_for(each, @verdict(each, customer)).has(day))
+}
+
+// How many messages the finalized campaigns have reserved on one of a customer's days.
+pub spec fn Week.reserved_on(self, id: CustomerId, day: Day) -> Int {
+  @campaigns.sum(each => each.reserved_on(id, day))
+}
+
 // Whether a draft can safely keep this outcome for good.
 pub spec fn Week.may_fix(self, draft: Campaign, customer: Customer, outcome: Outcome) -> Bool {
   has_room = @reserved(customer.id) + draft.days.size <= @limit

@@ -13,6 +13,9 @@ pub proof fn subset_is_no_larger(part: DaySet, whole: DaySet) {
   }
 
   claim part.size() <= whole.size()
+  claim if part.size() == whole.size() {
+    every day: Day { part.has(day) == whole.has(day) }
+  }
 }
 
 pub proof fn own_days_are_distinct(own: Days) {

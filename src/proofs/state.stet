@@ -59,6 +59,26 @@ proof fn reserved_splits(state: State, name: Name, id: CustomerId) {
   }
 }
 
+proof fn reserved_on_splits(state: State, name: Name, id: CustomerId, day: Day) {
+  require state.has_one_order()
+
+  spec others = state.week().campaigns.filter(each => each.name != name)
+  claim state.week().reserved_on(id, day)
+    == others.sum(each => each.reserved_on(id, day))
+      + (state.campaigns.row(name)?.reserved_on(id, day) else 0)
+
+  week_lists_the_table(state)
+  listed = state.week().campaigns
+  if listed.find_where(each => each.name == name) is some(at) {
+    sum_differs_at(
+      listed,
+      at,
+      each => each.reserved_on(id, day),
+      each => if each.name != name { each.reserved_on(id, day) } else { 0 },
+    )
+  }
+}
+
 proof fn one_row_changed(was: State, now: State, name: Name) {
   require was.is_valid(), now.terms == was.terms, now.revision == was.revision + 1
   require now.campaigns.differs_only_at(was.campaigns, name)
@@ -67,11 +87,20 @@ proof fn one_row_changed(was: State, now: State, name: Name) {
   }
 
   claim now.has_one_order(), now.has_sound_campaigns(), now.has_room_for_rosters()
+  claim now.has_days_for_rosters()
 
   others_keep_their_order(was, now, name)
   prove every id in 0..now.terms.customers { now.week().reserved(id) <= now.terms.limit } by {
     reserved_splits(was, name, id)
     reserved_splits(now, name, id)
+  }
+
+  prove was.has_days_for_rosters()
+  prove every id in 0..now.terms.customers {
+    every day: Day { now.week().reserved_on(id, day) <= now.terms.daily }
+  } by {
+    reserved_on_splits(was, name, id, day)
+    reserved_on_splits(now, name, id, day)
   }
 }
 
@@ -87,6 +116,19 @@ pub proof fn fixed_lists_fit(state: State, draft: Campaign, finalized: Campaign)
     }
 
   claim state.may_put(finalized)
+
+  week_lists_the_table(state)
+  prove state.has_days_for_rosters()
+  rank = state.week().campaigns.find_where(each => each.name == draft.name) else return
+  prove identical(state.week().campaigns[rank], draft)
+  prove every id in 0..state.terms.customers {
+    every day: Day {
+      state.week().reserved_on(id, day) + finalized.reserved_on(id, day) <= state.terms.daily
+    }
+  } by {
+    prove state.everyone()[id] == state.known_customer(id)
+    week.draft_leaves_reserved_days(state.week(), rank, state.known_customer(id), day)
+  }
 
   prove every id in 0..state.terms.customers {
     finalized.roster is some(fixed)
@@ -256,7 +298,8 @@ proof fn opt_out_keeps_valid(was: State, now: State, id: CustomerId) {
 proof fn edit_is_dated(was: State, now: State, changed: Name) {
   require was.is_valid(), now.revision == was.revision + 1, now.differs_only_in(was, changed)
   require not identical(now.saved_campaign(changed), was.saved_campaign(changed))
-  require now.is_valid(), now.last_changed(changed) == now.revision
+  require now.is_valid()
+  require now.saved_campaign(changed) is none or now.last_changed(changed) == now.revision
   require every name: Name {
     if name != changed and now.saved_tally(name) is some(saved) {
       has_shifted = was.saved_tally(name)?.volume() != saved.volume()

@@ -46,6 +46,81 @@ proof fn first_picks_fit(week: Week, count: Int, customer: Customer) {
   }
 }
 
+pub proof fn stays_within_daily_limit(week: Week, customer: Customer, day: Day) {
+  require week.is_in_order(), week.reserved_on(customer.id, day) <= week.daily
+
+  claim week.messages_to_on(customer, day) <= week.daily
+
+  first_picks_fit_the_day(week, week.campaigns.size, customer, day)
+}
+
+proof fn first_picks_fit_the_day(week: Week, count: Int, customer: Customer, day: Day) {
+  require week.is_in_order(), 0 <= count <= week.campaigns.size
+
+  spec first = week.campaigns[..count]
+  spec sent = messages_on(inbox(first, week.limit, week.daily, customer).mailings, day)
+  spec reserved = first.sum(each => each.reserved_on(customer.id, day))
+  claim sent == first.count(each => days_for(each, week.verdict(each, customer)).has(day))
+  claim sent >= reserved or customer.has_opted_out
+  claim sent <= reserved or (sent <= week.daily and count > 0 and not first[count - 1].is_final())
+
+  if count > 0 {
+    first_picks_fit_the_day(week, count - 1, customer, day)
+    one_pick_fits_the_day(week, count - 1, customer, day)
+  }
+}
+
+proof fn one_pick_fits_the_day(week: Week, rank: Int, customer: Customer, day: Day) {
+  require week.is_in_order(), 0 <= rank < week.campaigns.size
+
+  spec picker = week.campaigns[rank]
+  spec before = inbox(week.campaigns[..rank], week.limit, week.daily, customer).mailings
+  spec after = inbox(week.campaigns[..rank + 1], week.limit, week.daily, customer).mailings
+  spec sent = Int(days_for(picker, week.verdict(picker, customer)).has(day))
+  claim messages_on(after, day) == messages_on(before, day) + sent
+  claim if customer.has_opted_out {
+    sent == 0
+  } else if picker.is_final() {
+    sent == picker.reserved_on(customer.id, day)
+  } else {
+    sent == 0 or messages_on(before, day) < week.daily
+  }
+
+  verdict_at_rank(week, rank, customer)
+  if not picker.is_final() {
+    earlier = inbox(week.campaigns[..rank], week.limit, week.daily, customer)
+    draft_takes_open_days(week, earlier, picker, customer)
+  }
+}
+
+proof fn draft_takes_open_days(week: Week, earlier: Inbox, draft: Campaign, customer: Customer) {
+  require not draft.is_final()
+
+  spec verdict = verdict_after(earlier, week.limit, week.daily, draft, customer)
+  spec full = full_days(earlier.mailings, week.daily)
+  claim every day: Day { not (days_for(draft, verdict).has(day) and full.has(day)) }
+
+  if verdict is :recipient {
+    days.own_days_are_distinct(draft.days)
+    days.subset_is_no_larger(draft.usable_days().without(full), DaySet.of(draft.days))
+  }
+}
+
+// A draft picks after every finalized campaign, so it only takes a day that they've left open.
+pub proof fn draft_leaves_reserved_days(week: Week, rank: Int, customer: Customer, day: Day) {
+  require week.is_in_order(), 0 <= rank < week.campaigns.size, not week.campaigns[rank].is_final()
+
+  spec draft = week.campaigns[rank]
+  claim if days_for(draft, week.verdict(draft, customer)).has(day) {
+    week.reserved_on(customer.id, day) < week.daily
+  }
+
+  first_picks_fit_the_day(week, rank, customer, day)
+  one_pick_fits_the_day(week, rank, customer, day)
+  prove every each in week.campaigns[rank..] { not each.is_final() }
+  prove week.campaigns[rank..].sum(each => each.reserved_on(customer.id, day)) == 0
+}
+
 // A campaign that a customer doesn't match makes no difference to what the others do about them.
 pub proof fn bystander_is_ignored(
   week: Week,
