@@ -6,7 +6,7 @@ import ./customers { CustomerId }
 import ./names { Name }
 import ./protocol { Change }
 import ./refusal { Refusal }
-import ./state { fixed_lists_fit, State }
+import ./state { finalizing_moves_no_message, fixed_lists_fit, State }
 import ./week
 
 // `request` is the change in the marketer's words, which watchers are shown. Returns the reply.
@@ -46,6 +46,11 @@ pub fn run(edit state: State, marketer: Name, change: Change, request: Str) -> T
   // **Finalizing.** `finalize` fixes the campaign's settings and its four lists just as they stood.
   claim if succeeds and (old state).is_valid() and change is :finalize(name, _) {
     is_fixed_as_it_was(old state, state, name)
+  }
+
+  // **Finalizing.** It moves nobody's messages, whether they're that campaign's or a rival's.
+  claim if succeeds and (old state).is_valid() and change is :finalize(_, _) {
+    state.has_same_messages(old state)
   }
 
   // **Finalizing what was seen.** A draft's owner may give any revision from its last change to the
@@ -129,10 +134,14 @@ fn finalize(edit state: State, draft: Campaign, seen: Int) {
   claim if (old state).is_valid() { state.is_valid() and state.may_follow(old state) }
   claim if (old state).is_valid() { state.dates_changes_since(old state) }
   claim if succeeds and (old state).is_valid() { is_fixed_as_it_was(old state, state, draft.name) }
+  claim if succeeds and (old state).is_valid() { state.has_same_messages(old state) }
   claim state.differs_only_in(old state, draft.name)
 
   if seen < state.last_changed(draft.name) or seen > state.revision { fail Refusal.stale }
-  state.put_campaign(with_roster(state, draft))
+  spec was = state
+  finalized = with_roster(state, draft)
+  state.put_campaign(finalized)
+  proof if was.is_valid() { finalizing_moves_no_message(was, state, draft, finalized) }
 }
 
 // Returns the draft as a finalized campaign, with its lists fixed as they stand.

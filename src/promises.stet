@@ -139,6 +139,14 @@ pub spec fn State.days_for(self, name: Name, id: Int) -> DaySet {
   week.days_for(found, @verdict(name, id))
 }
 
+// Whether every campaign mails each customer on the days that it did in `was`.
+pub spec fn State.has_same_messages(self, was: State) -> Bool {
+  opaque
+  every name: Name {
+    every id: CustomerId { @days_for(name, id) == was.days_for(name, id) }
+  }
+}
+
 // **The limit.** No customer gets more messages in the week than the limit.
 pub proof fn nobody_exceeds_the_limit(state: State, id: CustomerId) {
   require state.is_valid(), id < state.terms.customers
@@ -174,12 +182,14 @@ pub proof fn no_opt_out_is_undone(was: State, now: State, id: CustomerId) {
 }
 
 // **Finalizing.** During its week, only an opt-out moves a customer on a finalized campaign's
-// lists.
+// lists, and that takes them off every day's.
 pub proof fn finalized_lists_stay(was: State, now: State, name: Name, id: CustomerId) {
   require now.may_follow(was), now.terms.week == was.terms.week
   require was.saved_campaign(name) is some(found) and found.is_final()
 
   claim now.verdict(name, id) == was.verdict(name, id) or now.has_recorded_opt_out(id)
+  claim now.days_for(name, id)
+    == if now.has_recorded_opt_out(id) { DaySet.new() } else { was.days_for(name, id) }
 }
 
 // Whether every change after revision `seen`, as far as `boards[last]`, left the campaign alone.

@@ -8,7 +8,7 @@ import ./names { Name }
 import ./outcome { Heading, Outcome, Verdict }
 import ./terms { Limit }
 
-part proofs/week
+part proofs/finalizing, proofs/week
 
 pub spec data Week { limit: Limit, daily: Limit, campaigns: List<Campaign> }
 

@@ -27,7 +27,9 @@ proof fn week_lists_the_table(state: State) {
 // Putting or removing one campaign leaves the others in the order that they had.
 proof fn others_keep_their_order(was: State, now: State, name: Name) {
   require was.has_one_order(), now.has_one_order()
-  require now.campaigns.differs_only_at(was.campaigns, name)
+  require every other: Name {
+    other == name or identical(now.campaigns.row(other), was.campaigns.row(other))
+  }
 
   spec before = was.week().campaigns.filter(each => each.name != name)
   spec after = now.week().campaigns.filter(each => each.name != name)
@@ -141,6 +143,53 @@ pub proof fn fixed_lists_fit(state: State, draft: Campaign, finalized: Campaign)
     prove state.everyone()[id] == state.known_customer(id)
     week.draft_has_right_days(state.week(), draft, state.known_customer(id))
   }
+}
+
+pub proof fn finalizing_moves_no_message(
+  was: State,
+  now: State,
+  draft: Campaign,
+  finalized: Campaign,
+) {
+  require was.is_valid(), now.is_valid(), now.differs_only_in(was, draft.name), was.has_draft(draft)
+  require identical(now.saved_campaign(draft.name), some(finalized)), finalized.is_final()
+  require identical(finalized, Campaign { ..draft, roster: finalized.roster })
+  require every id: CustomerId { now.verdict(draft.name, id) == was.verdict(draft.name, id) }
+
+  claim now.has_same_messages(was)
+
+  week_lists_the_table(was)
+  week_lists_the_table(now)
+  others_keep_their_order(was, now, draft.name)
+  from = was.week().campaigns.find_where(each => each.name == draft.name) else return
+  to = now.week().campaigns.find_where(each => each.name == draft.name) else return
+  others_are_the_rest(was.week().campaigns, from, draft.name)
+  others_are_the_rest(now.week().campaigns, to, draft.name)
+  prove identical(was.week().campaigns[from], draft), identical(now.week().campaigns[to], finalized)
+  week.finalized_moves_up(was.week(), now.week(), from, to)
+  prove every name: Name {
+    every id: CustomerId { now.days_for(name, id) == was.days_for(name, id) }
+  } by {
+    prove now.verdict(draft.name, id) == was.verdict(draft.name, id)
+    prove now.known_customer(id) == was.known_customer(id)
+    if name != draft.name
+        and id < was.terms.customers
+        and was.week().campaigns.find_where(each => each.name == name) is some(rank) {
+      week.rival_keeps_its_days(was.week(), now.week(), from, to, was.known_customer(id), rank)
+    }
+  }
+}
+
+proof fn others_are_the_rest(listed: [Campaign], at: Int, name: Name) {
+  require listed.all_distinct(campaign => campaign.name),
+    0 <= at < listed.size,
+    listed[at].name == name
+
+  claim identical(listed.filter(each => each.name != name), listed.without(at))
+
+  filter_all(listed[..at], each => each.name != name)
+  filter_all(listed[at + 1..], each => each.name != name)
+  prove identical(listed, listed[..at] + [listed[at]] + listed[at + 1..])
 }
 
 // ## Why it's enough to retally the customers that a change affects
