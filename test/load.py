@@ -8,6 +8,7 @@ import socket
 import subprocess
 import threading
 import time
+from collections import Counter
 from concurrent.futures import ThreadPoolExecutor
 
 CUSTOMERS = 1_000_000
@@ -23,9 +24,10 @@ def token_of(marketer):
     return f"token-of-{marketer}-0123456789"
 
 
-def start_server():
+def start_server(*flags):
+    address = f"127.0.0.1:{PORT}"
     server = subprocess.Popen(
-        [os.environ["PROGRAM"], "--listen", f"127.0.0.1:{PORT}", "--customers", str(CUSTOMERS)],
+        [os.environ["PROGRAM"], "--listen", address, "--customers", str(CUSTOMERS), *flags],
         env={**os.environ, "TOKENS": ",".join(f"{name}:{token_of(name)}" for name in MARKETERS)},
         stdout=subprocess.PIPE,
     )
@@ -158,6 +160,27 @@ def check_week():
     return board
 
 
+def check_daily_limit():
+    """Fills a week that allows one message a day, and returns the board as it was left."""
+    fill_board()
+    ann = Client("ann")
+    ann.timed("create all everyone days=mon,tue backup=sun,sat,fri,thu,wed priority=9")
+    seen = ann.ask("board")[-1][1]
+    ann.timed(f"finalize all {seen}")
+    ann.timed("edit c4 everyone priority=1000 days=mon")
+
+    board = ann.ask("board")
+    by_day = {day: ann.members("all", day) for day in DAYS}
+    assert ["sends", "all", *(f"{day}={len(by_day[day])}" for day in DAYS)] in board
+    assert by_day["sun"], "no backup day was used"
+
+    messages = Counter(customer for day in DAYS for customer in by_day[day])
+    assert messages == dict.fromkeys(ann.members("all", "recipients"), 2)
+    rivals = set(ann.members("c4", "mon"))
+    assert rivals and not rivals & set(by_day["mon"]), "someone got two messages on Monday"
+    return board
+
+
 def main():
     server = start_server()
     try:
@@ -169,6 +192,14 @@ def main():
         assert Client("cy").ask("board") == board, "the board changed in a crash"
         server.terminate()
         assert server.wait(20) == 0, "the server didn't stop cleanly"
+
+        server = start_server("--week", "2", "--daily", "1")
+        board = check_daily_limit()
+        server.kill()
+        server.wait()
+
+        server = start_server()
+        assert Client("cy").ask("board") == board, "the days changed in a crash"
     finally:
         server.kill()
 
