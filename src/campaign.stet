@@ -140,18 +140,7 @@ pub fn Campaign.days_around(self, full: DaySet) -> DaySet {
   var chosen = DaySet.of(@days).without(full)
   for at, day in @backup {
     invariant every each: Day {
-      if chosen.has(each) { open.has(each) }
-    }
-
-    invariant every each in @days { chosen.has(each) or full.has(each) }
-    invariant every each: Day {
       if chosen.has(each) { @days.has(each) or @backup[..at].has(each) }
-    }
-
-    invariant every later, each in @backup {
-      if chosen.has(each) and not @days.has(each) and not @backup[..later].has(each) {
-        every preferred in @backup[..later] { chosen.has(preferred) or full.has(preferred) }
-      }
     }
 
     invariant chosen.size() <= @days.size

@@ -160,11 +160,7 @@ fn with_roster(state: State, draft: Campaign) -> Campaign {
   prove everyone == state.everyone()
   roster = lineup.roster_for(rank, everyone, state.revision)
   finalized = Campaign { ..draft, roster: Frozen.of(roster) }
-  proof if state.is_valid() and state.has_draft(draft) {
-    prove state.has_one_order()
-    prove identical(lineup.campaigns[rank], draft)
-    fixed_lists_fit(state, draft, finalized)
-  }
+  proof if state.is_valid() and state.has_draft(draft) { fixed_lists_fit(state, draft, finalized) }
 
   finalized
 }

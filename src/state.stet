@@ -369,7 +369,6 @@ fn State.retally(edit self, direction: Direction, affected: [Customer]) {
   lineup = @lineup()
   proof if was.has_one_order() { week_lists_the_table(was) }
   for rank, found in counts.count(lineup, affected) {
-    invariant identical(self, State { ..was, tallies: @tallies })
     invariant if was.has_one_order() {
       every at in 0..rank {
         is_retallied(was, self, lineup.campaigns[at].name, direction, affected)

@@ -126,11 +126,6 @@ fn apply_losses(
   for rank, lost in by_rank {
     invariant by_name.values().sum()
       == (old by_name).values().sum() + direction.signed(by_rank[..rank].sum())
-    invariant every rival: Name {
-      (by_name.get(rival) else 0)
-        == ((old by_name).get(rival) else 0)
-          + direction.signed(lost_to(rival, by_rank, rivals, rank))
-    }
 
     if lost != 0 { add_loss(edit by_name, rivals[rank], direction.sign * lost) }
   }

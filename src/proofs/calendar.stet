@@ -1,12 +1,6 @@
 // Lemmas about a Calendar.
 part of calendar
 
-pub proof fn new_one_is_empty(daily: Limit, names: [Name]) {
-  claim Calendar(daily).is_record_of([], names)
-
-  days.same_days_are_equal(DaySet.new(), week.full_days([], daily))
-}
-
 pub proof fn booking_is_recorded(
   was: Calendar,
   now: Calendar,
@@ -21,7 +15,6 @@ pub proof fn booking_is_recorded(
   spec all = mailings + [Mailing { sender: names[sender], days: booked }]
   claim now.is_record_of(all, names)
 
-  prove every day: Day { now.messages[Int(day)] == week.messages_on(all, day) }
   days.same_days_are_equal(now.full, week.full_days(all, now.daily))
   prove all[..all.size - 1] == mailings
   prove every usable: DaySet {

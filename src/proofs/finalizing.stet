@@ -55,11 +55,6 @@ pub proof fn finalized_moves_up(was: Week, now: Week, from: Int, to: Int) {
   require identical(now.campaigns.without(to), was.campaigns.without(from))
 
   claim to <= from, now.campaigns.size == was.campaigns.size
-
-  if from < to {
-    prove identical(now.campaigns.without(to)[from], now.campaigns[from])
-    prove identical(now.campaigns[from], was.campaigns[from + 1])
-  }
 }
 
 pub proof fn rival_keeps_its_days(
@@ -75,32 +70,10 @@ pub proof fn rival_keeps_its_days(
   spec rival = was.campaigns[rank]
   claim now.days_of(rival, customer) == was.days_of(rival, customer)
 
-  if rank < to {
-    ranks_after_move(was, now, from, to, customer, rank)
-    one_turn(was, rank, customer)
-    one_turn(now, rank, customer)
-  } else if rank < from {
+  if to <= rank < from {
     overtaken_are_alike(was, now, from, to, customer, rank + 1)
-  } else {
+  } else if rank > from {
     later_are_alike(was, now, from, to, customer, rank + 1)
-  }
-}
-
-proof fn ranks_after_move(was: Week, now: Week, from: Int, to: Int, customer: Customer, rank: Int) {
-  require is_moved_up(was, now, from, to, customer), 0 <= rank < was.campaigns.size
-
-  claim if rank < to or rank > from { identical(now.campaigns[rank], was.campaigns[rank]) }
-  claim if to <= rank < from { identical(now.campaigns[rank + 1], was.campaigns[rank]) }
-  claim if rank <= to {
-    now.inbox_before(rank, customer) == was.inbox_before(rank, customer)
-  }
-
-  others = was.campaigns.without(from)
-  prove if rank < from { identical(others[rank], was.campaigns[rank]) }
-  prove if rank > from { identical(others[rank - 1], was.campaigns[rank]) }
-  if rank <= to {
-    prove identical(was.campaigns[..rank], others[..rank])
-    prove identical(now.campaigns[..rank], others[..rank])
   }
 }
 
@@ -127,14 +100,9 @@ proof fn overtaken_are_alike(
       == was.days_of(was.campaigns[count - 1], customer)
   }
 
-  if count == to {
-    ranks_after_move(was, now, from, to, customer, to)
-    one_turn(now, to, customer)
-    return
-  }
+  if count == to { return }
 
   overtaken_are_alike(was, now, from, to, customer, count - 1)
-  ranks_after_move(was, now, from, to, customer, count - 1)
   had_room_earlier(was, from, customer, count)
   turns_are_alike(was, now, count - 1, count, customer, extra, on)
 }
@@ -160,7 +128,6 @@ proof fn later_are_alike(was: Week, now: Week, from: Int, to: Int, customer: Cus
   }
 
   later_are_alike(was, now, from, to, customer, count - 1)
-  ranks_after_move(was, now, from, to, customer, count - 1)
   turns_are_alike(was, now, count - 1, count - 1, customer, 0, DaySet.new())
 }
 
@@ -225,6 +192,7 @@ proof fn turns_are_alike(
     draft_is_undisturbed(was, picker, customer, fewer, more)
   }
 
+  // So both inboxes grow by the same messages.
   prove are_mailed_alike(was.verdict(picker, customer), now.verdict(picker, customer))
 }
 
@@ -277,8 +245,6 @@ proof fn same_days_are_chosen(draft: Campaign, full: DaySet, fuller: DaySet) {
     } by {
       if draft.backup.find(day) is some(at) {
         prove not draft.backup[..at].has(day), not draft.backup[..gained].has(draft.backup[gained])
-        prove if at < gained { draft.backup[..gained][at] == day }
-        prove if gained < at { draft.backup[..at][gained] == draft.backup[gained] }
       }
     }
 

@@ -16,8 +16,6 @@ spec fn Lineup.stands_for(self, record: Calendar, inbox: Inbox) -> Bool {
 
 proof fn calendar_starts_empty(lineup: Lineup) {
   claim lineup.stands_for(Calendar(lineup.daily), Inbox {})
-
-  calendar.new_one_is_empty(lineup.daily, lineup.names())
 }
 
 proof fn decision_agrees(

@@ -122,13 +122,11 @@ pub proof fn fixed_lists_fit(state: State, draft: Campaign, finalized: Campaign)
   week_lists_the_table(state)
   prove state.has_days_for_rosters()
   rank = state.week().campaigns.find_where(each => each.name == draft.name) else return
-  prove identical(state.week().campaigns[rank], draft)
   prove every id in 0..state.terms.customers {
     every day: Day {
       state.week().reserved_on(id, day) + finalized.reserved_on(id, day) <= state.terms.daily
     }
   } by {
-    prove state.everyone()[id] == state.known_customer(id)
     week.draft_leaves_reserved_days(state.week(), rank, state.known_customer(id), day)
   }
 
@@ -140,7 +138,6 @@ pub proof fn fixed_lists_fit(state: State, draft: Campaign, finalized: Campaign)
       and finalized.has_right_days(outcome.named(fixed.rivals))
       and state.week().reserved(id) + finalized.reserved(id) <= state.terms.limit
   } by {
-    prove state.everyone()[id] == state.known_customer(id)
     week.draft_has_right_days(state.week(), draft, state.known_customer(id))
   }
 }
@@ -170,8 +167,6 @@ pub proof fn finalizing_moves_no_message(
   prove every name: Name {
     every id: CustomerId { now.days_for(name, id) == was.days_for(name, id) }
   } by {
-    prove now.verdict(draft.name, id) == was.verdict(draft.name, id)
-    prove now.known_customer(id) == was.known_customer(id)
     if name != draft.name
         and id < was.terms.customers
         and was.week().campaigns.find_where(each => each.name == name) is some(rank) {
@@ -186,10 +181,6 @@ proof fn others_are_the_rest(listed: [Campaign], at: Int, name: Name) {
     listed[at].name == name
 
   claim identical(listed.filter(each => each.name != name), listed.without(at))
-
-  filter_all(listed[..at], each => each.name != name)
-  filter_all(listed[at + 1..], each => each.name != name)
-  prove identical(listed, listed[..at] + [listed[at]] + listed[at + 1..])
 }
 
 // ## Why it's enough to retally the customers that a change affects
@@ -223,9 +214,6 @@ proof fn outsider_is_placed_without(state: State, changed: Name, found: Campaign
     == Week { ..state.week(), campaigns: others }.verdict(found, customer)
 
   week_lists_the_table(state)
-  if state.campaigns.row(changed) is some(bystander) {
-    prove not bystander.audience.matches(customers.make_up(id))
-  }
 
   week.bystander_is_ignored(state.week(), changed, found, customer)
 }
@@ -399,8 +387,6 @@ proof fn verdict_has_right_days(state: State, name: Name, found: Campaign, id: I
   require state.is_valid(), identical(state.saved_campaign(name), some(found))
 
   claim found.has_right_days(state.verdict(name, id))
-
-  prove state.has_sound_campaigns()
 
   if 0 <= id < state.terms.customers and not found.is_final() {
     week.draft_has_right_days(state.week(), found, state.known_customer(id))

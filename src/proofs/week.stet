@@ -117,7 +117,6 @@ pub proof fn draft_leaves_reserved_days(week: Week, rank: Int, customer: Custome
 
   first_picks_fit_the_day(week, rank, customer, day)
   one_pick_fits_the_day(week, rank, customer, day)
-  prove every each in week.campaigns[rank..] { not each.is_final() }
   prove week.campaigns[rank..].sum(each => each.reserved_on(customer.id, day)) == 0
 }
 
