@@ -28,12 +28,14 @@ There are none.
 - A finalized campaign never gains recipients, and can't be reopened.
 - `finalize` goes by the numbers of recipients and of messages on each day, so a rival's edit that takes as many as it gives back on each day doesn't make it stale.
 - A REV that isn't a whole number below 2^63 gets `bad_arguments`.
-- In a board that was saved before `finalize` needed REV, every draft counts as last changed at that board's saved revision. After the first change to it, the release that saved it can no longer open it.
+- In a board that was saved before `finalize` needed REV, every draft counts as last changed at that board's saved revision.
+- After the first change to a board that an earlier release saved, that release can no longer open it.
 - A finalized campaign's losses name its rivals as they were then, even if one is later edited or deleted, or its name is used again.
 - A campaign picks earlier once it's finalized, so another draft's losses may be listed under a different rival, and its clashes may become losses to the weekly limit.
 - An opt-out for someone who's off this week's list is a change like any other, but it moves no tally, and `customer` still gives `no_customer` for them.
 - About 4% of the made-up customers have opted out from the start.
 - Each page of a list is from the revision that it names, so a draft's list is only whole if those agree.
+- When a campaign's backup days are cleared, watchers get its `tally` and `lost` lines again, which tells them that its `sends` line has gone.
 - A watcher who falls behind gets one update for all that they missed, which names at most the latest 100 changes.
 - A failed sign-in, a line that's too long or a word that isn't a command closes the connection. A blank line after sign-in is ignored, and a marketer who has signed in may stay silent for any time.
 - A read that a shutdown cuts short gets `error interrupted`.

@@ -1,5 +1,5 @@
 # Campaign Audience Board
-A TCP server that shows email marketers, live, how their edits take recipients from one another's campaigns under a shared weekly limit on messages. The customers are made up, and no mail is sent.
+A TCP server that shows email marketers, live, how their edits take recipients from one another's campaigns under shared weekly and daily limits on messages. The customers are made up, and no mail is sent.
 
     stet build
     TOKENS=ann:ann-secret-0123456789,bo:bo-secret-0123456789 tmp/main --listen 127.0.0.1:7000 --limit 2
@@ -45,10 +45,11 @@ Connect with any client that sends lines, such as nc. Ann sends the lines marked
 Finalized campaigns pick first, in the order in which they were finalized. Drafts follow, highest priority first. A tie goes to the earlier first sending day, and then to the older campaign. A customer who matches a draft goes under the first of these that applies:
 1. **opted_out.** They have opted out.
 2. **held_out.** They're in the campaign's comparison group. To measure the effect, compare it with the recipients and the lost together, since rivals would have taken some of the group too.
-3. **lost.** They have no room left for a message on each of the campaign's days. They're listed under the rival whose messages first left too little room.
-4. **recipients.** They get a message on each of its days.
+3. **lost.** Their week has no room left for a message on each of the campaign's days. They're listed under the rival whose messages first left too little room.
+4. **lost, by a clash.** Fewer of its own and backup days are open than it has `days`. A day is open until the earlier picks reach the daily limit on it, backup messages included. They're listed under the rival whose messages first left too few open.
+5. **recipients.** They get a message on each of its own days that's open, and on its first open backup days in place of the others.
 
-Finalizing fixes those four lists as they stand. After that, only an opt-out moves anyone.
+Finalizing fixes those four lists as they stand, with each recipient's days and which losses were clashes. After that, only an opt-out moves anyone.
 
 ## The protocol
 A request is one line, of up to 1,024 bytes. A reply's last line begins with `ok`, or is `error CODE explanation` (src/refusal.stet has the requests' codes). REV is the board's revision, which goes up by one with each change.
@@ -61,39 +62,53 @@ A request is one line, of up to 1,024 bytes. A reply's last line begins with `ok
 | `delete NAME` | Removes a draft | `ok REV` |
 | `finalize NAME REV` | Finalizes a draft for good, if it's still as you saw it at that revision | `ok REV` |
 | `optout ID` | Opts a customer out for good. They're numbered from 0 to 999,999, and needn't be on this week's list | `ok REV` |
-| `board` | Shows every campaign, in the order of their picks | `week`, `campaign`, `tally` and `lost` lines, and `ok REV` |
+| `board` | Shows every campaign, in the order of their picks | `week`, `campaign`, `tally`, `lost` and `sends` lines, and `ok REV` |
 | `list NAME GROUP [FROM]` | Lists up to 1,000 of its `recipients`, `opted_out`, `held_out` or `lost` | `match` lines, and `ok REV` or `ok REV next FROM` |
+| `list NAME DAY [FROM]` | Lists up to 1,000 of those whom it mails on that day, for the mailer | The same |
 | `customer ID` | Shows a customer, and what each campaign does about them | `customer` and `match` lines, and `ok REV` |
 | `count CONDITIONS` | Sizes up an audience | `ok MATCHES` |
 | `watch`, `unwatch` | Starts or stops updates | `ok` |
 
 A change is confirmed once it's on disk, and one that alters nothing gets `ok REV unchanged`. After `error not_saved` nothing has changed. After `error unconfirmed`, or no reply, look at the board.
 
-**`finalize` gets `error stale`** if REV is later than the board's revision, or if a change after REV created the campaign, changed its settings, or changed its number of recipients other than by an opt-out. That holds even if a later change put things back, and nothing else makes it stale. `no_campaign`, `not_yours` and `finalized` come first.
+**`finalize` gets `error stale`** if REV is later than the board's revision, or if a change after REV created the campaign, changed its settings, or changed its number of recipients or of messages on any day, other than by an opt-out. That holds even if a later change put things back, and nothing else makes it stale. `no_campaign`, `not_yours` and `finalized` come first.
 
-**Choices** are `days=tue,fri` (mon by default), `priority=80` (50), `holdout=5` (10, in percent) and conditions, in any order. **Conditions** are `everyone`, or any of these, which a customer has to meet all of:
+**Choices** are `days=tue,fri` (mon by default), `backup=sat,wed` (`none`), `priority=80` (50), `holdout=5` (10, in percent) and conditions, in any order. **Conditions** are `everyone`, or any of these, which a customer has to meet all of:
 - `age`, `orders` and `spend` (in the last year, in dollars) and `idle` (days since the last order) take a range that includes its ends: `age=30`, `age=30..45`, `spend=500..` or `idle=..90`.
 - `region` (north, south, east, west, central), `tier` (basic, silver, gold) and `interest` (apparel, shoes, home, beauty, outdoor, toys) take alternatives: `region=north,west`.
 
-**An update** runs from `update REV` to `end`, and never comes in the middle of a reply. The first has every campaign, and later ones have only what differs. A `tally` line and the `lost` lines under it replace all of that campaign's numbers, and `shift` is the change in its recipients. `change` says who did what, `deleted NAME` that a campaign has gone, and `order` who picks first.
+**Backup days** are in order of preference, and add no messages. One that's repeated, or is also among the campaign's `days`, gets `error bad_days`. With `--customers 1000 --daily 1` and a rival on Tuesday, `board` and `customer 9` show the clashes that other days could win back:
+
+    tally news matches=1000 recipients=643 opted_out=40 held_out=86 lost=231
+    lost news to vip 231 clash=231
+    match news 9 lost to vip clash
+
+After `edit news backup=fri,wed`, they show the messages on each day, and the recipient's days. Only a campaign with backup days has those:
+
+    tally news matches=1000 recipients=874 opted_out=40 held_out=86 lost=0
+    sends news tue=643 wed=0 fri=231
+    match news 9 recipient on fri
+
+**An update** runs from `update REV` to `end`, and never comes in the middle of a reply. The first has every campaign, and later ones have only what differs. A `tally` line and any `lost` and `sends` lines under it replace all of that campaign's numbers, and `shift` is the change in its recipients. `change` says who did what, `deleted NAME` that a campaign has gone, and `order` who picks first.
 
 ## What's proved
 These hold of the saved board after any sequence of commands and new weeks. A command that's added later has to keep them too (src/promises.stet).
-- No customer gets more messages than the weekly limit, from drafts and finalized campaigns together.
+- No customer gets more messages than the weekly limit, or more on one day than the daily limit, from drafts and finalized campaigns together.
 - A customer who has opted out is never a recipient, even of a finalized campaign, and no change undoes an opt-out.
 - Each customer in a campaign's audience is on just one of its four lists, and nobody else is.
-- Every saved number equals a full recount, including the losses to each rival. So a tally has the sizes of those four lists, which add up to its matches.
-- During its week a finalized campaign is never changed or removed, and a customer only moves between its lists by opting out.
+- Each recipient is on just as many of a campaign's day lists as it has `days`, all for its own or backup days, and nobody else is on any.
+- Every saved number equals a full recount, including the losses to each rival and the clashes among them. So a tally has the sizes of those four lists, which add up to its matches, and `sends` has those of the day lists.
+- During its week a finalized campaign is never changed or removed, and a customer only moves between its lists by opting out, which takes them off every day's.
 - A campaign never mails its own comparison group, and no edit draws the group again.
-- The board knows each campaign's last change: the latest that created it, changed its settings, or changed its number of recipients by anything but those recipients' opting out.
+- The board knows each campaign's last change: the latest that created it, changed its settings, or changed its number of recipients or of messages on a day by anything but opt-outs.
 
 These hold of today's commands, once a request has been parsed:
-- Campaigns pick in the order that "Who gets a customer" gives, ties included. A draft gets every matching customer who hasn't opted out, isn't held out and has room.
-- The rival that a draft loses a customer to does mail them, and is the one whose messages first left too little room. A finalized campaign keeps the rivals that it named as a draft.
+- Campaigns pick in the order that "Who gets a customer" gives, ties included. A draft gets every matching customer who hasn't opted out, isn't held out, and has room in the week and enough open days. It keeps its own days that are open, and never takes a backup day while leaving one open that it prefers.
+- The rival that a draft loses a customer to does mail them, and is the one whose messages first left too little room in the week, or for a clash, too few open days. A finalized campaign keeps the rivals that it named as a draft.
 - `optout` is accepted for anyone who could be on a list, even if they're off this week's, and opts out just that customer.
-- `finalize` fixes the campaign's settings and its four lists just as they stood, and no other command finalizes one.
+- `finalize` fixes the campaign's settings and its four lists just as they stood, and no other command finalizes one. It moves nobody's messages, whether they're that campaign's or a rival's.
 - A draft's owner can finalize it with any REV from its last change up to the board's revision. Any other REV is stale.
-- A page of `list` has just the group's customers from FROM to where the next page starts, each with the right reason.
+- A page of `list` has just the group's or the day's customers from FROM to where the next page starts, each with the right reason.
 - No command changes another marketer's campaign's settings, and any that changes something raises the revision by one.
 - A draft's comparison group doesn't depend on its rivals. Of the customers who match, only a new percentage changes who's held out: a higher one only adds to the group, and a lower one only removes.
 
@@ -101,16 +116,18 @@ It's also proved that the server makes no change to the board before it has its 
 
 **Where the proofs stop.** They start from an empty board, so they don't cover one that a release with other rules saved. They take the store's word for its tables, and for discarding a refused change. They don't rule out a panic, and they end at the values that a reply is written from.
 
-**Checked on every change** as well, which is refused if it breaks one: the finalized campaigns together are within the limit, an opt-out is never removed, a week starts with no campaigns, and during its week a finalized campaign is never changed and its count only falls by opt-outs.
+**Checked on every change** as well, which is refused if it breaks one: the finalized campaigns together are within the weekly limit, an opt-out is never removed, a week starts with no campaigns, and during its week a finalized campaign is never changed and its count only falls by opt-outs.
 
 **Checked at every start:** the saved numbers equal a full recount, and each finalized campaign's lists have just the customers who match it, with none of its comparison group among the recipients. It's proved that this never turns away a board that this release saved. That it notices a wrong one is only tested.
 
 **Only tested:**
-- Against a plain model, with two owners, several weeks and up to 100 campaigns: which creates, edits and deletes are accepted, that they set what was asked, that finalizing changes no rival's recipients, the text of replies, and that a watcher's updates add up to the board.
-- By examples: parsing, matching conditions, the size of a comparison group, sign-in, and opening a board that was saved before `finalize` needed REV.
+- Against a plain model, with two owners, several weeks and up to 100 campaigns: which creates, edits and deletes are accepted, that they set what was asked, the text of replies, and that a watcher's updates add up to the board.
+- By examples: parsing, matching conditions, the size of a comparison group, sign-in, and opening boards that were saved before the daily limit, or before `finalize` needed REV.
 - By simulation: simultaneous changes, surviving crashes and disk faults, the exit code and saved data after a failed start, and that nobody is answered before a new week is saved. test/load.py runs the built server at its largest size, and sees that a long read holds up nobody else.
 
 ## Speed
 An edit reassigns only the customers who match the campaign's old or new audience. Other changes, opt-outs included, wait their turn behind it. Reads and updates carry on meanwhile, and a long read holds up nobody else.
 
 With 100,000 customers and 20 campaigns, an edit that affects everyone took 0.05 s. With 1,000,000 and 100 campaigns that all match everyone, it took 2.5 to 4.5 s, finalizing took up to 6 s, a page of a list up to 1.6 s, and starting up to 2.5 s. The server used 230 MB with all of them finalized.
+
+At that size with `--limit 100 --daily 10` and six backup days each, an edit took 4.7 s, finalizing 6.7 s, a page of a list up to 2 s, and starting up to 3.5 s. With all of them finalized, the server used 240 MB, and 600 MB of disk.

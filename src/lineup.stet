@@ -241,7 +241,7 @@ pub fn Lineup.place(self, customer: Customer) -> List<Outcome> {
     if outcome.is_recipient() {
       senders.grow_by(campaign.days.size, Rank(rank))
 
-      // Otherwise no day can be full while the week has room, so an empty calendar will do.
+      // With a higher daily limit, no day can be full while the week has room.
       if @daily < @limit { calendar.book(Rank(rank), campaign.days_for(outcome)) }
     }
 
