@@ -28,8 +28,8 @@ There are none.
 - A finalized campaign never gains recipients, and can't be reopened.
 - `finalize` goes by the numbers of recipients and of messages on each day, so a rival's edit that takes as many as it gives back on each day doesn't make it stale.
 - A REV that isn't a whole number below 2^63 gets `bad_arguments`.
-- In a board that was saved before `finalize` needed REV, every draft counts as last changed at that board's saved revision.
-- After the first change to a board that an earlier release saved, that release can no longer open it.
+- In a board that was saved before `finalize` needed REV, every draft counts as last changed at that board's saved revision. After the first change to it, the release that saved it can no longer open it.
+- Once a board has had a daily limit or a backup day, don't count on going back: a release from before those exits with 2, even after the backup day is cleared.
 - A finalized campaign's losses name its rivals as they were then, even if one is later edited or deleted, or its name is used again.
 - A campaign picks earlier once it's finalized, so another draft's losses may be listed under a different rival, and its clashes may become losses to the weekly limit.
 - An opt-out for someone who's off this week's list is a change like any other, but it moves no tally, and `customer` still gives `no_customer` for them.
