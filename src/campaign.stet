@@ -7,6 +7,8 @@ import ./days { Day, Days, DaySet }
 import ./names { Name }
 import ./outcome { Group, Outcome, Verdict }
 
+part moving
+
 // The share of a campaign's audience that's held out, in percent.
 pub type Holdout = Int where 1 <= it <= 99
 

@@ -41,6 +41,17 @@ pub fn DaySet.without(self, other: DaySet) -> DaySet {
   DaySet { bits: @bits & ~other.bits }
 }
 
+// The same set, with `to` in place of `from` if it has that.
+pub fn DaySet.moved(self, from: Day, to: Day) -> DaySet {
+  claim result.is_move_of(self, from, to)
+
+  if @has(from) { DaySet { bits: (@bits & ~bit(from)) | bit(to) } } else { self }
+}
+
+pub fn DaySet.is_move_of(self, was: DaySet, from: Day, to: Day) -> Bool {
+  Day.all.all(day => @has(day) == ((was.has(day) and day != from) or (was.has(from) and day == to)))
+}
+
 pub fn DaySet.size(self) -> Int {
   claim result == Day.all.count(day => @has(day))
 
