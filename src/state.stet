@@ -60,8 +60,12 @@ pub State is saved_state.Stored {
       return
     }
 
-    finalized_stay = after.campaigns.all_old_rows(before.campaigns, was => not was.is_final())
-    tx.guard_rule("a finalized campaign is never changed or removed", finalized_stay)
+    finalized_stay = after.campaigns.all_changes(before.campaigns, (_, was, now) => {
+      earlier = was else return true
+      not earlier.is_final() or (now is some(later) and later.is_one_move_from(earlier))
+    })
+
+    tx.guard_rule("a finalized campaign is never removed, or changed but by a move", finalized_stay)
 
     new_opt_outs = after.opt_outs.size() - before.opt_outs.size()
     recipients_stay = after.tallies.all_changes(before.tallies, (name, was, now) => {

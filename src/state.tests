@@ -23,7 +23,10 @@ fn is_allowed(make_edit: fn(edit State) fails Refusal) -> Bool {
 
 test "an opt-out can't be removed" { expect not is_allowed(state => state.opt_outs.remove(1)) }
 
-test "a finalized campaign can't be changed or removed" {
+test "a finalized campaign can be moved, but not otherwise changed or removed" {
+  moved = greedy("done").moved(:mon, :fri)
+  expect is_allowed(state => state.put_campaign(moved))
+  expect not is_allowed(state => state.put_campaign(Campaign { ..moved, priority: 9 }))
   expect not is_allowed(state => state.put_campaign(Campaign { ..greedy("done"), priority: 9 }))
   expect not is_allowed(state => state.remove_campaign("done"))
 }
