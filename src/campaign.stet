@@ -82,6 +82,16 @@ pub spec fn Campaign.reserved_on(self, id: CustomerId, day: Day) -> Int {
   Int(@days_for(roster.outcomes.get(id) else :unmatched).has(day))
 }
 
+// Whether it was finalized with a message for this customer on this day. They may have opted out
+// since.
+pub fn Campaign.reserves(self, id: CustomerId, day: Day) -> Bool {
+  claim Int(result) == @reserved_on(id, day)
+
+  @roster is some(roster)
+    and roster.outcomes.get(id) is some(outcome)
+    and @days_for(outcome).has(day)
+}
+
 // The days on which a customer who has this outcome gets its messages.
 pub fn Campaign.days_for(self, outcome: Outcome) -> DaySet {
   match outcome {

@@ -3,6 +3,7 @@
 import ./campaign { Campaign, Holdout }
 import ./choices { Choices }
 import ./customers { CustomerId }
+import ./days { Day }
 import ./names { Name }
 import ./protocol { Change }
 import ./refusal { Refusal }
@@ -93,6 +94,7 @@ pub fn run(edit state: State, marketer: Name, change: Change, request: Str) -> T
       state.put_campaign(choices.applied_to(own_draft(state, marketer, name)))
     :delete(name) => state.remove_campaign(own_draft(state, marketer, name).name)
     :finalize(name, seen) => finalize(edit state, own_draft(state, marketer, name), seen)
+    :move(name, from, to) => move(edit state, own_campaign(state, marketer, name), from, to)
     :opt_out(id) => state.opt_out(id)
   }
 
@@ -165,9 +167,31 @@ fn with_roster(state: State, draft: Campaign) -> Campaign {
   finalized
 }
 
-fn own_draft(state: State, marketer: Name, name: Name) -> Campaign {
+fn move(edit state: State, mine: Campaign, from: Day, to: Day) {
+  if not mine.is_final() { fail Refusal.not_final }
+  if not mine.can_move(from, to) { fail Refusal.bad_move }
+  if not has_room_to_move(state, mine, from, to) { fail Refusal.day_full }
+  state.put_campaign(mine.moved(from, to))
+}
+
+// Drafts give way to a move, but finalized campaigns can't. A customer who has opted out is still
+// on their rosters, but gets no messages, so they're never in the way.
+fn has_room_to_move(state: State, mine: Campaign, from: Day, to: Day) -> Bool {
+  lineup = state.lineup()
+  mailed = state.customers_where(
+    customer => not customer.has_opted_out and mine.reserves(customer.id, from)
+  )
+  mailed.all(customer => lineup.reservations_leave_open(customer.id, to))
+}
+
+fn own_campaign(state: State, marketer: Name, name: Name) -> Campaign {
   found = state.campaign(name)
   if found.owner != marketer { fail Refusal.not_yours }
+  found
+}
+
+fn own_draft(state: State, marketer: Name, name: Name) -> Campaign {
+  found = own_campaign(state, marketer, name)
   if found.is_final() { fail Refusal.finalized }
   found
 }

@@ -3,7 +3,7 @@
 import ./calendar { Calendar }
 import ./campaign { Campaign, Roster }
 import ./customers { Customer, CustomerId }
-import ./days
+import ./days { Day }
 import ./names { Name }
 import ./outcome { max_campaigns, Outcome, Rank }
 import ./terms { Limit }
@@ -66,6 +66,13 @@ pub fn Lineup.rivals_of(self, rank: Size) -> List<Name> {
 // Returns whether the finalized campaigns, by themselves, keep this customer within the limit.
 pub fn Lineup.reservations_fit(self, id: CustomerId) -> Bool {
   @campaigns.sum(campaign => campaign.reserved(id)) <= @limit
+}
+
+// Returns whether the finalized campaigns, by themselves, leave this customer's day open.
+pub fn Lineup.reservations_leave_open(self, id: CustomerId, day: Day) -> Bool {
+  claim result == (@week().reserved_on(id, day) < @daily)
+
+  @campaigns.count(campaign => campaign.reserves(id, day)) < @daily
 }
 
 // How many messages the first `count` campaigns send to a customer who has these outcomes.

@@ -20,6 +20,7 @@ pub type Change =
   | revise(Name, Choices)
   | delete(Name)
   | finalize(Name, seen: Int)
+  | move(Name, from: Day, to: Day)
   | opt_out(CustomerId)
 
 // Returns the token from a connection's first line.
@@ -43,6 +44,7 @@ pub fn parse(line: [u8]) -> Request {
     ["edit", name, _, ..] => :change(:revise(parse_name(name), choices.parse(words[2..])))
     ["delete", name] => :change(:delete(parse_name(name)))
     ["finalize", name, seen] => :change(:finalize(parse_name(name), parse_number(seen)))
+    ["move", name, from, to] => :change(:move(parse_name(name), parse_day(from), parse_day(to)))
     ["optout", id] => :change(:opt_out(parse_customer_id(id)))
     ["watch"] => :watch
     ["unwatch"] => :unwatch
@@ -53,10 +55,12 @@ pub fn parse(line: [u8]) -> Request {
 
 fn is_command(word: Str) -> Bool {
   word is "board" | "customer" | "count" | "list" | "create" | "edit" | "delete" | "finalize"
-    | "optout" | "watch" | "unwatch"
+    | "move" | "optout" | "watch" | "unwatch"
 }
 
 fn parse_name(word: Str) -> Name { Name.of(word) else fail Refusal.bad_name }
+
+fn parse_day(word: Str) -> Day { Day.from_name(word) else fail Refusal.bad_move }
 
 fn parse_group(word: Str) -> Group {
   match word {

@@ -1,4 +1,4 @@
-// Why a request was refused. The client is sent the case's name and its explanation.
+// Why a request was refused. The client is sent its code and its explanation.
 pub table Refusal  | explanation: Literal {
   login_first      | "the first line has to be: login TOKEN"
   bad_token        | "no marketer has that token"
@@ -12,6 +12,7 @@ pub table Refusal  | explanation: Literal {
   repeated         | "the same thing was given twice"
   bad_name         | "a name is 1 to 40 of a-z, 0-9, - and _"
   bad_days         | "write days as tue or mon,thu, with no backup day repeated or among the sending days"
+  bad_move         | "move one day, such as tue, that the campaign has in days or backup, to one that it hasn't"
   bad_priority     | "a priority is a whole number, from 0 up"
   bad_holdout      | "a holdout is a percentage from 1 to 99"
   too_many_days    | "that's more sending days than the weekly limit"
@@ -21,10 +22,17 @@ pub table Refusal  | explanation: Literal {
   week_in_progress | "the limits and the list can't change in a week that has campaigns"
   no_campaign      | "no campaign has that name"
   not_yours        | "only its owner may change a campaign"
-  finalized        | "a finalized campaign can't change"
+  finalized        | "a finalized campaign can't change, except that move can put it on another day"
+  not_final        | "only a finalized campaign can be moved, so use edit to change a draft's days"
+  day_full         | "finalized campaigns already reach the daily limit on that day for someone who'd be moved"
   stale            | "the campaign has changed since that revision, or the board hasn't reached it"
   bad_group        | "the lists are recipients, opted_out, held_out, lost and mon to sun"
   interrupted      | "the server is stopping, so try again later"
 }
 
-pub fn Refusal.reply(self) -> Text { "error {@name} {@explanation}\n" }
+pub fn Refusal.reply(self) -> Text { "error {@code()} {@explanation}\n" }
+
+// A move's days are refused with the same code as an edit's, but for other reasons.
+fn Refusal.code(self) -> Str {
+  if self is :bad_move { Refusal.bad_days.name } else { @name }
+}

@@ -1,0 +1,2 @@
+
+2508144279 6671 7 2 2908
