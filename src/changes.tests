@@ -55,6 +55,8 @@ fn days_in(words: Str) -> List<Text> {
   if words == "none" { [] } else { words.split(',').map(day => "{day}") }
 }
 
+fn in_week_order(days: [Text]) -> List<Text> { week_days.filter(day => days.has(day)) }
+
 type Level = Int where 0 <= it <= 2
 type Lag = Int where -1 <= it <= 8    // -1 is a revision that the board hasn't reached.
 type Member = Int where 0 <= it < 45  // Some weeks' lists are shorter than this.
@@ -64,13 +66,14 @@ data Setup { target: Target, when: When, backup: Backup, priority: Level, holds_
 type Action =
   | put(Setup)
   | aim(Target)
-  | move(When)
+  | send_on(When)
   | back_up(Backup)
   | rank(Level)
   | hold_out(half: Bool)
   | delete
   | finalize(changes_ago: Lag)
   | finalize_blindly
+  | move(from: Day, to: Day)
 
 type Step =
   | act(Marketer, Who, Action)
@@ -91,8 +94,32 @@ const groups: List<(Text, Text)> = [
 
 // ## The model
 
-// `fixed` has the verdict for each customer at the time that the campaign was finalized.
-data Plan { name: Name, owner: Marketer, setup: Setup, fixed: List<Text>? = none }
+// `fixed` has the verdict for each customer at the time that the campaign was finalized. Neither
+// it nor `setup` changes after that, so both are read through the `moves` that have been made
+// since.
+data Plan {
+  name: Name,
+  owner: Marketer,
+  setup: Setup,
+  fixed: List<Text>? = none,
+  moves: List<(Day, Day)> = [],
+}
+
+fn Plan.after_moves(self, days: Str) -> List<Text> {
+  var words = "{days}"
+  for (from, to) in @moves { words = words.replace(from.name, to.name) }
+
+  days_in(words)
+}
+
+fn Plan.own_days(self) -> List<Text> { in_week_order(@after_moves(@setup.when.days)) }
+
+fn Plan.backup_days(self) -> List<Text> { @after_moves(@setup.backup.days) }
+
+fn Plan.verdict_after_moves(self, verdict: Str) -> Text {
+  days = verdict.strip_prefix("recipient on ") else return verdict
+  "recipient on {in_week_order(@after_moves(days)).join(",")}"
+}
 
 // Each draft's week, settings, number of recipients and messages on each day at a revision, and
 // whether an opt-out led to it.
@@ -129,7 +156,7 @@ fn Model.next_verdicts(self, plans: [Plan], earlier: [List<Text>]) -> List<Text>
   List.filled_by(@terms.customers, id => {
     if not plan.setup.target.covers(customers.make_up(id)) { return "" }
     if @has_opted_out(id) { return "opted_out" }
-    if plan.fixed is some(verdicts) { return verdicts[id] }
+    if plan.fixed is some(verdicts) { return plan.verdict_after_moves(verdicts[id]) }
     if draw.holds_out(id) { return "held_out" }
 
     var room = Int(@terms.limit)
@@ -155,7 +182,7 @@ fn Model.next_verdicts(self, plans: [Plan], earlier: [List<Text>]) -> List<Text>
       taken.push(if @is_full(day, booked) { spare.remove(0) } else { day })
     }
 
-    "recipient on {week_days.filter(day => taken.has(day)).join(",")}"
+    "recipient on {in_week_order(taken).join(",")}"
   })
 }
 
@@ -166,7 +193,7 @@ fn Model.is_full(self, day: Str, booked: [Text]) -> Bool {
 // The days on which a customer who has this verdict is mailed.
 fn Plan.days_of(self, verdict: Str) -> List<Text> {
   if verdict.strip_prefix("recipient on ") is some(days) { return days_in(days) }
-  if verdict == "recipient" { days_in(@setup.when.days) } else { [] }
+  if verdict == "recipient" { @own_days() } else { [] }
 }
 
 fn is_recipient(verdict: Str) -> Bool { verdict.starts_with("recipient") }
@@ -217,17 +244,18 @@ fn Model.act(edit self, marketer: Marketer, name: Name, action: Action) {
   }
 
   if @in_order()[rank].owner != marketer { fail Refusal.not_yours }
+  if action is :move(from, to) { return @move(name, from, to) }
   at = @drafts.find_where(plan => plan.name == name) else fail Refusal.finalized
   var setup = @drafts[at].setup
   match action {
     :put(wanted) => setup = wanted
     :aim(target) => setup.target = target
-    :move(when) => setup.when = when
+    :send_on(when) => setup.when = when
     :back_up(backup) => setup.backup = backup
     :rank(priority) => setup.priority = priority
     :hold_out(half) => setup.holds_out_half = half
     :delete => return @drafts.retain(plan => plan.name != name)
-    :finalize_blindly => panic("that was refused above")
+    :finalize_blindly | :move(_, _) => panic("that was handled above")
     :finalize(changes_ago) => {
       if @is_stale(name, max(@revision - changes_ago, 0)) { fail Refusal.stale }
       fixed = @verdicts()[rank]
@@ -237,6 +265,30 @@ fn Model.act(edit self, marketer: Marketer, name: Name, action: Action) {
 
   @check_days(setup)
   @drafts[at].setup = setup
+}
+
+// Tries the move, and keeps it unless anyone then gets too many messages on a day.
+fn Model.move(edit self, name: Name, from: Day, to: Day) {
+  at = @finals.find_where(plan => plan.name == name) else fail Refusal.not_final
+  usable = @finals[at].own_days() + @finals[at].backup_days()
+  if not usable.has(from.name) or usable.has(to.name) { fail Refusal.bad_move }
+
+  var tried = copy self
+  tried.finals[at].moves.push((from, to))
+  if not tried.keeps_daily_limit() { fail Refusal.day_full }
+  @finals = tried.finals
+}
+
+fn Model.keeps_daily_limit(self) -> Bool {
+  plans = @in_order()
+  var messages = Map<(Int, Text), Int>()
+  for rank, verdicts in @verdicts() {
+    for id, verdict in verdicts {
+      for day in plans[rank].days_of(verdict) { messages.increment((id, day)) }
+    }
+  }
+
+  messages.all((_, count) => count <= @terms.daily)
 }
 
 fn Model.opt_out(edit self, id: Member) {
@@ -265,9 +317,9 @@ fn Model.board(self) -> Text {
 }
 
 fn Plan.line(self) -> Text {
-  Setup { target, when, backup, priority, holds_out_half } = @setup
+  Setup { target, priority, holds_out_half, .. } = @setup
   stage = if @fixed is none { "draft" } else { "final" }
-  days = "days={when.days} backup={backup.days}".trim_suffix(" backup=none")
+  days = "days={@own_days().join(",")} backup={@backup_days().join(",")}".trim_suffix(" backup=")
   settings = "{days} priority={priority} holdout={percent(holds_out_half)}"
 
   // The board has its own order.
@@ -296,7 +348,7 @@ fn Plan.messages_on(self, day: Text, verdicts: [Text]) -> Int {
 
 fn Plan.sends_line(self, verdicts: [Text]) -> Text {
   if @setup.backup is :no_backup { return "" }
-  usable = days_in(@setup.when.days) + days_in(@setup.backup.days)
+  usable = @own_days() + @backup_days()
   var line = "sends {@name}"
   for day in week_days {
     if usable.has(day) { line.add(" {day}={@messages_on(day, verdicts)}") }
@@ -349,13 +401,14 @@ fn request_for(state: State, name: Name, action: Action) -> Text {
       "{verb} {name} {settings} backup={backup.days} {target.conditions}"
     }
     :aim(target) => "edit {name} {target.conditions}"
-    :move(when) => "edit {name} days={when.days}"
+    :send_on(when) => "edit {name} days={when.days}"
     :back_up(backup) => "edit {name} backup={backup.days}"
     :rank(priority) => "edit {name} priority={priority}"
     :hold_out(half) => "edit {name} holdout={percent(half)}"
     :delete => "delete {name}"
     :finalize(changes_ago) => "finalize {name} {max(state.revision - changes_ago, 0)}"
     :finalize_blindly => "finalize {name}"
+    :move(from, to) => "move {name} {from.name} {to.name}"
   }
 }
 
@@ -593,6 +646,31 @@ test "the board agrees with the model when it has a hundred campaigns" {
   }
 }
 
+// Few generated steps move a campaign that's finalized, so these runs do little else.
+test "the board agrees with the model as finalized campaigns are moved about" {
+  var rng = random.new(each(0..4))
+  daily = each(Daily.all)
+  var trial = Trial(Terms { customers: 12, limit: 8, daily: daily.limit }, 8)
+  while trial.model.drafts.size < 8 {
+    who = Who(trial.model.drafts.size)
+    trial.take_step(:act(usual_owner(who), who, :put(random_setup(edit rng))))
+  }
+
+  for who in 0..5 { trial.take_step(:act(usual_owner(who), who, :finalize(0))) }
+
+  for _ in 0..8 {
+    trial.follow(List.filled_by(10, _ => random_move(edit rng, 6)))
+    trial.follow([:opt_out(Member(rng.below(12)))])
+  }
+
+  expect trial.model.finals.any(plan => plan.moves.size > 1)
+}
+
+fn random_move(edit rng: random.Rng, names: Int) -> Step {
+  who = Who(rng.below(names))
+  :act(usual_owner(who), who, :move(Day.all[rng.below(7)], Day.all[rng.below(7)]))
+}
+
 fn usual_owner(who: Int) -> Marketer { Marketer.all[who % 2] }
 
 fn random_setup(edit rng: random.Rng) -> Setup {
@@ -616,7 +694,7 @@ fn random_step(edit rng: random.Rng, names: Int) -> Step {
     1 => :finalize(Lag(rng.below(5) - 1))
     2 | 3 => :delete
     4 => :aim(setup.target)
-    5 => :move(setup.when)
+    5 => :send_on(setup.when)
     6 => :rank(setup.priority)
     7 => :hold_out(rng.chance(0.5))
     8 => :back_up(setup.backup)
