@@ -1157,3 +1157,50 @@ test "a full day only stops a move if it's full for someone whose message would 
     expect send("ann", "move news {each("sat", "wed")} sun") == "ok 7"
   })
 }
+
+test "when two owners move to the same day at once, just one of them gets it" {
+  with_flags("--customers 200 --daily 1", () => {
+    finalize_rivals_days_apart()
+    requests = [("ann", "move news tue sat"), ("bo", "move vip fri sat")]
+    replies = simulate(only: [], () => tasks.map(requests, ((who, line)) => answer(who, line)))
+
+    expect replies.sorted() == ["error day_full", "ok 5"]
+    for at, name in ["news", "vip"] {
+      expect members_of(name, "sat") == if replies[at] == "ok 5" { recipients_of(name) } else { [] }
+    }
+  })
+}
+
+test "a move and a rival's finalize can't both take a day" {
+  with_flags("--customers 200 --daily 1", () => {
+    finalize_twice_weekly_news()
+    expect send("bo", "create vip tier=gold days=fri") == "ok 3"
+    requests = [("ann", "move news tue fri"), ("bo", "finalize vip 3")]
+    replies = simulate(only: [], () => tasks.map(requests, ((who, line)) => answer(who, line)))
+
+    moved = members_of("news", "fri")
+    expect replies
+      == if moved.is_empty() { ["error day_full", "ok 4"] } else { ["ok 4", "error stale"] }
+    expect not members_of("vip", "fri").any(id => moved.has(id))
+  })
+}
+
+test "whatever fails, a move is kept whole or not at all, and a confirmed one is kept" {
+  with_flags("--customers 200 --daily 1", () => {
+    move_backup_day()
+    before = send("ann", "board")
+    tuesday = members_of("news", "tue")
+
+    reply = simulate(() => send("ann", "move news tue thu"))
+
+    close("ann")
+    sign_in("ann", "ann")
+    board = send("ann", "board")
+    lists = (members_of("news", "tue"), members_of("news", "thu"))
+    was_saved = board.contains(" days=thu ")
+      and board.contains(" thu={tuesday.size} ")
+      and lists == ([], tuesday)
+    was_dropped = board == before and lists == (tuesday, []) and not reply.starts_with("ok")
+    expect if reply.starts_with("error not_saved") { was_dropped } else { was_saved or was_dropped }
+  })
+}
