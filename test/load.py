@@ -161,7 +161,7 @@ def check_week():
 
 
 def check_daily_limit():
-    """Fills a week that allows one message a day, and returns the board as it was left."""
+    """Fills a week that allows one message a day."""
     fill_board()
     ann = Client("ann")
     ann.timed("create all everyone days=mon,tue backup=sun,sat,fri,thu,wed priority=9")
@@ -178,7 +178,19 @@ def check_daily_limit():
     assert messages == dict.fromkeys(ann.members("all", "recipients"), 2)
     rivals = set(ann.members("c4", "mon"))
     assert rivals and not rivals & set(by_day["mon"]), "someone got two messages on Monday"
-    return board
+
+
+def check_move():
+    """Goes on in that week, and returns the board as it was left."""
+    ann = Client("ann")
+    seen = ann.ask("edit c4 backup=thu")[-1][1]
+    ann.ask(f"finalize c4 {seen}")
+    monday = ann.members("c4", "mon")
+
+    ann.ask("move c4 mon sun", "error day_full")
+    ann.timed("move c4 mon wed")
+    assert monday and ann.members("c4", "wed") == monday
+    return ann.ask("board")
 
 
 def main():
@@ -194,7 +206,8 @@ def main():
         assert server.wait(20) == 0, "the server didn't stop cleanly"
 
         server = start_server("--week", "2", "--daily", "1")
-        board = check_daily_limit()
+        check_daily_limit()
+        board = check_move()
         server.kill()
         server.wait()
 
