@@ -6,8 +6,9 @@ import ./customers { CustomerId, ListSize }
 import ./days { Day, Days, DaySet }
 import ./names { Name }
 import ./outcome { Group, Outcome, Verdict }
+import ./week
 
-part moving
+part moving, proofs/moving
 
 // The share of a campaign's audience that's held out, in percent.
 pub type Holdout = Int where 1 <= it <= 99

@@ -7,7 +7,10 @@ import ./days { Day }
 import ./names { Name }
 import ./protocol { Change }
 import ./refusal { Refusal }
-import ./state { finalizing_moves_no_message, fixed_lists_fit, State }
+import ./state {
+  finalized_follows_its_roster, finalizing_moves_no_message, fixed_lists_fit, move_fits,
+  move_is_whole, State,
+}
 import ./week
 
 // `request` is the change in the marketer's words, which watchers are shown. Returns the reply.
@@ -74,6 +77,30 @@ pub fn run(edit state: State, marketer: Name, change: Change, request: Str) -> T
       if state.saved_campaign(name)?.is_final() == true {
         (old state).saved_campaign(name)?.is_final() == true
           or (change is :finalize(named, _) and named == name)
+      }
+    }
+  }
+
+  // **Moving.** The campaign keeps its four lists and its losses. The messages that were on `from`
+  // are on `to`, and no others have changed.
+  claim if succeeds and (old state).is_valid() and change is :move(name, from, to) {
+    state.has_moved_whole(old state, name, from, to)
+  }
+
+  // **Moving.** It's refused for just these reasons, and then nothing has changed.
+  claim if (old state).is_valid() and change is :move(name, from, to) {
+    match reason_not_to_move(old state, marketer, name, from, to) {
+      some(reason) => (fails Refusal(given) and given == reason) and identical(state, old state)
+      none => succeeds
+    }
+  }
+
+  // **Moving.** Nothing else changes a finalized campaign, not even a move of another.
+  claim if succeeds and (old state).is_valid() {
+    every name: Name {
+      if (old state).saved_campaign(name) is some(was) and was.is_final() {
+        identical(state.saved_campaign(name), some(was))
+          or (change is :move(named, _, _) and named == name)
       }
     }
   }
@@ -167,21 +194,72 @@ fn with_roster(state: State, draft: Campaign) -> Campaign {
   finalized
 }
 
+spec fn reason_not_to_move(
+  state: State,
+  marketer: Name,
+  name: Name,
+  from: Day,
+  to: Day,
+) -> Refusal? {
+  found = state.saved_campaign(name) else return :no_campaign
+  if found.owner != marketer { return :not_yours }
+  if not found.is_final() { return :not_final }
+  if not (found.days.has(from) or found.backup.has(from)) { return :bad_move }
+  if found.days.has(to) or found.backup.has(to) { return :bad_move }
+  if state.is_open_to_all(name, from, to) { none } else { :day_full }
+}
+
 fn move(edit state: State, mine: Campaign, from: Day, to: Day) {
+  proved require if state.is_valid() { identical(state.saved_campaign(mine.name), some(mine)) }
+  claim if (old state).is_valid() { state.is_valid() and state.may_follow(old state) }
+  claim if (old state).is_valid() { state.dates_changes_since(old state) }
+  claim if (old state).is_valid() {
+    match reason_not_to_move(old state, mine.owner, mine.name, from, to) {
+      some(reason) => (fails Refusal(given) and given == reason) and identical(state, old state)
+      none => succeeds and state.has_moved_whole(old state, mine.name, from, to)
+    }
+  }
+
+  claim state.differs_only_in(old state, mine.name)
+  claim if succeeds { state.saved_campaign(mine.name)?.holdout == mine.holdout }
+
   if not mine.is_final() { fail Refusal.not_final }
   if not mine.can_move(from, to) { fail Refusal.bad_move }
   if not has_room_to_move(state, mine, from, to) { fail Refusal.day_full }
-  state.put_campaign(mine.moved(from, to))
+  moved = mine.moved(from, to)
+  proof campaign.move_keeps_the_counts(mine, moved, from, to)
+  proof if state.is_valid() { move_fits(state, mine, moved, from, to) }
+  spec was = state
+  state.put_campaign(moved)
+  proof if was.is_valid() { move_is_whole(was, state, mine, moved, from, to) }
 }
 
 // Drafts give way to a move, but finalized campaigns can't. A customer who has opted out is still
 // on their rosters, but gets no messages, so they're never in the way.
 fn has_room_to_move(state: State, mine: Campaign, from: Day, to: Day) -> Bool {
+  spec is_saved = state.is_valid() and identical(state.saved_campaign(mine.name), some(mine))
+  proved require mine.is_final()
+  claim if is_saved { result == state.is_open_to_all(mine.name, from, to) }
+
   lineup = state.lineup()
-  mailed = state.customers_where(
-    customer => not customer.has_opted_out and mine.reserves(customer.id, from)
-  )
-  mailed.all(customer => lineup.reservations_leave_open(customer.id, to))
+  everyone = state.customers_where(_ => true)
+  prove everyone == state.everyone()
+  prove if state.is_valid() { state.has_one_order() }
+  for id, customer in everyone {
+    invariant if is_saved {
+      every done in 0..id {
+        if state.days_for(mine.name, done).has(from) {
+          state.week().reserved_on(done, to) < state.terms.daily
+        }
+      }
+    }
+
+    proof if is_saved { finalized_follows_its_roster(state, mine.name, mine, id) }
+    is_moving = not customer.has_opted_out and mine.reserves(id, from)
+    if is_moving and not lineup.reservations_leave_open(id, to) { return false }
+  }
+
+  true
 }
 
 fn own_campaign(state: State, marketer: Name, name: Name) -> Campaign {

@@ -35,6 +35,10 @@ pub spec type Verdict =
 
 pub spec fn Verdict.is_recipient(self) -> Bool { self is :recipient | :recipient_on(_) }
 
+pub spec fn Verdict.differs_only_in_days(self, other: Verdict) -> Bool {
+  self == other or (@is_recipient() and other.is_recipient())
+}
+
 pub spec fn Outcome.named(self, rivals: [Name]) -> Verdict {
   match self {
     :unmatched => :unmatched

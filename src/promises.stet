@@ -41,18 +41,23 @@ spec fn State.has_room_for_rosters(self) -> Bool {
   every id in 0..@terms.customers { @week().reserved(id) <= @terms.limit }
 }
 
+// A customer who has opted out gets none of what's reserved, so a move may overbook their day.
 spec fn State.has_days_for_rosters(self) -> Bool {
   every id in 0..@terms.customers {
-    every day: Day { @week().reserved_on(id, day) <= @terms.daily }
+    every day: Day {
+      @known_customer(id).has_opted_out or @week().reserved_on(id, day) <= @terms.daily
+    }
   }
 }
 
-// Whether a roster would keep every customer within the daily limit, along with those there are.
+// Whether a roster would keep every customer within the daily limit, along with its rivals'.
 spec fn State.has_days_for(self, next: Campaign) -> Bool {
   opaque
   every id in 0..@terms.customers {
     every day: Day {
-      @week().reserved_on(id, day) + next.reserved_on(id, day) <= @terms.daily
+      replaced = @saved_campaign(next.name)?.reserved_on(id, day) else 0
+      @known_customer(id).has_opted_out
+        or @week().reserved_on(id, day) - replaced + next.reserved_on(id, day) <= @terms.daily
     }
   }
 }
@@ -66,13 +71,13 @@ spec fn State.has_true_tallies(self) -> Bool {
   }
 }
 
-// Whether `put_campaign` keeps the State valid. The campaign has to be new, or replace a draft.
+// Whether `put_campaign` keeps the State valid. The campaign has to be new, replace a draft, or
+// be a move of a finalized one.
 pub spec fn State.may_put(self, next: Campaign) -> Bool {
   is_next_version = match @saved_campaign(next.name) {
     none => next.created_at == @revision
-    some(was) => not was.is_final()
-      and next.created_at == was.created_at
-      and next.holdout_seed == was.holdout_seed
+    some(was) if was.is_final() => return next.is_one_move_from(was) and @has_days_for(next)
+    some(was) => next.created_at == was.created_at and next.holdout_seed == was.holdout_seed
   }
 
   roster = next.roster else return is_next_version
@@ -83,8 +88,8 @@ pub spec fn State.may_put(self, next: Campaign) -> Bool {
     and every id in 0..@terms.customers { @week().reserved(id) + next.reserved(id) <= @terms.limit }
 }
 
-// Whether a change from `was` keeps every opt-out, and within a week, every finalized campaign and
-// the draw of every comparison group.
+// Whether a change from `was` keeps every opt-out, and within a week, the draw of every comparison
+// group and every finalized campaign, apart from a move.
 pub spec fn State.may_follow(self, was: State) -> Bool {
   keeps_opt_outs = every id: CustomerId {
     if was.has_recorded_opt_out(id) { @has_recorded_opt_out(id) }
@@ -93,7 +98,10 @@ pub spec fn State.may_follow(self, was: State) -> Bool {
   keeps_campaigns = every name: Name {
     if was.campaigns.row(name) is some(earlier) {
       @terms == was.terms
-        and (not earlier.is_final() or identical(@campaigns.row(name), some(earlier)))
+        and if earlier.is_final() {
+          @campaigns.row(name) is some(kept)
+            and (identical(kept, earlier) or kept.is_one_move_from(earlier))
+        }
         and if @campaigns.row(name) is some(later) { later.holdout_seed == earlier.holdout_seed }
     }
   }
@@ -147,6 +155,32 @@ pub spec fn State.has_same_messages(self, was: State) -> Bool {
   }
 }
 
+// Whether the campaign has the four lists and the losses that it had in `was`, and the same
+// messages, except that all those on `from` are now on `to`.
+pub spec fn State.has_moved_whole(self, was: State, name: Name, from: Day, to: Day) -> Bool {
+  opaque
+  was.saved_campaign(name) is some(earlier)
+    and @saved_campaign(name) is some(later)
+    and later.is_move_of(earlier, from, to)
+    and every id: CustomerId {
+      (before, after) = (was.days_for(name, id), @days_for(name, id))
+      @verdict(name, id).differs_only_in_days(was.verdict(name, id))
+        and after.has(to) == before.has(from)
+        and not after.has(from)
+        and every day: Day {
+          day == from or day == to or after.has(day) == before.has(day)
+        }
+    }
+}
+
+// Whether the finalized campaigns leave `to` open for everyone whom this campaign mails on `from`.
+pub spec fn State.is_open_to_all(self, name: Name, from: Day, to: Day) -> Bool {
+  opaque
+  every id in 0..@terms.customers {
+    if @days_for(name, id).has(from) { @week().reserved_on(id, to) < @terms.daily }
+  }
+}
+
 // **The limit.** No customer gets more messages in the week than the limit.
 pub proof fn nobody_exceeds_the_limit(state: State, id: CustomerId) {
   require state.is_valid(), id < state.terms.customers
@@ -181,15 +215,32 @@ pub proof fn no_opt_out_is_undone(was: State, now: State, id: CustomerId) {
   claim now.known_customer(id).has_opted_out
 }
 
-// **Finalizing.** During its week, only an opt-out moves a customer on a finalized campaign's
-// lists, and that takes them off every day's.
+// **Finalizing.** During its week, only an opt-out moves a customer among a finalized campaign's
+// four lists, and that takes them off every day's. Otherwise their days only change along with the
+// campaign's.
 pub proof fn finalized_lists_stay(was: State, now: State, name: Name, id: CustomerId) {
   require now.may_follow(was), now.terms.week == was.terms.week
   require was.saved_campaign(name) is some(found) and found.is_final()
 
-  claim now.verdict(name, id) == was.verdict(name, id) or now.has_recorded_opt_out(id)
-  claim now.days_for(name, id)
-    == if now.has_recorded_opt_out(id) { DaySet.new() } else { was.days_for(name, id) }
+  spec has_same_days =
+    now.saved_campaign(name)?.usable_days() == was.saved_campaign(name)?.usable_days()
+  claim if now.has_recorded_opt_out(id) {
+    now.days_for(name, id) == DaySet.new()
+  } else if has_same_days {
+    now.verdict(name, id) == was.verdict(name, id)
+      and now.days_for(name, id) == was.days_for(name, id)
+  } else {
+    now.verdict(name, id).differs_only_in_days(was.verdict(name, id))
+  }
+
+  if id < was.terms.customers
+      and was.saved_campaign(name) is some(earlier)
+      and now.saved_campaign(name) is some(later)
+      and later.is_one_move_from(earlier) {
+    move_keeps_the_rest(earlier, later)
+    finalized_follows_its_roster(was, name, earlier, id)
+    finalized_follows_its_roster(now, name, later, id)
+  }
 }
 
 // Whether every change after revision `seen`, as far as `boards[last]`, left the campaign alone.

@@ -2,7 +2,7 @@
 import bitset { BitSet }
 import server/saved_state
 import server/store
-import ./campaign { Campaign }
+import ./campaign { Campaign, customer_moves_along, move_keeps_the_rest }
 import ./counts
 import ./customers { Customer, CustomerId }
 import ./days { Day, DaySet }

@@ -18,6 +18,12 @@ pub proof fn subset_is_no_larger(part: DaySet, whole: DaySet) {
   }
 }
 
+pub proof fn move_keeps_the_size(was: DaySet, now: DaySet, from: Day, to: Day) {
+  require now.is_move_of(was, from, to), not was.has(to)
+
+  claim now.size() == was.size()
+}
+
 pub proof fn own_days_are_distinct(own: Days) {
   claim DaySet.of(own).size() == own.size
 

@@ -83,13 +83,19 @@ proof fn reserved_on_splits(state: State, name: Name, id: CustomerId, day: Day) 
 
 proof fn one_row_changed(was: State, now: State, name: Name) {
   require was.is_valid(), now.terms == was.terms, now.revision == was.revision + 1
-  require now.campaigns.differs_only_at(was.campaigns, name)
+  require identical(now.opt_outs, was.opt_outs), now.campaigns.differs_only_at(was.campaigns, name)
   require if now.campaigns.row(name) is some(campaign) {
     campaign.name == name and was.may_put(campaign)
   }
 
   claim now.has_one_order(), now.has_sound_campaigns(), now.has_room_for_rosters()
   claim now.has_days_for_rosters()
+
+  if was.campaigns.row(name) is some(earlier)
+      and earlier.is_final()
+      and now.campaigns.row(name) is some(later) {
+    move_keeps_the_rest(earlier, later)
+  }
 
   others_keep_their_order(was, now, name)
   prove every id in 0..now.terms.customers { now.week().reserved(id) <= now.terms.limit } by {
@@ -99,7 +105,9 @@ proof fn one_row_changed(was: State, now: State, name: Name) {
 
   prove was.has_days_for_rosters()
   prove every id in 0..now.terms.customers {
-    every day: Day { now.week().reserved_on(id, day) <= now.terms.daily }
+    every day: Day {
+      now.known_customer(id).has_opted_out or now.week().reserved_on(id, day) <= now.terms.daily
+    }
   } by {
     reserved_on_splits(was, name, id, day)
     reserved_on_splits(now, name, id, day)
@@ -124,7 +132,8 @@ pub proof fn fixed_lists_fit(state: State, draft: Campaign, finalized: Campaign)
   rank = state.week().campaigns.find_where(each => each.name == draft.name) else return
   prove every id in 0..state.terms.customers {
     every day: Day {
-      state.week().reserved_on(id, day) + finalized.reserved_on(id, day) <= state.terms.daily
+      state.known_customer(id).has_opted_out
+        or state.week().reserved_on(id, day) + finalized.reserved_on(id, day) <= state.terms.daily
     }
   } by {
     week.draft_leaves_reserved_days(state.week(), rank, state.known_customer(id), day)
@@ -139,6 +148,75 @@ pub proof fn fixed_lists_fit(state: State, draft: Campaign, finalized: Campaign)
       and state.week().reserved(id) + finalized.reserved(id) <= state.terms.limit
   } by {
     week.draft_has_right_days(state.week(), draft, state.known_customer(id))
+  }
+}
+
+pub proof fn finalized_follows_its_roster(
+  state: State,
+  name: Name,
+  found: Campaign,
+  id: CustomerId,
+) {
+  require identical(state.saved_campaign(name), some(found)),
+    found.is_final(),
+    id < state.terms.customers
+
+  spec is_out = state.known_customer(id).has_opted_out
+  claim state.verdict(name, id)
+    == if is_out and found.rostered(id) is not :unmatched { :opted_out } else { found.rostered(id) }
+  claim every day: Day {
+    state.days_for(name, id).has(day) == (not is_out and found.reserves(id, day))
+  }
+}
+
+pub proof fn move_fits(state: State, mine: Campaign, moved: Campaign, from: Day, to: Day) {
+  require state.is_valid(), identical(state.saved_campaign(mine.name), some(mine))
+  require moved.is_move_of(mine, from, to), state.is_open_to_all(mine.name, from, to)
+
+  claim state.may_put(moved)
+
+  prove state.has_days_for_rosters()
+  prove moved.is_one_move_from(mine)
+  prove every id in 0..state.terms.customers {
+    every day: Day {
+      state.known_customer(id).has_opted_out
+        or state.week().reserved_on(id, day)
+            - mine.reserved_on(id, day)
+            + moved.reserved_on(id, day)
+          <= state.terms.daily
+    }
+  } by {
+    customer_moves_along(mine, moved, from, to, id)
+    finalized_follows_its_roster(state, mine.name, mine, id)
+    prove moved.reserved_on(id, day) <= mine.reserved_on(id, day)
+      or (day == to and mine.reserves(id, from))
+    prove if state.days_for(mine.name, id).has(from) {
+      state.week().reserved_on(id, to) < state.terms.daily
+    }
+  }
+}
+
+pub proof fn move_is_whole(
+  was: State,
+  now: State,
+  mine: Campaign,
+  moved: Campaign,
+  from: Day,
+  to: Day,
+) {
+  require was.is_valid(), identical(was.saved_campaign(mine.name), some(mine))
+  require now.differs_only_in(was, mine.name), identical(now.saved_campaign(mine.name), some(moved))
+  require moved.is_move_of(mine, from, to)
+
+  claim now.has_moved_whole(was, mine.name, from, to)
+
+  prove was.has_sound_campaigns()
+  prove every id: CustomerId {
+    now.verdict(mine.name, id).differs_only_in_days(was.verdict(mine.name, id))
+      and now.days_for(mine.name, id).is_move_of(was.days_for(mine.name, id), from, to)
+      and not was.days_for(mine.name, id).has(to)
+  } by {
+    customer_moves_along(mine, moved, from, to, id)
   }
 }
 
@@ -300,6 +378,7 @@ proof fn edit_keeps_valid(was: State, now: State, changed: Name, affected: [Cust
 proof fn opt_out_keeps_valid(was: State, now: State, id: CustomerId) {
   require was.is_valid(), now.terms == was.terms, now.revision == was.revision + 1
   require identical(now.campaigns, was.campaigns), now.opt_outs.differs_only_at(was.opt_outs, id)
+  require now.has_recorded_opt_out(id)
   require if id < was.terms.customers {
     is_moved(was, now, [was.known_customer(id)], [now.known_customer(id)])
   } else {
@@ -309,6 +388,12 @@ proof fn opt_out_keeps_valid(was: State, now: State, id: CustomerId) {
   claim now.is_valid()
 
   prove was.has_true_tallies()
+  prove was.has_days_for_rosters()
+  prove every each: CustomerId {
+    if was.known_customer(each).has_opted_out { now.known_customer(each).has_opted_out }
+  }
+
+  prove now.has_days_for_rosters()
 
   if id >= was.terms.customers {
     prove now.everyone() == was.everyone()

@@ -47,7 +47,8 @@ proof fn first_picks_fit(week: Week, count: Int, customer: Customer) {
 }
 
 pub proof fn stays_within_daily_limit(week: Week, customer: Customer, day: Day) {
-  require week.is_in_order(), week.reserved_on(customer.id, day) <= week.daily
+  require week.is_in_order()
+  require customer.has_opted_out or week.reserved_on(customer.id, day) <= week.daily
 
   claim week.messages_to_on(customer, day) <= week.daily
 
@@ -61,7 +62,7 @@ proof fn first_picks_fit_the_day(week: Week, count: Int, customer: Customer, day
   spec sent = messages_on(inbox(first, week.limit, week.daily, customer).mailings, day)
   spec reserved = first.sum(each => each.reserved_on(customer.id, day))
   claim sent == first.count(each => days_for(each, week.verdict(each, customer)).has(day))
-  claim sent >= reserved or customer.has_opted_out
+  claim if customer.has_opted_out { sent == 0 } else { sent >= reserved }
   claim sent <= reserved or (sent <= week.daily and count > 0 and not first[count - 1].is_final())
 
   if count > 0 {
