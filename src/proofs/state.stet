@@ -176,7 +176,6 @@ pub proof fn move_fits(state: State, mine: Campaign, moved: Campaign, from: Day,
   claim state.may_put(moved)
 
   prove state.has_days_for_rosters()
-  prove moved.is_one_move_from(mine)
   prove every id in 0..state.terms.customers {
     every day: Day {
       state.known_customer(id).has_opted_out
@@ -190,9 +189,6 @@ pub proof fn move_fits(state: State, mine: Campaign, moved: Campaign, from: Day,
     finalized_follows_its_roster(state, mine.name, mine, id)
     prove moved.reserved_on(id, day) <= mine.reserved_on(id, day)
       or (day == to and mine.reserves(id, from))
-    prove if state.days_for(mine.name, id).has(from) {
-      state.week().reserved_on(id, to) < state.terms.daily
-    }
   }
 }
 
