@@ -49,7 +49,7 @@ Finalized campaigns pick first, in the order in which they were finalized. Draft
 4. **lost, by a clash.** Fewer of its own and backup days are open than it has `days`. A day is open until the earlier picks reach the daily limit on it, backup messages included. They're listed under the rival whose messages first left too few open.
 5. **recipients.** They get a message on each of its own days that's open, and on its first open backup days in place of the others.
 
-Finalizing fixes those four lists as they stand, with each recipient's days and which losses were clashes. After that, only an opt-out moves anyone.
+Finalizing fixes those four lists as they stand, with each recipient's days and which losses were clashes. After that, only an opt-out moves anyone between the lists, and only its owner's `move` changes a recipient's days.
 
 ## The protocol
 A request is one line, of up to 1,024 bytes. A reply's last line begins with `ok`, or is `error CODE explanation` (src/refusal.stet has the requests' codes). REV is the board's revision, which goes up by one with each change.
@@ -61,6 +61,7 @@ A request is one line, of up to 1,024 bytes. A reply's last line begins with `ok
 | `edit NAME CHOICES` | Changes just what's given. Conditions replace the whole audience | `ok REV` |
 | `delete NAME` | Removes a draft | `ok REV` |
 | `finalize NAME REV` | Finalizes a draft for good, if it's still as you saw it at that revision | `ok REV` |
+| `move NAME FROM TO` | Puts all of a finalized campaign's messages for the day FROM on the day TO | `ok REV` |
 | `optout ID` | Opts a customer out for good. They're numbered from 0 to 999,999, and needn't be on this week's list | `ok REV` |
 | `board` | Shows every campaign, in the order of their picks | `week`, `campaign`, `tally`, `lost` and `sends` lines, and `ok REV` |
 | `list NAME GROUP [FROM]` | Lists up to 1,000 of its `recipients`, `opted_out`, `held_out` or `lost` | `match` lines, and `ok REV` or `ok REV next FROM` |
@@ -72,6 +73,11 @@ A request is one line, of up to 1,024 bytes. A reply's last line begins with `ok
 A change is confirmed once it's on disk, and one that alters nothing gets `ok REV unchanged`. After `error not_saved` nothing has changed. After `error unconfirmed`, or no reply, look at the board.
 
 **`finalize` gets `error stale`** if REV is later than the board's revision, or if a change after REV created the campaign, changed its settings, or changed its number of recipients or of messages on any day, other than by an opt-out. That holds even if a later change put things back, and nothing else makes it stale. `no_campaign`, `not_yours` and `finalized` come first.
+
+**`move`** may go to an earlier or a later day, any number of times. TO takes FROM's place in `days`, which stays in week order, or at the same position in `backup`. The campaign keeps its four lists, its listed losses and its place in the order of picks, and drafts are reassigned around it. Its refusals come in this order:
+1. `no_campaign`, `not_yours`, and `not_final` for a draft, whose days you can `edit`.
+2. `bad_days`, unless FROM is one of its own or backup days, even one with no messages, and TO is neither.
+3. `day_full`, if finalized campaigns already reach the daily limit on TO for anyone whom it mails on FROM.
 
 **Choices** are `days=tue,fri` (mon by default), `backup=sat,wed` (`none`), `priority=80` (50), `holdout=5` (10, in percent) and conditions, in any order. **Conditions** are `everyone`, or any of these, which a customer has to meet all of:
 - `age`, `orders` and `spend` (in the last year, in dollars) and `idle` (days since the last order) take a range that includes its ends: `age=30`, `age=30..45`, `spend=500..` or `idle=..90`.
@@ -98,7 +104,7 @@ These hold of the saved board after any sequence of commands and new weeks. A co
 - Each customer in a campaign's audience is on just one of its four lists, and nobody else is.
 - Each recipient is on just as many of a campaign's day lists as it has `days`, all for its own or backup days, and nobody else is on any.
 - Every saved number equals a full recount, including the losses to each rival and the clashes among them. So a tally has the sizes of those four lists, which add up to its matches, and `sends` has those of the day lists.
-- During its week a finalized campaign is never changed or removed, and a customer only moves between its lists by opting out, which takes them off every day's.
+- During its week a finalized campaign is never removed, and only changes by a whole move of one of its days. A customer only moves between its four lists by opting out, which takes them off every day's.
 - A campaign never mails its own comparison group, and no edit draws the group again.
 - The board knows each campaign's last change: the latest that created it, changed its settings, or changed its number of recipients or of messages on a day by anything but opt-outs.
 
@@ -108,21 +114,23 @@ These hold of today's commands, once a request has been parsed:
 - `optout` is accepted for anyone who could be on a list, even if they're off this week's, and opts out just that customer.
 - `finalize` fixes the campaign's settings and its four lists just as they stood, and no other command finalizes one. It moves nobody's messages, whether they're that campaign's or a rival's.
 - A draft's owner can finalize it with any REV from its last change up to the board's revision. Any other REV is stale.
+- `move` keeps the campaign's four lists, its listed losses, its other settings and its place in the order. Its messages on FROM are then all on TO, and its others are as they were. No other command changes a finalized campaign's days, and nor does a move of a rival.
+- `move` is refused for just the reasons above, in that order, and then it has changed nothing.
 - A page of `list` has just the group's or the day's customers from FROM to where the next page starts, each with the right reason.
-- No command changes another marketer's campaign's settings, and any that changes something raises the revision by one.
+- No command moves another marketer's campaign or changes its settings, and any that changes something raises the revision by one.
 - A draft's comparison group doesn't depend on its rivals. Of the customers who match, only a new percentage changes who's held out: a higher one only adds to the group, and a lower one only removes.
 
 It's also proved that the server makes no change to the board before it has its port.
 
 **Where the proofs stop.** They start from an empty board, so they don't cover one that a release with other rules saved. They take the store's word for its tables, and for discarding a refused change. They don't rule out a panic, and they end at the values that a reply is written from.
 
-**Checked on every change** as well, which is refused if it breaks one: the finalized campaigns together are within the weekly limit, an opt-out is never removed, a week starts with no campaigns, and during its week a finalized campaign is never changed and its count only falls by opt-outs.
+**Checked on every change** as well, which is refused if it breaks one: the finalized campaigns together are within the weekly limit, an opt-out is never removed, a week starts with no campaigns, and during its week a finalized campaign only changes by one whole move and its count only falls by opt-outs.
 
 **Checked at every start:** the saved numbers equal a full recount, and each finalized campaign's lists have just the customers who match it, with none of its comparison group among the recipients. It's proved that this never turns away a board that this release saved. That it notices a wrong one is only tested.
 
 **Only tested:**
 - Against a plain model, with two owners, several weeks and up to 100 campaigns: which creates, edits and deletes are accepted, that they set what was asked, the text of replies, and that a watcher's updates add up to the board.
-- By examples: parsing, matching conditions, the size of a comparison group, sign-in, and opening boards that were saved before the daily limit, or before `finalize` needed REV.
+- By examples: parsing, matching conditions, the size of a comparison group, sign-in, and opening boards that were saved before `move`, before the daily limit, or before `finalize` needed REV.
 - By simulation: simultaneous changes, surviving crashes and disk faults, the exit code and saved data after a failed start, and that nobody is answered before a new week is saved. test/load.py runs the built server at its largest size, and sees that a long read holds up nobody else.
 
 ## Speed
@@ -131,3 +139,5 @@ An edit reassigns only the customers who match the campaign's old or new audienc
 With 100,000 customers and 20 campaigns, an edit that affects everyone took 0.05 s. With 1,000,000 and 100 campaigns that all match everyone, it took 2.5 to 4.5 s, finalizing took up to 6 s, a page of a list up to 1.6 s, and starting up to 2.5 s. The server used 230 MB with all of them finalized.
 
 At that size with `--limit 100 --daily 10` and six backup days each, an edit took 4.7 s, finalizing 6.7 s, a page of a list up to 2 s, and starting up to 3.5 s. With all of them finalized, the server used 240 MB, and 600 MB of disk.
+
+With 1,000,000 customers and 100 finalized campaigns that all match everyone and have backup days, a move took up to 3.7 s.
