@@ -102,35 +102,45 @@ These hold of the saved board after any sequence of commands and new weeks. A co
 - No customer gets more messages than the weekly limit, or more on one day than the daily limit, from drafts and finalized campaigns together.
 - A customer who has opted out is never a recipient, even of a finalized campaign, and no change undoes an opt-out.
 - Each customer in a campaign's audience is on just one of its four lists, and nobody else is.
-- Each recipient is on just as many of a campaign's day lists as it has `days`, all for its own or backup days, and nobody else is on any.
+- Each recipient is on as many of a campaign's day lists as it has `days`, and only on those of its own or backup days. Nobody else is on any.
 - Every saved number equals a full recount, including the losses to each rival and the clashes among them. So a tally has the sizes of those four lists, which add up to its matches, and `sends` has those of the day lists.
-- During its week a finalized campaign is never removed, and only changes by a whole move of one of its days. A customer only moves between its four lists by opting out, which takes them off every day's.
+- During its week a finalized campaign is never removed, and only changes by a whole move of one of its days. A customer only moves between its four lists by opting out, which also takes them off its day lists.
 - A campaign never mails its own comparison group, and no edit draws the group again.
-- The board knows each campaign's last change: the latest that created it, changed its settings, or changed its number of recipients or of messages on a day by anything but opt-outs.
+- The board records each campaign's last change, which `finalize` goes by. Creating it counts as a change, as do new settings and a new number of recipients or of messages on a day. Opt-outs don't count.
 
 These hold of today's commands, once a request has been parsed:
-- Campaigns pick in the order that "Who gets a customer" gives, ties included. A draft gets every matching customer who hasn't opted out, isn't held out, and has room in the week and enough open days. It keeps its own days that are open, and never takes a backup day while leaving one open that it prefers.
-- The rival that a draft loses a customer to does mail them, and is the one whose messages first left too little room in the week, or for a clash, too few open days. A finalized campaign keeps the rivals that it named as a draft.
+- Campaigns pick in the order that "Who gets a customer" gives, ties included. A draft gets every matching customer who hasn't opted out, isn't held out, and has room in the week and enough open days. It keeps its own days that are open, and takes open backup days in its order of preference.
+- When a draft loses a customer, the rival that's named does mail them. It's the one whose messages first left too little room in the week, or for a clash, too few open days. A finalized campaign keeps the rivals that it named as a draft.
 - `optout` is accepted for anyone who could be on a list, even if they're off this week's, and opts out just that customer.
 - `finalize` fixes the campaign's settings and its four lists just as they stood, and no other command finalizes one. It moves nobody's messages, whether they're that campaign's or a rival's.
 - A draft's owner can finalize it with any REV from its last change up to the board's revision. Any other REV is stale.
 - `move` keeps the campaign's four lists, its listed losses, its other settings and its place in the order. Its messages on FROM are then all on TO, and its others are as they were. No other command changes a finalized campaign's days, and nor does a move of a rival.
-- `move` is refused for just the reasons above, in that order, and then it has changed nothing.
+- `move` is refused for just the reasons that "The protocol" lists, in that order, and a refused move changes nothing.
 - A page of `list` has just the group's or the day's customers from FROM to where the next page starts, each with the right reason.
-- No command moves another marketer's campaign or changes its settings, and any that changes something raises the revision by one.
-- A draft's comparison group doesn't depend on its rivals. Of the customers who match, only a new percentage changes who's held out: a higher one only adds to the group, and a lower one only removes.
+- No command edits, deletes, finalizes or moves another marketer's campaign.
+- A command that changes anything raises the revision by one.
+- A draft's comparison group doesn't depend on its rivals. Of the customers who match and haven't opted out, only a new percentage changes who's held out: a higher one only adds to the group, and a lower one only removes.
 
 It's also proved that the server makes no change to the board before it has its port.
 
-**Where the proofs stop.** They start from an empty board, so they don't cover one that a release with other rules saved. They take the store's word for its tables, and for discarding a refused change. They don't rule out a panic, and they end at the values that a reply is written from.
+**Where the proofs stop:**
+- They're about the board as it stands, which doesn't know what has been sent. A customer can really get more than the limits allow if you mail a draft's list, or move a day that has already been mailed.
+- An `optout`, `finalize` or `move` that the rules accept can still fail to be saved, as in a shutdown, or when disk or memory runs short. A panic isn't ruled out either. Only `ok` means that it's done.
+- They cover the board's numbers and lists, but not the replies and updates that are written from them.
+- They start from an empty board, so they don't cover one that a release with other rules saved.
+- They trust Stet's store to keep what it's given, and to discard a refused change.
 
-**Checked on every change** as well, which is refused if it breaks one: the finalized campaigns together are within the weekly limit, an opt-out is never removed, a week starts with no campaigns, and during its week a finalized campaign only changes by one whole move and its count only falls by opt-outs.
+**Checked on every change.** A change is also refused if it would break one of these:
+- The finalized campaigns together are within the weekly limit.
+- An opt-out is never removed.
+- A week starts with no campaigns.
+- During its week a finalized campaign only changes by one whole move, and its count only falls by opt-outs.
 
 **Checked at every start:** the saved numbers equal a full recount, and each finalized campaign's lists have just the customers who match it, with none of its comparison group among the recipients. It's proved that this never turns away a board that this release saved. That it notices a wrong one is only tested.
 
 **Only tested:**
-- Against a plain model, with two owners, several weeks and up to 100 campaigns: which creates, edits and deletes are accepted, that they set what was asked, the text of replies, and that a watcher's updates add up to the board.
-- By examples: parsing, matching conditions, the size of a comparison group, sign-in, and opening boards that were saved before `move`, before the daily limit, or before `finalize` needed REV.
+- Against a plain model, with two owners, several weeks and up to 100 campaigns: which creates, edits and deletes are accepted, that they set what was asked, that a campaign belongs to whoever created it, that the checks on every change never refuse a good one, the text of replies, and that a watcher's updates add up to the board.
+- By examples: parsing, that the flags set the limits, which customers match a condition, the size of a comparison group, sign-in, and opening boards that were saved before `move`, before the daily limit, or before `finalize` needed REV.
 - By simulation: simultaneous changes, surviving crashes and disk faults, the exit code and saved data after a failed start, and that nobody is answered before a new week is saved. test/load.py runs the built server at its largest size, and sees that a long read holds up nobody else.
 
 ## Speed
