@@ -26,3 +26,27 @@ These come from the server library, and aren't counted as bugs:
 - A log that's cut short after a kill opens at an earlier revision, with a warning. After a clean stop it's refused.
 - If the data folder is renamed while in use, changes go on being saved in the renamed one. A copy that's put in its place doesn't get them, and nothing warns of that.
 - A watcher who leaves updates backed up for 60 s without reading is disconnected.
+
+## 2027-01-08, a second look at the same code (c672cc1)
+**No bug was found.** The nine questions above are still open.
+
+### For the owner to decide
+Each of these was seen in the built server. The worst come first.
+1. **A start on the wrong folder makes recipients of those who opted out.** With `--customers 1000`, send `optout 9` and stop. Start with `--customers 1000 --week 2` and a mistyped `--data`. After `create news everyone`, customer 9 is a recipient. The log warns that there was no data, but a new week's board is empty anyway, so marketers may not notice. The server library refuses such a start if `DATA_THERE=1` is set. Should README.md say to set it?
+2. **A finalized campaign that's called off keeps its customers all week.** With `--customers 1000`, Ann's draft `news everyone days=tue` has 874 recipients. Bo finalizes `oops everyone days=mon,wed,fri priority=51 holdout=1`, which leaves her 12. Even Bo can't give them back, since his `delete oops` gets `error finalized`. That's as the tickets ask. Should an owner be able to cancel one?
+3. **A change that got no reply can still land after you've looked.** README.md says to look at the board after no reply. With 1,000,000 customers and 100 campaigns, send `finalize` and hang up. On another connection, `board` showed a draft for over 3 s, and then a finalized campaign, which can't be undone. Should README.md warn of that?
+4. **A rival's whole mailing can be another campaign's comparison group.** With `--customers 1000 --limit 1`, send `create news everyone`, and Bo's `create sale everyone priority=10`. Sale's 77 recipients are all among news's 86 held out. So news is really measured against sale, and its tally doesn't show that. NOTES.md allows it. Should the board say how many of a comparison group a rival mails?
+
+### Two slips in NOTES.md
+Neither loses saved data.
+- It says that a release from before backup days exits with 2 on a board that has had one. After `create news everyone backup=fri` is finalized, that release (a1722af) exits with 4, the code for damaged data. Today's release still opens the board unchanged.
+- It says that a marketer who has signed in may stay silent for any time. That's only so between lines. After `optout 9` with no newline, the connection closes in 30 s with no reply, and 9 isn't opted out.
+
+### What was tried
+- **Other releases.** Three older ones were built, and boards were passed forward and back between them and today's, after kills and clean stops. A failed start by today's left each able to open its own board.
+- **Failing writes during races.** Eight connections made 34,860 changes while a limit on file size came and went, and 408 more got `not_saved`. Every `board` reply, two watchers' updates and the board after a kill all agreed with a replay of just the confirmed changes.
+- **Comparison groups.** Thirty groups, over three weeks and 100,000 customers, showed no bias in size, in any attribute, or in their overlap with one another.
+- **Conditions.** 300 random audiences were counted separately from the `customer` lines. Each `campaign` line's choices, sent back as an edit, gave `unchanged`.
+- **Connections.** Fifteen minutes of silence, CRLF, batches followed by a half-close or a bad command, an update in the middle of a request, 15,000 watchers who came and went, and 300 silent strangers on a server with room for 80.
+- **The widest board.** It had 100 names of 40 characters and a `board` reply of 4,970 lines. With 300 watchers, 200 opt-outs took 1 s.
+- **The largest board.** Four kills while its log was being rewritten, a new week with little memory or failing writes, and a core that was shared with ten busy programs. With `STET_MEMORY=320M`, 20 `count everyone` requests during a finalize were all reset, so the 320M in question 9 above is too little for a team. With 512M they worked.
