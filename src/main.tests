@@ -1204,3 +1204,24 @@ test "whatever fails, a move is kept whole or not at all, and a confirmed one is
     expect if reply.starts_with("error not_saved") { was_dropped } else { was_saved or was_dropped }
   })
 }
+
+// ## Starting a week
+
+// Returns the exit code of a start that's refused, or none if it listens.
+fn refusal_of(flags: Str) -> Int? {
+  start_command("--listen 127.0.0.1:8090 {flags}").wait_for_exit(20s)
+}
+
+test "a later week on a mistyped folder doesn't forget an opt-out" {
+  with_flags("--customers 1000", () => {
+    expect send("ann", "optout 9") == "ok 1"
+    stop()
+    for _ in 0..2 {
+      expect refusal_of("--data dtaa --customers 1000 --week 2") == 2
+    }
+
+    start_and_sign_in("--week 2")
+    expect send("ann", "create news everyone") == "ok 2"
+    expect send("ann", "customer 9").ends_with("\nmatch news 9 opted_out\nok 2")
+  })
+}
