@@ -1225,3 +1225,24 @@ test "a later week on a mistyped folder doesn't forget an opt-out" {
     expect send("ann", "customer 9").ends_with("\nmatch news 9 opted_out\nok 2")
   })
 }
+
+test "no later week is served from a new folder, whatever its flags, or was tried there before" {
+  scenarios.run(main, autostart: false, settings: [tokens], () => {
+    listen_at("another program", 7000)
+    if each(false, true) {
+      start_and_sign_in("")
+      expect answer("ann", "delete news") == "error no_campaign"
+      stop()
+    }
+
+    if each(false, true) {
+      expect run_command("--listen 127.0.0.1:7000 --customers 1000").exit_code == 1
+    }
+
+    flags = "--week {each(2, 20)} {each("", "--customers 1000", "--limit 1", "--daily 1")}"
+    for _ in 0..2 { expect refusal_of(flags) == 2 }
+
+    start_and_sign_in("")
+    expect send("ann", "board") == "week 1 customers=100000 limit=3\nok 0"
+  })
+}

@@ -50,6 +50,9 @@ pub State is saved_state.Stored {
       proved require if before.is_valid() { after.is_valid() }
       proved require if before.is_valid() { after.may_follow(before) }
       proved require if before.is_valid() { after.dates_changes_since(before) }
+
+      // A later week gets its opt-outs from a board that was in use, and never from a new folder.
+      proved require if before.is_blank() { after.terms.week == before.terms.week }
     }
 
     opt_outs_stay = after.opt_outs.all_old_rows(before.opt_outs, _ => false)
@@ -87,6 +90,9 @@ fn State.all_reservations_fit(self) -> Bool {
   lineup = @lineup()
   every id in 0..@terms.customers { lineup.reservations_fit(id) }
 }
+
+// Whether the board is as it would be in a new folder.
+fn State.is_blank(self) -> Bool { @revision == 0 and @terms == Terms {} }
 
 // Within a week the tallies depend on the terms, so those can't change once there's a campaign.
 pub fn State.check_terms(self, wanted: Terms) {
