@@ -16,6 +16,8 @@ TOKENS lists the marketers. Give each a random token of 16 bytes or more. The co
 
 The last four are remembered. Once a week has campaigns, its limits and list can't change. New values are saved once the server has its port, and before it prints `listening` or answers anyone, so a start that fails before it listens changes nothing.
 
+**Set `DATA_THERE=1` after the first start.** The server then refuses a folder that has no board. Without that, a start for week 1, or with no `--week`, on the wrong folder still looks like a first start, and has none of your opt-outs. A later week is refused there, with exit code 2, for as long as that board is blank: at revision 0, with the week, limits and list size that it has at first.
+
 The server recounts the saved board as it starts, and exits with 4 if they disagree. That happens if a new release has other customers or rules, so finish the week with the old release, or give a later `--week`.
 
 Connect with any client that sends lines, such as nc. Ann sends the lines marked `>`, and then Bo, on another connection, creates a rival:

@@ -446,6 +446,7 @@ data Trial {
 
 fn Trial.new(terms: Terms, names: Int) -> Trial {
   var state = State.new()
+  state.set_terms(Terms { ..terms, week: 1 })  // A blank board refuses a later week.
   state.set_terms(terms)
   Trial { state, model: Model { terms }, names }
 }

@@ -563,7 +563,8 @@ table Obstacle    | command: Str                    | exit_code: Int {
 }
 
 test "whatever stops a start, and whatever it asked for, nothing that's saved changes" {
-  with_flags("--week 2 --customers 200", () => {
+  with_flags("--customers 200", () => {
+    restart("--week 2")
     expect send("ann", "optout 7") == "ok 1"
     has_campaign = each(false, true)
     if has_campaign { expect send("ann", "create news everyone") == "ok 2" }
@@ -1244,5 +1245,14 @@ test "no later week is served from a new folder, whatever its flags, or was trie
 
     start_and_sign_in("")
     expect send("ann", "board") == "week 1 customers=100000 limit=3\nok 0"
+  })
+}
+
+test "one change, or any saved flag, is enough for a later week to follow" {
+  flags = each("", "--customers 1000", "--limit 1", "--daily 1")
+  with_flags(flags, () => {
+    if flags == "" { expect send("ann", "optout 9") == "ok 1" }
+    restart("--week 2 --customers 500")
+    expect send("ann", "board").starts_with("week 2 customers=500 ")
   })
 }

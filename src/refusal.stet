@@ -20,6 +20,7 @@ pub table Refusal  | explanation: Literal {
   board_full       | "the week has no room for another campaign"
   week_over        | "a later week has been started already"
   week_in_progress | "the limits and the list can't change in a week that has campaigns"
+  blank_board      | "a later week can't follow a blank board, which has no opt-outs, so check --data"
   no_campaign      | "no campaign has that name"
   not_yours        | "only its owner may change a campaign"
   finalized        | "a finalized campaign can't change, except that move can put it on another day"

@@ -98,6 +98,7 @@ fn State.is_blank(self) -> Bool { @revision == 0 and @terms == Terms {} }
 pub fn State.check_terms(self, wanted: Terms) {
   if wanted.week < @terms.week { fail Refusal.week_over }
   if wanted.week == @terms.week and @campaigns.size() > 0 { fail Refusal.week_in_progress }
+  if wanted.week > @terms.week and @is_blank() { fail Refusal.blank_board }
 }
 
 // A later week starts with no campaigns.
