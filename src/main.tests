@@ -1256,3 +1256,16 @@ test "one change, or any saved flag, is enough for a later week to follow" {
     expect send("ann", "board").starts_with("week 2 customers=500 ")
   })
 }
+
+test "a mistyped week doesn't clear a finalized campaign" {
+  with_flags("--customers 1000", () => {
+    expect send("ann", "create news everyone") == "ok 1"
+    expect send("ann", "finalize news 1") == "ok 2"
+    board = send("ann", "board")
+    stop()
+    expect refusal_of("--week 20") == 2
+
+    start_and_sign_in("")
+    expect send("ann", "board") == board
+  })
+}
