@@ -15,7 +15,7 @@ import ./changes
 import ./customers { ListSize }
 import ./names { Name }
 import ./queries
-import ./state { database }
+import ./state { database, State }
 import ./talk
 import ./terms { Limit, Terms }
 
@@ -27,6 +27,13 @@ claim never uses customers.make_up except [queries.run_aside, changes.run, audit
 // A start that fails before it listens changes nothing that's saved.
 claim before saved_state.Database.change(_, _, _) { Net.listen returned :ok(_) }
 
+// A week only ends in a start that names it with --after. Until then, `may_follow` keeps its
+// finalized campaigns.
+claim before State.rules(was, now, _) {
+  now.terms.week == was.terms.week
+    or any cli.read<Options>(_, _, _, _, _) returned options { options.after == was.terms.week }
+}
+
 data Options is cli.Cli {
   listen: net.Address,  // where marketers connect
   data: cli.File?,  // the folder that holds the board (data by default)
@@ -34,6 +41,7 @@ data Options is cli.Cli {
   limit: Limit?,  // how many messages a customer may get in a week (3 at first)
   daily: Limit?,  // how many messages a customer may get on one day (100 at first)
   week: Size?,  // a later week than the saved one clears the campaigns, and keeps the opt-outs
+  after: Size?,  // the saved week, which a later --week has to name
 }
 
 // Returns the terms that the flags ask for, or none if those are saved already. A flag that's left

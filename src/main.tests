@@ -1269,3 +1269,28 @@ test "a mistyped week doesn't clear a finalized campaign" {
     expect send("ann", "board") == board
   })
 }
+
+test "a week is only cleared by a start that names it, whatever --week and --after are" {
+  with_flags("--customers 200", () => {
+    restart("--week 3 --after 1")
+    finalize_twice_weekly_news()
+    board = send("ann", "board")
+    stop()
+    saved = stored_rows()
+
+    week = each("", "--week 0", "--week 2", "--week 3", "--week 4", "--week 30")
+    after = each("", "--after 0", "--after 2", "--after 3", "--after 4", "--after 30")
+    flags = "{week} {after}"
+    match flags.trim() {
+      "--week 4 --after 3" | "--week 30 --after 3" => {
+        start_and_sign_in(flags)
+        expect send("ann", "board") == "{week.trim_prefix("--")} customers=200 limit=3\nok 2"
+      }
+      "" | "--week 3" | "--week 3 --after 0" | "--week 3 --after 2" => {
+        start_and_sign_in(flags)
+        expect send("ann", "board") == board
+      }
+      else => expect refusal_of(flags) == 2 and stored_rows() == saved
+    }
+  })
+}
