@@ -13,12 +13,15 @@ TOKENS lists the marketers. Give each a random token of 16 bytes or more. The co
 | `--daily N` | How many messages a customer may get on one day, up to 100, which never binds | 100 |
 | `--customers N` | The size of the list, up to 1,000,000 | 100,000 |
 | `--week N` | The week. A later one **clears every campaign**, and keeps the opt-outs | 1 |
+| `--after N` | The saved week, which a later `--week` has to name | |
 
-The last four are remembered. Once a week has campaigns, its limits and list can't change. New values are saved once the server has its port, and before it prints `listening` or answers anyone, so a start that fails before it listens changes nothing.
+The limits, the list's size and the week are remembered. Once a week has campaigns, its limits and list can't change. New values are saved once the server has its port, and before it prints `listening` or answers anyone, so a start that fails before it listens changes nothing.
+
+To go from week 1 to week 2, start with `--week 2 --after 1`. `--after` always needs a `--week` above it. If that week is the saved one already, it's an ordinary restart, so the same command can be run again. A start that breaks these rules exits with 2, and says why.
 
 **Set `DATA_THERE=1` after the first start.** The server then refuses a folder that has no board. Without that, a start for week 1, or with no `--week`, on the wrong folder still looks like a first start, and has none of your opt-outs. A later week is refused there, with exit code 2, for as long as that board is blank: at revision 0, with the week, limits and list size that it has at first.
 
-The server recounts the saved board as it starts, and exits with 4 if they disagree. That happens if a new release has other customers or rules, so finish the week with the old release, or give a later `--week`.
+The server recounts the saved board as it starts, and exits with 4 if they disagree. That happens if a new release has other customers or rules, so finish the week with the old release, or start a later week.
 
 Connect with any client that sends lines, such as nc. Ann sends the lines marked `>`, and then Bo, on another connection, creates a rival:
 

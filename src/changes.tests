@@ -447,7 +447,7 @@ data Trial {
 fn Trial.new(terms: Terms, names: Int) -> Trial {
   var state = State.new()
   state.set_terms(Terms { ..terms, week: 1 })  // A blank board refuses a later week.
-  state.set_terms(terms)
+  state.set_terms(terms, after: 1)
   Trial { state, model: Model { terms }, names }
 }
 
@@ -470,7 +470,7 @@ fn Trial.take_step(edit self, step: Step) {
         daily: daily.limit,
       }
 
-      @state.set_terms(terms)
+      @state.set_terms(terms, after: @model.terms.week)
       @model = Model { ..@model, terms, drafts: [], finals: [] }
       @screens = [Screen {}, Screen {}]  // A new week takes a restart, so watchers connect again.
     }

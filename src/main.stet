@@ -1,4 +1,5 @@
-// board --listen HOST:PORT [--data DIR] [--customers N] [--limit N] [--daily N] [--week N]
+// board --listen HOST:PORT [--data DIR] [--customers N] [--limit N] [--daily N]
+//   [--week N [--after N]]
 //
 // The Campaign Audience Board. TOKENS lists the marketers, as in `ann:TOKEN,bo:TOKEN`. README.md
 // describes the protocol.
@@ -27,11 +28,14 @@ claim never uses customers.make_up except [queries.run_aside, changes.run, audit
 // A start that fails before it listens changes nothing that's saved.
 claim before saved_state.Database.change(_, _, _) { Net.listen returned :ok(_) }
 
-// A week only ends in a start that names it with --after. Until then, `may_follow` keeps its
-// finalized campaigns.
+// Together, the next two say that a week only ends in a start that names it with --after. Until
+// then, `may_follow` keeps its finalized campaigns.
 claim before State.rules(was, now, _) {
-  now.terms.week == was.terms.week
-    or any cli.read<Options>(_, _, _, _, _) returned options { options.after == was.terms.week }
+  now.terms.week == was.terms.week or State.set_terms(after: some(was.terms.week)) called
+}
+
+claim before State.set_terms(_, _, named) {
+  any cli.read<Options>(_, _, _, _, _) returned options { options.after == named }
 }
 
 data Options is cli.Cli {
@@ -42,6 +46,15 @@ data Options is cli.Cli {
   daily: Limit?,  // how many messages a customer may get on one day (100 at first)
   week: Size?,  // a later week than the saved one clears the campaigns, and keeps the opt-outs
   after: Size?,  // the saved week, which a later --week has to name
+}
+
+fn read_options() -> Options {
+  options = cli.read<Options>("board")
+  if options.after is some(after) and not (options.week is some(week) and week > after) {
+    fail config.exit_error(2, "--after {after} needs a --week above {after}")
+  }
+
+  options
 }
 
 // Returns the terms that the flags ask for, or none if those are saved already. A flag that's left
@@ -56,15 +69,15 @@ fn new_terms(options: Options) -> Terms? {
   }
 
   if wanted == saved { return none }
-  database.state().check_terms(wanted) catch reason {
-    fail config.exit_error(2, "{reason.explanation}")
+  database.state().check_terms(wanted, options.after) catch reason {
+    fail config.exit_error(2, "{reason.explanation} (the saved week is {saved.week})")
   }
 
   wanted
 }
 
-fn save_terms_or_quit(terms: Terms) {
-  database.change(rules.no_caller(), (state, _) => state.set_terms(terms)) catch e {
+fn save_terms_or_quit(terms: Terms, after: Size?) {
+  database.change(rules.no_caller(), (state, _) => state.set_terms(terms, after)) catch e {
     error.Error(failure) = e else panic("new_terms checked them")
     Log.line("can't save the week, limits and list size: {failure}")
     tasks.quit(failure.exit_code())
@@ -75,7 +88,7 @@ fn audit_board() {
   if database.state().passes_audit() { return }
   fail config.exit_error(
     4,
-    "the saved board doesn't agree with a recount, so run the release that saved it, or a later --week",
+    "the saved board doesn't agree with a recount, so run the release that saved it, or a later --week with --after",
   )
 }
 
@@ -89,13 +102,14 @@ fn read_tokens() -> config.Tokens {
 }
 
 // Saves any new terms once it has the port, and before it accepts a connection.
-fn run_listener(address: net.Address, tokens: config.Tokens, terms: Terms?) {
+fn run_listener(options: Options, tokens: config.Tokens, terms: Terms?) {
+  address = options.listen
   has_listened = listener.serve(
     address.host,
     address.port,
     talk.options,
     port => {
-      if terms is some(wanted) { save_terms_or_quit(wanted) }
+      if terms is some(wanted) { save_terms_or_quit(wanted, options.after) }
       Console.line("listening on {address.line_with_port(port)}")
     },
     connection => talk.handle_connection(edit connection, tokens),
@@ -108,12 +122,12 @@ fn run_listener(address: net.Address, tokens: config.Tokens, terms: Terms?) {
 // audit, and 1 for any other failure.
 fn main() {
   system.private_file_modes()
-  options = cli.read<Options>("board")
+  options = read_options()
   tokens = read_tokens()
   folder: Path = options.data?.path() else "data"
   with saved_state.Store = database.open_in(folder, saved_state.Options {}) {
     terms = new_terms(options)
     if terms is none { audit_board() }  // New terms leave no campaigns to recount.
-    database.upkeep().run(() => run_listener(options.listen, tokens, terms))
+    database.upkeep().run(() => run_listener(options, tokens, terms))
   }
 }

@@ -527,7 +527,7 @@ test "the limit can only change along with the week" {
     start(["--listen", "127.0.0.1:8090", "--limit", "2"])
     expect since.exit_codes() == [2]
 
-    start(["--listen", "127.0.0.1:8090", "--limit", "2", "--week", "2"])
+    start(["--listen", "127.0.0.1:8090", "--limit", "2", "--week", "2", "--after", "1"])
     sign_in("later", "ann")
     expect send("later", "board") == "week 2 customers=200 limit=2\nok 4"
     expect send("later", "optout 7") == "ok 4 unchanged"
@@ -544,12 +544,12 @@ test "a start on a port that's in use doesn't erase the week" {
 
     listen_at("another program", 7000)
     since = checkpoint()
-    start(["--listen", "127.0.0.1:7000", "--week", "2", "--limit", "5"])
+    start(["--listen", "127.0.0.1:7000", "--week", "2", "--after", "1", "--limit", "5"])
     expect since.exit_codes() == [1]
 
     start_and_sign_in("")
     expect send("ann", "board") == board
-    restart("--week 2 --limit 5")
+    restart("--week 2 --after 1 --limit 5")
     expect send("ann", "board") == "week 2 customers=1000 limit=5\nok 2"
   })
 }
@@ -564,17 +564,18 @@ table Obstacle    | command: Str                    | exit_code: Int {
 
 test "whatever stops a start, and whatever it asked for, nothing that's saved changes" {
   with_flags("--customers 200", () => {
-    restart("--week 2")
+    restart("--week 2 --after 1")
     expect send("ann", "optout 7") == "ok 1"
     has_campaign = each(false, true)
     if has_campaign { expect send("ann", "create news everyone") == "ok 2" }
     (flags, is_refused) = each(
-      ("--week 3", false),
-      ("--week 3 --limit 5 --customers 50", false),
+      ("--week 3 --after 2", false),
+      ("--week 3 --after 2 --limit 5 --customers 50", false),
       ("--limit 5", has_campaign),
       ("--daily 1", has_campaign),
       ("--customers 50", has_campaign),
       ("--week 1", true),
+      ("--week 3", true),
     )
 
     obstacle = each(Obstacle.all)
@@ -595,7 +596,7 @@ test "a marketer who connects while a new week is being saved isn't answered unt
     create_rivals()
     stop()
     set_disk_fault(:slow(5s))
-    _ = start_command("--listen 127.0.0.1:8090 --week 2")
+    _ = start_command("--listen 127.0.0.1:8090 --week 2 --after 1")
 
     requests = "login token-of-ann-0123456789\nboard\n"
     while write_bytes("ann", requests, 1s).end is :refused { wait(100ms) }
@@ -611,7 +612,7 @@ test "whichever sync fails, a start either begins the new week or leaves the old
     saved = stored_rows()
     set_disk_fault(:error_after(each(0..40)), optional: true)
 
-    server = start_command("--listen 127.0.0.1:8090 --week 2")
+    server = start_command("--listen 127.0.0.1:8090 --week 2 --after 1")
     if server.wait_for_exit(20s) is some(code) {
       expect code == 1 and server.stdout() == "" and stored_rows() == saved
     } else {
@@ -623,7 +624,7 @@ test "whichever sync fails, a start either begins the new week or leaves the old
 
 test "a customer who opts out while the list is shorter isn't mailed when it grows again" {
   with_flags("--customers 1000", () => {
-    restart("--week 2 --customers 500")
+    restart("--week 2 --after 1 --customers 500")
     for (request, reply) in [
       ("create news everyone", "ok 1"),
       ("optout 700", "ok 2"),
@@ -638,7 +639,7 @@ test "a customer who opts out while the list is shorter isn't mailed when it gro
         == "tally news matches=500 recipients=433 opted_out=19 held_out=48 lost=0"
     }
 
-    restart("--week 3 --customers 1000")
+    restart("--week 3 --after 2 --customers 1000")
     expect send("ann", "create news everyone") == "ok 4"
     expect board_lines("ann", "tally")
       == "tally news matches=1000 recipients=864 opted_out=41 held_out=95 lost=0"
@@ -687,7 +688,7 @@ test "a board that was saved under other rules isn't served, but a new week can 
     start(["--listen", "127.0.0.1:8090"])
     expect since.exit_codes() == [0, 4]
 
-    start(["--listen", "127.0.0.1:8090", "--week", "2"])
+    start(["--listen", "127.0.0.1:8090", "--week", "2", "--after", "1"])
     sign_in("ann", "ann")
     expect send("ann", "optout 7") == "ok 2 unchanged"
   })
@@ -755,12 +756,12 @@ test "the daily limit is checked, remembered, and can only change along with the
   with_flags("--customers 1000 --daily 1", () => {
     create_tuesday_rivals()
     stop()
-    flags = each("--daily 2", "--week 2 --daily 0", "--week 2 --daily 101")
+    flags = each("--daily 2", "--week 2 --after 1 --daily 0", "--week 2 --after 1 --daily 101")
     expect run_command("--listen 127.0.0.1:8090 {flags}").exit_code == 2
 
     start_and_sign_in("")
     expect board_lines("ann", "week") == "week 1 customers=1000 limit=3 daily=1"
-    restart("--week 2")
+    restart("--week 2 --after 1")
     expect send("ann", "board") == "week 2 customers=1000 limit=3 daily=1\nok 2"
     restart("--daily 100")
     expect send("ann", "board") == "week 2 customers=1000 limit=3\nok 2"
@@ -885,7 +886,7 @@ test "finalizing fixes each recipient's days, and only an opt-out takes them off
 
     stop()
     expect run_command("--listen 127.0.0.1:8090 --daily 2").exit_code == 2
-    start_and_sign_in("--week 2 --daily 100")
+    start_and_sign_in("--week 2 --after 1 --daily 100")
     expect send("ann", "board") == "week 2 customers=1000 limit=3\nok 8"
   })
 }
@@ -1217,11 +1218,12 @@ test "a later week on a mistyped folder doesn't forget an opt-out" {
   with_flags("--customers 1000", () => {
     expect send("ann", "optout 9") == "ok 1"
     stop()
-    for _ in 0..2 {
-      expect refusal_of("--data dtaa --customers 1000 --week 2") == 2
+    for after in ["", "", "--after 1"] {
+      expect refusal_of("--data dtaa --customers 1000 --week 2 {after}") == 2
     }
 
-    start_and_sign_in("--week 2")
+    expect refusal_of("--week 2") == 2
+    start_and_sign_in("--week 2 --after 1")
     expect send("ann", "create news everyone") == "ok 2"
     expect send("ann", "customer 9").ends_with("\nmatch news 9 opted_out\nok 2")
   })
@@ -1241,32 +1243,64 @@ test "no later week is served from a new folder, whatever its flags, or was trie
     }
 
     flags = "--week {each(2, 20)} {each("", "--customers 1000", "--limit 1", "--daily 1")}"
-    for _ in 0..2 { expect refusal_of(flags) == 2 }
+    for after in ["", "--after 1", "--after 1"] { expect refusal_of("{flags} {after}") == 2 }
 
     start_and_sign_in("")
     expect send("ann", "board") == "week 1 customers=100000 limit=3\nok 0"
   })
 }
 
-test "one change, or any saved flag, is enough for a later week to follow" {
-  flags = each("", "--customers 1000", "--limit 1", "--daily 1")
-  with_flags(flags, () => {
+test "a board is blank until it has had one change, or any flag has been saved" {
+  with_flags("", () => {
+    stop()
+    refused = run_command("--listen 127.0.0.1:8090 --week 2 --after 1")
+    expect refused.exit_code == 2 and refused.stderr.contains(" blank board")
+
+    (flags, rest) = each(
+      ("", "limit=3\nok 1"),
+      ("--customers 1000", "limit=3\nok 0"),
+      ("--limit 1", "limit=1\nok 0"),
+      ("--daily 1", "limit=3 daily=1\nok 0"),
+    )
+
+    start_and_sign_in(flags)
     if flags == "" { expect send("ann", "optout 9") == "ok 1" }
-    restart("--week 2 --customers 500")
-    expect send("ann", "board").starts_with("week 2 customers=500 ")
+    restart("--week 2 --after 1 --customers 500")
+    expect send("ann", "board") == "week 2 customers=500 {rest}"
   })
 }
 
 test "a mistyped week doesn't clear a finalized campaign" {
   with_flags("--customers 1000", () => {
-    expect send("ann", "create news everyone") == "ok 1"
-    expect send("ann", "finalize news 1") == "ok 2"
+    expect send("ann", "optout 9") == "ok 1"
+    restart("--week 2 --after 1")
+    expect send("ann", "create news everyone") == "ok 2"
+    expect send("ann", "finalize news 2") == "ok 3"
     board = send("ann", "board")
+    expect board.contains("\ncampaign news ann final ") and board.contains(" recipients=845 ")
     stop()
-    expect refusal_of("--week 20") == 2
 
-    start_and_sign_in("")
-    expect send("ann", "board") == board
+    for (flags, reason) in [
+      ("--week 20", "--after has to name the saved week (the saved week is 2)"),
+      ("--week 3", "--after has to name the saved week"),
+      ("--week 20 --after 1", "--after has to name the saved week"),
+      ("--week 20 --after 3", "--after has to name the saved week"),
+      ("--week 2 --after 2", "--after 2 needs a --week above 2"),
+      ("--week 1", "a later week has been started already"),
+      ("--after 1", "--after 1 needs a --week above 1"),
+    ] {
+      refused = run_command("--listen 127.0.0.1:8090 {flags}")
+      expect refused.exit_code == 2 and refused.stderr.contains(reason)
+    }
+
+    for flags in ["--week 2 --after 1", "--week 2", ""] {
+      start_and_sign_in(flags)
+      expect send("ann", "board") == board
+      stop()
+    }
+
+    start_and_sign_in("--week 5 --after 2")
+    expect send("ann", "board") == "week 5 customers=1000 limit=3\nok 3"
   })
 }
 
@@ -1292,5 +1326,17 @@ test "a week is only cleared by a start that names it, whatever --week and --aft
       }
       else => expect refusal_of(flags) == 2 and stored_rows() == saved
     }
+  })
+}
+
+test "with DATA_THERE set, even a start with no week refuses a mistyped folder" {
+  with_server(() => {
+    stop()
+    for _ in 0..2 {
+      expect run_command("DATA_THERE=1 --listen 127.0.0.1:8090 --data dtaa").exit_code == 2
+    }
+
+    start(["DATA_THERE=1", "--listen", "127.0.0.1:8090"])
+    sign_in("ann", "ann")
   })
 }

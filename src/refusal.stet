@@ -21,6 +21,7 @@ pub table Refusal  | explanation: Literal {
   week_over        | "a later week has been started already"
   week_in_progress | "the limits and the list can't change in a week that has campaigns"
   blank_board      | "a later week can't follow a blank board, which has no opt-outs, so check --data"
+  week_not_named   | "a later week clears every campaign, so --after has to name the saved week"
   no_campaign      | "no campaign has that name"
   not_yours        | "only its owner may change a campaign"
   finalized        | "a finalized campaign can't change, except that move can put it on another day"

@@ -95,19 +95,21 @@ fn State.all_reservations_fit(self) -> Bool {
 fn State.is_blank(self) -> Bool { @revision == 0 and @terms == Terms {} }
 
 // Within a week the tallies depend on the terms, so those can't change once there's a campaign.
-pub fn State.check_terms(self, wanted: Terms) {
+// `after` is the week that the owner means to end, which a later week needs.
+pub fn State.check_terms(self, wanted: Terms, after: Size?) {
   if wanted.week < @terms.week { fail Refusal.week_over }
   if wanted.week == @terms.week and @campaigns.size() > 0 { fail Refusal.week_in_progress }
   if wanted.week > @terms.week and @is_blank() { fail Refusal.blank_board }
+  if wanted.week > @terms.week and after != @terms.week { fail Refusal.week_not_named }
 }
 
 // A later week starts with no campaigns.
-pub fn State.set_terms(edit self, wanted: Terms) {
+pub fn State.set_terms(edit self, wanted: Terms, after: Size? = none) {
   claim if succeeds {
     @is_valid() and @may_follow(old self) and @dates_changes_since(old self)
   }
 
-  @check_terms(wanted)
+  @check_terms(wanted, after)
   @campaigns.clear()
   @tallies.clear()
   @changed_at.clear()

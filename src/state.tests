@@ -44,7 +44,7 @@ test "finalized campaigns can't add up to more than the limit" {
 test "a new week has no campaigns, and keeps the opt-outs" {
   expect not is_allowed(state => { state.terms.week += 1 })
   expect is_allowed(state => {
-    state.set_terms(Terms { week: 2 })
+    state.set_terms(Terms { week: 2 }, after: 1)
     expect state.lineup().campaigns.is_empty() and state.customer(1).has_opted_out
     expect state.set_terms(Terms { week: 1 }) fails :week_over
   })

@@ -205,7 +205,7 @@ def main():
         server.terminate()
         assert server.wait(20) == 0, "the server didn't stop cleanly"
 
-        server = start_server("--week", "2", "--daily", "1")
+        server = start_server("--week", "2", "--after", "1", "--daily", "1")
         check_daily_limit()
         board = check_move()
         server.kill()
