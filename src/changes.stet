@@ -122,6 +122,7 @@ pub fn run(edit state: State, marketer: Name, change: Change, request: Str) -> T
     :delete(name) => state.remove_campaign(own_draft(state, marketer, name).name)
     :finalize(name, seen) => finalize(edit state, own_draft(state, marketer, name), seen)
     :move(name, from, to) => move(edit state, own_campaign(state, marketer, name), from, to)
+    :lock(name, day) => lock(edit state, own_campaign(state, marketer, name), day)
     :opt_out(id) => state.opt_out(id)
   }
 
@@ -260,6 +261,12 @@ fn has_room_to_move(state: State, mine: Campaign, from: Day, to: Day) -> Bool {
   }
 
   true
+}
+
+fn lock(edit state: State, mine: Campaign, day: Day) {
+  if not mine.is_final() { fail Refusal.lock_of_draft }
+  if not mine.usable_days().has(day) { fail Refusal.bad_lock }
+  state.lock(mine.name, day)
 }
 
 fn own_campaign(state: State, marketer: Name, name: Name) -> Campaign {

@@ -74,6 +74,7 @@ type Action =
   | finalize(changes_ago: Lag)
   | finalize_blindly
   | move(from: Day, to: Day)
+  | lock(Day)
 
 type Step =
   | act(Marketer, Who, Action)
@@ -103,6 +104,7 @@ data Plan {
   setup: Setup,
   fixed: List<Text>? = none,
   moves: List<(Day, Day)> = [],
+  locked: List<Text> = [],
 }
 
 fn Plan.after_moves(self, days: Str) -> List<Text> {
@@ -245,6 +247,7 @@ fn Model.act(edit self, marketer: Marketer, name: Name, action: Action) {
 
   if @in_order()[rank].owner != marketer { fail Refusal.not_yours }
   if action is :move(from, to) { return @move(name, from, to) }
+  if action is :lock(day) { return @lock(name, day) }
   at = @drafts.find_where(plan => plan.name == name) else fail Refusal.finalized
   var setup = @drafts[at].setup
   match action {
@@ -255,7 +258,7 @@ fn Model.act(edit self, marketer: Marketer, name: Name, action: Action) {
     :rank(priority) => setup.priority = priority
     :hold_out(half) => setup.holds_out_half = half
     :delete => return @drafts.retain(plan => plan.name != name)
-    :finalize_blindly | :move(_, _) => panic("that was handled above")
+    :finalize_blindly | :move(_, _) | :lock(_) => panic("that was handled above")
     :finalize(changes_ago) => {
       if @is_stale(name, max(@revision - changes_ago, 0)) { fail Refusal.stale }
       fixed = @verdicts()[rank]
@@ -277,6 +280,12 @@ fn Model.move(edit self, name: Name, from: Day, to: Day) {
   tried.finals[at].moves.push((from, to))
   if not tried.keeps_daily_limit() { fail Refusal.day_full }
   @finals = tried.finals
+}
+
+fn Model.lock(edit self, name: Name, day: Day) {
+  edit plan = @finals.first_where(each => each.name == name) else fail Refusal.lock_of_draft
+  if not (plan.own_days() + plan.backup_days()).has(day.name) { fail Refusal.bad_lock }
+  plan.locked.push_unique(day.name)
 }
 
 fn Model.keeps_daily_limit(self) -> Bool {
@@ -320,7 +329,8 @@ fn Plan.line(self) -> Text {
   Setup { target, priority, holds_out_half, .. } = @setup
   stage = if @fixed is none { "draft" } else { "final" }
   days = "days={@own_days().join(",")} backup={@backup_days().join(",")}".trim_suffix(" backup=")
-  settings = "{days} priority={priority} holdout={percent(holds_out_half)}"
+  locked = " locked={in_week_order(@locked).join(",")}".trim_suffix(" locked=")
+  settings = "{days}{locked} priority={priority} holdout={percent(holds_out_half)}"
 
   // The board has its own order.
   conditions = target.conditions.replace("west,north", "north,west")
@@ -409,6 +419,7 @@ fn request_for(state: State, name: Name, action: Action) -> Text {
     :finalize(changes_ago) => "finalize {name} {max(state.revision - changes_ago, 0)}"
     :finalize_blindly => "finalize {name}"
     :move(from, to) => "move {name} {from.name} {to.name}"
+    :lock(day) => "lock {name} {day.name}"
   }
 }
 
@@ -647,8 +658,8 @@ test "the board agrees with the model when it has a hundred campaigns" {
   }
 }
 
-// Few generated steps move a campaign that's finalized, so these runs do little else.
-test "the board agrees with the model as finalized campaigns are moved about" {
+// Few generated steps move or lock a campaign that's finalized, so these runs do little else.
+test "the board agrees with the model as finalized campaigns are moved about and locked" {
   var rng = random.new(each(0..4))
   daily = each(Daily.all)
   var trial = Trial(Terms { customers: 12, limit: 8, daily: daily.limit }, 8)
@@ -661,15 +672,22 @@ test "the board agrees with the model as finalized campaigns are moved about" {
 
   for _ in 0..8 {
     trial.follow(List.filled_by(10, _ => random_move(edit rng, 6)))
+    trial.follow(List.filled_by(3, _ => random_lock(edit rng, 6)))
     trial.follow([:opt_out(Member(rng.below(12)))])
   }
 
   expect trial.model.finals.any(plan => plan.moves.size > 1)
+  expect trial.model.finals.any(plan => not plan.locked.is_empty())
 }
 
 fn random_move(edit rng: random.Rng, names: Int) -> Step {
   who = Who(rng.below(names))
   :act(usual_owner(who), who, :move(Day.all[rng.below(7)], Day.all[rng.below(7)]))
+}
+
+fn random_lock(edit rng: random.Rng, names: Int) -> Step {
+  who = Who(rng.below(names))
+  :act(usual_owner(who), who, :lock(Day.all[rng.below(7)]))
 }
 
 fn usual_owner(who: Int) -> Marketer { Marketer.all[who % 2] }

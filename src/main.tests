@@ -1340,3 +1340,58 @@ test "with DATA_THERE set, even a start with no week refuses a mistyped folder" 
     sign_in("ann", "ann")
   })
 }
+
+// ## Handing a day to the mailer
+
+fn finalize_tuesday_news() {
+  expect send("ann", "create news everyone days=tue") == "ok 1"
+  expect send("ann", "finalize news 1") == "ok 2"
+}
+
+test "a lock that's refused says why, and changes nothing" {
+  with_flags("--customers 3000 --limit 1", () => {
+    expect send("ann", "create news everyone days=tue") == "ok 1"
+    for day in ["tue", "wed"] {
+      expect answer("ann", "lock news {day}") == "error not_final"
+      expect answer("bo", "lock news {day}") == "error not_yours"
+    }
+
+    expect send("ann", "finalize news 1") == "ok 2"
+    board = send("ann", "board")
+    for (marketer, request, code) in [
+      ("ann", "lock nope tue", "no_campaign"),
+      ("bo", "lock news tue", "not_yours"),
+      ("ann", "lock news wed", "bad_days"),
+      ("ann", "lock news tue,wed", "bad_days"),
+      ("ann", "lock nope someday", "bad_days"),
+      ("ann", "lock News someday", "bad_name"),
+      ("ann", "lock news", "bad_arguments"),
+      ("ann", "lock news tue wed", "bad_arguments"),
+    ] {
+      expect answer(marketer, request) == "error {code}"
+      expect send("ann", "board") == board
+    }
+  })
+}
+
+test "a lock is shown to watchers, and saved until the week ends" {
+  with_flags("--customers 3000 --limit 1", () => {
+    finalize_tuesday_news()
+    _ = send("bo", "watch")
+    expect send("ann", "lock news tue") == "ok 3"
+    expect send("ann", "lock news tue") == "ok 3 unchanged"
+    expect receive("bo") == """
+      update 3
+      change 3 ann lock news tue
+      campaign news ann final days=tue locked=tue priority=50 holdout=10 everyone
+      end
+      """
+
+    restart("")
+    expect send("ann", "lock news tue") == "ok 3 unchanged"
+
+    restart("--week 2 --after 1")
+    expect send("ann", "create news everyone days=tue") == "ok 4"
+    expect board_lines("ann", "campaign").contains(" days=tue priority=50 ")
+  })
+}

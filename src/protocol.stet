@@ -21,6 +21,7 @@ pub type Change =
   | delete(Name)
   | finalize(Name, seen: Int)
   | move(Name, from: Day, to: Day)
+  | lock(Name, Day)
   | opt_out(CustomerId)
 
 // Returns the token from a connection's first line.
@@ -44,7 +45,9 @@ pub fn parse(line: [u8]) -> Request {
     ["edit", name, _, ..] => :change(:revise(parse_name(name), choices.parse(words[2..])))
     ["delete", name] => :change(:delete(parse_name(name)))
     ["finalize", name, seen] => :change(:finalize(parse_name(name), parse_number(seen)))
-    ["move", name, from, to] => :change(:move(parse_name(name), parse_day(from), parse_day(to)))
+    ["move", name, from, to] =>
+      :change(:move(parse_name(name), parse_day(from, :bad_move), parse_day(to, :bad_move)))
+    ["lock", name, day] => :change(:lock(parse_name(name), parse_day(day, :bad_lock)))
     ["optout", id] => :change(:opt_out(parse_customer_id(id)))
     ["watch"] => :watch
     ["unwatch"] => :unwatch
@@ -55,12 +58,12 @@ pub fn parse(line: [u8]) -> Request {
 
 fn is_command(word: Str) -> Bool {
   word is "board" | "customer" | "count" | "list" | "create" | "edit" | "delete" | "finalize"
-    | "move" | "optout" | "watch" | "unwatch"
+    | "move" | "lock" | "optout" | "watch" | "unwatch"
 }
 
 fn parse_name(word: Str) -> Name { Name.of(word) else fail Refusal.bad_name }
 
-fn parse_day(word: Str) -> Day { Day.from_name(word) else fail Refusal.bad_move }
+fn parse_day(word: Str, otherwise: Refusal) -> Day { Day.from_name(word) else fail otherwise }
 
 fn parse_group(word: Str) -> Group {
   match word {

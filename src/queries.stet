@@ -28,7 +28,7 @@ pub fn run(state: State, query: Query) -> Text {
 fn board(state: State) -> Text {
   var reply = replies.terms_line(state.terms)
   for campaign in state.lineup().campaigns {
-    reply += replies.campaign_line(campaign)
+    reply += replies.campaign_line(campaign, state.locked_days(campaign.name))
     reply += replies.tally_lines(campaign, state.tally(campaign.name))
   }
 

@@ -13,6 +13,7 @@ pub table Refusal  | explanation: Literal {
   bad_name         | "a name is 1 to 40 of a-z, 0-9, - and _"
   bad_days         | "write days as tue or mon,thu, with no backup day repeated or among the sending days"
   bad_move         | "move one day, such as tue, that the campaign has in days or backup, to one that it hasn't"
+  bad_lock         | "lock one day, such as tue, that the campaign has in days or backup"
   bad_priority     | "a priority is a whole number, from 0 up"
   bad_holdout      | "a holdout is a percentage from 1 to 99"
   too_many_days    | "that's more sending days than the weekly limit"
@@ -26,6 +27,7 @@ pub table Refusal  | explanation: Literal {
   not_yours        | "only its owner may change a campaign"
   finalized        | "a finalized campaign can't change, except that move can put it on another day"
   not_final        | "only a finalized campaign can be moved, so use edit to change a draft's days"
+  lock_of_draft    | "only a finalized campaign's days can be locked, so finalize it first"
   day_full         | "finalized campaigns already reach the daily limit on that day for someone who'd be moved"
   stale            | "the campaign has changed since that revision, or the board hasn't reached it"
   bad_group        | "the lists are recipients, opted_out, held_out, lost and mon to sun"
@@ -34,7 +36,11 @@ pub table Refusal  | explanation: Literal {
 
 pub fn Refusal.reply(self) -> Text { "error {@code()} {@explanation}\n" }
 
-// A move's days are refused with the same code as an edit's, but for other reasons.
+// Some commands share a code, but need their own explanations.
 fn Refusal.code(self) -> Str {
-  if self is :bad_move { Refusal.bad_days.name } else { @name }
+  match self {
+    :bad_move | :bad_lock => Refusal.bad_days.name
+    :lock_of_draft => Refusal.not_final.name
+    else => @name
+  }
 }

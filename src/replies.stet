@@ -1,7 +1,7 @@
 // The text that clients are sent.
 import ./campaign { Campaign }
 import ./customers { Customer }
-import ./days { Day }
+import ./days { Day, DaySet }
 import ./names { Name }
 import ./outcome { Outcome }
 import ./tally { Tally }
@@ -12,9 +12,10 @@ pub fn terms_line(terms: Terms) -> Text {
   "week {terms.week} customers={terms.customers} limit={terms.limit}{daily}\n"
 }
 
-pub fn campaign_line(campaign: Campaign) -> Text {
+pub fn campaign_line(campaign: Campaign, locked: DaySet) -> Text {
   backup = if campaign.backup.is_empty() { "" } else { " backup={day_names(campaign.backup)}" }
-  days = "days={day_names(campaign.days)}{backup}"
+  locks = if locked.size() == 0 { "" } else { " locked={day_names(locked.in_week_order())}" }
+  days = "days={day_names(campaign.days)}{backup}{locks}"
   settings = "{days} priority={campaign.priority} holdout={campaign.holdout}"
   stage = if campaign.is_final() { "final" } else { "draft" }
   "campaign {campaign.name} {campaign.owner} {stage} {settings} {campaign.audience.conditions()}\n"

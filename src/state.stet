@@ -28,6 +28,9 @@ pub type State {
   opt_outs: store.Table<CustomerId, OptOut> = store.Table(),
   history: store.Table<Int, Text> = store.Table(),  // The latest changes, by revision.
 
+  // Each campaign's locked days. They aren't in its row, which would save its whole roster again.
+  locks: store.Table<Name, DaySet> = store.Table(),
+
   // Read these through `last_changed`.
   changed_at: store.Table<Name, Int> = store.Table(),
   dated_since: Int? = none,  // The revision that the board had before `changed_at` was first kept.
@@ -112,6 +115,7 @@ pub fn State.set_terms(edit self, wanted: Terms, after: Size? = none) {
   @check_terms(wanted, after)
   @campaigns.clear()
   @tallies.clear()
+  @locks.clear()
   @changed_at.clear()
   @terms = wanted
 }
@@ -243,6 +247,8 @@ pub fn State.tally(self, name: Name) -> Tally {
   @tallies.get(name) else panic("every campaign has a tally")
 }
 
+pub fn State.locked_days(self, name: Name) -> DaySet { @locks.get(name) else DaySet.new() }
+
 // The revision at which a campaign was created, or last had its settings, its number of
 // recipients or its number of messages on a day changed, other than by an opt-out. An earlier
 // release didn't record that, so its campaigns count as changed at the last revision that it saved.
@@ -343,6 +349,14 @@ pub fn State.remove_campaign(edit self, name: Name) {
     edit_keeps_valid(was, self, name, affected)
     edit_is_dated(was, self, name)
   }
+}
+
+pub fn State.lock(edit self, name: Name, day: Day) {
+  var locked = @locked_days(name)
+  if locked.has(day) { return }
+  locked.add(day)
+  @locks.put(name, locked)
+  @next_revision()
 }
 
 fn State.next_revision(edit self) {

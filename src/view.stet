@@ -35,7 +35,7 @@ pub fn View.catch_up(edit self, state: State) -> Text? {
   for campaign in lineup.campaigns {
     tally = state.tally(campaign.name)
     now = Shown {
-      campaign_line: replies.campaign_line(campaign),
+      campaign_line: replies.campaign_line(campaign, state.locked_days(campaign.name)),
       sends_line: replies.sends_line(campaign, tally),
       tally,
     }
