@@ -1395,3 +1395,51 @@ test "a lock is shown to watchers, and saved until the week ends" {
     expect board_lines("ann", "campaign").contains(" days=tue priority=50 ")
   })
 }
+
+// Returns how many customers a page of a list has, and its last line.
+fn page_of(marketer: Str, request: Str) -> (Int, Text) {
+  lines = answer(marketer, request).lines()
+  (lines.size - 1, lines[lines.size - 1])
+}
+
+test "a day that the mailer has copied out can't be moved, and so sent twice" {
+  with_flags("--customers 3000 --limit 1", () => {
+    finalize_tuesday_news()
+    expect send("ann", "lock news tue") == "ok 3"
+    expect [0, 1146, 2288].sum(from => page_of("bo", "list news tue {from}").0) == 2_615
+
+    expect answer("ann", "move news tue fri") == "error locked"
+    expect answer("ann", "lock news fri") == "error bad_days"
+  })
+}
+
+test "a move between two pages doesn't end a day's list early" {
+  with_flags("--customers 3000 --limit 1", () => {
+    finalize_tuesday_news()
+    expect send("ann", "lock news tue") == "ok 3"
+    expect page_of("bo", "list news tue") == (1_000, "ok 3 next 1146")
+
+    first_try = answer("ann", "move news tue fri")
+    restart("")
+    second_try = answer("ann", "move news tue fri")
+    expect page_of("ann", "list news tue 1146") == (1_000, "ok 3 next 2288")
+    expect page_of("ann", "list news tue 2288") == (615, "ok 3")
+    expect first_try == "error locked" and second_try == "error locked"
+  })
+}
+
+test "the mailer gets no list for a day that a rival or a move could still change" {
+  with_flags("--customers 3000 --limit 1", () => {
+    expect send("ann", "create news everyone days=tue") == "ok 1"
+    expect page_of("ann", "list news tue") == (0, "error not_locked")
+    expect page_of("ann", "list news recipients") == (1_000, "ok 1 next 1146")
+
+    expect send("ann", "finalize news 1") == "ok 2"
+    for list in ["tue", "tue 1146", "tue 3000", "sun"] {
+      expect answer("ann", "list news {list}") == "error not_locked"
+    }
+
+    expect send("ann", "list news tue").contains(" lock ")
+    expect answer("ann", "list nope tue") == "error no_campaign"
+  })
+}
