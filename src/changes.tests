@@ -401,6 +401,45 @@ fn Screen.board(self) -> Text {
   @order.map(name => @settings[name] + @numbers[name]).join("")
 }
 
+// ## The mailer
+
+// Copies out every day list that the board will give it. It knows nothing of drafts, moves or
+// locks.
+data Mailer { lists: Map<(Name, Text), List<CustomerId>> = Map() }
+
+fn Mailer.copy_out_new_lists(edit self, state: State) {
+  for each in state.lineup().campaigns {
+    for day in week_days {
+      if not @lists.has((each.name, day)) and day_list(state, each.name, day) is some(ids) {
+        @lists[(each.name, day)] = ids
+      }
+    }
+  }
+}
+
+fn day_list(state: State, name: Name, day: Str) -> List<CustomerId>? {
+  reply = ask(state, "list {name} {day}") catch _ { return none }
+  reply.lines().filter_map(line => CustomerId.of(try line.words().get(2)?.to_int()))
+}
+
+fn Mailer.expect_not_misled(self, state: State, model: Model) {
+  var inboxes = List.filled(model.terms.customers, List<Text>())
+  for (name, day), ids in @lists {
+    expect day_list(state, name, day) == ids.filter(id => not model.has_opted_out(id))
+    for id in ids { inboxes[id].push(day) }
+  }
+
+  expect_within_limits(inboxes, model.terms)
+}
+
+// Each customer's inbox has the day of each of their messages.
+fn expect_within_limits(inboxes: [List<Text>], terms: Terms) {
+  for inbox in inboxes {
+    expect inbox.size <= terms.limit
+    expect inbox.all(day => inbox.count(other => other == day) <= terms.daily)
+  }
+}
+
 // ## The comparison
 
 fn request_for(state: State, name: Name, action: Action) -> Text {
@@ -452,6 +491,7 @@ data Trial {
   state: State,
   model: Model,
   names: Int,
+  mailer: Mailer = Mailer {},
   screens: List<Screen> = [Screen {}, Screen {}],
 }
 
@@ -483,6 +523,7 @@ fn Trial.take_step(edit self, step: Step) {
 
       @state.set_terms(terms, after: @model.terms.week)
       @model = Model { ..@model, terms, drafts: [], finals: [] }
+      @mailer = Mailer {}
       @screens = [Screen {}, Screen {}]  // A new week takes a restart, so watchers connect again.
     }
   }
@@ -535,7 +576,7 @@ fn Trial.expect_agreement(edit self) {
   plans = @model.in_order()
   expect @state.lineup().campaigns.map(each => each.name) == plans.map(plan => plan.name)
 
-  var inboxes = List.filled(@model.terms.customers, List<Text>())  // The day of each message.
+  var inboxes = List.filled(@model.terms.customers, List<Text>())
   for rank, verdicts in @model.verdicts() {
     expect_campaign_agrees(@state, plans[rank], verdicts)
     for id, verdict in verdicts {
@@ -545,10 +586,9 @@ fn Trial.expect_agreement(edit self) {
     }
   }
 
-  for inbox in inboxes {
-    expect inbox.size <= @model.terms.limit
-    expect inbox.all(day => inbox.count(other => other == day) <= @model.terms.daily)
-  }
+  expect_within_limits(inboxes, @model.terms)
+  @mailer.copy_out_new_lists(@state)
+  @mailer.expect_not_misled(@state, @model)
 
   expect @state.passes_audit()
   @expect_board_shown()

@@ -353,3 +353,80 @@ pub proof fn tallies_agree_with_lists(state: State, name: Name, group: Group) {
     lists_by_heading(state, name, found, group, state.terms.customers)
   }
 }
+
+// ## What the mailer is shown
+
+// Whether `list` gives pages of this list, as `find_page` has to prove.
+pub spec fn State.shows(self, name: Name, _group: Group) -> Bool {
+  @saved_campaign(name) is not none
+}
+
+// Whether the board could go through these states, one change at a time, within a week.
+spec fn is_one_week(boards: [State]) -> Bool {
+  (every board in boards { board.is_valid() }) and every at in 1..boards.size {
+    boards[at].may_follow(boards[at - 1]) and boards[at].terms.week == boards[at - 1].terms.week
+  }
+}
+
+// **The mailer.** Once a day list could be shown to anyone, it can be for the rest of the week, and
+// has the same customers, less those who have opted out.
+pub proof fn shown_day_lists_stay(
+  boards: [State],
+  first: Int,
+  last: Int,
+  name: Name,
+  day: Day,
+  id: CustomerId,
+) {
+  require is_one_week(boards), 0 <= first <= last < boards.size
+  require boards[first].shows(name, :mailed_on(day))
+
+  claim boards[last].shows(name, :mailed_on(day))
+  claim boards[last].is_listed(name, :mailed_on(day), id)
+    == (boards[first].is_listed(name, :mailed_on(day), id)
+      and not boards[last].known_customer(id).has_opted_out)
+
+  if first == last { return }
+  shown_day_lists_stay(boards, first, last - 1, name, day, id)
+  one_change_keeps_a_shown_list(boards[last - 1], boards[last], name, day, id)
+}
+
+// Whether any board, as far as `boards[last]`, would have shown the customer on this day list.
+spec fn is_handed_out(boards: [State], last: Int, name: Name, day: Day, id: CustomerId) -> Bool {
+  any at in 0..last + 1 {
+    boards[at].shows(name, :mailed_on(day)) and boards[at].is_listed(name, :mailed_on(day), id)
+  }
+}
+
+// **The mailer.** All the different day lists on which a customer is shown in a week, at whatever
+// times, keep them within the weekly and daily limits.
+pub proof fn day_lists_keep_the_limits(
+  boards: [State],
+  last: Int,
+  lists: [(Name, Day)],
+  id: CustomerId,
+) {
+  require is_one_week(boards), 0 <= last < boards.size, lists.all_distinct(list => list)
+  require every (name, day) in lists { is_handed_out(boards, last, name, day, id) }
+
+  claim lists.size <= boards[last].terms.limit
+  claim every day: Day {
+    lists.count(list => list.1 == day) <= boards[last].terms.daily
+  }
+
+  is_out = boards[last].known_customer(id).has_opted_out
+  prove every (name, day) in lists {
+    if is_out {
+      last > 0
+        and is_handed_out(boards, last - 1, name, day, id)
+        and boards[last].terms == boards[last - 1].terms
+    } else {
+      boards[last].days_for(name, id).has(day)
+    }
+  } by {
+    handed_out_stays(boards, last, name, day, id)
+  }
+
+  if not is_out { lists_fit_one_board(boards[last], lists, id) }
+  if is_out and lists.size > 0 { day_lists_keep_the_limits(boards, last - 1, lists, id) }
+}

@@ -69,7 +69,7 @@ data Page {
 fn find_page(state: State, name: Name, group: Group, from: CustomerId, size: Size) -> Page {
   // **The lists.** A page has just the group's customers from `from` to where the next one starts,
   // each with the right reason. Only the last page is short.
-  claim if state.is_valid() { succeeds == (state.saved_campaign(name) is not none) }
+  claim if state.is_valid() { succeeds == state.shows(name, group) }
   claim if succeeds and state.is_valid() {
     is_page_of(result, state, name, group, from, result.next else state.terms.customers)
   }

@@ -14,7 +14,7 @@ import ./tally { Direction, Tally, Volume }
 import ./terms { Terms }
 import ./week { Week }
 
-part audit, promises, proofs/state
+part audit, promises, proofs/mailer, proofs/state
 
 const max_history = 100
 
