@@ -207,6 +207,7 @@ spec fn reason_not_to_move(
   if not found.is_final() { return :not_final }
   if not (found.days.has(from) or found.backup.has(from)) { return :bad_move }
   if found.days.has(to) or found.backup.has(to) { return :bad_move }
+  if state.locked_days(name).has(from) { return :locked }
   if state.is_open_to_all(name, from, to) { none } else { :day_full }
 }
 
@@ -226,6 +227,7 @@ fn move(edit state: State, mine: Campaign, from: Day, to: Day) {
 
   if not mine.is_final() { fail Refusal.not_final }
   if not mine.can_move(from, to) { fail Refusal.bad_move }
+  if state.locked_days(mine.name).has(from) { fail Refusal.locked }
   if not has_room_to_move(state, mine, from, to) { fail Refusal.day_full }
   moved = mine.moved(from, to)
   proof campaign.move_keeps_the_counts(mine, moved, from, to)

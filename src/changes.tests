@@ -275,6 +275,7 @@ fn Model.move(edit self, name: Name, from: Day, to: Day) {
   at = @finals.find_where(plan => plan.name == name) else fail Refusal.not_final
   usable = @finals[at].own_days() + @finals[at].backup_days()
   if not usable.has(from.name) or usable.has(to.name) { fail Refusal.bad_move }
+  if @finals[at].locked.has(from.name) { fail Refusal.locked }
 
   var tried = copy self
   tried.finals[at].moves.push((from, to))

@@ -1443,3 +1443,22 @@ test "the mailer gets no list for a day that a rival or a move could still chang
     expect answer("ann", "list nope tue") == "error no_campaign"
   })
 }
+
+test "a move from a locked day is refused after bad_days, and before day_full" {
+  with_flags("--customers 1000 --daily 1", () => {
+    for (marketer, request, reply) in [
+      ("bo", "create tiny days=fri age=18..19", "ok 1"),
+      ("bo", "finalize tiny 1", "ok 2"),
+      ("ann", "create news everyone days=tue", "ok 3"),
+      ("ann", "finalize news 3", "ok 4"),
+      ("ann", "move news tue fri", "error day_full"),
+      ("ann", "lock news tue", "ok 5"),
+      ("ann", "move news tue fri", "error locked"),
+      ("ann", "move news tue tue", "error bad_days"),
+      ("bo", "move news tue sat", "error not_yours"),
+      ("bo", "move tiny fri sat", "ok 6"),
+    ] {
+      expect answer(marketer, request) == reply
+    }
+  })
+}

@@ -28,6 +28,7 @@ pub table Refusal  | explanation: Literal {
   finalized        | "a finalized campaign can't change, except that move can put it on another day"
   not_final        | "only a finalized campaign can be moved, so use edit to change a draft's days"
   lock_of_draft    | "only a finalized campaign's days can be locked, so finalize it first"
+  locked           | "that day is locked for the mailer, so it can't be moved"
   day_full         | "finalized campaigns already reach the daily limit on that day for someone who'd be moved"
   stale            | "the campaign has changed since that revision, or the board hasn't reached it"
   bad_group        | "the lists are recipients, opted_out, held_out, lost and mon to sun"
