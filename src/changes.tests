@@ -419,7 +419,7 @@ fn Mailer.copy_out_new_lists(edit self, state: State) {
 }
 
 fn day_list(state: State, name: Name, day: Str) -> List<CustomerId>? {
-  reply = ask(state, "list {name} {day}") catch _ { return none }
+  reply = ask(state, "list {name} {day}") catch :not_locked { return none }
   reply.lines().filter_map(line => CustomerId.of(try line.words().get(2)?.to_int()))
 }
 
@@ -548,8 +548,18 @@ fn expect_campaign_agrees(state: State, plan: Plan, verdicts: [Text]) {
     expect_list(state, name, group, verdicts, verdict => verdict.starts_with(word))
   }
 
-  for day in week_days {
-    expect_list(state, name, day, verdicts, verdict => plan.days_of(verdict).has(day))
+  // A copy of the board has every day locked, so that each day's customers can be compared.
+  var all_locked = copy state
+  for day in Day.all {
+    expect (day_list(state, name, day.name) is not none) == plan.locked.has(day.name)
+    all_locked.lock(name, day)
+    expect_list(
+      all_locked,
+      name,
+      day.name,
+      verdicts,
+      verdict => plan.days_of(verdict).has(day.name),
+    )
   }
 }
 

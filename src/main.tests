@@ -384,14 +384,15 @@ test "a board from before the daily limit opens with the same lists and stale re
       ok 3
       """
 
-    recipients = send("ann", "list news recipients")
-    expect recipients.lines().size == 874 + 1
-    for day in ["tue", "thu"] { expect send("ann", "list news {day}") == recipients }
-
+    expect recipients_of("news").size == 874
     expect answer("bo", "finalize vip 0") == "error stale"
     expect answer("bo", "finalize vip 1") == "ok 4"
     expect send("ann", "create late everyone days=tue backup=wed") == "ok 5"
     expect board_lines("ann", "sends late").ends_with(" wed=0")
+    for day in ["tue", "thu"] {
+      lock("ann", "news", day)
+      expect send("ann", "list news {day}") == send("ann", "list news recipients")
+    }
   })
 }
 
@@ -399,7 +400,18 @@ fn recipients_of(campaign: Str) -> List<Int> { members_of(campaign, "recipients"
 
 fn members_of(campaign: Str, group: Str) -> List<Int> {
   lines = send("ann", "list {campaign} {group}").lines().map(line => "{line}")
+  expect lines.last()?.starts_with("ok ") == true
   lines.filter_map(line => line.words().get(2)?.to_int())
+}
+
+fn lock(owner: Str, campaign: Str, day: Str) {
+  expect send(owner, "lock {campaign} {day}").starts_with("ok ")
+}
+
+// Locks a finalized campaign's day and returns its list, which is empty if it hasn't that day.
+fn hand_over(owner: Str, campaign: Str, day: Str) -> List<Int> {
+  if answer(owner, "lock {campaign} {day}") == "error bad_days" { return [] }
+  members_of(campaign, day)
 }
 
 fn finalize_as_it_stands(owner: Str, campaign: Str) {
@@ -826,11 +838,16 @@ test "a day's list has those whom the campaign mails on that day" {
   with_flags("--customers 1000 --daily 1", () => {
     create_tuesday_rivals()
     expect send("ann", "edit news backup=fri,wed") == "ok 3"
+    expect send("ann", "finalize news 3") == "ok 4"
+    expect send("bo", "finalize vip 3") == "ok 5"
+    for day in ["fri", "wed"] { lock("ann", "news", day) }
+    lock("bo", "vip", "tue")
 
     friday = send("ann", "list news fri")
     expect friday.starts_with("match news 9 recipient on fri\n") and friday.lines().size == 231 + 1
     expect send("ann", "list news fri 10") == friday.lines()[1..].join("\n")
-    for day in ["wed", "sun"] { expect send("ann", "list news {day}") == "ok 3" }
+    expect send("ann", "list news wed") == "ok 8"
+    expect answer("ann", "list news sun") == "error not_locked"
 
     tuesday = send("ann", "list vip tue")
     expect tuesday.starts_with("match vip 9 recipient\n") and tuesday.lines().size == 250 + 1
@@ -882,12 +899,13 @@ test "finalizing fixes each recipient's days, and only an opt-out takes them off
     expect board_lines("ann", "week").ends_with(" daily=1")
     expect board_lines("ann", "tally news").contains(" recipients=873 ")
     expect board_lines("ann", "sends") == "sends news tue=643 wed=41 fri=189"
-    expect not send("ann", "list news fri").contains("match news 9 ")
+    friday = hand_over("ann", "news", "fri")
+    expect friday.size == 189 and not friday.has(9)
 
     stop()
     expect run_command("--listen 127.0.0.1:8090 --daily 2").exit_code == 2
     start_and_sign_in("--week 2 --after 1 --daily 100")
-    expect send("ann", "board") == "week 2 customers=1000 limit=3\nok 8"
+    expect send("ann", "board") == "week 2 customers=1000 limit=3\nok 9"
   })
 }
 
@@ -915,8 +933,10 @@ test "a rival who takes a backup day during a finalize shares nobody on that day
 
     has_moved = board_lines("ann", "sends") != seen
     expect replies == if has_moved { ["error stale", "ok 4"] } else { ["ok 4", "ok 5"] }
-    blasted = members_of("blast", "fri")
-    expect not members_of("news", "fri").any(id => blasted.has(id))
+    if has_moved { finalize_as_it_stands("ann", "news") }
+    finalize_as_it_stands("bo", "blast")
+    blasted = hand_over("bo", "blast", "fri")
+    expect not hand_over("ann", "news", "fri").any(id => blasted.has(id))
   })
 }
 
@@ -999,8 +1019,9 @@ test "a move is shown to watchers and saved, even on a board from before there w
     if each(false, true) { restart("") }
     expect send("ann", "board") == board
     expect recipients_of("news") == recipients
-    expect send("ann", "list news tue") == "ok 3"
+    expect answer("ann", "list news tue") == "error not_locked"
     for day in ["thu", "fri"] {
+      lock("ann", "news", day)
       expect send("ann", "list news {day}") == send("ann", "list news recipients")
     }
   })
@@ -1168,7 +1189,8 @@ test "when two owners move to the same day at once, just one of them gets it" {
 
     expect replies.sorted() == ["error day_full", "ok 5"]
     for at, name in ["news", "vip"] {
-      expect members_of(name, "sat") == if replies[at] == "ok 5" { recipients_of(name) } else { [] }
+      saturday = hand_over(requests[at].0, name, "sat")
+      expect saturday == if replies[at] == "ok 5" { recipients_of(name) } else { [] }
     }
   })
 }
@@ -1180,10 +1202,11 @@ test "a move and a rival's finalize can't both take a day" {
     requests = [("ann", "move news tue fri"), ("bo", "finalize vip 3")]
     replies = simulate(only: [], () => tasks.map(requests, ((who, line)) => answer(who, line)))
 
-    moved = members_of("news", "fri")
+    moved = hand_over("ann", "news", "fri")
     expect replies
       == if moved.is_empty() { ["error day_full", "ok 4"] } else { ["ok 4", "error stale"] }
-    expect not members_of("vip", "fri").any(id => moved.has(id))
+    if not moved.is_empty() { finalize_as_it_stands("bo", "vip") }
+    expect not hand_over("bo", "vip", "fri").any(id => moved.has(id))
   })
 }
 
@@ -1191,14 +1214,16 @@ test "whatever fails, a move is kept whole or not at all, and a confirmed one is
   with_flags("--customers 200 --daily 1", () => {
     move_backup_day()
     before = send("ann", "board")
-    tuesday = members_of("news", "tue")
+    tuesday = send("ann", "list news recipients").lines().filter_map(line => {
+      line.strip_suffix(" recipient on tue")?.trim_prefix("match news ").to_int()
+    })
 
     reply = simulate(() => send("ann", "move news tue thu"))
 
     close("ann")
     sign_in("ann", "ann")
     board = send("ann", "board")
-    lists = (members_of("news", "tue"), members_of("news", "thu"))
+    lists = (hand_over("ann", "news", "tue"), hand_over("ann", "news", "thu"))
     was_saved = board.contains(" days=thu ")
       and board.contains(" thu={tuesday.size} ")
       and lists == ([], tuesday)
@@ -1460,5 +1485,52 @@ test "a move from a locked day is refused after bad_days, and before day_full" {
     ] {
       expect answer(marketer, request) == reply
     }
+  })
+}
+
+test "each day is locked by itself, and its list then only changes by opt-outs" {
+  with_flags("--customers 1000 --daily 1", () => {
+    expect send("bo", "create vip days=tue priority=90 tier=silver,gold") == "ok 1"
+    expect send("ann", "create news everyone days=tue backup=fri,wed") == "ok 2"
+    expect send("ann", "finalize news 2") == "ok 3"
+    expect send("ann", "lock news wed") == "ok 4"
+    expect send("ann", "list news wed") == "ok 4"
+
+    expect send("ann", "lock news tue") == "ok 5"
+    expect send("ann", "move news fri mon") == "ok 6"
+    expect board_lines("ann", "campaign news")
+      .contains(" days=tue backup=mon,wed locked=tue,wed priority=50 ")
+    expect page_of("ann", "list news tue") == (643, "ok 6")
+    expect answer("ann", "list news mon") == "error not_locked"
+
+    expect send("ann", "lock news mon") == "ok 7"
+    expect page_of("ann", "list news mon") == (231, "ok 7")
+    expect send("ann", "optout 9") == "ok 8"
+    expect page_of("ann", "list news mon") == (230, "ok 8")
+    expect send("ann", "list news mon").starts_with("match news 12 recipient on mon\n")
+    expect send("bo", "finalize vip 1") == "ok 9"
+  })
+}
+
+// The last release that had no `lock` wrote these files, after `finalize_twice_weekly_news` and
+// `move news tue fri`. The log's padding is cut off.
+const unlocked_board: [(Str, [u8])] = embed "testdata/unlocked-board/"
+
+test "a board from before there were locks opens with no day locked" {
+  scenarios.run(main, autostart: false, settings: [tokens], () => {
+    for (name, contents) in unlocked_board { write_file("data/{name}", contents) }
+    start_and_sign_in("")
+    expect send("ann", "board") == """
+      week 1 customers=1000 limit=3
+      campaign news ann final days=thu,fri priority=50 holdout=10 everyone
+      tally news matches=1000 recipients=874 opted_out=40 held_out=86 lost=0
+      ok 3
+      """
+
+    expect answer("ann", "list news fri") == "error not_locked"
+    expect send("ann", "lock news fri") == "ok 4"
+    expect page_of("ann", "list news fri") == (874, "ok 4")
+    expect send("ann", "list news fri") == send("ann", "list news recipients")
+    expect answer("ann", "list news thu") == "error not_locked"
   })
 }

@@ -357,8 +357,8 @@ pub proof fn tallies_agree_with_lists(state: State, name: Name, group: Group) {
 // ## What the mailer is shown
 
 // Whether `list` gives pages of this list, as `find_page` has to prove.
-pub spec fn State.shows(self, name: Name, _group: Group) -> Bool {
-  @saved_campaign(name) is not none
+pub spec fn State.shows(self, name: Name, group: Group) -> Bool {
+  @saved_campaign(name) is not none and if group is :mailed_on(day) { @locked_days(name).has(day) }
 }
 
 // Whether the board could go through these states, one change at a time, within a week.

@@ -79,6 +79,7 @@ fn find_page(state: State, name: Name, group: Group, from: CustomerId, size: Siz
   lineup = state.lineup()
   prove if state.is_valid() { state.has_one_order() }
   rank = lineup.rank_of(name) else fail Refusal.no_campaign
+  if group is :mailed_on(day) and not state.locked_days(name).has(day) { fail Refusal.not_locked }
 
   var page = Page { rivals: lineup.rivals_of(rank) }
   for id in from..state.terms.customers {

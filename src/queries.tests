@@ -11,7 +11,8 @@ fn two_campaigns() -> State {
 }
 
 test "a list's pages, of any size, join up to make the whole list" {
-  state = two_campaigns()
+  var state = two_campaigns()
+  state.lock("first", :mon)
   (name, group, reason) = each(
     (Name("second"), Group.lost, " lost to first"),
     (Name("first"), Group.mailed_on(:mon), " recipient"),
@@ -25,7 +26,7 @@ test "a list's pages, of any size, join up to make the whole list" {
   loop {
     page = list_page(state, name, group, from, size)
     lines = page.lines().map(line => "{line}")
-    ["ok", "2", "next", next] = lines[lines.size - 1].words().list() else {
+    ["ok", "3", "next", next] = lines[lines.size - 1].words().list() else {
       expect lines.size > 1
       expect joined + lines == whole
       return

@@ -32,6 +32,7 @@ pub table Refusal  | explanation: Literal {
   day_full         | "finalized campaigns already reach the daily limit on that day for someone who'd be moved"
   stale            | "the campaign has changed since that revision, or the board hasn't reached it"
   bad_group        | "the lists are recipients, opted_out, held_out, lost and mon to sun"
+  not_locked       | "a day has no list until the campaign is finalized and its owner sends: lock NAME DAY"
   interrupted      | "the server is stopping, so try again later"
 }
 

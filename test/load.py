@@ -61,11 +61,11 @@ class Client:
         self.ask(request)
         print(f"{time.monotonic() - began:6.3f} s  {request}")
 
-    def members(self, campaign, group):
+    def members(self, campaign, group, ending=""):
         ids, start = [], 0
         while True:
             *matches, last = self.ask(f"list {campaign} {group} {start}")
-            ids += [int(match[2]) for match in matches]
+            ids += [int(match[2]) for match in matches if match[-1].endswith(ending)]
             if "next" not in last:
                 return ids
             start = last[-1]
@@ -169,6 +169,9 @@ def check_daily_limit():
     ann.timed(f"finalize all {seen}")
     ann.timed("edit c4 everyone priority=1000 days=mon")
 
+    ann.ask("list all mon", "error not_locked")
+    for day in DAYS:
+        ann.timed(f"lock all {day}")
     board = ann.ask("board")
     by_day = {day: ann.members("all", day) for day in DAYS}
     assert ["sends", "all", *(f"{day}={len(by_day[day])}" for day in DAYS)] in board
@@ -176,7 +179,7 @@ def check_daily_limit():
 
     messages = Counter(customer for day in DAYS for customer in by_day[day])
     assert messages == dict.fromkeys(ann.members("all", "recipients"), 2)
-    rivals = set(ann.members("c4", "mon"))
+    rivals = set(ann.members("c4", "recipients"))
     assert rivals and not rivals & set(by_day["mon"]), "someone got two messages on Monday"
 
 
@@ -185,10 +188,12 @@ def check_move():
     ann = Client("ann")
     seen = ann.ask("edit c4 backup=thu")[-1][1]
     ann.ask(f"finalize c4 {seen}")
-    monday = ann.members("c4", "mon")
+    monday = ann.members("c4", "recipients", ending="mon")
 
     ann.ask("move c4 mon sun", "error day_full")
     ann.timed("move c4 mon wed")
+    ann.timed("lock c4 wed")
+    ann.ask("move c4 wed mon", "error locked")
     assert monday and ann.members("c4", "wed") == monday
     return ann.ask("board")
 

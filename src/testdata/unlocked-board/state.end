@@ -1,0 +1,2 @@
+
+4075568209 10002 8 2 2908
