@@ -1534,3 +1534,49 @@ test "a board from before there were locks opens with no day locked" {
     expect answer("ann", "list news thu") == "error not_locked"
   })
 }
+
+test "when a lock, a move and the mailer race, the mailer gets the whole list or none" {
+  with_server(() => {
+    finalize_tuesday_news()
+    sign_in("ann-at-home", "ann")
+    requests = [
+      ("ann", "lock news tue"),
+      ("ann-at-home", "move news tue fri"),
+      ("bo", "list news tue"),
+    ]
+
+    replies = simulate(only: [], () => tasks.map(requests, ((who, line)) => answer(who, line)))
+    if board_lines("ann", "campaign").contains(" days=tue locked=tue ") {
+      expect replies[..2] == ["ok 3", "error locked"]
+      expect replies[2] == "error not_locked" or replies[2] == send("ann", "list news recipients")
+    } else {
+      expect replies == ["error bad_days", "ok 3", "error not_locked"]
+    }
+  })
+}
+
+test "the mailer gets no list until its lock is on disk" {
+  with_server(() => {
+    finalize_tuesday_news()
+    set_disk_fault(:slow(5s))
+    expect write_bytes("ann", "lock news tue\n", 500ms).bytes().is_empty()
+    expect answer("bo", "list news tue") == "error not_locked"
+
+    wait(20s)
+    expect receive("ann") == "ok 3"
+    expect members_of("news", "tue") == recipients_of("news")
+  })
+}
+
+test "whatever fails, a lock is kept once it has been confirmed or its list has been shown" {
+  with_server(() => {
+    finalize_tuesday_news()
+    (reply, page) = simulate(() => (send("ann", "lock news tue"), send("bo", "list news tue")))
+
+    sign_in("after", "ann")
+    is_locked = board_lines("after", "campaign").contains(" locked=tue ")
+    if reply.starts_with("ok") or page.starts_with("match") { expect is_locked }
+    if reply.starts_with("error not_saved") { expect not is_locked }
+    expect answer("after", "move news tue fri") == if is_locked { "error locked" } else { "ok 3" }
+  })
+}
