@@ -105,6 +105,25 @@ pub fn run(edit state: State, marketer: Name, change: Change, request: Str) -> T
     }
   }
 
+  // **Locking.** `lock` is refused for just these reasons, and then nothing has changed. Otherwise
+  // it changes no campaign or tally, and makes no draft stale.
+  claim if (old state).is_valid() and change is :lock(name, day) {
+    match reason_not_to_lock(old state, marketer, name, day) {
+      some(reason) => (fails Refusal(given) and given == reason) and identical(state, old state)
+      none => succeeds and has_same_campaigns(old state, state)
+    }
+  }
+
+  // **Locking.** `lock` locks the day that it names, and nothing else locks or unlocks one.
+  claim if succeeds and (old state).is_valid() {
+    every name: Name {
+      every day: Day {
+        state.locked_days(name).has(day)
+          == ((old state).locked_days(name).has(day) or change == :lock(name, day))
+      }
+    }
+  }
+
   // **Owners.** No command changes or removes another marketer's campaign.
   claim if succeeds and (old state).is_valid() {
     every name: Name {
@@ -138,6 +157,10 @@ spec fn holdout_asked_for(change: Change, name: Name) -> Holdout? {
 fn create(edit state: State, owner: Name, name: Name, choices: Choices) {
   claim if (old state).is_valid() { state.is_valid() and state.may_follow(old state) }
   claim if (old state).is_valid() { state.dates_changes_since(old state) }
+  claim state.differs_only_in(old state, name)
+  claim if succeeds {
+    (old state).saved_campaign(name) is none and state.saved_campaign(name)?.is_final() == false
+  }
 
   if state.has_campaign(name) { fail Refusal.name_taken }
   blank = Campaign {
@@ -263,6 +286,21 @@ fn has_room_to_move(state: State, mine: Campaign, from: Day, to: Day) -> Bool {
   }
 
   true
+}
+
+spec fn reason_not_to_lock(state: State, marketer: Name, name: Name, day: Day) -> Refusal? {
+  found = state.saved_campaign(name) else return :no_campaign
+  if found.owner != marketer { return :not_yours }
+  if not found.is_final() { return :lock_of_draft }
+  if found.days.has(day) or found.backup.has(day) { none } else { :bad_lock }
+}
+
+spec fn has_same_campaigns(was: State, now: State) -> Bool {
+  every name: Name {
+    identical(now.saved_campaign(name), was.saved_campaign(name))
+      and identical(now.saved_tally(name), was.saved_tally(name))
+      and now.last_changed(name) == was.last_changed(name)
+  }
 }
 
 fn lock(edit state: State, mine: Campaign, day: Day) {

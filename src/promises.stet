@@ -9,6 +9,7 @@ pub spec fn State.is_valid(self) -> Bool {
     and @has_room_for_rosters()
     and @has_days_for_rosters()
     and @has_true_tallies()
+    and @has_sound_locks()
 }
 
 // Each campaign is saved under its own name, and no two were created or finalized at one revision.
@@ -35,6 +36,20 @@ spec fn State.has_sound_campaigns(self) -> Bool {
       found.is_dated_before(@revision) and found.has_true_roster(@terms.customers)
     }
   }
+}
+
+// Only a finalized campaign's own and backup days are locked.
+pub spec fn State.has_sound_locks(self) -> Bool {
+  opaque
+  every name: Name {
+    every day: Day {
+      if @locked_days(name).has(day) { @may_lock(name, day) }
+    }
+  }
+}
+
+pub spec fn State.may_lock(self, name: Name, day: Day) -> Bool {
+  @saved_campaign(name) is some(found) and found.is_final() and found.usable_days().has(day)
 }
 
 spec fn State.has_room_for_rosters(self) -> Bool {
@@ -71,12 +86,20 @@ spec fn State.has_true_tallies(self) -> Bool {
   }
 }
 
+spec fn State.keeps_locked_days(self, next: Campaign) -> Bool {
+  opaque
+  every day: Day {
+    if @locked_days(next.name).has(day) { next.usable_days().has(day) }
+  }
+}
+
 // Whether `put_campaign` keeps the State valid. The campaign has to be new, replace a draft, or
-// be a move of a finalized one.
+// be a move of a finalized one that keeps its locked days.
 pub spec fn State.may_put(self, next: Campaign) -> Bool {
   is_next_version = match @saved_campaign(next.name) {
     none => next.created_at == @revision
-    some(was) if was.is_final() => return next.is_one_move_from(was) and @has_days_for(next)
+    some(was) if was.is_final() =>
+      return next.is_one_move_from(was) and @has_days_for(next) and @keeps_locked_days(next)
     some(was) => next.created_at == was.created_at and next.holdout_seed == was.holdout_seed
   }
 
@@ -89,7 +112,7 @@ pub spec fn State.may_put(self, next: Campaign) -> Bool {
 }
 
 // Whether a change from `was` keeps every opt-out, and within a week, the draw of every comparison
-// group and every finalized campaign, apart from a move.
+// group, and every finalized campaign with its locks, apart from a move.
 pub spec fn State.may_follow(self, was: State) -> Bool {
   keeps_opt_outs = every id: CustomerId {
     if was.has_recorded_opt_out(id) { @has_recorded_opt_out(id) }
@@ -101,6 +124,7 @@ pub spec fn State.may_follow(self, was: State) -> Bool {
         and if earlier.is_final() {
           @campaigns.row(name) is some(kept)
             and (identical(kept, earlier) or kept.is_one_move_from(earlier))
+            and was.locked_days(name).without(@locked_days(name)) == DaySet.new()
         }
         and if @campaigns.row(name) is some(later) { later.holdout_seed == earlier.holdout_seed }
     }

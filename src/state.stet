@@ -319,7 +319,9 @@ pub fn State.put_campaign(edit self, campaign: Campaign) {
   @retally(:subtract, affected)
   @campaigns.put(campaign.name, campaign)
   if previous is none { @tallies.insert(campaign.name, Tally.new()) }
+  prove if was.is_valid() and was.may_put(campaign) { @has_one_order() }
   @retally(:add, affected)
+  prove if was.is_valid() and was.may_put(campaign) { is_moved(was, self, affected, affected) }
   @next_revision()
   @date_shifts(volumes_before)
   @changed_at.put(campaign.name, @revision)
@@ -333,6 +335,9 @@ pub fn State.remove_campaign(edit self, name: Name) {
   claim if (old self).is_valid() { @is_valid() and @dates_changes_since(old self) }
   claim if (old self).saved_campaign(name)?.is_final() != true { @may_follow(old self) }
   claim @differs_only_in(old self, name) and @saved_campaign(name) is none
+  claim if (old self).is_valid() and (old self).saved_campaign(name)?.is_final() != true {
+    every each: Name { @locked_days(each) == (old self).locked_days(each) }
+  }
 
   spec was = self
   audience = @campaign(name).audience
@@ -342,6 +347,8 @@ pub fn State.remove_campaign(edit self, name: Name) {
   @campaigns.remove(name)
   @tallies.remove(name)
   @retally(:add, affected)
+  prove if was.is_valid() { is_moved(was, self, affected, affected) }
+  @locks.remove(name)
   @next_revision()
   @date_shifts(volumes_before)
   @changed_at.remove(name)
@@ -352,11 +359,26 @@ pub fn State.remove_campaign(edit self, name: Name) {
 }
 
 pub fn State.lock(edit self, name: Name, day: Day) {
+  claim if (old self).is_valid() and (old self).may_lock(name, day) {
+    @is_valid() and @may_follow(old self) and @dates_changes_since(old self)
+  }
+
+  claim every each: Name {
+    every other: Day {
+      @locked_days(each).has(other)
+        == ((old self).locked_days(each).has(other) or (each == name and other == day))
+    }
+  }
+
+  claim every each: Name { @last_changed(each) == (old self).last_changed(each) }
+
+  spec was = self
   var locked = @locked_days(name)
   if locked.has(day) { return }
   locked.add(day)
   @locks.put(name, locked)
   @next_revision()
+  proof if was.is_valid() and was.may_lock(name, day) { lock_keeps_valid(was, self, name, day) }
 }
 
 fn State.next_revision(edit self) {

@@ -172,9 +172,11 @@ pub proof fn finalized_follows_its_roster(
 pub proof fn move_fits(state: State, mine: Campaign, moved: Campaign, from: Day, to: Day) {
   require state.is_valid(), identical(state.saved_campaign(mine.name), some(mine))
   require moved.is_move_of(mine, from, to), state.is_open_to_all(mine.name, from, to)
+  require not state.locked_days(mine.name).has(from)
 
   claim state.may_put(moved)
 
+  prove state.keeps_locked_days(moved) by { campaign.move_keeps_the_counts(mine, moved, from, to) }
   prove state.has_days_for_rosters()
   prove every id in 0..state.terms.customers {
     every day: Day {
@@ -349,19 +351,38 @@ spec fn is_moved(was: State, now: State, taken: [Customer], put: [Customer]) -> 
   }
 }
 
+spec fn has_no_new_locks(was: State, now: State) -> Bool {
+  every name: Name {
+    now.locks.row(name) is none
+      or (now.locks.row(name) == was.locks.row(name)
+        and (was.campaigns.row(name) is none or now.campaigns.row(name) is not none))
+  }
+}
+
+proof fn edit_keeps_locks_sound(was: State, now: State, changed: Name) {
+  require was.is_valid(), has_no_new_locks(was, now)
+  require now.campaigns.differs_only_at(was.campaigns, changed)
+  require if now.campaigns.row(changed) is some(next) { next.name == changed and was.may_put(next) }
+
+  claim now.has_sound_locks()
+
+  prove was.has_sound_locks()
+}
+
 proof fn edit_keeps_valid(was: State, now: State, changed: Name, affected: [Customer]) {
   require was.is_valid(), now.terms == was.terms, now.revision == was.revision + 1
   require identical(now.opt_outs, was.opt_outs),
     now.campaigns.differs_only_at(was.campaigns, changed)
   require if now.campaigns.row(changed) is some(next) { next.name == changed and was.may_put(next) }
   require affected == was.everyone().filter(customer => is_affected(was, now, changed, customer))
-  require is_moved(was, now, affected, affected)
+  require is_moved(was, now, affected, affected), has_no_new_locks(was, now)
 
   claim now.is_valid()
 
   prove was.has_one_order() and was.has_sound_campaigns() and was.has_true_tallies()
 
   one_row_changed(was, now, changed)
+  edit_keeps_locks_sound(was, now, changed)
   prove every name: Name {
     every heading: Heading {
       now.saved_count(name, heading) == now.recount(name, heading, now.everyone())
@@ -374,7 +395,7 @@ proof fn edit_keeps_valid(was: State, now: State, changed: Name, affected: [Cust
 proof fn opt_out_keeps_valid(was: State, now: State, id: CustomerId) {
   require was.is_valid(), now.terms == was.terms, now.revision == was.revision + 1
   require identical(now.campaigns, was.campaigns), now.opt_outs.differs_only_at(was.opt_outs, id)
-  require now.has_recorded_opt_out(id)
+  require now.has_recorded_opt_out(id), identical(now.locks, was.locks)
   require if id < was.terms.customers {
     is_moved(was, now, [was.known_customer(id)], [now.known_customer(id)])
   } else {
@@ -390,6 +411,7 @@ proof fn opt_out_keeps_valid(was: State, now: State, id: CustomerId) {
   }
 
   prove now.has_days_for_rosters()
+  prove was.has_sound_locks(), now.has_sound_locks()
 
   if id >= was.terms.customers {
     prove now.everyone() == was.everyone()
@@ -411,6 +433,29 @@ proof fn opt_out_keeps_valid(was: State, now: State, id: CustomerId) {
       )
     }
   }
+}
+
+proof fn lock_keeps_valid(was: State, now: State, name: Name, day: Day) {
+  require was.is_valid(), was.may_lock(name, day), now.revision == was.revision + 1
+  require identical(now, State {
+    ..was,
+    locks: now.locks,
+    revision: now.revision,
+    dated_since: now.dated_since,
+  })
+
+  require now.locks.differs_only_at(was.locks, name)
+  require every each: Day {
+    now.locked_days(name).has(each) == (each == day or was.locked_days(name).has(each))
+  }
+
+  claim now.is_valid()
+  claim every each: Name { now.leaves_alone(was, each) }
+
+  prove was.has_true_tallies(), was.has_days_for_rosters(), was.has_sound_locks()
+  prove every id: CustomerId { now.known_customer(id) == was.known_customer(id) }
+  prove now.everyone() == was.everyone()
+  prove now.has_days_for_rosters(), now.has_true_tallies(), now.has_sound_locks()
 }
 
 proof fn edit_is_dated(was: State, now: State, changed: Name) {
