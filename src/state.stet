@@ -112,6 +112,11 @@ pub fn State.set_terms(edit self, wanted: Terms, after: Size? = none) {
     @is_valid() and @may_follow(old self) and @dates_changes_since(old self)
   }
 
+  // **Ending a week.** No campaign is cleared, not even a draft, unless `after` names its week.
+  claim every name: Name {
+    after == (old @terms).week or identical(@saved_campaign(name), (old self).saved_campaign(name))
+  }
+
   @check_terms(wanted, after)
   @campaigns.clear()
   @tallies.clear()
