@@ -379,8 +379,6 @@ proof fn edit_keeps_valid(was: State, now: State, changed: Name, affected: [Cust
 
   claim now.is_valid()
 
-  prove was.has_one_order() and was.has_sound_campaigns() and was.has_true_tallies()
-
   one_row_changed(was, now, changed)
   edit_keeps_locks_sound(was, now, changed)
   prove every name: Name {
