@@ -67,10 +67,11 @@ A request is one line, of up to 1,024 bytes. A reply's last line begins with `ok
 | `delete NAME` | Removes a draft | `ok REV` |
 | `finalize NAME REV` | Finalizes a draft for good, if it's still as you saw it at that revision | `ok REV` |
 | `move NAME FROM TO` | Puts all of a finalized campaign's messages for the day FROM on the day TO | `ok REV` |
+| `lock NAME DAY` | Locks one of a finalized campaign's days for good, so that the mailer can list it | `ok REV` |
 | `optout ID` | Opts a customer out for good. They're numbered from 0 to 999,999, and needn't be on this week's list | `ok REV` |
 | `board` | Shows every campaign, in the order of their picks | `week`, `campaign`, `tally`, `lost` and `sends` lines, and `ok REV` |
 | `list NAME GROUP [FROM]` | Lists up to 1,000 of its `recipients`, `opted_out`, `held_out` or `lost` | `match` lines, and `ok REV` or `ok REV next FROM` |
-| `list NAME DAY [FROM]` | Lists up to 1,000 of those whom it mails on that day, for the mailer | The same |
+| `list NAME DAY [FROM]` | Lists up to 1,000 of those whom it mails on a locked day, for the mailer | The same |
 | `customer ID` | Shows a customer, and what each campaign does about them | `customer` and `match` lines, and `ok REV` |
 | `count CONDITIONS` | Sizes up an audience | `ok MATCHES` |
 | `watch`, `unwatch` | Starts or stops updates | `ok` |
@@ -82,7 +83,12 @@ A change is confirmed once it's on disk, and one that alters nothing gets `ok RE
 **`move`** may go to an earlier or a later day, any number of times. TO takes FROM's place in `days`, which stays in week order, or at the same position in `backup`. The campaign keeps its four lists, its listed losses and its place in the order of picks, and drafts are reassigned around it. Its refusals come in this order:
 1. `no_campaign`, `not_yours`, and `not_final` for a draft, whose days you can `edit`.
 2. `bad_days`, unless FROM is one of its own or backup days, even one with no messages, and TO is neither.
-3. `day_full`, if finalized campaigns already reach the daily limit on TO for anyone whom it mails on FROM.
+3. `locked`, if FROM is locked. Its other days can still move.
+4. `day_full`, if finalized campaigns already reach the daily limit on TO for anyone whom it mails on FROM.
+
+**`lock`** hands a day to the mailer. Until then, `list NAME DAY` gets `error not_locked`, as it does for a draft or a day that the campaign doesn't have. Afterwards, that list only changes by opt-outs. The `campaign` line shows any locked days in week order, as in `days=tue backup=mon,wed locked=tue,wed priority=50`. Its refusals come in this order:
+1. `no_campaign`, `not_yours`, and `not_final` for a draft.
+2. `bad_days`, unless DAY is one of its own or backup days, even one with no messages.
 
 **Choices** are `days=tue,fri` (mon by default), `backup=sat,wed` (`none`), `priority=80` (50), `holdout=5` (10, in percent) and conditions, in any order. **Conditions** are `everyone`, or any of these, which a customer has to meet all of:
 - `age`, `orders` and `spend` (in the last year, in dollars) and `idle` (days since the last order) take a range that includes its ends: `age=30`, `age=30..45`, `spend=500..` or `idle=..90`.
@@ -107,9 +113,11 @@ These hold of the saved board after any sequence of commands and new weeks. A co
 - No customer gets more messages than the weekly limit, or more on one day than the daily limit, from drafts and finalized campaigns together.
 - A customer who has opted out is never a recipient, even of a finalized campaign, and no change undoes an opt-out.
 - Each customer in a campaign's audience is on just one of its four lists, and nobody else is.
-- Each recipient is on as many of a campaign's day lists as it has `days`, and only on those of its own or backup days. Nobody else is on any.
+- Each recipient is on as many of a campaign's day lists as it has `days`, counting those that aren't locked yet, and only on those of its own or backup days. Nobody else is on any.
 - Every saved number equals a full recount, including the losses to each rival and the clashes among them. So a tally has the sizes of those four lists, which add up to its matches, and `sends` has those of the day lists.
 - During its week a finalized campaign is never removed, and only changes by a whole move of one of its days. A customer only moves between its four lists by opting out, which also takes them off its day lists.
+- Once `list` gives a day's list, it does so for the rest of the week, with the same customers, less those who have opted out.
+- All the day lists that `list` gives in a week, at whatever times, together keep each customer within the weekly and daily limits.
 - A campaign never mails its own comparison group, and no edit draws the group again.
 - The board records each campaign's last change, which `finalize` goes by. Creating it counts as a change, as do new settings and a new number of recipients or of messages on a day. Opt-outs don't count.
 
@@ -121,16 +129,22 @@ These hold of today's commands, once a request has been parsed:
 - A draft's owner can finalize it with any REV from its last change up to the board's revision. Any other REV is stale.
 - `move` keeps the campaign's four lists, its listed losses, its other settings and its place in the order. Its messages on FROM are then all on TO, and its others are as they were. No other command changes a finalized campaign's days, and nor does a move of a rival.
 - `move` is refused for just the reasons that "The protocol" lists, in that order, and a refused move changes nothing.
-- A page of `list` has just the group's or the day's customers from FROM to where the next page starts, each with the right reason.
+- `lock` locks just the day that it names, and no other command locks or unlocks one. It changes no tally, and makes no draft stale. It's refused for just the reasons that "The protocol" lists, in that order, and a refused lock changes nothing.
+- `list` gives a day's list just when that day is locked. A page of `list` has just the group's or the day's customers from FROM to where the next page starts, each with the right reason.
 - No command edits, deletes, finalizes or moves another marketer's campaign.
 - A command that changes anything raises the revision by one.
 - A draft's comparison group doesn't depend on its rivals. Of the customers who match and haven't opted out, only a new percentage changes who's held out: a higher one only adds to the group, and a lower one only removes.
 
-It's also proved that the server makes no change to the board before it has its port.
+These hold of a start:
+- It makes no change to the board before it has its port.
+- It only clears a campaign, or changes the week, if `--after` names the saved week.
+- It never takes a blank board to a later week.
 
 **Where the proofs stop:**
-- They're about the board as it stands, which doesn't know what has been sent. A customer can really get more than the limits allow if you mail a draft's list, or move a day that has already been mailed.
-- An `optout`, `finalize` or `move` that the rules accept can still fail to be saved, as in a shutdown, or when disk or memory runs short. A panic isn't ruled out either. Only `ok` means that it's done.
+- The board doesn't know what has been sent. A customer can really get more than the limits allow if you mail from `list NAME recipients`, or send a day's list twice.
+- They're about one folder. A wrong one that isn't blank, such as an old copy, is taken for the right one.
+- A board that was saved before `lock` opens with no day locked, so lock any day that the mailer already has.
+- An `optout`, `finalize`, `move` or `lock` that the rules accept can still fail to be saved, as in a shutdown, or when disk or memory runs short. A panic isn't ruled out either. Only `ok` means that it's done.
 - They cover the board's numbers and lists, but not the replies and updates that are written from them.
 - They start from an empty board, so they don't cover one that a release with other rules saved.
 - They trust Stet's store to keep what it's given, and to discard a refused change.
@@ -145,7 +159,7 @@ It's also proved that the server makes no change to the board before it has its 
 
 **Only tested:**
 - Against a plain model, with two owners, several weeks and up to 100 campaigns: which creates, edits and deletes are accepted, that they set what was asked, that a campaign belongs to whoever created it, that the checks on every change never refuse a good one, the text of replies, and that a watcher's updates add up to the board.
-- By examples: parsing, that the flags set the limits, which customers match a condition, the size of a comparison group, sign-in, and opening boards that were saved before `move`, before the daily limit, or before `finalize` needed REV.
+- By examples: parsing, that the flags set the limits, which starts are accepted, which customers match a condition, the size of a comparison group, sign-in, and opening boards that were saved before `lock`, before `move`, before the daily limit, or before `finalize` needed REV.
 - By simulation: simultaneous changes, surviving crashes and disk faults, the exit code and saved data after a failed start, and that nobody is answered before a new week is saved. test/load.py runs the built server at its largest size, and sees that a long read holds up nobody else.
 
 ## Speed
@@ -155,4 +169,4 @@ With 100,000 customers and 20 campaigns, an edit that affects everyone took 0.05
 
 At that size with `--limit 100 --daily 10` and six backup days each, an edit took 4.7 s, finalizing 6.7 s, a page of a list up to 2 s, and starting up to 3.5 s. With all of them finalized, the server used 240 MB, and 600 MB of disk.
 
-With 1,000,000 customers and 100 finalized campaigns that all match everyone and have backup days, a move took up to 3.7 s.
+With 1,000,000 customers and 100 finalized campaigns that all match everyone and have backup days, a move took up to 3.7 s, and a lock up to 0.02 s.
