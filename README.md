@@ -76,7 +76,7 @@ A request is one line, of up to 1,024 bytes. A reply's last line begins with `ok
 | `count CONDITIONS` | Sizes up an audience | `ok MATCHES` |
 | `watch`, `unwatch` | Starts or stops updates | `ok` |
 
-A change is confirmed once it's on disk, and one that alters nothing gets `ok REV unchanged`. After `error not_saved` nothing has changed. After `error unconfirmed`, or no reply, look at the board.
+A change is confirmed once it's on disk, and one that alters nothing gets `ok REV unchanged`. After `error not_saved` nothing has changed. After `error unconfirmed`, or no reply, look at the board. A change that got no reply may still land seconds after you've looked.
 
 **`finalize` gets `error stale`** if REV is later than the board's revision, or if a change after REV created the campaign, changed its settings, or changed its number of recipients or of messages on any day, other than by an opt-out. That holds even if a later change put things back, and nothing else makes it stale. `no_campaign`, `not_yours` and `finalized` come first.
 
@@ -170,3 +170,5 @@ With 100,000 customers and 20 campaigns, an edit that affects everyone took 0.05
 At that size with `--limit 100 --daily 10` and six backup days each, an edit took 4.7 s, finalizing 6.7 s, a page of a list up to 2 s, and starting up to 3.5 s. With all of them finalized, the server used 240 MB, and 600 MB of disk.
 
 With 1,000,000 customers and 100 finalized campaigns that all match everyone and have backup days, a move took up to 3.7 s, and a lock up to 0.02 s.
+
+At full size, allow `STET_MEMORY=512M`. With 280M, requests were seen to reset their connections.
