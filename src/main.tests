@@ -7,45 +7,16 @@ import server/scenarios {
 import ./campaign { Campaign }
 import ./lineup { Lineup }
 import ./samples { draft, first_customers }
+import ./scenes/boards {
+  create_rivals, create_sale_and_rivals, create_tuesday_rivals, finalize_news,
+}
+import ./scenes/harness {
+  answer, board_lines, finalize_as_it_stands, hand_over, lock, members_of, numbers_of, page_of,
+  receive, recipients_of, restart, send, sign_in, start_and_sign_in, stop, tokens, with_flags,
+  with_server, without_server,
+}
 
 with scenarios
-
-const tokens = "TOKENS=ann:token-of-ann-0123456789,bo:token-of-bo-0123456789"
-
-// Runs `scenario` with a connection named ann and one named bo, each signed in as that marketer.
-fn with_flags(flags: Str, scenario: fn()) {
-  scenarios.run(main, autostart: false, settings: [tokens], () => {
-    start_and_sign_in(flags)
-    scenario()
-  })
-}
-
-fn with_server(scenario: fn()) { with_flags("--customers 200 --limit 1", scenario) }
-
-fn start_and_sign_in(flags: Str) {
-  start("--listen 127.0.0.1:8090 {flags}".words().map(word => "{word}"))
-  for marketer in ["ann", "bo"] { sign_in(marketer, marketer) }
-}
-
-fn stop() {
-  for marketer in ["ann", "bo"] { close(marketer) }
-  send_sigterm()
-}
-
-fn restart(flags: Str) {
-  stop()
-  start_and_sign_in(flags)
-}
-
-fn sign_in(connection: Str, marketer: Str) {
-  expect send(connection, "login token-of-{marketer}-0123456789") == "ok {marketer}"
-}
-
-// Sends a request on the named connection, which stays open. Returns the reply, which is empty if
-// there wasn't one.
-fn send(connection: Str, request: Str) -> Text {
-  write_bytes(connection, "{request}\n", 10s).bytes().utf8_lossy().trim_end()
-}
 
 test "an opt-out survives a power failure" {
   with_server(() => {
@@ -169,17 +140,6 @@ test "a campaign that can't be created changes nothing" {
   })
 }
 
-// Returns the lines of the board that start with `start`.
-fn board_lines(connection: Str, start: Str) -> Text {
-  send(connection, "board").lines().filter(line => line.starts_with(start)).join("\n")
-}
-
-// Ann's spring is for everyone, and loses 17 customers to Bo's vip.
-fn create_rivals() {
-  expect send("ann", "create spring everyone") == "ok 1"
-  expect send("bo", "create vip tier=gold priority=60 days=thu") == "ok 2"
-}
-
 test "an edit to priority, days or conditions moves customers between campaigns" {
   with_server(() => {
     create_rivals()
@@ -279,12 +239,6 @@ test "a marketer can insist on the numbers that they saw, even if a rival edits 
   })
 }
 
-// Sends a request, and returns the reply without any error's explanation.
-fn answer(connection: Str, request: Str) -> Text {
-  reply = send(connection, request)
-  if reply.words().list() is ["error", code, ..] { "error {code}" } else { reply }
-}
-
 test "a rival that comes and goes can't leave a campaign finalized with numbers nobody saw" {
   with_flags("--customers 1000 --limit 1", () => {
     expect answer("ann", "create spring region=north") == "ok 1"
@@ -345,7 +299,7 @@ test "a revision from before a campaign was created or edited is stale" {
 const undated_board: [(Str, [u8])] = embed "testdata/undated-board/"
 
 test "an earlier release's drafts count as last changed at the revision that it saved" {
-  scenarios.run(main, autostart: false, settings: [tokens], () => {
+  without_server(() => {
     for (name, contents) in undated_board { write_file("data/{name}", contents) }
     start_and_sign_in("--customers 1000 --limit 1")
     expect send("ann", "board") == """
@@ -372,7 +326,7 @@ test "an earlier release's drafts count as last changed at the revision that it 
 const weekly_board: [(Str, [u8])] = embed "testdata/weekly-board/"
 
 test "a board from before the daily limit opens with the same lists and stale revisions" {
-  scenarios.run(main, autostart: false, settings: [tokens], () => {
+  without_server(() => {
     for (name, contents) in weekly_board { write_file("data/{name}", contents) }
     start_and_sign_in("")
     expect send("ann", "board") == """
@@ -394,29 +348,6 @@ test "a board from before the daily limit opens with the same lists and stale re
       expect send("ann", "list news {day}") == send("ann", "list news recipients")
     }
   })
-}
-
-fn recipients_of(campaign: Str) -> List<Int> { members_of(campaign, "recipients") }
-
-fn members_of(campaign: Str, group: Str) -> List<Int> {
-  lines = send("ann", "list {campaign} {group}").lines().map(line => "{line}")
-  expect lines.last()?.starts_with("ok ") == true
-  lines.filter_map(line => line.words().get(2)?.to_int())
-}
-
-fn lock(owner: Str, campaign: Str, day: Str) {
-  expect send(owner, "lock {campaign} {day}").starts_with("ok ")
-}
-
-// Locks a finalized campaign's day and returns its list, which is empty if it hasn't that day.
-fn hand_over(owner: Str, campaign: Str, day: Str) -> List<Int> {
-  if answer(owner, "lock {campaign} {day}") == "error bad_days" { return [] }
-  members_of(campaign, day)
-}
-
-fn finalize_as_it_stands(owner: Str, campaign: Str) {
-  revision = board_lines(owner, "ok ")
-  expect send(owner, "finalize {campaign} {revision.trim_prefix("ok ")}").starts_with("ok ")
 }
 
 test "rivals who finalize during an edit and an opt-out share nobody, and mail no opt-out" {
@@ -464,10 +395,6 @@ test "opting out takes a customer off even a finalized campaign's list" {
     expect board_lines("ann", "tally vip")
       == "tally vip matches=20 recipients=16 opted_out=2 held_out=2 lost=0"
   })
-}
-
-fn receive(connection: Str) -> Text {
-  write_bytes(connection, "", 1s).bytes().utf8_lossy().trim_end()
 }
 
 test "a watcher is shown at once what a rival's edit took" {
@@ -730,12 +657,6 @@ test "whatever fails, a change is kept whole or not at all, and a confirmed one 
 
 // ## The daily limit
 
-// Bo's vip has 250 recipients on Tuesday, and Ann's news wants that day too.
-fn create_tuesday_rivals() {
-  expect send("bo", "create vip days=tue priority=90 tier=silver,gold") == "ok 1"
-  expect send("ann", "create news everyone days=tue") == "ok 2"
-}
-
 test "a customer whose day is full is lost by a clash" {
   with_flags("--customers 1000 --daily 1", () => {
     create_tuesday_rivals()
@@ -940,13 +861,6 @@ test "a rival who takes a backup day during a finalize shares nobody on that day
   })
 }
 
-// Ann's sale wants Tuesday and Thursday, and Bo has a campaign on each.
-fn create_sale_and_rivals() {
-  expect send("bo", "create vip days=tue priority=90 tier=silver,gold") == "ok 1"
-  expect send("bo", "create north days=thu priority=70 region=north") == "ok 2"
-  expect send("ann", "create sale everyone days=tue,thu backup=sat") == "ok 3"
-}
-
 test "each full day needs a backup day of its own" {
   with_flags("--customers 1000 --daily 1 --limit 4", () => {
     create_sale_and_rivals()
@@ -977,32 +891,21 @@ test "the weekly limit comes before a clash" {
   })
 }
 
-// Returns the lines that the board has under a campaign's own.
-fn numbers_of(campaign: Str) -> Text {
-  lines = send("ann", "board").lines().filter(line => line.words().get(1) == campaign)
-  lines[1..].join("\n")
-}
-
 // ## Moving a finalized campaign
 
-fn finalize_twice_weekly_news() {
-  expect send("ann", "create news everyone days=tue,thu") == "ok 1"
-  expect send("ann", "finalize news 1") == "ok 2"
-}
-
-// The last release that had no `move` wrote these files, after the two requests above. The log's
-// padding is cut off.
+// The last release that had no `move` wrote these files, after `finalize_news("tue,thu")`. The
+// log's padding is cut off.
 const unmoved_board: [(Str, [u8])] = embed "testdata/unmoved-board/"
 
 test "a move is shown to watchers and saved, even on a board from before there were moves" {
-  scenarios.run(main, autostart: false, settings: [tokens], () => {
+  without_server(() => {
     is_old_board = each(false, true)
     if is_old_board {
       for (name, contents) in unmoved_board { write_file("data/{name}", contents) }
     }
 
     start_and_sign_in("--customers 1000")
-    if not is_old_board { finalize_twice_weekly_news() }
+    if not is_old_board { finalize_news("tue,thu") }
     recipients = recipients_of("news")
     expect recipients.size == 874
     _ = send("bo", "watch")
@@ -1029,7 +932,7 @@ test "a move is shown to watchers and saved, even on a board from before there w
 
 test "a move that's refused says why, and changes nothing" {
   with_flags("--customers 1000", () => {
-    finalize_twice_weekly_news()
+    finalize_news("tue,thu")
     expect send("ann", "move news tue fri") == "ok 3"
     expect send("ann", "create late everyone") == "ok 4"
     board = send("ann", "board")
@@ -1197,7 +1100,7 @@ test "when two owners move to the same day at once, just one of them gets it" {
 
 test "a move and a rival's finalize can't both take a day" {
   with_flags("--customers 200 --daily 1", () => {
-    finalize_twice_weekly_news()
+    finalize_news("tue,thu")
     expect send("bo", "create vip tier=gold days=fri") == "ok 3"
     requests = [("ann", "move news tue fri"), ("bo", "finalize vip 3")]
     replies = simulate(only: [], () => tasks.map(requests, ((who, line)) => answer(who, line)))
@@ -1255,7 +1158,7 @@ test "a later week on a mistyped folder doesn't forget an opt-out" {
 }
 
 test "no later week is served from a new folder, whatever its flags, or was tried there before" {
-  scenarios.run(main, autostart: false, settings: [tokens], () => {
+  without_server(() => {
     listen_at("another program", 7000)
     if each(false, true) {
       start_and_sign_in("")
@@ -1332,7 +1235,7 @@ test "a mistyped week doesn't clear a finalized campaign" {
 test "a week is only cleared by a start that names it, whatever --week and --after are" {
   with_flags("--customers 200", () => {
     restart("--week 3 --after 1")
-    finalize_twice_weekly_news()
+    finalize_news("tue,thu")
     board = send("ann", "board")
     stop()
     saved = stored_rows()
@@ -1368,11 +1271,6 @@ test "with DATA_THERE set, even a start with no week refuses a mistyped folder" 
 
 // ## Handing a day to the mailer
 
-fn finalize_tuesday_news() {
-  expect send("ann", "create news everyone days=tue") == "ok 1"
-  expect send("ann", "finalize news 1") == "ok 2"
-}
-
 test "a lock that's refused says why, and changes nothing" {
   with_flags("--customers 3000 --limit 1", () => {
     expect send("ann", "create news everyone days=tue") == "ok 1"
@@ -1401,7 +1299,7 @@ test "a lock that's refused says why, and changes nothing" {
 
 test "a lock is shown to watchers, and saved until the week ends" {
   with_flags("--customers 3000 --limit 1", () => {
-    finalize_tuesday_news()
+    finalize_news("tue")
     _ = send("bo", "watch")
     expect send("ann", "lock news tue") == "ok 3"
     expect send("ann", "lock news tue") == "ok 3 unchanged"
@@ -1421,15 +1319,9 @@ test "a lock is shown to watchers, and saved until the week ends" {
   })
 }
 
-// Returns how many customers a page of a list has, and its last line.
-fn page_of(marketer: Str, request: Str) -> (Int, Text) {
-  lines = answer(marketer, request).lines()
-  (lines.size - 1, lines[lines.size - 1])
-}
-
 test "a day that the mailer has copied out can't be moved, and so sent twice" {
   with_flags("--customers 3000 --limit 1", () => {
-    finalize_tuesday_news()
+    finalize_news("tue")
     expect send("ann", "lock news tue") == "ok 3"
     expect [0, 1146, 2288].sum(from => page_of("bo", "list news tue {from}").0) == 2_615
 
@@ -1440,7 +1332,7 @@ test "a day that the mailer has copied out can't be moved, and so sent twice" {
 
 test "a move between two pages doesn't end a day's list early" {
   with_flags("--customers 3000 --limit 1", () => {
-    finalize_tuesday_news()
+    finalize_news("tue")
     expect send("ann", "lock news tue") == "ok 3"
     expect page_of("bo", "list news tue") == (1_000, "ok 3 next 1146")
 
@@ -1512,12 +1404,12 @@ test "each day is locked by itself, and its list then only changes by opt-outs" 
   })
 }
 
-// The last release that had no `lock` wrote these files, after `finalize_twice_weekly_news` and
+// The last release that had no `lock` wrote these files, after `finalize_news("tue,thu")` and
 // `move news tue fri`. The log's padding is cut off.
 const unlocked_board: [(Str, [u8])] = embed "testdata/unlocked-board/"
 
 test "a board from before there were locks opens with no day locked" {
-  scenarios.run(main, autostart: false, settings: [tokens], () => {
+  without_server(() => {
     for (name, contents) in unlocked_board { write_file("data/{name}", contents) }
     start_and_sign_in("")
     expect send("ann", "board") == """
@@ -1537,7 +1429,7 @@ test "a board from before there were locks opens with no day locked" {
 
 test "when a lock, a move and the mailer race, the mailer gets the whole list or none" {
   with_server(() => {
-    finalize_tuesday_news()
+    finalize_news("tue")
     sign_in("ann-at-home", "ann")
     requests = [
       ("ann", "lock news tue"),
@@ -1557,7 +1449,7 @@ test "when a lock, a move and the mailer race, the mailer gets the whole list or
 
 test "the mailer gets no list until its lock is on disk" {
   with_server(() => {
-    finalize_tuesday_news()
+    finalize_news("tue")
     set_disk_fault(:slow(5s))
     expect write_bytes("ann", "lock news tue\n", 500ms).bytes().is_empty()
     expect answer("bo", "list news tue") == "error not_locked"
@@ -1570,7 +1462,7 @@ test "the mailer gets no list until its lock is on disk" {
 
 test "whatever fails, a lock is kept once it has been confirmed or its list has been shown" {
   with_server(() => {
-    finalize_tuesday_news()
+    finalize_news("tue")
     (reply, page) = simulate(() => (send("ann", "lock news tue"), send("bo", "list news tue")))
 
     sign_in("after", "ann")
