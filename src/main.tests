@@ -1,5 +1,4 @@
 // These tests run the real main on a simulated network, disk and clock.
-import tasks
 import server/scenarios {
   checkpoint, close, listen_at, power_loss, send_sigterm, set_disk_fault, start, run_command,
   start_command, stored_rows, wait, write_bytes, write_file,
@@ -12,8 +11,8 @@ import ./scenes/boards {
 }
 import ./scenes/harness {
   answer, board_lines, finalize_as_it_stands, hand_over, lock, members_of, numbers_of, page_of,
-  receive, recipients_of, restart, send, sign_in, start_and_sign_in, stop, tokens, with_flags,
-  with_server, without_server,
+  race, receive, recipients_of, refused_start, restart, send, sign_in, start_and_sign_in, stop,
+  tokens, usual_address, with_flags, with_saved_board, with_server, without_server,
 }
 
 with scenarios
@@ -179,13 +178,12 @@ test "edits that are made at the same time all take effect" {
   with_server(() => {
     create_rivals()
     sign_in("ann-at-home", "ann")
-    edits = [
+    replies = race([
       ("ann", "edit spring priority=70"),
       ("ann-at-home", "edit spring days=sat"),
       ("bo", "edit vip priority=70"),
-    ]
+    ])
 
-    replies = simulate(only: [], () => tasks.map(edits, ((who, request)) => send(who, request)))
     expect replies.sorted() == ["ok 3", "ok 4", "ok 5"]
     expect board_lines("bo", "campaign spring")
       == "campaign spring ann draft days=sat priority=70 holdout=10 everyone"
@@ -195,9 +193,9 @@ test "edits that are made at the same time all take effect" {
 
 test "when two marketers want the same name at once, one gets it" {
   with_server(() => {
-    replies =
-      simulate(only: [], () => tasks.map(["ann", "bo"], who => send(who, "create x age=40")))
-    expect replies.sorted() == ["error name_taken a campaign already has that name", "ok 1"]
+    replies = race([("ann", "create x age=40"), ("bo", "create x age=40")])
+    expect replies.sorted() == ["error name_taken", "ok 1"]
+    expect send("bo", "create x age=40") == "error name_taken a campaign already has that name"
   })
 }
 
@@ -231,11 +229,10 @@ test "a finalized campaign still names a rival that has been deleted" {
 test "a marketer can insist on the numbers that they saw, even if a rival edits at that moment" {
   with_server(() => {
     create_rivals()
-    requests = [("ann", "finalize spring 2"), ("bo", "edit vip everyone")]
-    replies = simulate(only: [], () => tasks.map(requests, ((who, line)) => send(who, line)))
+    replies = race([("ann", "finalize spring 2"), ("bo", "edit vip everyone")])
 
     has_all = board_lines("ann", "tally spring").contains(" recipients=162 ")
-    expect if has_all { replies == ["ok 3", "ok 4"] } else { replies[0].starts_with("error stale") }
+    expect if has_all { replies == ["ok 3", "ok 4"] } else { replies[0] == "error stale" }
   })
 }
 
@@ -299,9 +296,7 @@ test "a revision from before a campaign was created or edited is stale" {
 const undated_board: [(Str, [u8])] = embed "testdata/undated-board/"
 
 test "an earlier release's drafts count as last changed at the revision that it saved" {
-  without_server(() => {
-    for (name, contents) in undated_board { write_file("data/{name}", contents) }
-    start_and_sign_in("--customers 1000 --limit 1")
+  with_saved_board(undated_board, "--customers 1000 --limit 1", () => {
     expect send("ann", "board") == """
       week 1 customers=1000 limit=1
       campaign spring ann draft days=mon priority=50 holdout=10 region=north
@@ -326,9 +321,7 @@ test "an earlier release's drafts count as last changed at the revision that it 
 const weekly_board: [(Str, [u8])] = embed "testdata/weekly-board/"
 
 test "a board from before the daily limit opens with the same lists and stale revisions" {
-  without_server(() => {
-    for (name, contents) in weekly_board { write_file("data/{name}", contents) }
-    start_and_sign_in("")
+  with_saved_board(weekly_board, "", () => {
     expect send("ann", "board") == """
       week 1 customers=1000 limit=3
       campaign news ann final days=tue,thu priority=50 holdout=10 everyone
@@ -355,20 +348,19 @@ test "rivals who finalize during an edit and an opt-out share nobody, and mail n
     create_rivals()
     leaver = recipients_of("vip")[0]
     for connection in ["ann-at-home", "help-desk"] { sign_in(connection, "ann") }
-    requests: List<(Text, Text)> = [
+    replies = race([
       ("ann", "finalize spring 2"),
       ("bo", "finalize vip 2"),
       ("help-desk", "optout {leaver}"),
       ("ann-at-home", "edit spring priority=70"),
-    ]
+    ])
 
-    replies = simulate(only: [], () => tasks.map(requests, ((who, line)) => send(who, line)))
     was_edited = board_lines("bo", "campaign spring").contains(" priority=70 ")
     has_vip_lost = board_lines("bo", "lost vip") != ""
-    expect replies[0].starts_with(if was_edited { "error stale " } else { "ok " })
-    expect replies[1].starts_with(if has_vip_lost { "error stale " } else { "ok " })
+    expect replies[0].starts_with(if was_edited { "error stale" } else { "ok " })
+    expect replies[1].starts_with(if has_vip_lost { "error stale" } else { "ok " })
     expect replies[2].starts_with("ok ")
-    expect replies[3].starts_with(if was_edited { "ok " } else { "error finalized " })
+    expect replies[3].starts_with(if was_edited { "ok " } else { "error finalized" })
 
     if was_edited { finalize_as_it_stands("ann", "spring") }
     if has_vip_lost { finalize_as_it_stands("bo", "vip") }
@@ -434,8 +426,7 @@ test "a watcher hears of every edit that's made at the same time, and ends up wi
     create_rivals()
     sign_in("screen", "ann")
     first = send("screen", "watch")
-    edits = [("ann", "edit spring age=..50"), ("bo", "edit vip everyone")]
-    _ = simulate(only: [], () => tasks.map(edits, ((who, request)) => send(who, request)))
+    _ = race([("ann", "edit spring age=..50"), ("bo", "edit vip everyone")])
 
     pushed = "{first}\n{receive("screen")}"
     expect pushed.count("\nchange ") == 2
@@ -460,16 +451,12 @@ test "the limit can only change along with the week" {
     create_rivals()
     expect send("ann", "finalize spring 2") == "ok 3"
     expect send("ann", "optout 7") == "ok 4"
-    send_sigterm()
+    stop()
+    expect refused_start("--limit 2").exit_code == 2
 
-    since = checkpoint()
-    start(["--listen", "127.0.0.1:8090", "--limit", "2"])
-    expect since.exit_codes() == [2]
-
-    start(["--listen", "127.0.0.1:8090", "--limit", "2", "--week", "2", "--after", "1"])
-    sign_in("later", "ann")
-    expect send("later", "board") == "week 2 customers=200 limit=2\nok 4"
-    expect send("later", "optout 7") == "ok 4 unchanged"
+    start_and_sign_in("--limit 2 --week 2 --after 1")
+    expect send("ann", "board") == "week 2 customers=200 limit=2\nok 4"
+    expect send("ann", "optout 7") == "ok 4 unchanged"
   })
 }
 
@@ -482,9 +469,7 @@ test "a start on a port that's in use doesn't erase the week" {
     stop()
 
     listen_at("another program", 7000)
-    since = checkpoint()
-    start(["--listen", "127.0.0.1:7000", "--week", "2", "--after", "1", "--limit", "5"])
-    expect since.exit_codes() == [1]
+    expect refused_start("--week 2 --after 1 --limit 5", "127.0.0.1:7000").exit_code == 1
 
     start_and_sign_in("")
     expect send("ann", "board") == board
@@ -493,12 +478,12 @@ test "a start on a port that's in use doesn't erase the week" {
   })
 }
 
-table Obstacle    | command: Str                    | exit_code: Int {
-  port_in_use     | "--listen 127.0.0.1:7000"       | 1
-  unknown_host    | "--listen nowhere.invalid:8090" | 1
-  full_disk       | "--listen 127.0.0.1:8090"       | 1
-  bad_tokens      | "TOKENS=Ann:token-of-ann-0123456789 --listen 127.0.0.1:8090" | 2
-  already_running | "--listen 127.0.0.1:8090"       | 3
+table Obstacle    | address: Str           | exit_code: Int | variables: Str {
+  port_in_use     | "127.0.0.1:7000"       | 1              | ""
+  unknown_host    | "nowhere.invalid:8090" | 1              | ""
+  full_disk       | usual_address          | 1              | ""
+  bad_tokens      | usual_address          | 2              | "TOKENS=Ann:token-of-ann-0123456789"
+  already_running | usual_address          | 3              | ""
 }
 
 test "whatever stops a start, and whatever it asked for, nothing that's saved changes" {
@@ -524,7 +509,7 @@ test "whatever stops a start, and whatever it asked for, nothing that's saved ch
     if obstacle is :full_disk { set_disk_fault(:full, optional: is_refused) }
 
     // Refused flags are reported ahead of a failure to listen or to save.
-    expect run_command("{obstacle.command} {flags}").exit_code
+    expect refused_start(flags, obstacle.address, obstacle.variables).exit_code
       == if is_refused and obstacle.exit_code == 1 { 2 } else { obstacle.exit_code }
     expect stored_rows() == saved
   })
@@ -535,7 +520,7 @@ test "a marketer who connects while a new week is being saved isn't answered unt
     create_rivals()
     stop()
     set_disk_fault(:slow(5s))
-    _ = start_command("--listen 127.0.0.1:8090 --week 2 --after 1")
+    _ = start_command("--listen {usual_address} --week 2 --after 1")
 
     requests = "login token-of-ann-0123456789\nboard\n"
     while write_bytes("ann", requests, 1s).end is :refused { wait(100ms) }
@@ -551,7 +536,7 @@ test "whichever sync fails, a start either begins the new week or leaves the old
     saved = stored_rows()
     set_disk_fault(:error_after(each(0..40)), optional: true)
 
-    server = start_command("--listen 127.0.0.1:8090 --week 2 --after 1")
+    server = start_command("--listen {usual_address} --week 2 --after 1")
     if server.wait_for_exit(20s) is some(code) {
       expect code == 1 and server.stdout() == "" and stored_rows() == saved
     } else {
@@ -622,13 +607,10 @@ fn save_board(finalized: Campaign) {
 test "a board that was saved under other rules isn't served, but a new week can follow it" {
   rule = each(OldRule.all)
   scenarios.run(() => either_release(rule), autostart: false, settings: [tokens], () => {
-    since = checkpoint()
-    start([])
-    start(["--listen", "127.0.0.1:8090"])
-    expect since.exit_codes() == [0, 4]
+    expect run_command("").exit_code == 0
+    expect refused_start("").exit_code == 4
 
-    start(["--listen", "127.0.0.1:8090", "--week", "2", "--after", "1"])
-    sign_in("ann", "ann")
+    start_and_sign_in("--week 2 --after 1")
     expect send("ann", "optout 7") == "ok 2 unchanged"
   })
 }
@@ -690,7 +672,7 @@ test "the daily limit is checked, remembered, and can only change along with the
     create_tuesday_rivals()
     stop()
     flags = each("--daily 2", "--week 2 --after 1 --daily 0", "--week 2 --after 1 --daily 101")
-    expect run_command("--listen 127.0.0.1:8090 {flags}").exit_code == 2
+    expect refused_start("{flags}").exit_code == 2
 
     start_and_sign_in("")
     expect board_lines("ann", "week") == "week 1 customers=1000 limit=3 daily=1"
@@ -824,7 +806,7 @@ test "finalizing fixes each recipient's days, and only an opt-out takes them off
     expect friday.size == 189 and not friday.has(9)
 
     stop()
-    expect run_command("--listen 127.0.0.1:8090 --daily 2").exit_code == 2
+    expect refused_start("--daily 2").exit_code == 2
     start_and_sign_in("--week 2 --after 1 --daily 100")
     expect send("ann", "board") == "week 2 customers=1000 limit=3\nok 9"
   })
@@ -847,10 +829,8 @@ test "a rival who takes a backup day during a finalize shares nobody on that day
     expect send("ann", "edit news backup=fri,wed") == "ok 3"
     seen = board_lines("ann", "sends")
 
-    requests = [("ann", "finalize news 3"), ("bo", "create blast everyone days=fri priority=70")]
-    replies = simulate(only: [], () => {
-      tasks.map(requests, ((who, request)) => answer(who, request))
-    })
+    replies =
+      race([("ann", "finalize news 3"), ("bo", "create blast everyone days=fri priority=70")])
 
     has_moved = board_lines("ann", "sends") != seen
     expect replies == if has_moved { ["error stale", "ok 4"] } else { ["ok 4", "ok 5"] }
@@ -898,13 +878,8 @@ test "the weekly limit comes before a clash" {
 const unmoved_board: [(Str, [u8])] = embed "testdata/unmoved-board/"
 
 test "a move is shown to watchers and saved, even on a board from before there were moves" {
-  without_server(() => {
-    is_old_board = each(false, true)
-    if is_old_board {
-      for (name, contents) in unmoved_board { write_file("data/{name}", contents) }
-    }
-
-    start_and_sign_in("--customers 1000")
+  is_old_board = each(false, true)
+  with_saved_board(if is_old_board { unmoved_board } else { [] }, "--customers 1000", () => {
     if not is_old_board { finalize_news("tue,thu") }
     recipients = recipients_of("news")
     expect recipients.size == 874
@@ -1087,12 +1062,11 @@ test "a full day only stops a move if it's full for someone whose message would 
 test "when two owners move to the same day at once, just one of them gets it" {
   with_flags("--customers 200 --daily 1", () => {
     finalize_rivals_days_apart()
-    requests = [("ann", "move news tue sat"), ("bo", "move vip fri sat")]
-    replies = simulate(only: [], () => tasks.map(requests, ((who, line)) => answer(who, line)))
+    replies = race([("ann", "move news tue sat"), ("bo", "move vip fri sat")])
 
     expect replies.sorted() == ["error day_full", "ok 5"]
-    for at, name in ["news", "vip"] {
-      saturday = hand_over(requests[at].0, name, "sat")
+    for at, (owner, name) in [("ann", "news"), ("bo", "vip")] {
+      saturday = hand_over(owner, name, "sat")
       expect saturday == if replies[at] == "ok 5" { recipients_of(name) } else { [] }
     }
   })
@@ -1102,8 +1076,7 @@ test "a move and a rival's finalize can't both take a day" {
   with_flags("--customers 200 --daily 1", () => {
     finalize_news("tue,thu")
     expect send("bo", "create vip tier=gold days=fri") == "ok 3"
-    requests = [("ann", "move news tue fri"), ("bo", "finalize vip 3")]
-    replies = simulate(only: [], () => tasks.map(requests, ((who, line)) => answer(who, line)))
+    replies = race([("ann", "move news tue fri"), ("bo", "finalize vip 3")])
 
     moved = hand_over("ann", "news", "fri")
     expect replies
@@ -1137,20 +1110,15 @@ test "whatever fails, a move is kept whole or not at all, and a confirmed one is
 
 // ## Starting a week
 
-// Returns the exit code of a start that's refused, or none if it listens.
-fn refusal_of(flags: Str) -> Int? {
-  start_command("--listen 127.0.0.1:8090 {flags}").wait_for_exit(20s)
-}
-
 test "a later week on a mistyped folder doesn't forget an opt-out" {
   with_flags("--customers 1000", () => {
     expect send("ann", "optout 9") == "ok 1"
     stop()
     for after in ["", "", "--after 1"] {
-      expect refusal_of("--data dtaa --customers 1000 --week 2 {after}") == 2
+      expect refused_start("--data dtaa --customers 1000 --week 2 {after}").exit_code == 2
     }
 
-    expect refusal_of("--week 2") == 2
+    expect refused_start("--week 2").exit_code == 2
     start_and_sign_in("--week 2 --after 1")
     expect send("ann", "create news everyone") == "ok 2"
     expect send("ann", "customer 9").ends_with("\nmatch news 9 opted_out\nok 2")
@@ -1167,11 +1135,13 @@ test "no later week is served from a new folder, whatever its flags, or was trie
     }
 
     if each(false, true) {
-      expect run_command("--listen 127.0.0.1:7000 --customers 1000").exit_code == 1
+      expect refused_start("--customers 1000", "127.0.0.1:7000").exit_code == 1
     }
 
     flags = "--week {each(2, 20)} {each("", "--customers 1000", "--limit 1", "--daily 1")}"
-    for after in ["", "--after 1", "--after 1"] { expect refusal_of("{flags} {after}") == 2 }
+    for after in ["", "--after 1", "--after 1"] {
+      expect refused_start("{flags} {after}").exit_code == 2
+    }
 
     start_and_sign_in("")
     expect send("ann", "board") == "week 1 customers=100000 limit=3\nok 0"
@@ -1181,7 +1151,7 @@ test "no later week is served from a new folder, whatever its flags, or was trie
 test "a board is blank until it has had one change, or any flag has been saved" {
   with_flags("", () => {
     stop()
-    refused = run_command("--listen 127.0.0.1:8090 --week 2 --after 1")
+    refused = refused_start("--week 2 --after 1")
     expect refused.exit_code == 2 and refused.stderr.contains(" blank board")
 
     (flags, rest) = each(
@@ -1217,7 +1187,7 @@ test "a mistyped week doesn't clear a finalized campaign" {
       ("--week 1", "a later week has been started already"),
       ("--after 1", "--after 1 needs a --week above 1"),
     ] {
-      refused = run_command("--listen 127.0.0.1:8090 {flags}")
+      refused = refused_start("{flags}")
       expect refused.exit_code == 2 and refused.stderr.contains(reason)
     }
 
@@ -1252,7 +1222,7 @@ test "a week is only cleared by a start that names it, whatever --week and --aft
         start_and_sign_in(flags)
         expect send("ann", "board") == board
       }
-      else => expect refusal_of(flags) == 2 and stored_rows() == saved
+      else => expect refused_start(flags).exit_code == 2 and stored_rows() == saved
     }
   })
 }
@@ -1261,10 +1231,10 @@ test "with DATA_THERE set, even a start with no week refuses a mistyped folder" 
   with_server(() => {
     stop()
     for _ in 0..2 {
-      expect run_command("DATA_THERE=1 --listen 127.0.0.1:8090 --data dtaa").exit_code == 2
+      expect refused_start("--data dtaa", variables: "DATA_THERE=1").exit_code == 2
     }
 
-    start(["DATA_THERE=1", "--listen", "127.0.0.1:8090"])
+    start(["DATA_THERE=1", "--listen", usual_address])
     sign_in("ann", "ann")
   })
 }
@@ -1409,9 +1379,7 @@ test "each day is locked by itself, and its list then only changes by opt-outs" 
 const unlocked_board: [(Str, [u8])] = embed "testdata/unlocked-board/"
 
 test "a board from before there were locks opens with no day locked" {
-  without_server(() => {
-    for (name, contents) in unlocked_board { write_file("data/{name}", contents) }
-    start_and_sign_in("")
+  with_saved_board(unlocked_board, "", () => {
     expect send("ann", "board") == """
       week 1 customers=1000 limit=3
       campaign news ann final days=thu,fri priority=50 holdout=10 everyone
@@ -1431,13 +1399,12 @@ test "when a lock, a move and the mailer race, the mailer gets the whole list or
   with_server(() => {
     finalize_news("tue")
     sign_in("ann-at-home", "ann")
-    requests = [
+    replies = race([
       ("ann", "lock news tue"),
       ("ann-at-home", "move news tue fri"),
       ("bo", "list news tue"),
-    ]
+    ])
 
-    replies = simulate(only: [], () => tasks.map(requests, ((who, line)) => answer(who, line)))
     if board_lines("ann", "campaign").contains(" days=tue locked=tue ") {
       expect replies[..2] == ["ok 3", "error locked"]
       expect replies[2] == "error not_locked" or replies[2] == send("ann", "list news recipients")

@@ -1,9 +1,13 @@
 // Runs the real main on a simulated network, disk and clock, and talks to it as a client would.
-import server/scenarios { close, send_sigterm, start, write_bytes }
+import tasks
+import server/scenarios {
+  close, CommandResult, run_command, send_sigterm, start, write_bytes, write_file,
+}
 import ../main
 
 // ## Starting and stopping
 
+pub const usual_address = "127.0.0.1:8090"
 pub const tokens = "TOKENS=ann:token-of-ann-0123456789,bo:token-of-bo-0123456789"
 
 // Runs `scenario` on an empty disk, with no server running yet.
@@ -12,17 +16,21 @@ pub fn without_server(scenario: fn()) {
 }
 
 // Runs `scenario` with a connection named ann and one named bo, each signed in as that marketer.
-pub fn with_flags(flags: Str, scenario: fn()) {
+pub fn with_flags(flags: Str, scenario: fn()) { with_saved_board([], flags, scenario) }
+
+pub fn with_server(scenario: fn()) { with_flags("--customers 200 --limit 1", scenario) }
+
+// The same as `with_flags`, on a folder that has these files already.
+pub fn with_saved_board(files: [(Str, [u8])], flags: Str, scenario: fn()) {
   without_server(() => {
+    for (name, contents) in files { write_file("data/{name}", contents) }
     start_and_sign_in(flags)
     scenario()
   })
 }
 
-pub fn with_server(scenario: fn()) { with_flags("--customers 200 --limit 1", scenario) }
-
 pub fn start_and_sign_in(flags: Str) {
-  start("--listen 127.0.0.1:8090 {flags}".words().map(word => "{word}"))
+  start("--listen {usual_address} {flags}".words().map(word => "{word}"))
   for marketer in ["ann", "bo"] { sign_in(marketer, marketer) }
 }
 
@@ -34,6 +42,15 @@ pub fn stop() {
 pub fn restart(flags: Str) {
   stop()
   start_and_sign_in(flags)
+}
+
+// Runs a start that's expected to exit before it listens. `variables` are written as NAME=value.
+pub fn refused_start(
+  flags: Str,
+  address: Str = usual_address,
+  variables: Str = "",
+) -> CommandResult {
+  run_command("{variables} --listen {address} {flags}")
 }
 
 // ## Requests
@@ -57,6 +74,12 @@ pub fn answer(connection: Str, request: Str) -> Text {
 // Returns what has arrived on a connection since it was last used.
 pub fn receive(connection: Str) -> Text {
   write_bytes(connection, "", 1s).bytes().utf8_lossy().trim_end()
+}
+
+// Sends a request on each connection at once, and returns the answers in the order of the requests.
+// The test runs many times, to try the different orders in which they could arrive.
+pub fn race(requests: [(Text, Text)]) -> List<Text> {
+  simulate(only: [], () => tasks.map(requests, ((who, request)) => answer(who, request)))
 }
 
 // ## Reading the board
