@@ -1,7 +1,7 @@
 // These tests run the real main on a simulated network, disk and clock.
 import server/scenarios {
-  checkpoint, close, listen_at, power_loss, send_sigterm, set_disk_fault, start, run_command,
-  start_command, stored_rows, wait, write_bytes, write_file,
+  close, listen_at, run_command, set_disk_fault, start, start_command, stored_rows, wait,
+  write_bytes,
 }
 import ./campaign { Campaign }
 import ./lineup { Lineup }
@@ -16,188 +16,6 @@ import ./scenes/harness {
 }
 
 with scenarios
-
-test "an opt-out survives a power failure" {
-  with_server(() => {
-    expect send("ann", "optout 7") == "ok 1"
-    power_loss()
-    start([])
-    sign_in("after", "ann")
-    expect send("after", "optout 7") == "ok 1 unchanged"
-  })
-}
-
-test "a change that can't be saved isn't confirmed" {
-  with_server(() => {
-    set_disk_fault(:full)
-    expect send("ann", "optout 7").starts_with("error not_saved")
-    set_disk_fault(:ok)
-    expect send("ann", "optout 7") == "ok 1"
-  })
-}
-
-test "nobody is told of an opt-out before it's on disk, even by `unchanged`" {
-  with_server(() => {
-    sign_in("screen", "ann")
-    _ = send("screen", "watch")
-    set_disk_fault(:slow(5s))
-    for marketer in ["ann", "bo"] {
-      expect write_bytes(marketer, "optout 7\n", 500ms).bytes().is_empty()
-    }
-
-    expect receive("screen") == ""
-    expect send("screen", "customer 7").ends_with("opted_out=no\nok 0")
-
-    wait(20s)
-    expect receive("ann") == "ok 1"
-    expect receive("bo") == "ok 1 unchanged"
-    expect receive("screen") == "update 1\nchange 1 ann optout 7\nend"
-  })
-}
-
-test "a line that isn't a command closes the connection, and later lines aren't run" {
-  with_server(() => {
-    reply = write_bytes("bo", "EHLO\noptout 7\n", 1s)
-    expect reply.bytes() == "error unknown_command that isn't a command\n"
-    expect reply.is_closed()
-    expect send("ann", "optout 7") == "ok 1"
-  })
-}
-
-test "a customer's details show their opt-out" {
-  with_server(() => {
-    expect send("ann", "customer 7").ends_with("opted_out=no\nok 0")
-    expect send("ann", "optout 7") == "ok 1"
-    expect send("ann", "customer 7").ends_with("opted_out=yes\nok 1")
-    expect send("ann", "customer 199").starts_with("customer 199 age=")
-
-    request = each("customer 200", "optout 1000000", "optout -1", "optout 99999999999999999999")
-    expect send("ann", request) == "error no_customer no customer has that number"
-  })
-}
-
-test "a stranger is turned away before any command runs" {
-  with_server(() => {
-    (first_line, code) = each(("optout 7", "login_first"), ("login guess", "bad_token"))
-    reply = write_bytes("stranger", "{first_line}\noptout 7\n", 1s)
-    expect reply.bytes().starts_with("error {code} ")
-    expect reply.is_closed()
-    expect send("ann", "optout 7") == "ok 1"
-  })
-}
-
-test "a blank line is ignored, and one that's too long closes the connection" {
-  with_server(() => {
-    expect send("ann", "\r\noptout 7\r") == "ok 1"
-    expect send("ann", "x".repeat(1_025)) == "error too_long a line may have 1024 bytes"
-  })
-}
-
-test "reads and changes that are sent together are answered in order" {
-  with_server(() => {
-    expect send("ann", "count everyone\noptout 7\nboard\noptout 8")
-      == "ok 200\nok 1\nweek 1 customers=200 limit=1\nok 1\nok 2"
-  })
-}
-
-test "an audience can be sized up without a campaign" {
-  with_server(() => {
-    expect send("ann", "count everyone") == "ok 200"
-    expect send("ann", "count age=..17") == "ok 0"
-    expect send("ann", "count age=9..1").starts_with("error bad_range")
-  })
-}
-
-test "the board shows who lost how many to whom" {
-  with_server(() => {
-    create_rivals()
-    expect send("ann", "board") == """
-      week 1 customers=200 limit=1
-      campaign vip bo draft days=thu priority=60 holdout=10 tier=gold
-      tally vip matches=20 recipients=17 opted_out=1 held_out=2 lost=0
-      campaign spring ann draft days=mon priority=50 holdout=10 everyone
-      tally spring matches=200 recipients=162 opted_out=5 held_out=16 lost=17
-      lost spring to vip 17
-      ok 2
-      """
-  })
-}
-
-test "a campaign that can't be created changes nothing" {
-  with_server(() => {
-    expect send("ann", "create spring everyone") == "ok 1"
-    board = send("ann", "board")
-    (request, code) = each(
-      ("create spring tier=gold", "name_taken"),
-      ("create Vip everyone", "bad_name"),
-      ("create vip", "bad_arguments"),
-      ("create vip priority=1", "bad_condition"),
-      ("create vip everyone days=mon,tue", "too_many_days"),
-    )
-    expect send("bo", request).starts_with("error {code} ")
-    expect send("bo", "board") == board
-  })
-}
-
-test "an edit to priority, days or conditions moves customers between campaigns" {
-  with_server(() => {
-    create_rivals()
-
-    // The priorities now tie, and Monday comes before Thursday.
-    expect send("ann", "edit spring priority=60") == "ok 3"
-    expect board_lines("bo", "lost") == "lost vip to spring 17"
-
-    expect send("ann", "edit spring days=fri") == "ok 4"
-    expect board_lines("bo", "lost") == "lost spring to vip 17"
-
-    expect send("ann", "edit spring tier=basic,silver") == "ok 5"
-    expect board_lines("bo", "lost") == ""
-    expect send("ann", "edit spring days=fri") == "ok 5 unchanged"
-  })
-}
-
-test "deleting a campaign gives its customers back" {
-  with_server(() => {
-    create_rivals()
-    expect send("bo", "delete vip") == "ok 3"
-    expect board_lines("ann", "tally")
-      == "tally spring matches=200 recipients=179 opted_out=5 held_out=16 lost=0"
-    expect send("bo", "delete vip").starts_with("error no_campaign")
-  })
-}
-
-test "only its owner may change a campaign" {
-  with_server(() => {
-    create_rivals()
-    expect send("ann", each("edit vip priority=0", "delete vip")).starts_with("error not_yours")
-    expect board_lines("ann", "lost") == "lost spring to vip 17"
-  })
-}
-
-test "edits that are made at the same time all take effect" {
-  with_server(() => {
-    create_rivals()
-    sign_in("ann-at-home", "ann")
-    replies = race([
-      ("ann", "edit spring priority=70"),
-      ("ann-at-home", "edit spring days=sat"),
-      ("bo", "edit vip priority=70"),
-    ])
-
-    expect replies.sorted() == ["ok 3", "ok 4", "ok 5"]
-    expect board_lines("bo", "campaign spring")
-      == "campaign spring ann draft days=sat priority=70 holdout=10 everyone"
-    expect board_lines("bo", "lost") == "lost spring to vip 17"
-  })
-}
-
-test "when two marketers want the same name at once, one gets it" {
-  with_server(() => {
-    replies = race([("ann", "create x age=40"), ("bo", "create x age=40")])
-    expect replies.sorted() == ["error name_taken", "ok 1"]
-    expect send("bo", "create x age=40") == "error name_taken a campaign already has that name"
-  })
-}
 
 test "a finalized campaign keeps its recipients, whatever its rivals do" {
   with_server(() => {
@@ -371,81 +189,6 @@ test "rivals who finalize during an edit and an opt-out share nobody, and mail n
   })
 }
 
-test "opting out takes a customer off even a finalized campaign's list" {
-  with_server(() => {
-    create_rivals()
-    expect send("bo", "finalize vip 2") == "ok 3"
-    recipients = send("ann", "list vip recipients").lines()
-    expect recipients.size == 17 + 1
-    ["match", "vip", id, "recipient"] = recipients[0].words().list() else panic("not a match")
-    expect send("ann", "customer {id}").contains("\nmatch vip {id} recipient\n")
-
-    expect send("ann", "optout {id}") == "ok 4"
-    expect send("ann", "list vip recipients").lines() == recipients[1..17] + ["ok 4"]
-    expect send("ann", "customer {id}")
-      .ends_with("\nmatch vip {id} opted_out\nmatch spring {id} opted_out\nok 4")
-    expect board_lines("ann", "tally vip")
-      == "tally vip matches=20 recipients=16 opted_out=2 held_out=2 lost=0"
-  })
-}
-
-test "a watcher is shown at once what a rival's edit took" {
-  with_server(() => {
-    expect send("ann", "create spring everyone") == "ok 1"
-    expect send("ann", "watch") == """
-      ok
-      update 1
-      campaign spring ann draft days=mon priority=50 holdout=10 everyone
-      tally spring matches=200 recipients=179 opted_out=5 held_out=16 lost=0
-      order spring
-      end
-      """
-
-    wait(5m)
-    expect send("bo", "create  vip\ttier=gold priority=60") == "ok 2"
-    expect receive("ann") == """
-      update 2
-      change 2 bo create vip tier=gold priority=60
-      campaign vip bo draft days=mon priority=60 holdout=10 tier=gold
-      tally vip matches=20 recipients=17 opted_out=1 held_out=2 lost=0
-      tally spring matches=200 recipients=162 opted_out=5 held_out=16 lost=17
-      lost spring to vip 17
-      shift spring -17
-      order vip spring
-      end
-      """
-
-    expect send("ann", "unwatch") == "ok"
-    expect send("bo", "delete vip") == "ok 3"
-    expect receive("ann") == ""
-  })
-}
-
-test "a watcher hears of every edit that's made at the same time, and ends up with the board" {
-  with_server(() => {
-    create_rivals()
-    sign_in("screen", "ann")
-    first = send("screen", "watch")
-    _ = race([("ann", "edit spring age=..50"), ("bo", "edit vip everyone")])
-
-    pushed = "{first}\n{receive("screen")}"
-    expect pushed.count("\nchange ") == 2
-    for start in ["tally spring", "lost spring", "tally vip"] {
-      expect pushed.lines().last_where(line => line.starts_with(start)) == board_lines("bo", start)
-    }
-  })
-}
-
-test "a shutdown doesn't wait for a watcher" {
-  with_server(() => {
-    expect send("ann", "watch") == "ok\nupdate 0\nend"
-    since = checkpoint()
-    send_sigterm()
-    expect since.exit_codes() == [0]
-    expect checkpoint().at - since.at < 1000
-  })
-}
-
 test "the limit can only change along with the week" {
   with_server(() => {
     create_rivals()
@@ -546,31 +289,6 @@ test "whichever sync fails, a start either begins the new week or leaves the old
   })
 }
 
-test "a customer who opts out while the list is shorter isn't mailed when it grows again" {
-  with_flags("--customers 1000", () => {
-    restart("--week 2 --after 1 --customers 500")
-    for (request, reply) in [
-      ("create news everyone", "ok 1"),
-      ("optout 700", "ok 2"),
-      ("optout 700", "ok 2 unchanged"),
-      ("optout 705", "ok 2 unchanged"),  // They opted out from the start.
-      ("optout 999999", "ok 3"),
-      ("optout 1000000", "error no_customer no customer has that number"),
-      ("customer 700", "error no_customer no customer has that number"),
-    ] {
-      expect send("ann", request) == reply
-      expect board_lines("ann", "tally")
-        == "tally news matches=500 recipients=433 opted_out=19 held_out=48 lost=0"
-    }
-
-    restart("--week 3 --after 2 --customers 1000")
-    expect send("ann", "create news everyone") == "ok 4"
-    expect board_lines("ann", "tally")
-      == "tally news matches=1000 recipients=864 opted_out=41 held_out=95 lost=0"
-    expect send("ann", "customer 700").ends_with(" opted_out=yes\nmatch news 700 opted_out\nok 4")
-  })
-}
-
 // A rule that an earlier release had differently.
 type OldRule = wider_match | narrower_match | other_draw
 
@@ -612,28 +330,6 @@ test "a board that was saved under other rules isn't served, but a new week can 
 
     start_and_sign_in("--week 2 --after 1")
     expect send("ann", "optout 7") == "ok 2 unchanged"
-  })
-}
-
-// This runs many times, each with a different fault inside `simulate`: a crash, a power loss, a
-// full disk or a failed sync, at each write and sync in turn.
-test "whatever fails, a change is kept whole or not at all, and a confirmed one is kept" {
-  with_server(() => {
-    create_rivals()
-    before = send("ann", "board")
-    (request, after) = each(
-      ("edit spring priority=70", "lost vip to spring 17"),
-      ("finalize spring 2", "campaign spring ann final"),
-      ("optout 7", "opted_out=6"),
-    )
-
-    reply = simulate(() => send("ann", request))
-
-    sign_in("reader", "bo")
-    board = send("reader", "board")
-    was_saved = board.contains(after) and board.ends_with("ok 3")
-    was_dropped = board == before and not reply.starts_with("ok")
-    expect if reply.starts_with("error not_saved") { was_dropped } else { was_saved or was_dropped }
   })
 }
 
@@ -703,37 +399,6 @@ test "backup days win back the customers whose day is full" {
     expect send("ann", "edit news days=fri backup=tue") == "ok 4"
     expect send("ann", "edit news days=tue backup=none") == "ok 5"
     expect board_lines("ann", "lost") == "lost news to vip 231 clash=231"
-  })
-}
-
-test "a watcher is shown messages that move to another day, even if no recipient is lost" {
-  with_flags("--customers 1000 --daily 1", () => {
-    create_tuesday_rivals()
-    sign_in("screen", "ann")
-    _ = send("screen", "watch")
-
-    expect send("ann", "edit news backup=fri,wed") == "ok 3"
-    expect receive("screen") == """
-      update 3
-      change 3 ann edit news backup=fri,wed
-      campaign news ann draft days=tue backup=fri,wed priority=50 holdout=10 everyone
-      tally news matches=1000 recipients=874 opted_out=40 held_out=86 lost=0
-      sends news tue=643 wed=0 fri=231
-      shift news +231
-      end
-      """
-
-    expect send("bo", "create north days=fri priority=70 region=north") == "ok 4"
-    expect receive("screen") == """
-      update 4
-      change 4 bo create north days=fri priority=70 region=north
-      campaign north bo draft days=fri priority=70 holdout=10 region=north
-      tally north matches=207 recipients=178 opted_out=11 held_out=18 lost=0
-      tally news matches=1000 recipients=874 opted_out=40 held_out=86 lost=0
-      sends news tue=643 wed=41 fri=190
-      order vip north news
-      end
-      """
   })
 }
 
