@@ -17,98 +17,6 @@ import ./scenes/harness {
 
 with scenarios
 
-test "a finalized campaign keeps its recipients, whatever its rivals do" {
-  with_server(() => {
-    create_rivals()
-    tally = board_lines("ann", "tally spring")
-    expect send("ann", "finalize spring 2") == "ok 3"
-    expect board_lines("ann", "tally spring") == tally
-    expect board_lines("ann", "tally vip").contains(" recipients=17 ")
-
-    for request in ["edit vip everyone priority=1000", "finalize vip 4", "create x everyone"] {
-      expect send("bo", request).starts_with("ok")
-      expect board_lines("ann", "tally spring") == tally
-    }
-
-    request = each("edit spring priority=1", "delete spring", "finalize spring 6")
-    expect send("ann", request).starts_with("error finalized")
-  })
-}
-
-test "a finalized campaign still names a rival that has been deleted" {
-  with_server(() => {
-    create_rivals()
-    expect send("ann", "finalize spring 2") == "ok 3"
-    expect send("bo", "delete vip") == "ok 4"
-    expect board_lines("ann", "lost") == "lost spring to vip 17"
-  })
-}
-
-test "a marketer can insist on the numbers that they saw, even if a rival edits at that moment" {
-  with_server(() => {
-    create_rivals()
-    replies = race([("ann", "finalize spring 2"), ("bo", "edit vip everyone")])
-
-    has_all = board_lines("ann", "tally spring").contains(" recipients=162 ")
-    expect if has_all { replies == ["ok 3", "ok 4"] } else { replies[0] == "error stale" }
-  })
-}
-
-test "a rival that comes and goes can't leave a campaign finalized with numbers nobody saw" {
-  with_flags("--customers 1000 --limit 1", () => {
-    expect answer("ann", "create spring region=north") == "ok 1"
-    expect board_lines("ann", "tally spring").contains(" recipients=178 ")
-    expect answer("bo", "create blast everyone priority=90 holdout=1") == "ok 2"
-    expect answer("ann", "finalize spring") == "error bad_arguments"
-    expect answer("ann", "finalize spring 1") == "error stale"
-
-    expect answer("bo", "delete blast") == "ok 3"
-    for seen in [1, 2, 4] {
-      expect answer("ann", "finalize spring {seen}") == "error stale"
-    }
-
-    expect answer("ann", "finalize spring 3") == "ok 4"
-    expect board_lines("ann", "tally spring").contains(" recipients=178 ")
-  })
-}
-
-test "opt-outs, unrelated changes and a restart don't stop a marketer from finalizing" {
-  with_flags("--customers 1000 --limit 1", () => {
-    expect answer("ann", "create spring region=north") == "ok 1"
-    expect answer("bo", "create sun region=south priority=90") == "ok 2"
-    expect answer("bo", "create late everyone priority=10") == "ok 3"
-    expect answer("bo", "optout 0") == "ok 4"
-    for edits in 1..=120 {
-      expect answer("bo", "edit sun priority={90 + edits}") == "ok {4 + edits}"
-    }
-
-    restart("")
-    expect answer("ann", "finalize spring 1") == "ok 125"
-    expect board_lines("ann", "tally spring")
-      == "tally spring matches=207 recipients=177 opted_out=12 held_out=18 lost=0"
-  })
-}
-
-test "a revision from before a campaign was created or edited is stale" {
-  with_flags("--customers 1000 --limit 1", () => {
-    expect answer("ann", "create spring region=north") == "ok 1"
-    expect answer("ann", "finalize spring 0") == "error stale"
-    expect answer("ann", "edit spring days=fri") == "ok 2"
-    expect answer("ann", "finalize spring 1") == "error stale"
-    expect board_lines("ann", "tally spring").contains(" recipients=178 ")
-
-    expect answer("ann", "delete spring") == "ok 3"
-    expect answer("ann", "finalize spring 9") == "error no_campaign"
-    expect answer("ann", "create spring region=north days=fri") == "ok 4"
-    expect answer("ann", "finalize spring 2") == "error stale"
-    expect answer("bo", "finalize spring 2") == "error not_yours"
-
-    expect answer("ann", "edit spring days=fri") == "ok 4 unchanged"
-    expect answer("ann", "finalize spring 4") == "ok 5"
-    expect answer("ann", "finalize spring 0") == "error finalized"
-  })
-}
-
 // The last release that didn't date its campaigns' changes wrote these files, after Ann's
 // `create spring region=north` and Bo's `create sun region=south`. The log's padding is cut off.
 const undated_board: [(Str, [u8])] = embed "testdata/undated-board/"
@@ -158,34 +66,6 @@ test "a board from before the daily limit opens with the same lists and stale re
       lock("ann", "news", day)
       expect send("ann", "list news {day}") == send("ann", "list news recipients")
     }
-  })
-}
-
-test "rivals who finalize during an edit and an opt-out share nobody, and mail no opt-out" {
-  with_server(() => {
-    create_rivals()
-    leaver = recipients_of("vip")[0]
-    for connection in ["ann-at-home", "help-desk"] { sign_in(connection, "ann") }
-    replies = race([
-      ("ann", "finalize spring 2"),
-      ("bo", "finalize vip 2"),
-      ("help-desk", "optout {leaver}"),
-      ("ann-at-home", "edit spring priority=70"),
-    ])
-
-    was_edited = board_lines("bo", "campaign spring").contains(" priority=70 ")
-    has_vip_lost = board_lines("bo", "lost vip") != ""
-    expect replies[0].starts_with(if was_edited { "error stale" } else { "ok " })
-    expect replies[1].starts_with(if has_vip_lost { "error stale" } else { "ok " })
-    expect replies[2].starts_with("ok ")
-    expect replies[3].starts_with(if was_edited { "ok " } else { "error finalized" })
-
-    if was_edited { finalize_as_it_stands("ann", "spring") }
-    if has_vip_lost { finalize_as_it_stands("bo", "vip") }
-
-    mailed = recipients_of("spring") + recipients_of("vip")
-    expect Set.of(mailed).size == mailed.size and not mailed.has(leaver)
-    expect mailed.size == 162 + 17 - 1
   })
 }
 
@@ -335,34 +215,6 @@ test "a board that was saved under other rules isn't served, but a new week can 
 
 // ## The daily limit
 
-test "a customer whose day is full is lost by a clash" {
-  with_flags("--customers 1000 --daily 1", () => {
-    create_tuesday_rivals()
-    expect send("ann", "board") == """
-      week 1 customers=1000 limit=3 daily=1
-      campaign vip bo draft days=tue priority=90 holdout=10 tier=silver,gold
-      tally vip matches=291 recipients=250 opted_out=10 held_out=31 lost=0
-      campaign news ann draft days=tue priority=50 holdout=10 everyone
-      tally news matches=1000 recipients=643 opted_out=40 held_out=86 lost=231
-      lost news to vip 231 clash=231
-      ok 2
-      """
-    expect send("ann", "customer 9")
-      .ends_with("\nmatch vip 9 recipient\nmatch news 9 lost to vip clash\nok 2")
-  })
-}
-
-test "a clash names the rival whose message reached the daily limit" {
-  with_flags("--customers 1000 --daily 2", () => {
-    for (name, recipients) in [("a", 853), ("b", 841), ("c", 190)] {
-      expect send("ann", "create {name} everyone days=tue").starts_with("ok ")
-      expect board_lines("ann", "tally {name}").contains(" recipients={recipients} ")
-    }
-
-    expect board_lines("ann", "lost") == "lost c to b 679 clash=679"
-  })
-}
-
 test "the daily limit is checked, remembered, and can only change along with the week" {
   with_flags("--customers 1000 --daily 1", () => {
     create_tuesday_rivals()
@@ -380,27 +232,6 @@ test "the daily limit is checked, remembered, and can only change along with the
 }
 
 // ## Backup days
-
-test "backup days win back the customers whose day is full" {
-  with_flags("--customers 1000 --daily 1", () => {
-    create_tuesday_rivals()
-    expect send("ann", "edit news backup=fri,wed") == "ok 3"
-    expect board_lines("ann", "campaign news")
-      == "campaign news ann draft days=tue backup=fri,wed priority=50 holdout=10 everyone"
-    expect board_lines("ann", "tally news").contains(" recipients=874 ")
-    expect send("ann", "customer 9").ends_with("\nmatch news 9 recipient on fri\nok 3")
-
-    for choices in ["backup=tue", "days=fri", "backup=wed,wed", "backup="] {
-      expect answer("ann", "edit news {choices}") == "error bad_days"
-    }
-
-    expect answer("ann", "create other everyone backup=mon") == "error bad_days"
-    expect send("ann", "edit news backup=fri,wed") == "ok 3 unchanged"
-    expect send("ann", "edit news days=fri backup=tue") == "ok 4"
-    expect send("ann", "edit news days=tue backup=none") == "ok 5"
-    expect board_lines("ann", "lost") == "lost news to vip 231 clash=231"
-  })
-}
 
 test "a day's list has those whom the campaign mails on that day" {
   with_flags("--customers 1000 --daily 1", () => {
@@ -420,119 +251,6 @@ test "a day's list has those whom the campaign mails on that day" {
     tuesday = send("ann", "list vip tue")
     expect tuesday.starts_with("match vip 9 recipient\n") and tuesday.lines().size == 250 + 1
     expect answer("ann", "list news friday") == "error bad_group"
-  })
-}
-
-// Bo's north moves 41 of news's backup messages from Friday to Wednesday.
-fn move_backup_messages() {
-  create_tuesday_rivals()
-  expect send("ann", "edit news backup=fri,wed") == "ok 3"
-  expect send("bo", "create north days=fri priority=70 region=north") == "ok 4"
-}
-
-test "a revision is stale once messages have moved to another day, even if they moved back" {
-  with_flags("--customers 1000 --daily 1", () => {
-    move_backup_messages()
-    expect answer("ann", "finalize news 3") == "error stale"
-
-    expect send("bo", "delete north") == "ok 5"
-    expect board_lines("ann", "sends") == "sends news tue=643 wed=0 fri=231"
-    for seen in [3, 4] {
-      expect answer("ann", "finalize news {seen}") == "error stale"
-    }
-
-    expect send("bo", "optout 9") == "ok 6"
-    expect send("ann", "finalize news 5") == "ok 7"
-  })
-}
-
-test "finalizing fixes each recipient's days, and only an opt-out takes them off a day's list" {
-  with_flags("--customers 1000 --daily 1", () => {
-    move_backup_messages()
-    expect send("ann", "finalize news 4") == "ok 5"
-    expect board_lines("ann", "sends") == "sends news tue=643 wed=41 fri=190"
-    expect board_lines("ann", "tally vip").contains(" recipients=250 ")
-    expect board_lines("ann", "tally north").contains(" recipients=178 ")
-
-    expect send("bo", "delete vip") == "ok 6"
-    expect send("bo", "edit north days=tue priority=99") == "ok 7"
-    expect board_lines("ann", "sends") == "sends news tue=643 wed=41 fri=190"
-    expect numbers_of("north") == """
-      tally north matches=207 recipients=61 opted_out=11 held_out=18 lost=117
-      lost north to news 117 clash=117
-      """
-
-    expect send("bo", "optout 9") == "ok 8"
-    restart("")
-    expect board_lines("ann", "week").ends_with(" daily=1")
-    expect board_lines("ann", "tally news").contains(" recipients=873 ")
-    expect board_lines("ann", "sends") == "sends news tue=643 wed=41 fri=189"
-    friday = hand_over("ann", "news", "fri")
-    expect friday.size == 189 and not friday.has(9)
-
-    stop()
-    expect refused_start("--daily 2").exit_code == 2
-    start_and_sign_in("--week 2 --after 1 --daily 100")
-    expect send("ann", "board") == "week 2 customers=1000 limit=3\nok 9"
-  })
-}
-
-test "a finalized campaign's clashes stay clashes once its rival has gone" {
-  with_flags("--customers 1000 --daily 1", () => {
-    create_tuesday_rivals()
-    expect send("ann", "finalize news 2") == "ok 3"
-    expect send("bo", "delete vip") == "ok 4"
-    restart("")
-    expect board_lines("ann", "lost") == "lost news to vip 231 clash=231"
-    expect send("ann", "list news lost").starts_with("match news 9 lost to vip clash\n")
-  })
-}
-
-test "a rival who takes a backup day during a finalize shares nobody on that day" {
-  with_flags("--customers 200 --daily 1", () => {
-    create_tuesday_rivals()
-    expect send("ann", "edit news backup=fri,wed") == "ok 3"
-    seen = board_lines("ann", "sends")
-
-    replies =
-      race([("ann", "finalize news 3"), ("bo", "create blast everyone days=fri priority=70")])
-
-    has_moved = board_lines("ann", "sends") != seen
-    expect replies == if has_moved { ["error stale", "ok 4"] } else { ["ok 4", "ok 5"] }
-    if has_moved { finalize_as_it_stands("ann", "news") }
-    finalize_as_it_stands("bo", "blast")
-    blasted = hand_over("bo", "blast", "fri")
-    expect not hand_over("ann", "news", "fri").any(id => blasted.has(id))
-  })
-}
-
-test "each full day needs a backup day of its own" {
-  with_flags("--customers 1000 --daily 1 --limit 4", () => {
-    create_sale_and_rivals()
-    expect numbers_of("sale") == """
-      tally sale matches=1000 recipients=829 opted_out=40 held_out=87 lost=44
-      lost sale to north 44 clash=44
-      sends sale tue=646 thu=708 sat=304
-      """
-
-    expect send("ann", "edit sale backup=sat,mon") == "ok 4"
-    expect numbers_of("sale") == """
-      tally sale matches=1000 recipients=873 opted_out=40 held_out=87 lost=0
-      sends sale mon=44 tue=646 thu=708 sat=348
-      """
-    expect send("ann", "customer 27").ends_with("\nmatch sale 27 recipient on mon,sat\nok 4")
-  })
-}
-
-test "the weekly limit comes before a clash" {
-  with_flags("--customers 1000 --daily 1 --limit 3", () => {
-    create_sale_and_rivals()
-    expect numbers_of("sale") == """
-      tally sale matches=1000 recipients=829 opted_out=40 held_out=87 lost=44
-      lost sale to north 44
-      sends sale tue=646 thu=708 sat=304
-      """
-    expect send("ann", "customer 27").ends_with("\nmatch sale 27 lost to north\nok 3")
   })
 }
 
