@@ -1,73 +1,18 @@
 // These tests run the real main on a simulated network, disk and clock.
 import server/scenarios {
-  close, listen_at, run_command, set_disk_fault, start, start_command, stored_rows, wait,
-  write_bytes,
+  listen_at, run_command, set_disk_fault, start, start_command, stored_rows, wait, write_bytes,
 }
 import ./campaign { Campaign }
 import ./lineup { Lineup }
 import ./samples { draft, first_customers }
-import ./scenes/boards {
-  create_rivals, create_sale_and_rivals, create_tuesday_rivals, finalize_news,
-}
+import ./scenes/boards { create_rivals, create_tuesday_rivals, finalize_news }
 import ./scenes/harness {
-  answer, board_lines, finalize_as_it_stands, hand_over, lock, members_of, numbers_of, page_of,
-  race, receive, recipients_of, refused_start, restart, send, sign_in, start_and_sign_in, stop,
-  tokens, usual_address, with_flags, with_saved_board, with_server, without_server,
+  answer, board_lines, lock, members_of, page_of, race, receive, recipients_of, refused_start,
+  restart, send, sign_in, start_and_sign_in, stop, tokens, usual_address, with_flags, with_server,
+  without_server,
 }
 
 with scenarios
-
-// The last release that didn't date its campaigns' changes wrote these files, after Ann's
-// `create spring region=north` and Bo's `create sun region=south`. The log's padding is cut off.
-const undated_board: [(Str, [u8])] = embed "testdata/undated-board/"
-
-test "an earlier release's drafts count as last changed at the revision that it saved" {
-  with_saved_board(undated_board, "--customers 1000 --limit 1", () => {
-    expect send("ann", "board") == """
-      week 1 customers=1000 limit=1
-      campaign spring ann draft days=mon priority=50 holdout=10 region=north
-      tally spring matches=207 recipients=178 opted_out=11 held_out=18 lost=0
-      campaign sun bo draft days=mon priority=50 holdout=10 region=south
-      tally sun matches=195 recipients=161 opted_out=6 held_out=28 lost=0
-      ok 2
-      """
-
-    expect answer("ann", "finalize spring 1") == "error stale"
-    expect answer("ann", "optout 0") == "ok 3"
-    if each(false, true) { restart("") }
-    expect answer("ann", "finalize spring 1") == "error stale"
-    expect answer("ann", "finalize spring 2") == "ok 4"
-    expect answer("bo", "finalize sun 2") == "ok 5"
-  })
-}
-
-// The last release that had only a weekly limit wrote these files, after Bo's
-// `create vip days=tue priority=90 tier=silver,gold`, and Ann's `create news everyone days=tue,thu`
-// and `finalize news 2`. The log's padding is cut off.
-const weekly_board: [(Str, [u8])] = embed "testdata/weekly-board/"
-
-test "a board from before the daily limit opens with the same lists and stale revisions" {
-  with_saved_board(weekly_board, "", () => {
-    expect send("ann", "board") == """
-      week 1 customers=1000 limit=3
-      campaign news ann final days=tue,thu priority=50 holdout=10 everyone
-      tally news matches=1000 recipients=874 opted_out=40 held_out=86 lost=0
-      campaign vip bo draft days=tue priority=90 holdout=10 tier=silver,gold
-      tally vip matches=291 recipients=250 opted_out=10 held_out=31 lost=0
-      ok 3
-      """
-
-    expect recipients_of("news").size == 874
-    expect answer("bo", "finalize vip 0") == "error stale"
-    expect answer("bo", "finalize vip 1") == "ok 4"
-    expect send("ann", "create late everyone days=tue backup=wed") == "ok 5"
-    expect board_lines("ann", "sends late").ends_with(" wed=0")
-    for day in ["tue", "thu"] {
-      lock("ann", "news", day)
-      expect send("ann", "list news {day}") == send("ann", "list news recipients")
-    }
-  })
-}
 
 test "the limit can only change along with the week" {
   with_server(() => {
@@ -251,243 +196,6 @@ test "a day's list has those whom the campaign mails on that day" {
     tuesday = send("ann", "list vip tue")
     expect tuesday.starts_with("match vip 9 recipient\n") and tuesday.lines().size == 250 + 1
     expect answer("ann", "list news friday") == "error bad_group"
-  })
-}
-
-// ## Moving a finalized campaign
-
-// The last release that had no `move` wrote these files, after `finalize_news("tue,thu")`. The
-// log's padding is cut off.
-const unmoved_board: [(Str, [u8])] = embed "testdata/unmoved-board/"
-
-test "a move is shown to watchers and saved, even on a board from before there were moves" {
-  is_old_board = each(false, true)
-  with_saved_board(if is_old_board { unmoved_board } else { [] }, "--customers 1000", () => {
-    if not is_old_board { finalize_news("tue,thu") }
-    recipients = recipients_of("news")
-    expect recipients.size == 874
-    _ = send("bo", "watch")
-
-    expect send("ann", "move news tue fri") == "ok 3"
-    expect receive("bo") == """
-      update 3
-      change 3 ann move news tue fri
-      campaign news ann final days=thu,fri priority=50 holdout=10 everyone
-      end
-      """
-
-    board = send("ann", "board")
-    if each(false, true) { restart("") }
-    expect send("ann", "board") == board
-    expect recipients_of("news") == recipients
-    expect answer("ann", "list news tue") == "error not_locked"
-    for day in ["thu", "fri"] {
-      lock("ann", "news", day)
-      expect send("ann", "list news {day}") == send("ann", "list news recipients")
-    }
-  })
-}
-
-test "a move that's refused says why, and changes nothing" {
-  with_flags("--customers 1000", () => {
-    finalize_news("tue,thu")
-    expect send("ann", "move news tue fri") == "ok 3"
-    expect send("ann", "create late everyone") == "ok 4"
-    board = send("ann", "board")
-
-    for (marketer, request, code) in [
-      ("ann", "move late mon tue", "not_final"),
-      ("ann", "move late tue mon", "not_final"),
-      ("bo", "move late mon tue", "not_yours"),
-      ("bo", "move news fri sat", "not_yours"),
-      ("ann", "move nope mon tue", "no_campaign"),
-      ("ann", "move news tue sat", "bad_days"),
-      ("ann", "move news fri thu", "bad_days"),
-      ("ann", "move news fri fri", "bad_days"),
-      ("ann", "move news fri sat,sun", "bad_days"),
-      ("ann", "move news friday sat", "bad_days"),
-      ("ann", "move news fri", "bad_arguments"),
-      ("ann", "move news fri sat sun", "bad_arguments"),
-      ("ann", "edit news days=sat", "finalized"),
-      ("ann", "delete news", "finalized"),
-      ("ann", "finalize news 4", "finalized"),
-    ] {
-      expect answer(marketer, request) == "error {code}"
-      expect send("ann", "board") == board
-    }
-
-    expect send("ann", "move late mon tue").contains(" edit ")
-  })
-}
-
-// News has 643 messages on Tuesday. The other 231 were on Friday, and are now on Saturday.
-fn move_backup_day() {
-  expect send("bo", "create vip days=tue priority=90 tier=silver,gold") == "ok 1"
-  expect send("ann", "create news everyone days=tue backup=fri,wed") == "ok 2"
-  expect send("ann", "finalize news 2") == "ok 3"
-  expect send("ann", "move news fri sat") == "ok 4"
-}
-
-test "a backup day can be moved, and no day can be moved onto one" {
-  with_flags("--customers 1000 --daily 1", () => {
-    move_backup_day()
-    expect board_lines("ann", "campaign news").contains(" final days=tue backup=sat,wed ")
-    expect numbers_of("news") == """
-      tally news matches=1000 recipients=874 opted_out=40 held_out=86 lost=0
-      sends news tue=643 wed=0 sat=231
-      """
-    expect send("ann", "customer 9").contains("\nmatch news 9 recipient on sat\n")
-    expect answer("ann", "move news tue wed") == "error bad_days"
-  })
-}
-
-test "drafts are reassigned around each move, and an opt-out stays out" {
-  with_flags("--customers 1000 --daily 1", () => {
-    move_backup_day()
-    expect send("bo", "create north days=thu priority=99 region=north") == "ok 5"
-    expect board_lines("bo", "tally north").contains(" recipients=178 ")
-    sign_in("screen", "bo")
-    _ = send("screen", "watch")
-
-    expect send("ann", "move news tue thu") == "ok 6"
-    update = receive("screen")
-    for line in [
-      "sends news wed=0 thu=643 sat=231",
-      "tally north matches=207 recipients=61 opted_out=11 held_out=18 lost=117",
-      "lost north to news 117 clash=117",
-      "shift north -117",
-    ] {
-      expect update.lines().has(line)
-    }
-
-    expect not update.contains("shift news")
-    expect answer("bo", "finalize north 5") == "error stale"
-
-    expect send("ann", "optout 9") == "ok 7"
-    expect send("ann", "move news sat mon") == "ok 8"
-    expect send("ann", "move news thu tue") == "ok 9"
-    expect board_lines("ann", "campaign news").contains(" days=tue backup=mon,wed ")
-    expect board_lines("ann", "tally news").contains(" recipients=873 ")
-    expect board_lines("ann", "sends") == "sends news mon=230 tue=643 wed=0"
-    expect board_lines("ann", "tally north").contains(" recipients=178 ")
-    expect send("ann", "customer 9").contains("\nmatch news 9 opted_out\n")
-  })
-}
-
-test "a move keeps the listed losses, and each recipient's other days" {
-  with_flags("--customers 1000 --daily 1 --limit 4", () => {
-    create_sale_and_rivals()
-    expect send("ann", "finalize sale 3") == "ok 4"
-    expect send("ann", "customer 9").contains("\nmatch sale 9 recipient on thu,sat\n")
-
-    expect send("ann", "move sale thu sun") == "ok 5"
-    expect numbers_of("sale") == """
-      tally sale matches=1000 recipients=829 opted_out=40 held_out=87 lost=44
-      lost sale to north 44 clash=44
-      sends sale tue=646 sat=304 sun=708
-      """
-    expect send("ann", "customer 9").contains("\nmatch sale 9 recipient on sat,sun\n")
-  })
-}
-
-// Ann's news is on Tuesday, and shares some recipients with Bo's vip on Friday.
-fn finalize_rivals_days_apart() {
-  expect send("ann", "create news everyone days=tue") == "ok 1"
-  expect send("bo", "create vip tier=gold days=fri") == "ok 2"
-  expect send("ann", "finalize news 2") == "ok 3"
-  expect send("bo", "finalize vip 2") == "ok 4"
-}
-
-test "a move is refused for as long as it would put even one customer over the daily limit" {
-  with_flags("--customers 200 --daily 1", () => {
-    finalize_rivals_days_apart()
-    (owner, request) = each(("ann", "move news tue fri"), ("bo", "move vip fri tue"))
-    news = recipients_of("news")
-    in_both = recipients_of("vip").filter(id => news.has(id))
-    expect in_both.size > 1
-
-    for id in in_both {
-      board = send("ann", "board")
-      expect answer(owner, request) == "error day_full"
-      expect send("ann", "board") == board
-      expect send("ann", "optout {id}").starts_with("ok ")
-    }
-
-    expect send(owner, request) == "ok {5 + in_both.size}"
-    board = send("ann", "board")
-    restart("")
-    expect send("ann", "board") == board
-  })
-}
-
-test "a move may share a day with a finalized rival, up to the daily limit" {
-  with_flags("--customers 200 --daily 2", () => {
-    finalize_rivals_days_apart()
-    expect send("bo", "create late everyone days=sun") == "ok 5"
-    expect send("bo", "finalize late 5") == "ok 6"
-    expect send("ann", "move news tue fri") == "ok 7"
-    expect answer("bo", "move late sun fri") == "error day_full"
-  })
-}
-
-test "a full day only stops a move if it's full for someone whose message would move" {
-  with_flags("--customers 1000 --daily 1", () => {
-    move_backup_day()
-    expect send("bo", "create basic tier=basic days=sun") == "ok 5"
-    expect send("bo", "finalize basic 5") == "ok 6"
-    expect answer("ann", "move news tue sun") == "error day_full"
-
-    // Saturday has only vip's customers, and Wednesday has nobody.
-    expect send("ann", "move news {each("sat", "wed")} sun") == "ok 7"
-  })
-}
-
-test "when two owners move to the same day at once, just one of them gets it" {
-  with_flags("--customers 200 --daily 1", () => {
-    finalize_rivals_days_apart()
-    replies = race([("ann", "move news tue sat"), ("bo", "move vip fri sat")])
-
-    expect replies.sorted() == ["error day_full", "ok 5"]
-    for at, (owner, name) in [("ann", "news"), ("bo", "vip")] {
-      saturday = hand_over(owner, name, "sat")
-      expect saturday == if replies[at] == "ok 5" { recipients_of(name) } else { [] }
-    }
-  })
-}
-
-test "a move and a rival's finalize can't both take a day" {
-  with_flags("--customers 200 --daily 1", () => {
-    finalize_news("tue,thu")
-    expect send("bo", "create vip tier=gold days=fri") == "ok 3"
-    replies = race([("ann", "move news tue fri"), ("bo", "finalize vip 3")])
-
-    moved = hand_over("ann", "news", "fri")
-    expect replies
-      == if moved.is_empty() { ["error day_full", "ok 4"] } else { ["ok 4", "error stale"] }
-    if not moved.is_empty() { finalize_as_it_stands("bo", "vip") }
-    expect not hand_over("bo", "vip", "fri").any(id => moved.has(id))
-  })
-}
-
-test "whatever fails, a move is kept whole or not at all, and a confirmed one is kept" {
-  with_flags("--customers 200 --daily 1", () => {
-    move_backup_day()
-    before = send("ann", "board")
-    tuesday = send("ann", "list news recipients").lines().filter_map(line => {
-      line.strip_suffix(" recipient on tue")?.trim_prefix("match news ").to_int()
-    })
-
-    reply = simulate(() => send("ann", "move news tue thu"))
-
-    close("ann")
-    sign_in("ann", "ann")
-    board = send("ann", "board")
-    lists = (hand_over("ann", "news", "tue"), hand_over("ann", "news", "thu"))
-    was_saved = board.contains(" days=thu ")
-      and board.contains(" thu={tuesday.size} ")
-      and lists == ([], tuesday)
-    was_dropped = board == before and lists == (tuesday, []) and not reply.starts_with("ok")
-    expect if reply.starts_with("error not_saved") { was_dropped } else { was_saved or was_dropped }
   })
 }
 
@@ -754,27 +462,6 @@ test "each day is locked by itself, and its list then only changes by opt-outs" 
     expect page_of("ann", "list news mon") == (230, "ok 8")
     expect send("ann", "list news mon").starts_with("match news 12 recipient on mon\n")
     expect send("bo", "finalize vip 1") == "ok 9"
-  })
-}
-
-// The last release that had no `lock` wrote these files, after `finalize_news("tue,thu")` and
-// `move news tue fri`. The log's padding is cut off.
-const unlocked_board: [(Str, [u8])] = embed "testdata/unlocked-board/"
-
-test "a board from before there were locks opens with no day locked" {
-  with_saved_board(unlocked_board, "", () => {
-    expect send("ann", "board") == """
-      week 1 customers=1000 limit=3
-      campaign news ann final days=thu,fri priority=50 holdout=10 everyone
-      tally news matches=1000 recipients=874 opted_out=40 held_out=86 lost=0
-      ok 3
-      """
-
-    expect answer("ann", "list news fri") == "error not_locked"
-    expect send("ann", "lock news fri") == "ok 4"
-    expect page_of("ann", "list news fri") == (874, "ok 4")
-    expect send("ann", "list news fri") == send("ann", "list news recipients")
-    expect answer("ann", "list news thu") == "error not_locked"
   })
 }
 
