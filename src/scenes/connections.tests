@@ -1,6 +1,6 @@
 // Signing in, and how a connection's lines are read and answered.
 import server/scenarios { write_bytes }
-import ./harness { send, with_server }
+import ./harness { send, with_flags, with_server }
 
 with scenarios
 
@@ -16,10 +16,17 @@ test "a stranger is turned away before any command runs" {
 
 test "a line that isn't a command closes the connection, and later lines aren't run" {
   with_server(() => {
-    reply = write_bytes("bo", "EHLO\noptout 7\n", 1s)
+    line = each(
+      copy "EHLO".bytes,
+      copy "BOARD".bytes,
+      copy "login token-of-bo-0123456789".bytes,
+      concat(["count ", [0xFF]]),
+    )
+
+    reply = write_bytes("bo", concat([line, "\noptout 9\n"]), 1s)
     expect reply.bytes() == "error unknown_command that isn't a command\n"
     expect reply.is_closed()
-    expect send("ann", "optout 7") == "ok 1"
+    expect send("ann", "optout 9") == "ok 1"
   })
 }
 
@@ -27,6 +34,22 @@ test "a blank line is ignored, and one that's too long closes the connection" {
   with_server(() => {
     expect send("ann", "\r\noptout 7\r") == "ok 1"
     expect send("ann", "x".repeat(1_025)) == "error too_long a line may have 1024 bytes"
+  })
+}
+
+test "a line may have 1,024 bytes before its newline" {
+  with_flags("--customers 1000", () => {
+    expect send("ann", "count everyone".pad_end(1_024)) == "ok 1000"
+  })
+}
+
+test "half a line closes the connection after 30 s, but silence between lines doesn't" {
+  with_flags("--customers 1000", () => {
+    early = write_bytes("ann", "optout 9", 29s)
+    expect early.bytes().is_empty() and not early.is_closed()
+    late = write_bytes("ann", "", 2s)
+    expect late.bytes().is_empty() and late.is_closed()
+    expect send("bo", "optout 9") == "ok 1"
   })
 }
 

@@ -1,7 +1,7 @@
 // Looking customers up, and opting them out.
 import server/scenarios
 import ./boards { create_rivals }
-import ./harness { board_lines, restart, send, with_flags, with_server }
+import ./harness { answer, board_lines, restart, send, with_flags, with_server }
 
 with scenarios
 
@@ -24,6 +24,21 @@ test "a customer's details show their opt-out" {
 
     request = each("customer 200", "optout 1000000", "optout -1", "optout 99999999999999999999")
     expect send("ann", request) == "error no_customer no customer has that number"
+  })
+}
+
+test "a full page only names the next one if the list has more customers" {
+  with_flags("--customers 1147", () => {
+    expect send("ann", "create news everyone") == "ok 1"
+    page = send("ann", "list news recipients").lines()
+    expect page[1_000..] == ["ok 1 next 1146"]
+
+    expect send("ann", "optout 1146") == "ok 2"
+    expect send("ann", "list news recipients").lines() == page[..1_000] + ["ok 2"]
+    for from in [1_146, 999_999] { expect send("ann", "list news recipients {from}") == "ok 2" }
+
+    expect answer("ann", "list news recipients 1000000") == "error no_customer"
+    expect answer("ann", "list nope all") == "error bad_group"
   })
 }
 

@@ -1,7 +1,7 @@
 // Creating, editing and deleting campaigns.
-import server/scenarios
+import server/scenarios { start }
 import ./boards { create_rivals }
-import ./harness { board_lines, race, send, sign_in, with_server }
+import ./harness { answer, board_lines, race, send, sign_in, stop, with_flags, with_server }
 
 with scenarios
 
@@ -33,6 +33,43 @@ test "a campaign that can't be created changes nothing" {
     )
     expect send("bo", request).starts_with("error {code} ")
     expect send("bo", "board") == board
+  })
+}
+
+test "a name has up to 40 plain characters, and a revision is a whole number below 2^63" {
+  with_flags("--customers 1000", () => {
+    expect answer("ann", "create a.b everyone") == "error bad_name"
+    expect answer("ann", "create {"a".repeat(41)} everyone") == "error bad_name"
+    expect answer("ann", "create {"a".repeat(40)} everyone") == "ok 1"
+    expect answer("ann", "create 0-_ everyone") == "ok 2"
+
+    expect answer("ann", "finalize 0-_ 9223372036854775807") == "error stale"
+    for arguments in ["0-_ 9223372036854775808", "0-_ -1", "nope x"] {
+      expect answer("ann", "finalize {arguments}") == "error bad_arguments"
+    }
+
+    expect answer("ann", "finalize 0-_ 2") == "ok 3"
+  })
+}
+
+test "a full board refuses only a new campaign, and a create's refusals come in order" {
+  with_flags("--customers 1000 --limit 1", () => {
+    for number in 0..100 {
+      expect send("ann", "create c{number} age=30") == "ok {number + 1}"
+    }
+
+    for (request, reply) in [
+      ("create c0 everyone backup=mon", "error name_taken"),
+      ("create x priority=1 backup=mon", "error bad_condition"),
+      ("create x everyone days=mon,tue backup=mon", "error bad_days"),
+      ("create x everyone days=mon,tue", "error board_full"),
+      ("edit c0 priority=1", "ok 101"),
+      ("delete c1", "ok 102"),
+      ("create x everyone days=mon,tue", "error too_many_days"),
+      ("create x everyone", "ok 103"),
+    ] {
+      expect answer("ann", request) == reply
+    }
   })
 }
 
@@ -68,6 +105,26 @@ test "only its owner may change a campaign" {
     create_rivals()
     expect send("ann", each("edit vip priority=0", "delete vip")).starts_with("error not_yours")
     expect board_lines("ann", "lost") == "lost spring to vip 17"
+  })
+}
+
+test "a campaign stays its owner's when they're taken out of TOKENS, or get a new token" {
+  with_flags("--customers 1000", () => {
+    expect send("bo", "create sale everyone") == "ok 1"
+    board = send("ann", "board")
+    stop()
+
+    start(["TOKENS=ann:token-of-ann-0123456789"])
+    expect answer("bo", "login token-of-bo-0123456789") == "error bad_token"
+    sign_in("ann", "ann")
+    expect send("ann", "board") == board
+    expect answer("ann", "delete sale") == "error not_yours"
+    stop()
+
+    start(["TOKENS=ann:token-of-ann-0123456789,bo:new-token-of-bo-0123456789"])
+    expect answer("stranger", "login token-of-bo-0123456789") == "error bad_token"
+    expect answer("bo", "login new-token-of-bo-0123456789") == "ok bo"
+    expect answer("bo", "delete sale") == "ok 2"
   })
 }
 

@@ -2,8 +2,8 @@
 import server/scenarios
 import ./boards { create_rivals }
 import ./harness {
-  answer, board_lines, finalize_as_it_stands, race, recipients_of, restart, send, sign_in,
-  with_flags, with_server,
+  answer, board_lines, finalize_as_it_stands, numbers_of, race, recipients_of, restart, send,
+  sign_in, with_flags, with_server,
 }
 
 with scenarios
@@ -34,6 +34,25 @@ test "a finalized campaign still names a rival that has been deleted" {
     expect send("ann", "finalize spring 2") == "ok 3"
     expect send("bo", "delete vip") == "ok 4"
     expect board_lines("ann", "lost") == "lost spring to vip 17"
+  })
+}
+
+test "a finalized campaign keeps its losses to a rival whose name is used again" {
+  with_flags("--customers 1000 --limit 1", () => {
+    expect send("bo", "create vip tier=gold priority=90") == "ok 1"
+    expect send("ann", "create news everyone") == "ok 2"
+    expect send("ann", "finalize news 2") == "ok 3"
+    expect send("bo", "delete vip") == "ok 4"
+    expect send("bo", "create vip everyone priority=90") == "ok 5"
+    expect board_lines("ann", "lost") == "lost news to vip 75\nlost vip to news 712"
+
+    expect send("ann", "optout 9") == "ok 6"
+    expect numbers_of("news") == """
+      tally news matches=1000 recipients=799 opted_out=41 held_out=86 lost=74
+      lost news to vip 74
+      """
+    expect board_lines("ann", "tally vip")
+      == "tally vip matches=1000 recipients=151 opted_out=41 held_out=96 lost=712"
   })
 }
 

@@ -68,6 +68,30 @@ test "a watcher is shown messages that move to another day, even if no recipient
   })
 }
 
+test "each `watch` sends the whole board, and later updates have just what has changed" {
+  with_flags("--customers 1000", () => {
+    expect send("ann", "unwatch") == "ok"
+    expect send("ann", "create news everyone") == "ok 1"
+    for _ in 0..2 {
+      expect send("ann", "watch") == """
+        ok
+        update 1
+        campaign news ann draft days=mon priority=50 holdout=10 everyone
+        tally news matches=1000 recipients=874 opted_out=40 held_out=86 lost=0
+        order news
+        end
+        """
+    }
+
+    expect send("ann", "edit news priority=50") == "ok 1 unchanged"
+    expect receive("ann") == ""
+    expect send("ann", "delete news")
+      == "ok 2\nupdate 2\nchange 2 ann delete news\ndeleted news\nend"
+    expect send("bo", "optout 5000") == "ok 3"
+    expect receive("ann") == "update 3\nchange 3 bo optout 5000\nend"
+  })
+}
+
 test "a watcher hears of every edit that's made at the same time, and ends up with the board" {
   with_server(() => {
     create_rivals()
