@@ -28,19 +28,19 @@ fn Target.covers(self, customer: Customer) -> Bool {
   }
 }
 
-table When    | days: Str | first: Int | messages: Int {
-  early       | "mon"     | 0          | 1
-  late        | "fri"     | 4          | 1
-  twice       | "tue,fri" | 1          | 2
-  twice_early | "mon,tue" | 0          | 2
+table When    | days: List<Day> {
+  early       | [:mon]
+  late        | [:fri]
+  twice       | [:tue, :fri]
+  twice_early | [:mon, :tue]
 }
 
-table Backup  | days: Str {
-  no_backup   | "none"
-  wed         | "wed"
-  tue         | "tue"
-  fri_wed     | "fri,wed"
-  sat_mon_wed | "sat,mon,wed"
+table Backup  | days: List<Day> {
+  no_backup   | []
+  wed         | [:wed]
+  tue         | [:tue]
+  fri_wed     | [:fri, :wed]
+  sat_mon_wed | [:sat, :mon, :wed]
 }
 
 table Daily | limit: Limit {
@@ -48,14 +48,6 @@ table Daily | limit: Limit {
   one       | 1
   two       | 2
 }
-
-const week_days: List<Text> = ["mon", "tue", "wed", "thu", "fri", "sat", "sun"]
-
-fn days_in(words: Str) -> List<Text> {
-  if words == "none" { [] } else { words.split(',').map(day => "{day}") }
-}
-
-fn in_week_order(days: [Text]) -> List<Text> { week_days.filter(day => days.has(day)) }
 
 type Level = Int where 0 <= it <= 2
 type Lag = Int where -1 <= it <= 8    // -1 is a revision that the board hasn't reached.
@@ -85,47 +77,97 @@ fn percent(is_half: Bool) -> campaign.Holdout {
   if is_half { 50 } else { 10 }
 }
 
-// Each list, and how its customers' verdicts begin.
-const groups: List<(Text, Text)> = [
-  ("recipients", "rec"),
-  ("opted_out", "opt"),
-  ("held_out", "held"),
-  ("lost", "lost"),
-]
+fn in_week_order(days: [Day]) -> List<Day> { Day.all.filter(day => days.has(day)) }
+
+fn written(days: [Day]) -> Text {
+  if days.is_empty() { "none" } else { days.map(day => day.name).join(",") }
+}
 
 // ## The model
 
-// `fixed` has the verdict for each customer at the time that the campaign was finalized. Neither
-// it nor `setup` changes after that, so both are read through the `moves` that have been made
-// since.
+// What a campaign does about a customer. A recipient's days are in week order.
+type Fate = unmatched | recipient(List<Day>) | opted_out | held_out | lost(Name, is_clash: Bool)
+
+const groups: List<Text> = ["recipients", "opted_out", "held_out", "lost"]
+
+fn Fate.is_in(self, group: Str) -> Bool {
+  match self {
+    :unmatched => false
+    :recipient(_) => group == "recipients"
+    :opted_out => group == "opted_out"
+    :held_out => group == "held_out"
+    :lost(_, _) => group == "lost"
+  }
+}
+
+// The days on which the customer is mailed.
+fn Fate.days(self) -> List<Day> {
+  if self is :recipient(days) { days } else { [] }
+}
+
+fn messages_on(day: Day, fates: [Fate]) -> Int { fates.count(fate => fate.days().has(day)) }
+
+fn losses_in(fates: [Fate]) -> Map<Name, Int> {
+  var losses = Map<Name, Int>()
+  for fate in fates {
+    if fate is :lost(rival, _) { losses.increment(rival) }
+  }
+
+  losses
+}
+
+data Settings {
+  target: Target,
+  days: List<Day>,
+  backup: List<Day>,
+  priority: Level,
+  holdout: campaign.Holdout,
+}
+
+fn Setup.settings(self) -> Settings {
+  Settings {
+    target: @target,
+    days: @when.days,
+    backup: @backup.days,
+    priority: @priority,
+    holdout: percent(@holds_out_half),
+  }
+}
+
+// `fixed` has each customer's fate as it was finalized, with any moves since then.
 data Plan {
   name: Name,
   owner: Marketer,
-  setup: Setup,
-  fixed: List<Text>? = none,
-  moves: List<(Day, Day)> = [],
-  locked: List<Text> = [],
+  settings: Settings,
+  fixed: List<Fate>? = none,
+  locked: List<Day> = [],
+  times_moved: Int = 0,
 }
 
-fn Plan.after_moves(self, days: Str) -> List<Text> {
-  var words = "{days}"
-  for (from, to) in @moves { words = words.replace(from.name, to.name) }
+fn Plan.usable_days(self) -> List<Day> { in_week_order(@settings.days + @settings.backup) }
 
-  days_in(words)
+fn Plan.move(edit self, from: Day, to: Day) {
+  @times_moved += 1
+  @settings.days = in_week_order(with_day_moved(@settings.days, from, to))
+  @settings.backup = with_day_moved(@settings.backup, from, to)
+  edit fates = @fixed else panic("only a finalized campaign is moved")
+  for edit fate in fates {
+    if fate is :recipient(days) {
+      fate = :recipient(in_week_order(with_day_moved(days, from, to)))
+    }
+  }
 }
 
-fn Plan.own_days(self) -> List<Text> { in_week_order(@after_moves(@setup.when.days)) }
-
-fn Plan.backup_days(self) -> List<Text> { @after_moves(@setup.backup.days) }
-
-fn Plan.verdict_after_moves(self, verdict: Str) -> Text {
-  days = verdict.strip_prefix("recipient on ") else return verdict
-  "recipient on {in_week_order(@after_moves(days)).join(",")}"
+fn with_day_moved(days: [Day], from: Day, to: Day) -> List<Day> {
+  days.map(day => if day == from { to } else { day })
 }
 
 // Each draft's week, settings, number of recipients and messages on each day at a revision, and
 // whether an opt-out led to it.
-data Snapshot { drafts: Map<Name, (Size, Setup, Int, List<Int>)> = Map(), is_opt_out: Bool = false }
+data Snapshot {
+  drafts: Map<Name, (Size, Settings, Int, List<Int>)> = Map(),
+  is_opt_out: Bool = false,
+}
 
 // The drafts are in the order of their creation, and the finals in that of their finalizing.
 data Model {
@@ -138,91 +180,74 @@ data Model {
 }
 
 fn Model.in_order(self) -> List<Plan> {
-  @finals + @drafts.sorted_by(plan => (-plan.setup.priority, plan.setup.when.first))
+  @finals + @drafts.sorted_by(plan => (-plan.settings.priority, Int(plan.settings.days[0])))
 }
 
 fn Model.has_opted_out(self, id: CustomerId) -> Bool {
   customers.make_up(id).has_opted_out or @opted_out.has(id)
 }
 
-// Returns the words that `list` has for each customer, or "" if they don't match. `earlier` has
-// those of the first `plans`, and this is for the next one.
-fn Model.next_verdicts(self, plans: [Plan], earlier: [List<Text>]) -> List<Text> {
+// `earlier` has each customer's fate under the first `plans`. Returns those under the next one.
+fn Model.next_fates(self, plans: [Plan], earlier: [List<Fate>]) -> List<Fate> {
   plan = plans[earlier.size]
+  Settings { target, days, backup, holdout, .. } = plan.settings
+  usable = plan.usable_days()
   draw = Campaign {
     ..samples.draft(plan.name, 0),
     holdout_seed: campaign.holdout_seed(@terms.week, plan.name),
-    holdout: percent(plan.setup.holds_out_half),
+    holdout,
   }
 
   List.filled_by(@terms.customers, id => {
-    if not plan.setup.target.covers(customers.make_up(id)) { return "" }
-    if @has_opted_out(id) { return "opted_out" }
-    if plan.fixed is some(verdicts) { return plan.verdict_after_moves(verdicts[id]) }
-    if draw.holds_out(id) { return "held_out" }
+    if not target.covers(customers.make_up(id)) { return :unmatched }
+    if @has_opted_out(id) { return :opted_out }
+    if plan.fixed is some(fates) { return fates[id] }
+    if draw.holds_out(id) { return :held_out }
 
     var room = Int(@terms.limit)
     for at, theirs in earlier {
-      if is_recipient(theirs[id]) { room -= plans[at].setup.when.messages }
-      if room < plan.setup.when.messages { return "lost to {plans[at].name}" }
+      if theirs[id] is :recipient(sent) { room -= sent.size }
+      if room < days.size { return :lost(plans[at].name, false) }
     }
 
-    own = days_in(plan.setup.when.days)
-    var spare = days_in(plan.setup.backup.days)
-    var booked = List<Text>()  // The day of each message so far.
+    var booked = List<Day>()  // The day of each message so far.
     for at, theirs in earlier {
-      booked.extend(plans[at].days_of(theirs[id]))
-      if (own + spare).count(day => not @is_full(day, booked)) < own.size {
-        return "lost to {plans[at].name} clash"
+      booked.extend(theirs[id].days())
+      if usable.count(day => not @is_full(day, booked)) < days.size {
+        return :lost(plans[at].name, true)
       }
     }
 
-    if spare.is_empty() { return "recipient" }
-    spare.retain(day => not @is_full(day, booked))
-    var taken = List<Text>()
-    for day in own {
+    var spare = backup.filter(day => not @is_full(day, booked)), taken = List<Day>()
+    for day in days {
       taken.push(if @is_full(day, booked) { spare.remove(0) } else { day })
     }
 
-    "recipient on {in_week_order(taken).join(",")}"
+    :recipient(in_week_order(taken))
   })
 }
 
-fn Model.is_full(self, day: Str, booked: [Text]) -> Bool {
+fn Model.is_full(self, day: Day, booked: [Day]) -> Bool {
   booked.count(other => other == day) >= @terms.daily
 }
 
-// The days on which a customer who has this verdict is mailed.
-fn Plan.days_of(self, verdict: Str) -> List<Text> {
-  if verdict.strip_prefix("recipient on ") is some(days) { return days_in(days) }
-  if verdict == "recipient" { @own_days() } else { [] }
-}
-
-fn is_recipient(verdict: Str) -> Bool { verdict.starts_with("recipient") }
-
-fn Model.check_days(self, setup: Setup) {
-  own = days_in(setup.when.days)
-  if days_in(setup.backup.days).any(day => own.has(day)) { fail Refusal.bad_days }
-  if setup.when.messages > @terms.limit { fail Refusal.too_many_days }
-}
-
 // By campaign, in the order of their picks, and then by customer.
-fn Model.verdicts(self) -> List<List<Text>> {
+fn Model.fates(self) -> List<List<Fate>> {
   plans = @in_order()
-  var verdicts = List<List<Text>>()
-  for _ in plans { verdicts.push(@next_verdicts(plans, verdicts)) }
+  var fates = List<List<Fate>>()
+  for _ in plans { fates.push(@next_fates(plans, fates)) }
 
-  verdicts
+  fates
 }
 
 fn Model.snapshot(self, is_opt_out: Bool) -> Snapshot {
   plans = @in_order()
   var snapshot = Snapshot { is_opt_out }
-  for rank, verdicts in @verdicts() {
+  for rank, fates in @fates() {
     if plans[rank].fixed is not none { continue }
-    recipients = verdicts.count(verdict => is_recipient(verdict))
-    messages = week_days.map(day => plans[rank].messages_on(day, verdicts))
-    snapshot.drafts[plans[rank].name] = (@terms.week, plans[rank].setup, recipients, messages)
+    recipients = fates.count(fate => fate is :recipient(_))
+    messages = Day.all.map(day => messages_on(day, fates))
+    snapshot.drafts[plans[rank].name] = (@terms.week, plans[rank].settings, recipients, messages)
   }
 
   snapshot
@@ -238,63 +263,83 @@ fn Model.is_stale(self, name: Name, seen: Int) -> Bool {
 }
 
 fn Model.act(edit self, marketer: Marketer, name: Name, action: Action) {
-  if action is :finalize_blindly { fail Refusal.bad_arguments }
-  rank = @in_order().find_where(plan => plan.name == name) else {
-    :put(setup) = action else fail Refusal.no_campaign
-    @check_days(setup)
-    return @drafts.push(Plan { name, owner: marketer, setup })
-  }
-
-  if @in_order()[rank].owner != marketer { fail Refusal.not_yours }
-  if action is :move(from, to) { return @move(name, from, to) }
-  if action is :lock(day) { return @lock(name, day) }
-  at = @drafts.find_where(plan => plan.name == name) else fail Refusal.finalized
-  var setup = @drafts[at].setup
   match action {
-    :put(wanted) => setup = wanted
-    :aim(target) => setup.target = target
-    :send_on(when) => setup.when = when
-    :back_up(backup) => setup.backup = backup
-    :rank(priority) => setup.priority = priority
-    :hold_out(half) => setup.holds_out_half = half
-    :delete => return @drafts.retain(plan => plan.name != name)
-    :finalize_blindly | :move(_, _) | :lock(_) => panic("that was handled above")
-    :finalize(changes_ago) => {
-      if @is_stale(name, max(@revision - changes_ago, 0)) { fail Refusal.stale }
-      fixed = @verdicts()[rank]
-      return @finals.push(Plan { ..@drafts.remove(at), fixed })
+    :put(setup) if not @in_order().any(plan => plan.name == name) => {
+      @check_days(setup.settings())
+      @drafts.push(Plan { name, owner: marketer, settings: setup.settings() })
     }
+    :put(setup) => @revise(marketer, name, _ => setup.settings())
+    :aim(target) => @revise(marketer, name, was => Settings { ..was, target })
+    :send_on(when) => @revise(marketer, name, was => Settings { ..was, days: when.days })
+    :back_up(backup) => @revise(marketer, name, was => Settings { ..was, backup: backup.days })
+    :rank(priority) => @revise(marketer, name, was => Settings { ..was, priority })
+    :hold_out(half) => @revise(marketer, name, was => Settings { ..was, holdout: percent(half) })
+    :delete => _ = @drafts.remove(@find_draft(marketer, name))
+    :finalize(changes_ago) => @finalize(marketer, name, max(@revision - changes_ago, 0))
+    :finalize_blindly => fail Refusal.bad_arguments
+    :move(from, to) => @move(marketer, name, from, to)
+    :lock(day) => @lock(marketer, name, day)
   }
+}
 
-  @check_days(setup)
-  @drafts[at].setup = setup
+fn Model.check_owner(self, marketer: Marketer, name: Name) {
+  plans = @in_order()
+  found = plans.first_where(plan => plan.name == name) else fail Refusal.no_campaign
+  if found.owner != marketer { fail Refusal.not_yours }
+}
+
+// Returns where the marketer's campaign is in `drafts`.
+fn Model.find_draft(self, marketer: Marketer, name: Name) -> Int {
+  @check_owner(marketer, name)
+  @drafts.find_where(plan => plan.name == name) else fail Refusal.finalized
+}
+
+fn Model.check_days(self, settings: Settings) {
+  if settings.backup.any(day => settings.days.has(day)) { fail Refusal.bad_days }
+  if settings.days.size > @terms.limit { fail Refusal.too_many_days }
+}
+
+fn Model.revise(edit self, marketer: Marketer, name: Name, revised: fn(Settings) -> Settings) {
+  at = @find_draft(marketer, name)
+  settings = revised(@drafts[at].settings)
+  @check_days(settings)
+  @drafts[at].settings = settings
+}
+
+fn Model.finalize(edit self, marketer: Marketer, name: Name, seen: Int) {
+  at = @find_draft(marketer, name)
+  if @is_stale(name, seen) { fail Refusal.stale }
+  rank = @in_order().find_where(plan => plan.name == name) else panic("every draft has a rank")
+  fixed = @fates()[rank]
+  @finals.push(Plan { ..@drafts.remove(at), fixed })
 }
 
 // Tries the move, and keeps it unless anyone then gets too many messages on a day.
-fn Model.move(edit self, name: Name, from: Day, to: Day) {
+fn Model.move(edit self, marketer: Marketer, name: Name, from: Day, to: Day) {
+  @check_owner(marketer, name)
   at = @finals.find_where(plan => plan.name == name) else fail Refusal.not_final
-  usable = @finals[at].own_days() + @finals[at].backup_days()
-  if not usable.has(from.name) or usable.has(to.name) { fail Refusal.bad_move }
-  if @finals[at].locked.has(from.name) { fail Refusal.locked }
+  usable = @finals[at].usable_days()
+  if not usable.has(from) or usable.has(to) { fail Refusal.bad_move }
+  if @finals[at].locked.has(from) { fail Refusal.locked }
 
   var tried = copy self
-  tried.finals[at].moves.push((from, to))
+  tried.finals[at].move(from, to)
   if not tried.keeps_daily_limit() { fail Refusal.day_full }
   @finals = tried.finals
 }
 
-fn Model.lock(edit self, name: Name, day: Day) {
+fn Model.lock(edit self, marketer: Marketer, name: Name, day: Day) {
+  @check_owner(marketer, name)
   edit plan = @finals.first_where(each => each.name == name) else fail Refusal.lock_of_draft
-  if not (plan.own_days() + plan.backup_days()).has(day.name) { fail Refusal.bad_lock }
-  plan.locked.push_unique(day.name)
+  if not plan.usable_days().has(day) { fail Refusal.bad_lock }
+  plan.locked.push_unique(day)
 }
 
 fn Model.keeps_daily_limit(self) -> Bool {
-  plans = @in_order()
-  var messages = Map<(Int, Text), Int>()
-  for rank, verdicts in @verdicts() {
-    for id, verdict in verdicts {
-      for day in plans[rank].days_of(verdict) { messages.increment((id, day)) }
+  var messages = Map<(Int, Day), Int>()
+  for fates in @fates() {
+    for id, fate in fates {
+      for day in fate.days() { messages.increment((id, day)) }
     }
   }
 
@@ -315,57 +360,67 @@ fn Model.reply_to(edit self, change: fn(edit Model) fails Refusal) -> Text {
   "ok {@revision}\n"
 }
 
+// ## What the model would reply
+
 fn Model.board(self) -> Text {
   plans = @in_order()
   var lines = ""
-  for rank, verdicts in @verdicts() {
-    lines += plans[rank].line() + tally_lines(plans[rank].name, verdicts)
-    lines += plans[rank].sends_line(verdicts)
+  for rank, fates in @fates() {
+    lines += plans[rank].line() + tally_lines(plans[rank].name, fates)
+    lines += plans[rank].sends_line(fates)
   }
 
   lines
 }
 
 fn Plan.line(self) -> Text {
-  Setup { target, priority, holds_out_half, .. } = @setup
+  Settings { target, days, backup, priority, holdout } = @settings
   stage = if @fixed is none { "draft" } else { "final" }
-  days = "days={@own_days().join(",")} backup={@backup_days().join(",")}".trim_suffix(" backup=")
-  locked = " locked={in_week_order(@locked).join(",")}".trim_suffix(" locked=")
-  settings = "{days}{locked} priority={priority} holdout={percent(holds_out_half)}"
+  var line = "campaign {@name} {@owner.name} {stage} days={written(days)}"
+  if not backup.is_empty() { line.add(" backup={written(backup)}") }
+  if not @locked.is_empty() { line.add(" locked={written(in_week_order(@locked))}") }
 
   // The board has its own order.
   conditions = target.conditions.replace("west,north", "north,west")
-  "campaign {@name} {@owner.name} {stage} {settings} {conditions}\n"
+  "{line} priority={priority} holdout={holdout} {conditions}\n"
 }
 
-fn tally_lines(name: Name, verdicts: [Text]) -> Text {
-  var lines = "tally {name} matches={verdicts.count(verdict => verdict != "")}"
-  for (group, word) in groups {
-    lines.add(" {group}={verdicts.count(verdict => verdict.starts_with(word))}")
+fn tally_lines(name: Name, fates: [Fate]) -> Text {
+  var lines = "tally {name} matches={fates.count(fate => fate is not :unmatched)}"
+  for group in groups {
+    lines.add(" {group}={fates.count(fate => fate.is_in(group))}")
   }
 
-  for (fewer, rival) in losses_in(verdicts).map((rival, lost) => (-lost, rival)).sorted() {
+  for (fewer, rival) in losses_in(fates).map((rival, lost) => (-lost, rival)).sorted() {
     lines.add("\nlost {name} to {rival} {-fewer}")
-    clashes = verdicts.count(verdict => verdict == "lost to {rival} clash")
+    clashes = fates.count(fate => fate == :lost(rival, true))
     if clashes > 0 { lines.add(" clash={clashes}") }
   }
 
   lines + "\n"
 }
 
-fn Plan.messages_on(self, day: Text, verdicts: [Text]) -> Int {
-  verdicts.count(verdict => @days_of(verdict).has(day))
-}
-
-fn Plan.sends_line(self, verdicts: [Text]) -> Text {
-  if @setup.backup is :no_backup { return "" }
-  usable = @own_days() + @backup_days()
+fn Plan.sends_line(self, fates: [Fate]) -> Text {
+  if @settings.backup.is_empty() { return "" }
   var line = "sends {@name}"
-  for day in week_days {
-    if usable.has(day) { line.add(" {day}={@messages_on(day, verdicts)}") }
-  }
+  for day in @usable_days() { line.add(" {day.name}={messages_on(day, fates)}") }
 
   line + "\n"
+}
+
+// It's empty for a customer who doesn't match.
+fn Plan.match_line(self, id: Int, fate: Fate) -> Text {
+  words: Text = match fate {
+    :unmatched => return ""
+    :recipient(_) if @settings.backup.is_empty() => "recipient"
+    :recipient(days) => "recipient on {written(days)}"
+    :opted_out => "opted_out"
+    :held_out => "held_out"
+    :lost(rival, false) => "lost to {rival}"
+    :lost(rival, true) => "lost to {rival} clash"
+  }
+
+  "match {@name} {id} {words}\n"
 }
 
 // ## A watcher's screen
@@ -406,11 +461,11 @@ fn Screen.board(self) -> Text {
 
 // Copies out every day list that the board will give it. It knows nothing of drafts, moves or
 // locks.
-data Mailer { lists: Map<(Name, Text), List<CustomerId>> = Map() }
+data Mailer { lists: Map<(Name, Day), List<CustomerId>> = Map() }
 
 fn Mailer.copy_out_new_lists(edit self, state: State) {
   for each in state.lineup().campaigns {
-    for day in week_days {
+    for day in Day.all {
       if not @lists.has((each.name, day)) and day_list(state, each.name, day) is some(ids) {
         @lists[(each.name, day)] = ids
       }
@@ -418,13 +473,13 @@ fn Mailer.copy_out_new_lists(edit self, state: State) {
   }
 }
 
-fn day_list(state: State, name: Name, day: Str) -> List<CustomerId>? {
-  reply = ask(state, "list {name} {day}") catch :not_locked { return none }
+fn day_list(state: State, name: Name, day: Day) -> List<CustomerId>? {
+  reply = ask(state, "list {name} {day.name}") catch :not_locked { return none }
   reply.lines().filter_map(line => CustomerId.of(try line.words().get(2)?.to_int()))
 }
 
 fn Mailer.expect_not_misled(self, state: State, model: Model) {
-  var inboxes = List.filled(model.terms.customers, List<Text>())
+  var inboxes = List.filled(model.terms.customers, List<Day>())
   for (name, day), ids in @lists {
     expect day_list(state, name, day) == ids.filter(id => not model.has_opted_out(id))
     for id in ids { inboxes[id].push(day) }
@@ -434,7 +489,7 @@ fn Mailer.expect_not_misled(self, state: State, model: Model) {
 }
 
 // Each customer's inbox has the day of each of their messages.
-fn expect_within_limits(inboxes: [List<Text>], terms: Terms) {
+fn expect_within_limits(inboxes: [List<Day>], terms: Terms) {
   for inbox in inboxes {
     expect inbox.size <= terms.limit
     expect inbox.all(day => inbox.count(other => other == day) <= terms.daily)
@@ -447,12 +502,12 @@ fn request_for(state: State, name: Name, action: Action) -> Text {
   match action {
     :put(Setup { target, when, backup, priority, holds_out_half }) => {
       verb = if state.has_campaign(name) { "edit" } else { "create" }
-      settings = "days={when.days} priority={priority} holdout={percent(holds_out_half)}"
-      "{verb} {name} {settings} backup={backup.days} {target.conditions}"
+      settings = "days={written(when.days)} priority={priority} holdout={percent(holds_out_half)}"
+      "{verb} {name} {settings} backup={written(backup.days)} {target.conditions}"
     }
     :aim(target) => "edit {name} {target.conditions}"
-    :send_on(when) => "edit {name} days={when.days}"
-    :back_up(backup) => "edit {name} backup={backup.days}"
+    :send_on(when) => "edit {name} days={written(when.days)}"
+    :back_up(backup) => "edit {name} backup={written(backup.days)}"
     :rank(priority) => "edit {name} priority={priority}"
     :hold_out(half) => "edit {name} holdout={percent(half)}"
     :delete => "delete {name}"
@@ -535,64 +590,46 @@ fn Trial.take_step(edit self, step: Step) {
   expect tx.broken_rule is none
 }
 
-fn expect_campaign_agrees(state: State, plan: Plan, verdicts: [Text]) {
-  name = plan.name
-  tally = state.tally(name)
-  expect tally.matches == verdicts.count(verdict => verdict != "")
-  expect tally.recipients == verdicts.count(verdict => is_recipient(verdict))
-  expect tally.opted_out == verdicts.count(verdict => verdict == "opted_out")
-  expect tally.held_out == verdicts.count(verdict => verdict == "held_out")
-  expect tally.lost == losses_in(verdicts)
+fn expect_campaign_agrees(state: State, plan: Plan, fates: [Fate]) {
+  tally = state.tally(plan.name)
+  expect tally.matches == fates.count(fate => fate is not :unmatched)
+  expect tally.recipients == fates.count(fate => fate is :recipient(_))
+  expect tally.opted_out == fates.count(fate => fate is :opted_out)
+  expect tally.held_out == fates.count(fate => fate is :held_out)
+  expect tally.lost == losses_in(fates)
 
-  for (group, word) in groups {
-    expect_list(state, name, group, verdicts, verdict => verdict.starts_with(word))
+  for group in groups {
+    expect_list(state, plan, group, fates, fate => fate.is_in(group))
   }
 
   // A copy of the board has every day locked, so that each day's customers can be compared.
   var all_locked = copy state
   for day in Day.all {
-    expect (day_list(state, name, day.name) is not none) == plan.locked.has(day.name)
-    all_locked.lock(name, day)
-    expect_list(
-      all_locked,
-      name,
-      day.name,
-      verdicts,
-      verdict => plan.days_of(verdict).has(day.name),
-    )
+    expect (day_list(state, plan.name, day) is not none) == plan.locked.has(day)
+    all_locked.lock(plan.name, day)
+    expect_list(all_locked, plan, day.name, fates, fate => fate.days().has(day))
   }
 }
 
-fn expect_list(state: State, name: Name, group: Str, verdicts: [Text], is_listed: fn(Str) -> Bool) {
+fn expect_list(state: State, plan: Plan, group: Str, fates: [Fate], is_listed: fn(Fate) -> Bool) {
   var expected = ""
-  for id, verdict in verdicts {
-    if is_listed(verdict) { expected.add("match {name} {id} {verdict}\n") }
+  for id, fate in fates {
+    if is_listed(fate) { expected.add(plan.match_line(id, fate)) }
   }
 
-  expect ask(state, "list {name} {group}") == expected + "ok {state.revision}\n"
-}
-
-fn losses_in(verdicts: [Text]) -> Map<Name, Int> {
-  var losses = Map<Name, Int>()
-  for verdict in verdicts {
-    if verdict.strip_prefix("lost to ") is some(rival) {
-      losses.increment(Name(rival.trim_suffix(" clash")))
-    }
-  }
-
-  losses
+  expect ask(state, "list {plan.name} {group}") == expected + "ok {state.revision}\n"
 }
 
 fn Trial.expect_agreement(edit self) {
   plans = @model.in_order()
   expect @state.lineup().campaigns.map(each => each.name) == plans.map(plan => plan.name)
 
-  var inboxes = List.filled(@model.terms.customers, List<Text>())
-  for rank, verdicts in @model.verdicts() {
-    expect_campaign_agrees(@state, plans[rank], verdicts)
-    for id, verdict in verdicts {
-      days = plans[rank].days_of(verdict)
-      expect days.size == if is_recipient(verdict) { plans[rank].setup.when.messages } else { 0 }
+  var inboxes = List.filled(@model.terms.customers, List<Day>())
+  for rank, fates in @model.fates() {
+    expect_campaign_agrees(@state, plans[rank], fates)
+    for id, fate in fates {
+      days = fate.days()
+      expect days.size == if fate is :recipient(_) { plans[rank].settings.days.size } else { 0 }
       inboxes[id].extend(days)
     }
   }
@@ -635,11 +672,7 @@ fn Trial.expect_board_shown(edit self) {
 fn Trial.expect_customer_explained(self, id: CustomerId) {
   plans = @model.in_order()
   var expected = " opted_out={if @model.has_opted_out(id) { "yes" } else { "no" }}\n"
-  for rank, verdicts in @model.verdicts() {
-    if verdicts[id] != "" {
-      expected.add("match {plans[rank].name} {id} {verdicts[id]}\n")
-    }
-  }
+  for rank, fates in @model.fates() { expected.add(plans[rank].match_line(id, fates[id])) }
 
   expect ask(@state, "customer {id}").ends_with("{expected}ok {@model.revision}\n")
 }
@@ -727,7 +760,7 @@ test "the board agrees with the model as finalized campaigns are moved about and
     trial.follow([:opt_out(Member(rng.below(12)))])
   }
 
-  expect trial.model.finals.any(plan => plan.moves.size > 1)
+  expect trial.model.finals.any(plan => plan.times_moved > 1)
   expect trial.model.finals.any(plan => not plan.locked.is_empty())
 }
 
