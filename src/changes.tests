@@ -684,6 +684,69 @@ fn Trial.follow(edit self, steps: [Step]) {
   }
 }
 
+// ## Random steps
+
+// Each kind of step, and how often it's drawn compared with the others.
+table Kind      | weight: Size {
+  put           | 9
+  aim           | 1
+  send_on       | 1
+  back_up       | 1
+  rank          | 1
+  hold_out      | 1
+  delete        | 2
+  finalize      | 1
+  finalize_late | 1
+  move          | 2
+  lock          | 1
+  opt_out       | 2
+}
+
+fn random_step(edit rng: random.Rng, names: Int, kinds: [Kind] = Kind.all) -> Step {
+  who = Who(rng.below(names))
+  marketer = usual_owner(if rng.chance(0.1) { who + 1 } else { who })
+  action: Action = match pick(edit rng, kinds.flat_map(kind => List.filled(kind.weight, kind))) {
+    :put => :put(random_setup(edit rng))
+    :aim => :aim(pick(edit rng, Target.all))
+    :send_on => :send_on(pick(edit rng, When.all))
+    :back_up => :back_up(pick(edit rng, Backup.all))
+    :rank => :rank(Level(rng.below(3)))
+    :hold_out => :hold_out(rng.chance(0.5))
+    :delete => :delete
+    :finalize => :finalize(0)
+    :finalize_late => :finalize(Lag(rng.below(5) - 1))
+    :move => :move(pick(edit rng, Day.all), pick(edit rng, Day.all))
+    :lock => :lock(pick(edit rng, Day.all))
+    :opt_out => return :opt_out(Member(rng.below(45)))
+  }
+
+  :act(marketer, who, action)
+}
+
+fn random_setup(edit rng: random.Rng) -> Setup {
+  Setup {
+    target: pick(edit rng, Target.all),
+    when: pick(edit rng, When.all),
+    backup: pick(edit rng, Backup.all),
+    priority: Level(rng.below(3)),
+    holds_out_half: rng.chance(0.2),
+  }
+}
+
+fn pick<T: Plain>(edit rng: random.Rng, choices: [T]) -> T { choices[rng.below(choices.size)] }
+
+fn usual_owner(who: Int) -> Marketer { Marketer.all[who % 2] }
+
+// Creates a draft under each of the trial's names.
+fn Trial.fill_with_drafts(edit self, edit rng: random.Rng) {
+  while @model.drafts.size < @names {  // Some setups' backup days are refused.
+    who = Who(@model.drafts.size)
+    @take_step(:act(usual_owner(who), who, :put(random_setup(edit rng))))
+  }
+}
+
+// ## The tests
+
 test "the board agrees with the model after any steps" (
   limit: Level,
   daily: Daily,
@@ -718,10 +781,10 @@ test "the board agrees with the model through three busy weeks" {
   var rng = random.new(each(0..12))
   daily = each(Daily.all)
   var trial = Trial(Terms { customers: 40, limit: Limit(1 + rng.below(3)), daily: daily.limit }, 5)
-  trial.follow(List.filled_by(60, _ => random_step(edit rng, 5)))
+  trial.follow(List.filled_by(70, _ => random_step(edit rng, 5)))
   for last_customer in [9, 44] {
     trial.follow([:next_week(Level(rng.below(3)), Member(last_customer), daily)])
-    trial.follow(List.filled_by(20, _ => random_step(edit rng, 5)))
+    trial.follow(List.filled_by(25, _ => random_step(edit rng, 5)))
   }
 }
 
@@ -730,13 +793,9 @@ test "the board agrees with the model when it has a hundred campaigns" {
   (limit, daily) = each((3, 100), (60, 100), (9, 2))
   var rng = random.new(limit)
   var trial = Trial(Terms { customers: 130, limit: Limit(limit), daily: Limit(daily) }, 100)
-  while trial.model.drafts.size < 100 {  // Some setups' backup days are refused.
-    who = Who(trial.model.drafts.size)
-    trial.take_step(:act(usual_owner(who), who, :put(random_setup(edit rng))))
-  }
-
+  trial.fill_with_drafts(edit rng)
   for _ in 0..4 {
-    for _ in 0..15 { trial.take_step(random_step(edit rng, 100)) }
+    for _ in 0..18 { trial.take_step(random_step(edit rng, 100)) }
 
     trial.expect_agreement()
   }
@@ -747,60 +806,15 @@ test "the board agrees with the model as finalized campaigns are moved about and
   var rng = random.new(each(0..4))
   daily = each(Daily.all)
   var trial = Trial(Terms { customers: 12, limit: 8, daily: daily.limit }, 8)
-  while trial.model.drafts.size < 8 {
-    who = Who(trial.model.drafts.size)
-    trial.take_step(:act(usual_owner(who), who, :put(random_setup(edit rng))))
-  }
-
+  trial.fill_with_drafts(edit rng)
   for who in 0..5 { trial.take_step(:act(usual_owner(who), who, :finalize(0))) }
 
   for _ in 0..8 {
-    trial.follow(List.filled_by(10, _ => random_move(edit rng, 6)))
-    trial.follow(List.filled_by(3, _ => random_lock(edit rng, 6)))
+    trial.follow(List.filled_by(14, _ => random_step(edit rng, 6, [:move])))
+    trial.follow(List.filled_by(4, _ => random_step(edit rng, 6, [:lock])))
     trial.follow([:opt_out(Member(rng.below(12)))])
   }
 
   expect trial.model.finals.any(plan => plan.times_moved > 1)
   expect trial.model.finals.any(plan => not plan.locked.is_empty())
-}
-
-fn random_move(edit rng: random.Rng, names: Int) -> Step {
-  who = Who(rng.below(names))
-  :act(usual_owner(who), who, :move(Day.all[rng.below(7)], Day.all[rng.below(7)]))
-}
-
-fn random_lock(edit rng: random.Rng, names: Int) -> Step {
-  who = Who(rng.below(names))
-  :act(usual_owner(who), who, :lock(Day.all[rng.below(7)]))
-}
-
-fn usual_owner(who: Int) -> Marketer { Marketer.all[who % 2] }
-
-fn random_setup(edit rng: random.Rng) -> Setup {
-  Setup {
-    target: Target.all[rng.below(Target.all.size)],
-    when: When.all[rng.below(When.all.size)],
-    backup: Backup.all[rng.below(Backup.all.size)],
-    priority: Level(rng.below(3)),
-    holds_out_half: rng.chance(0.2),
-  }
-}
-
-fn random_step(edit rng: random.Rng, names: Int) -> Step {
-  if rng.chance(0.1) { return :opt_out(Member(rng.below(45))) }
-
-  who = Who(rng.below(names))
-  marketer = usual_owner(if rng.chance(0.1) { who + 1 } else { who })
-  setup = random_setup(edit rng)
-  :act(marketer, who, match rng.below(18) {
-    0 => :finalize(0)
-    1 => :finalize(Lag(rng.below(5) - 1))
-    2 | 3 => :delete
-    4 => :aim(setup.target)
-    5 => :send_on(setup.when)
-    6 => :rank(setup.priority)
-    7 => :hold_out(rng.chance(0.5))
-    8 => :back_up(setup.backup)
-    else => :put(setup)
-  })
 }
