@@ -227,9 +227,9 @@ spec fn reason_not_to_move(
 ) -> Refusal? {
   found = state.saved_campaign(name) else return :no_campaign
   if found.owner != marketer { return :not_yours }
-  if not found.is_final() { return :not_final }
-  if not (found.days.has(from) or found.backup.has(from)) { return :bad_move }
-  if found.days.has(to) or found.backup.has(to) { return :bad_move }
+  if not found.is_final() { return :move_of_draft }
+  if not (found.days.has(from) or found.backup.has(from)) { return :bad_move_days }
+  if found.days.has(to) or found.backup.has(to) { return :bad_move_days }
   if state.locked_days(name).has(from) { return :locked }
   if state.is_open_to_all(name, from, to) { none } else { :day_full }
 }
@@ -248,8 +248,8 @@ fn move(edit state: State, mine: Campaign, from: Day, to: Day) {
   claim state.differs_only_in(old state, mine.name)
   claim if succeeds { state.saved_campaign(mine.name)?.holdout == mine.holdout }
 
-  if not mine.is_final() { fail Refusal.not_final }
-  if not mine.can_move(from, to) { fail Refusal.bad_move }
+  if not mine.is_final() { fail Refusal.move_of_draft }
+  if not mine.can_move(from, to) { fail Refusal.bad_move_days }
   if state.locked_days(mine.name).has(from) { fail Refusal.locked }
   if not has_room_to_move(state, mine, from, to) { fail Refusal.day_full }
   moved = mine.moved(from, to)
@@ -292,7 +292,7 @@ spec fn reason_not_to_lock(state: State, marketer: Name, name: Name, day: Day) -
   found = state.saved_campaign(name) else return :no_campaign
   if found.owner != marketer { return :not_yours }
   if not found.is_final() { return :lock_of_draft }
-  if found.days.has(day) or found.backup.has(day) { none } else { :bad_lock }
+  if found.days.has(day) or found.backup.has(day) { none } else { :bad_lock_day }
 }
 
 spec fn has_same_campaigns(was: State, now: State) -> Bool {
@@ -305,7 +305,7 @@ spec fn has_same_campaigns(was: State, now: State) -> Bool {
 
 fn lock(edit state: State, mine: Campaign, day: Day) {
   if not mine.is_final() { fail Refusal.lock_of_draft }
-  if not mine.usable_days().has(day) { fail Refusal.bad_lock }
+  if not mine.usable_days().has(day) { fail Refusal.bad_lock_day }
   state.lock(mine.name, day)
 }
 

@@ -317,9 +317,9 @@ fn Model.finalize(edit self, marketer: Marketer, name: Name, seen: Int) {
 // Tries the move, and keeps it unless anyone then gets too many messages on a day.
 fn Model.move(edit self, marketer: Marketer, name: Name, from: Day, to: Day) {
   @check_owner(marketer, name)
-  at = @finals.find_where(plan => plan.name == name) else fail Refusal.not_final
+  at = @finals.find_where(plan => plan.name == name) else fail Refusal.move_of_draft
   usable = @finals[at].usable_days()
-  if not usable.has(from) or usable.has(to) { fail Refusal.bad_move }
+  if not usable.has(from) or usable.has(to) { fail Refusal.bad_move_days }
   if @finals[at].locked.has(from) { fail Refusal.locked }
 
   var tried = copy self
@@ -331,7 +331,7 @@ fn Model.move(edit self, marketer: Marketer, name: Name, from: Day, to: Day) {
 fn Model.lock(edit self, marketer: Marketer, name: Name, day: Day) {
   @check_owner(marketer, name)
   edit plan = @finals.first_where(each => each.name == name) else fail Refusal.lock_of_draft
-  if not plan.usable_days().has(day) { fail Refusal.bad_lock }
+  if not plan.usable_days().has(day) { fail Refusal.bad_lock_day }
   plan.locked.push_unique(day)
 }
 

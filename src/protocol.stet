@@ -45,9 +45,10 @@ pub fn parse(line: [u8]) -> Request {
     ["edit", name, _, ..] => :change(:revise(parse_name(name), choices.parse(words[2..])))
     ["delete", name] => :change(:delete(parse_name(name)))
     ["finalize", name, seen] => :change(:finalize(parse_name(name), parse_number(seen)))
-    ["move", name, from, to] =>
-      :change(:move(parse_name(name), parse_day(from, :bad_move), parse_day(to, :bad_move)))
-    ["lock", name, day] => :change(:lock(parse_name(name), parse_day(day, :bad_lock)))
+    ["move", name, from, to] => :change(
+      :move(parse_name(name), parse_day(from, :bad_move_days), parse_day(to, :bad_move_days))
+    )
+    ["lock", name, day] => :change(:lock(parse_name(name), parse_day(day, :bad_lock_day)))
     ["optout", id] => :change(:opt_out(parse_customer_id(id)))
     ["watch"] => :watch
     ["unwatch"] => :unwatch

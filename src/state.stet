@@ -11,7 +11,7 @@ import ./names { Name }
 import ./outcome { Group, Heading, max_campaigns, Verdict }
 import ./refusal { Refusal }
 import ./tally { Direction, Tally, Volume }
-import ./terms { Terms }
+import ./terms { StartRefusal, Terms }
 import ./week { Week }
 
 part audit, promises, proofs/mailer, proofs/state
@@ -100,10 +100,10 @@ fn State.is_blank(self) -> Bool { @revision == 0 and @terms == Terms {} }
 // Within a week the tallies depend on the terms, so those can't change once there's a campaign.
 // `after` is the week that the owner means to end, which a later week needs.
 pub fn State.check_terms(self, wanted: Terms, after: Size?) {
-  if wanted.week < @terms.week { fail Refusal.week_over }
-  if wanted.week == @terms.week and @campaigns.size() > 0 { fail Refusal.week_in_progress }
-  if wanted.week > @terms.week and @is_blank() { fail Refusal.blank_board }
-  if wanted.week > @terms.week and after != @terms.week { fail Refusal.week_not_named }
+  if wanted.week < @terms.week { fail StartRefusal.week_over }
+  if wanted.week == @terms.week and @campaigns.size() > 0 { fail StartRefusal.week_in_progress }
+  if wanted.week > @terms.week and @is_blank() { fail StartRefusal.blank_board }
+  if wanted.week > @terms.week and after != @terms.week { fail StartRefusal.week_not_named }
 }
 
 // A later week starts with no campaigns.

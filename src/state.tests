@@ -9,7 +9,7 @@ fn greedy(name: Name) -> Campaign {
 }
 
 // Returns whether the rules allow this edit, starting from a State with one finalized campaign.
-fn is_allowed(make_edit: fn(edit State) fails Refusal) -> Bool {
+fn is_allowed(make_edit: fn(edit State) fails Refusal | StartRefusal) -> Bool {
   var before = State.new()
   before.set_terms(Terms { customers: 20, limit: 1 })
   before.put_campaign(greedy("done"))

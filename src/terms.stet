@@ -14,3 +14,11 @@ pub data Terms {
   limit: Limit = 3,
   daily: Limit = no_daily_limit,
 }
+
+// Why a start can't have the terms that it asks for. It logs the explanation, and exits with 2.
+pub table StartRefusal | explanation: Literal {
+  week_over            | "a later week has been started already"
+  week_in_progress     | "the limits and the list can't change in a week that has campaigns"
+  blank_board          | "a later week can't follow a blank board, which has no opt-outs, so check --data"
+  week_not_named       | "a later week clears every campaign, so --after has to name the saved week"
+}
