@@ -35,7 +35,8 @@ pub data Campaign {
 
 pub fn Campaign.is_final(self) -> Bool { @roster is not none }
 
-pub spec fn Campaign.is_dated_before(self, revision: Int) -> Bool {
+// Whether it was created before this revision, and finalized before it too unless it's a draft.
+pub spec fn Campaign.is_older_than(self, revision: Int) -> Bool {
   @created_at < revision and if @roster is some(roster) { roster.finalized_at < revision }
 }
 

@@ -8,7 +8,7 @@ import ./names { Name }
 import ./protocol { Change }
 import ./refusal { Refusal }
 import ./state {
-  finalized_follows_its_roster, finalizing_moves_no_message, fixed_lists_fit, move_fits,
+  finalized_follows_its_roster, finalizing_keeps_every_message, fixed_lists_fit, move_fits,
   move_is_whole, State,
 }
 import ./week
@@ -16,7 +16,7 @@ import ./week
 // `request` is the change in the marketer's words, which watchers are shown. Returns the reply.
 pub fn run(edit state: State, marketer: Name, change: Change, request: Str) -> Text {
   claim if succeeds and (old state).is_valid() { state.is_valid() and state.may_follow(old state) }
-  claim if succeeds and (old state).is_valid() { state.dates_changes_since(old state) }
+  claim if succeeds and (old state).is_valid() { state.records_changes_since(old state) }
 
   // No command can get round `may_follow` by starting a new week.
   claim state.terms == (old state).terms
@@ -156,7 +156,7 @@ spec fn holdout_asked_for(change: Change, name: Name) -> Holdout? {
 
 fn create(edit state: State, owner: Name, name: Name, choices: Choices) {
   claim if (old state).is_valid() { state.is_valid() and state.may_follow(old state) }
-  claim if (old state).is_valid() { state.dates_changes_since(old state) }
+  claim if (old state).is_valid() { state.records_changes_since(old state) }
   claim state.differs_only_in(old state, name)
   claim if succeeds {
     (old state).saved_campaign(name) is none and state.saved_campaign(name)?.is_final() == false
@@ -185,7 +185,7 @@ spec fn is_fixed_as_it_was(was: State, now: State, name: Name) -> Bool {
 fn finalize(edit state: State, draft: Campaign, seen: Int) {
   proved require if state.is_valid() { state.has_draft(draft) }
   claim if (old state).is_valid() { state.is_valid() and state.may_follow(old state) }
-  claim if (old state).is_valid() { state.dates_changes_since(old state) }
+  claim if (old state).is_valid() { state.records_changes_since(old state) }
   claim if succeeds and (old state).is_valid() { is_fixed_as_it_was(old state, state, draft.name) }
   claim if succeeds and (old state).is_valid() { state.has_same_messages(old state) }
   claim state.differs_only_in(old state, draft.name)
@@ -194,7 +194,7 @@ fn finalize(edit state: State, draft: Campaign, seen: Int) {
   spec was = state
   finalized = with_roster(state, draft)
   state.put_campaign(finalized)
-  proof if was.is_valid() { finalizing_moves_no_message(was, state, draft, finalized) }
+  proof if was.is_valid() { finalizing_keeps_every_message(was, state, draft, finalized) }
 }
 
 // Returns the draft as a finalized campaign, with its lists fixed as they stand.
@@ -237,7 +237,7 @@ spec fn reason_not_to_move(
 fn move(edit state: State, mine: Campaign, from: Day, to: Day) {
   proved require if state.is_valid() { identical(state.saved_campaign(mine.name), some(mine)) }
   claim if (old state).is_valid() { state.is_valid() and state.may_follow(old state) }
-  claim if (old state).is_valid() { state.dates_changes_since(old state) }
+  claim if (old state).is_valid() { state.records_changes_since(old state) }
   claim if (old state).is_valid() {
     match reason_not_to_move(old state, mine.owner, mine.name, from, to) {
       some(reason) => (fails Refusal(given) and given == reason) and identical(state, old state)

@@ -19,13 +19,13 @@ spec fn has_no_ties(campaigns: store.Table<Name, Campaign>) -> Bool {
   every name: Name {
     if campaigns.row(name) is some(one) {
       one.name == name and every rival: Name {
-        if rival != name and campaigns.row(rival) is some(other) { are_dated_apart(one, other) }
+        if rival != name and campaigns.row(rival) is some(other) { cannot_tie(one, other) }
       }
     }
   }
 }
 
-spec fn are_dated_apart(one: Campaign, other: Campaign) -> Bool {
+spec fn cannot_tie(one: Campaign, other: Campaign) -> Bool {
   one.created_at != other.created_at
     and (one.roster is none or one.roster?.finalized_at != other.roster?.finalized_at)
 }
@@ -33,7 +33,7 @@ spec fn are_dated_apart(one: Campaign, other: Campaign) -> Bool {
 spec fn State.has_sound_campaigns(self) -> Bool {
   every name: Name {
     if @campaigns.row(name) is some(found) {
-      found.is_dated_before(@revision) and found.has_true_roster(@terms.customers)
+      found.is_older_than(@revision) and found.has_true_roster(@terms.customers)
     }
   }
 }
@@ -146,7 +146,7 @@ pub spec fn State.leaves_alone(self, was: State, name: Name) -> Bool {
 
 // Whether a change from `was` gave its new revision to just the campaigns that it didn't leave
 // alone.
-pub spec fn State.dates_changes_since(self, was: State) -> Bool {
+pub spec fn State.records_changes_since(self, was: State) -> Bool {
   @revision >= was.revision and every name: Name {
     @saved_campaign(name) is none
       or if @leaves_alone(was, name) {
@@ -278,7 +278,7 @@ spec fn is_left_alone(boards: [State], last: Int, name: Name, seen: Int) -> Bool
 // as the board's whole past, which starts from before the campaign was created.
 pub proof fn last_changed_sums_up_the_past(boards: [State], last: Int, name: Name, seen: Int) {
   require 0 <= last < boards.size, boards[0].saved_campaign(name) is none
-  require every at in 1..boards.size { boards[at].dates_changes_since(boards[at - 1]) }
+  require every at in 1..boards.size { boards[at].records_changes_since(boards[at - 1]) }
 
   claim every at in 0..last { boards[at].revision <= boards[last].revision }
   claim if boards[last].saved_campaign(name) is not none {

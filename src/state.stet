@@ -33,10 +33,11 @@ pub type State {
 
   // Read these through `last_changed`.
   changed_at: store.Table<Name, Int> = store.Table(),
-  dated_since: Int? = none,  // The revision that the board had before `changed_at` was first kept.
+  // The revision that the board had before `changed_at` was first kept.
+  recorded_since: Int? = none,
 }
 
-pub State is store.Tables
+pub State is store.Tables { recorded_since as "dated_since" }
 
 pub const database = saved_state.Database<State>.new()
 
@@ -52,7 +53,7 @@ pub State is saved_state.Stored {
     if not tx.skips_proof {
       proved require if before.is_valid() { after.is_valid() }
       proved require if before.is_valid() { after.may_follow(before) }
-      proved require if before.is_valid() { after.dates_changes_since(before) }
+      proved require if before.is_valid() { after.records_changes_since(before) }
 
       // A later week gets its opt-outs from a board that was in use, and never from a new folder.
       proved require if before.is_blank() { after.terms.week == before.terms.week }
@@ -109,7 +110,7 @@ pub fn State.check_terms(self, wanted: Terms, after: Size?) {
 // A later week starts with no campaigns.
 pub fn State.set_terms(edit self, wanted: Terms, after: Size? = none) {
   claim if succeeds {
-    @is_valid() and @may_follow(old self) and @dates_changes_since(old self)
+    @is_valid() and @may_follow(old self) and @records_changes_since(old self)
   }
 
   // **Ending a week.** No campaign is cleared, not even a draft, unless `after` names its week.
@@ -258,7 +259,7 @@ pub fn State.locked_days(self, name: Name) -> DaySet { @locks.get(name) else Day
 // recipients or its number of messages on a day changed, other than by an opt-out. An earlier
 // release didn't record that, so its campaigns count as changed at the last revision that it saved.
 pub fn State.last_changed(self, name: Name) -> Int {
-  @changed_at.get(name) else @dated_since else @revision
+  @changed_at.get(name) else @recorded_since else @revision
 }
 
 pub fn State.history_after(self, revision: Int) -> List<(Int, Text)> {
@@ -278,7 +279,7 @@ pub fn State.opt_out(edit self, id: CustomerId) {
   }
 
   claim if (old self).is_valid() { @is_valid() and @may_follow(old self) }
-  claim if (old self).is_valid() { @dates_changes_since(old self) }
+  claim if (old self).is_valid() { @records_changes_since(old self) }
 
   customer = @look_up(id)
   if customer.has_opted_out { return }
@@ -302,7 +303,7 @@ pub spec fn State.differs_only_in(self, was: State, name: Name) -> Bool {
 // Adds a campaign, or replaces the one that has its name.
 pub fn State.put_campaign(edit self, campaign: Campaign) {
   claim if (old self).is_valid() and (old self).may_put(campaign) {
-    @is_valid() and @may_follow(old self) and @dates_changes_since(old self)
+    @is_valid() and @may_follow(old self) and @records_changes_since(old self)
   }
 
   claim @differs_only_in(old self, campaign.name)
@@ -326,18 +327,21 @@ pub fn State.put_campaign(edit self, campaign: Campaign) {
   if previous is none { @tallies.insert(campaign.name, Tally.new()) }
   prove if was.is_valid() and was.may_put(campaign) { @has_one_order() }
   @retally(:add, affected)
-  prove if was.is_valid() and was.may_put(campaign) { is_moved(was, self, affected, affected) }
+  prove if was.is_valid() and was.may_put(campaign) {
+    is_taken_out_and_put_back(was, self, affected, affected)
+  }
+
   @next_revision()
-  @date_shifts(volumes_before)
+  @record_shifts(volumes_before)
   @changed_at.put(campaign.name, @revision)
   proof if was.is_valid() and was.may_put(campaign) {
     edit_keeps_valid(was, self, campaign.name, affected)
-    edit_is_dated(was, self, campaign.name)
+    edit_is_recorded(was, self, campaign.name)
   }
 }
 
 pub fn State.remove_campaign(edit self, name: Name) {
-  claim if (old self).is_valid() { @is_valid() and @dates_changes_since(old self) }
+  claim if (old self).is_valid() { @is_valid() and @records_changes_since(old self) }
   claim if (old self).saved_campaign(name)?.is_final() != true { @may_follow(old self) }
   claim @differs_only_in(old self, name) and @saved_campaign(name) is none
   claim if (old self).is_valid() and (old self).saved_campaign(name)?.is_final() != true {
@@ -352,20 +356,20 @@ pub fn State.remove_campaign(edit self, name: Name) {
   @campaigns.remove(name)
   @tallies.remove(name)
   @retally(:add, affected)
-  prove if was.is_valid() { is_moved(was, self, affected, affected) }
+  prove if was.is_valid() { is_taken_out_and_put_back(was, self, affected, affected) }
   @locks.remove(name)
   @next_revision()
-  @date_shifts(volumes_before)
+  @record_shifts(volumes_before)
   @changed_at.remove(name)
   proof if was.is_valid() {
     edit_keeps_valid(was, self, name, affected)
-    edit_is_dated(was, self, name)
+    edit_is_recorded(was, self, name)
   }
 }
 
 pub fn State.lock(edit self, name: Name, day: Day) {
   claim if (old self).is_valid() and (old self).may_lock(name, day) {
-    @is_valid() and @may_follow(old self) and @dates_changes_since(old self)
+    @is_valid() and @may_follow(old self) and @records_changes_since(old self)
   }
 
   claim every each: Name {
@@ -387,7 +391,7 @@ pub fn State.lock(edit self, name: Name, day: Day) {
 }
 
 fn State.next_revision(edit self) {
-  if @dated_since is none { @dated_since = @revision }
+  if @recorded_since is none { @recorded_since = @revision }
   @revision += 1
 }
 
@@ -401,7 +405,7 @@ fn State.volumes(self) -> Map<Name, Volume> {
 }
 
 // Marks each campaign whose volume differs from `before` as changed at this revision.
-fn State.date_shifts(edit self, before: Map<Name, Volume>) {
+fn State.record_shifts(edit self, before: Map<Name, Volume>) {
   claim identical(self, State { ..old self, changed_at: @changed_at })
   claim every name: Name {
     has_shifted = @saved_tally(name) is some(saved) and before.get(name) != saved.volume()

@@ -1,9 +1,9 @@
-// Why finalizing moves nobody's messages, though the campaign then picks earlier. It had room after
-// the drafts that it overtakes, so they still have room after it, and on the same days.
+// Why finalizing changes nobody's messages, though the campaign then picks earlier. It had room
+// after the drafts that it overtakes, so they still have room after it, and on the same days.
 part of week
 
-// Whether `now` is `was` with the campaign at rank `from` finalized, and moved up to rank `to`.
-pub spec fn is_moved_up(was: Week, now: Week, from: Int, to: Int, customer: Customer) -> Bool {
+// Whether `now` is `was` with the campaign at rank `from` finalized, and so at rank `to`.
+pub spec fn is_promoted(was: Week, now: Week, from: Int, to: Int, customer: Customer) -> Bool {
   was.is_in_order()
     and now.is_in_order()
     and now.limit == was.limit
@@ -49,7 +49,7 @@ pub spec fn Week.days_of(self, sender: Campaign, customer: Customer) -> DaySet {
   days_for(sender, @verdict(sender, customer))
 }
 
-pub proof fn finalized_moves_up(was: Week, now: Week, from: Int, to: Int) {
+pub proof fn finalized_picks_no_later(was: Week, now: Week, from: Int, to: Int) {
   require was.is_in_order(), 0 <= from < was.campaigns.size, not was.campaigns[from].is_final()
   require now.is_in_order(), 0 <= to < now.campaigns.size, now.campaigns[to].is_final()
   require identical(now.campaigns.without(to), was.campaigns.without(from))
@@ -65,7 +65,7 @@ pub proof fn rival_keeps_its_days(
   customer: Customer,
   rank: Int,
 ) {
-  require is_moved_up(was, now, from, to, customer), 0 <= rank < was.campaigns.size, rank != from
+  require is_promoted(was, now, from, to, customer), 0 <= rank < was.campaigns.size, rank != from
 
   spec rival = was.campaigns[rank]
   claim now.days_of(rival, customer) == was.days_of(rival, customer)
@@ -85,7 +85,7 @@ proof fn overtaken_are_alike(
   customer: Customer,
   count: Int,
 ) {
-  require is_moved_up(was, now, from, to, customer), to <= count <= from
+  require is_promoted(was, now, from, to, customer), to <= count <= from
 
   spec extra = was.sent_by(was.campaigns[from], customer)
   spec on = was.days_of(was.campaigns[from], customer)
@@ -108,7 +108,7 @@ proof fn overtaken_are_alike(
 }
 
 proof fn later_are_alike(was: Week, now: Week, from: Int, to: Int, customer: Customer, count: Int) {
-  require is_moved_up(was, now, from, to, customer), from < count <= was.campaigns.size
+  require is_promoted(was, now, from, to, customer), from < count <= was.campaigns.size
 
   claim is_fuller_by(
     now.inbox_before(count, customer),

@@ -218,7 +218,7 @@ pub proof fn move_is_whole(
   }
 }
 
-pub proof fn finalizing_moves_no_message(
+pub proof fn finalizing_keeps_every_message(
   was: State,
   now: State,
   draft: Campaign,
@@ -239,7 +239,7 @@ pub proof fn finalizing_moves_no_message(
   others_are_the_rest(was.week().campaigns, from, draft.name)
   others_are_the_rest(now.week().campaigns, to, draft.name)
   prove identical(was.week().campaigns[from], draft), identical(now.week().campaigns[to], finalized)
-  week.finalized_moves_up(was.week(), now.week(), from, to)
+  week.finalized_picks_no_later(was.week(), now.week(), from, to)
   prove every name: Name {
     every id: CustomerId { now.days_for(name, id) == was.days_for(name, id) }
   } by {
@@ -338,7 +338,12 @@ proof fn only_the_affected_shift(
 
 // Whether `taken` were taken out of the tallies as they were placed, and `put` put in as they now
 // are.
-spec fn is_moved(was: State, now: State, taken: [Customer], put: [Customer]) -> Bool {
+spec fn is_taken_out_and_put_back(
+  was: State,
+  now: State,
+  taken: [Customer],
+  put: [Customer],
+) -> Bool {
   every name: Name {
     (now.tallies.row(name) is none) == (now.campaigns.row(name) is none)
       and every heading: Heading {
@@ -375,7 +380,7 @@ proof fn edit_keeps_valid(was: State, now: State, changed: Name, affected: [Cust
     now.campaigns.differs_only_at(was.campaigns, changed)
   require if now.campaigns.row(changed) is some(next) { next.name == changed and was.may_put(next) }
   require affected == was.everyone().filter(customer => is_affected(was, now, changed, customer))
-  require is_moved(was, now, affected, affected), has_no_new_locks(was, now)
+  require is_taken_out_and_put_back(was, now, affected, affected), has_no_new_locks(was, now)
 
   claim now.is_valid()
 
@@ -395,7 +400,7 @@ proof fn opt_out_keeps_valid(was: State, now: State, id: CustomerId) {
   require identical(now.campaigns, was.campaigns), now.opt_outs.differs_only_at(was.opt_outs, id)
   require now.has_recorded_opt_out(id), identical(now.locks, was.locks)
   require if id < was.terms.customers {
-    is_moved(was, now, [was.known_customer(id)], [now.known_customer(id)])
+    is_taken_out_and_put_back(was, now, [was.known_customer(id)], [now.known_customer(id)])
   } else {
     identical(now.tallies, was.tallies)
   }
@@ -439,7 +444,7 @@ proof fn lock_keeps_valid(was: State, now: State, name: Name, day: Day) {
     ..was,
     locks: now.locks,
     revision: now.revision,
-    dated_since: now.dated_since,
+    recorded_since: now.recorded_since,
   })
 
   require now.locks.differs_only_at(was.locks, name)
@@ -456,7 +461,7 @@ proof fn lock_keeps_valid(was: State, now: State, name: Name, day: Day) {
   prove now.has_days_for_rosters(), now.has_true_tallies(), now.has_sound_locks()
 }
 
-proof fn edit_is_dated(was: State, now: State, changed: Name) {
+proof fn edit_is_recorded(was: State, now: State, changed: Name) {
   require was.is_valid(), now.revision == was.revision + 1, now.differs_only_in(was, changed)
   require not identical(now.saved_campaign(changed), was.saved_campaign(changed))
   require now.is_valid()
@@ -468,7 +473,7 @@ proof fn edit_is_dated(was: State, now: State, changed: Name) {
     }
   }
 
-  claim now.dates_changes_since(was)
+  claim now.records_changes_since(was)
 
   prove now.everyone() == was.everyone()
 }

@@ -93,8 +93,8 @@ test "each full day needs a backup day of its own" {
 
 // ## Finalizing
 
-// Bo's north moves 41 of news's backup messages from Friday to Wednesday.
-fn move_backup_messages() {
+// Bo's north pushes 41 of news's backup messages from Friday to Wednesday.
+fn displace_backup_messages() {
   create_tuesday_rivals()
   expect send("ann", "edit news backup=fri,wed") == "ok 3"
   expect send("bo", "create north days=fri priority=70 region=north") == "ok 4"
@@ -102,7 +102,7 @@ fn move_backup_messages() {
 
 test "a revision is stale once messages have moved to another day, even if they moved back" {
   with_flags("--customers 1000 --daily 1", () => {
-    move_backup_messages()
+    displace_backup_messages()
     expect answer("ann", "finalize news 3") == "error stale"
 
     expect send("bo", "delete north") == "ok 5"
@@ -118,7 +118,7 @@ test "a revision is stale once messages have moved to another day, even if they 
 
 test "finalizing fixes each recipient's days, and only an opt-out takes them off a day's list" {
   with_flags("--customers 1000 --daily 1", () => {
-    move_backup_messages()
+    displace_backup_messages()
     expect send("ann", "finalize news 4") == "ok 5"
     expect board_lines("ann", "sends") == "sends news tue=643 wed=41 fri=190"
     expect board_lines("ann", "tally vip").contains(" recipients=250 ")
@@ -167,9 +167,9 @@ test "a rival who takes a backup day during a finalize shares nobody on that day
     replies =
       race([("ann", "finalize news 3"), ("bo", "create blast everyone days=fri priority=70")])
 
-    has_moved = board_lines("ann", "sends") != seen
-    expect replies == if has_moved { ["error stale", "ok 4"] } else { ["ok 4", "ok 5"] }
-    if has_moved { finalize_as_it_stands("ann", "news") }
+    was_displaced = board_lines("ann", "sends") != seen
+    expect replies == if was_displaced { ["error stale", "ok 4"] } else { ["ok 4", "ok 5"] }
+    if was_displaced { finalize_as_it_stands("ann", "news") }
     finalize_as_it_stands("bo", "blast")
     blasted = hand_over("bo", "blast", "fri")
     expect not hand_over("ann", "news", "fri").any(id => blasted.has(id))

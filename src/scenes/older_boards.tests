@@ -7,12 +7,12 @@ import ./harness {
 
 with scenarios
 
-// The last release that didn't date its campaigns' changes wrote these files, after Ann's
+// The last release whose `finalize` needed no revision wrote these files, after Ann's
 // `create spring region=north` and Bo's `create sun region=south`.
-const undated_board: [(Str, [u8])] = embed "../testdata/undated-board/"
+const before_finalize_rev: [(Str, [u8])] = embed "../testdata/before-finalize-rev/"
 
 test "an earlier release's drafts count as last changed at the revision that it saved" {
-  with_saved_board(undated_board, "--customers 1000 --limit 1", () => {
+  with_saved_board(before_finalize_rev, "--customers 1000 --limit 1", () => {
     expect send("ann", "board") == """
       week 1 customers=1000 limit=1
       campaign spring ann draft days=mon priority=50 holdout=10 region=north
@@ -34,10 +34,10 @@ test "an earlier release's drafts count as last changed at the revision that it 
 // The last release that had only a weekly limit wrote these files, after Bo's
 // `create vip days=tue priority=90 tier=silver,gold`, and Ann's `create news everyone days=tue,thu`
 // and `finalize news 2`.
-const weekly_board: [(Str, [u8])] = embed "../testdata/weekly-board/"
+const before_daily_limit: [(Str, [u8])] = embed "../testdata/before-daily-limit/"
 
 test "a board from before the daily limit opens with the same lists and stale revisions" {
-  with_saved_board(weekly_board, "", () => {
+  with_saved_board(before_daily_limit, "", () => {
     expect send("ann", "board") == """
       week 1 customers=1000 limit=3
       campaign news ann final days=tue,thu priority=50 holdout=10 everyone
@@ -60,11 +60,11 @@ test "a board from before the daily limit opens with the same lists and stale re
 }
 
 // The last release that had no `move` wrote these files, after `finalize_news("tue,thu")`.
-const unmoved_board: [(Str, [u8])] = embed "../testdata/unmoved-board/"
+const before_move: [(Str, [u8])] = embed "../testdata/before-move/"
 
 test "a move is shown to watchers and saved, even on a board from before there were moves" {
   is_old_board = each(false, true)
-  with_saved_board(if is_old_board { unmoved_board } else { [] }, "--customers 1000", () => {
+  with_saved_board(if is_old_board { before_move } else { [] }, "--customers 1000", () => {
     if not is_old_board { finalize_news("tue,thu") }
     recipients = recipients_of("news")
     expect recipients.size == 874
@@ -92,10 +92,10 @@ test "a move is shown to watchers and saved, even on a board from before there w
 
 // The last release that had no `lock` wrote these files, after `finalize_news("tue,thu")` and
 // `move news tue fri`.
-const unlocked_board: [(Str, [u8])] = embed "../testdata/unlocked-board/"
+const before_lock: [(Str, [u8])] = embed "../testdata/before-lock/"
 
 test "a board from before there were locks opens with no day locked" {
-  with_saved_board(unlocked_board, "", () => {
+  with_saved_board(before_lock, "", () => {
     expect send("ann", "board") == """
       week 1 customers=1000 limit=3
       campaign news ann final days=thu,fri priority=50 holdout=10 everyone
