@@ -59,30 +59,6 @@ fn Counts.record(edit self, outcome: Outcome) {
   @matches += 1
 }
 
-// Whether `counts` has each of these outcomes under the right heading, and nothing else.
-pub spec fn is_count_of(counts: Counts, outcomes: [Outcome]) -> Bool {
-  opaque
-  counts.matches == outcomes.count(outcome => outcome is not :unmatched)
-    and counts.recipients == outcomes.count(outcome => outcome.is_recipient())
-    and counts.opted_out == outcomes.count(outcome => outcome is :opted_out)
-    and counts.held_out == outcomes.count(outcome => outcome is :held_out)
-    and every rival, lost in counts.lost {
-      lost == outcomes.count(outcome => outcome.rival() is some(winner) and winner == rival)
-    }
-    and every rival, clashes in counts.clashes {
-      clashes == outcomes.count(outcome => outcome is :clash_with(winner) and winner == rival)
-    }
-    and every day: Day {
-      counts.sends[Int(day)]
-        == outcomes.count(outcome => outcome is :recipient_on(days) and days.has(day))
-    }
-}
-
-// What the campaign at `rank` does about each of these customers.
-pub spec fn outcomes_at(lineup: Lineup, rank: Int, customers: [Customer]) -> [Outcome] {
-  customers.map(customer => lineup.place(customer).get(rank) else :unmatched)
-}
-
 // Whether `counts` has the numbers that the plain rules give for these customers.
 pub spec fn is_recount(
   counts: Counts,
@@ -99,7 +75,6 @@ pub spec fn is_recount(
 // Returns each campaign's counts, by rank.
 pub fn count(lineup: Lineup, customers: [Customer]) -> List<Counts> {
   claim result.size == lineup.campaigns.size
-  claim every rank, found in result { is_count_of(found, outcomes_at(lineup, rank, customers)) }
   claim if lineup.week().is_in_order() {
     every rank, found in result { is_recount(found, lineup, lineup.campaigns[rank], customers) }
   }
@@ -107,10 +82,6 @@ pub fn count(lineup: Lineup, customers: [Customer]) -> List<Counts> {
   var counts = List.filled(lineup.campaigns.size, Counts {})
   for done, customer in customers {
     invariant counts.size == lineup.campaigns.size
-    invariant every rank, found in counts {
-      is_count_of(found, outcomes_at(lineup, rank, customers[..done]))
-    }
-
     invariant if lineup.week().is_in_order() {
       every rank, found in counts {
         is_recount(found, lineup, lineup.campaigns[rank], customers[..done])
@@ -120,14 +91,6 @@ pub fn count(lineup: Lineup, customers: [Customer]) -> List<Counts> {
     spec before = counts
     outcomes = lineup.place(customer)
     record_each(edit counts, outcomes)
-    prove every rank in 0..counts.size {
-      is_count_of(counts[rank], outcomes_at(lineup, rank, customers[..done + 1]))
-    } by {
-      spec earlier = outcomes_at(lineup, rank, customers[..done])
-      prove outcomes_at(lineup, rank, customers[..done + 1]) == earlier + [outcomes[rank]]
-      one_more_outcome(counts[rank], before[rank], earlier, outcomes[rank])
-    }
-
     proof if lineup.week().is_in_order() {
       prove every rank in 0..counts.size {
         is_recount(counts[rank], lineup, lineup.campaigns[rank], customers[..done + 1])

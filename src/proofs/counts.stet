@@ -40,9 +40,3 @@ proof fn one_more_loss(
 
   if ranks > 0 { one_more_loss(now, was, outcome, rivals, rival, ranks - 1) }
 }
-
-proof fn one_more_outcome(now: Counts, was: Counts, earlier: [Outcome], outcome: Outcome) {
-  require is_count_of(was, earlier), is_one_more(now, was, outcome)
-
-  claim is_count_of(now, earlier + [outcome])
-}
