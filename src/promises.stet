@@ -225,6 +225,58 @@ pub proof fn nobody_exceeds_the_daily_limit(state: State, id: CustomerId, day: D
   week.stays_within_daily_limit(state.week(), state.known_customer(id), day)
 }
 
+// **Drafts.** A draft accounts for just the customers who match it. Its comparison group doesn't
+// depend on its rivals, and it gets every eligible customer who has room when its turn comes.
+pub proof fn draft_gets_all_who_have_room(state: State, draft: Campaign, id: CustomerId) {
+  require state.is_valid(), state.has_draft(draft), id < state.terms.customers
+
+  spec customer = state.known_customer(id)
+  spec matches = draft.audience.matches(customer)
+  spec is_eligible = matches and not customer.has_opted_out and not draft.holds_out(id)
+  spec has_room =
+    state.week().messages_before(draft, customer) + draft.days.size <= state.terms.limit
+  spec earlier =
+    week.inbox(state.week().earlier_picks(draft), state.terms.limit, state.terms.daily, customer)
+  spec has_days = week.has_days_for(draft, earlier.mailings, state.terms.daily)
+  claim match state.verdict(draft.name, id) {
+    :unmatched => not matches
+    :opted_out => matches and customer.has_opted_out
+    :held_out => matches and not customer.has_opted_out and draft.holds_out(id)
+    :recipient | :recipient_on(_) => is_eligible and has_room and has_days
+    :lost_to(_) => is_eligible and not has_room
+    :clash_with(_) => is_eligible and has_room and not has_days
+  }
+
+  week_lists_the_table(state)
+  rank = state.week().campaigns.find_where(each => each.name == draft.name) else return
+  week.verdict_at_rank(state.week(), rank, customer)
+  week.messages_before_rank(state.week(), rank, customer)
+}
+
+// **Blame.** The rival that a draft loses a customer to picked earlier, and does mail them. If it
+// took their room in the week, the draft still fitted before its messages, and no longer did after.
+pub proof fn named_rival_took_the_customer(state: State, draft: Campaign, id: CustomerId) {
+  require state.is_valid(), state.has_draft(draft), id < state.terms.customers
+  require draft.days.size <= state.terms.limit  // No Lineup can hold a draft that has more.
+
+  spec verdict = state.verdict(draft.name, id)
+  claim if verdict is :lost_to(named) | :clash_with(named) {
+    named is some(name)
+      and state.saved_campaign(name) is some(rival)
+      and rival.picks_before(draft)
+      and state.verdict(name, id).is_recipient()
+  }
+
+  claim if verdict is :lost_to(some(name)) and state.saved_campaign(name) is some(rival) {
+    before = state.week().messages_before(rival, state.known_customer(id))
+    before <= state.terms.limit - draft.days.size < before + rival.days.size
+  }
+
+  week_lists_the_table(state)
+  rank = state.week().campaigns.find_where(each => each.name == draft.name) else return
+  week.rival_is_a_sender(state.week(), rank, state.known_customer(id))
+}
+
 // **Opting out.** Nobody who has opted out is a recipient, even of a finalized campaign.
 pub proof fn no_opt_out_is_mailed(state: State, name: Name, id: CustomerId) {
   require state.has_recorded_opt_out(id) or state.known_customer(id).has_opted_out

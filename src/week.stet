@@ -8,7 +8,7 @@ import ./names { Name }
 import ./outcome { Heading, Outcome, Verdict }
 import ./terms { Limit }
 
-part proofs/finalizing, proofs/week
+part proofs/blame, proofs/finalizing, proofs/week
 
 pub spec data Week { limit: Limit, daily: Limit, campaigns: List<Campaign> }
 
@@ -114,6 +114,18 @@ pub spec fn Week.recount(self, campaign: Campaign, heading: Heading, customers: 
 // How many messages a customer gets in all.
 pub spec fn Week.messages_to(self, customer: Customer) -> Int {
   @campaigns.sum(each => if @verdict(each, customer).is_recipient() { each.days.size } else { 0 })
+}
+
+// The rivals that pick before a campaign.
+pub spec fn Week.earlier_picks(self, campaign: Campaign) -> [Campaign] {
+  @campaigns.filter(rival => rival.picks_before(campaign))
+}
+
+// How many messages a customer gets from those.
+pub spec fn Week.messages_before(self, campaign: Campaign, customer: Customer) -> Int {
+  opaque
+  @earlier_picks(campaign)
+    .sum(each => if @verdict(each, customer).is_recipient() { each.days.size } else { 0 })
 }
 
 // How many of a customer's messages the finalized campaigns have reserved.

@@ -7,6 +7,7 @@ pub proof fn verdict_at_rank(week: Week, rank: Int, customer: Customer) {
 
   spec campaign = week.campaigns[rank]
   spec earlier = inbox(week.campaigns[..rank], week.limit, week.daily, customer)
+  claim identical(week.earlier_picks(campaign), week.campaigns[..rank])
   claim week.verdict(campaign, customer)
     == verdict_after(earlier, week.limit, week.daily, campaign, customer)
 
