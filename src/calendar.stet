@@ -36,7 +36,6 @@ pub fn Calendar.book(edit self, sender: Rank, days: DaySet) {
 // Returns the sender whose messages first left fewer than `needed` of these days open, if any has.
 pub fn Calendar.blocker(self, usable: DaySet, needed: Int) -> Rank? {
   claim result == first_blocker(@fillings, usable, needed)
-  claim if result is some(rival) { @blames(rival) }
 
   @fillings.first_where(filling => usable.without(filling.full).size() < needed)?.sender
 }
@@ -44,10 +43,6 @@ pub fn Calendar.blocker(self, usable: DaySet, needed: Int) -> Rank? {
 spec fn first_blocker(fillings: [Filling], usable: DaySet, needed: Int) -> Rank? {
   at = try fillings.find_where(filling => usable.without(filling.full).size() < needed)
   fillings[at].sender
-}
-
-pub spec fn Calendar.blames(self, rival: Rank) -> Bool {
-  any filling in @fillings { filling.sender == rival }
 }
 
 pub spec fn Calendar.is_booking_of(self, was: Calendar, sender: Rank, days: DaySet) -> Bool {

@@ -75,103 +75,11 @@ pub fn Lineup.reservations_leave_open(self, id: CustomerId, day: Day) -> Bool {
   @campaigns.count(campaign => campaign.reserves(id, day)) < @daily
 }
 
-// How many messages the first `count` campaigns send to a customer who has these outcomes.
-pub spec fn messages(campaigns: [Campaign], outcomes: [Outcome], count: Int) -> Int {
-  range_list(0, count).sum(rank => {
-    if outcomes.get(rank) is some(outcome) and outcome.is_recipient() {
-      campaigns.get(rank)?.days.size else 0
-    } else {
-      0
-    }
-  })
-}
-
-// Whether a draft may mail this customer, if they have room.
-pub spec fn is_eligible(campaign: Campaign, customer: Customer) -> Bool {
-  campaign.audience.matches(customer)
-    and not customer.has_opted_out
-    and not campaign.holds_out(customer.id)
-}
-
-// Whether a draft may give this outcome to a customer who has been `sent` so many messages already.
-pub spec fn Lineup.is_right_for_draft(
-  self,
-  rank: Int,
-  customer: Customer,
-  outcome: Outcome,
-  sent: Int,
-) -> Bool {
-  opaque
-  campaign = @campaigns.get(rank) else return false
-  matches = campaign.audience.matches(customer)
-  has_room = sent + campaign.days.size <= @limit
-  earlier = week.inbox(@campaigns[..rank], @limit, @daily, customer)
-  has_days = week.has_days_for(campaign, earlier.mailings, @daily)
-  match outcome {
-    :unmatched => not matches
-    :opted_out => matches and customer.has_opted_out
-    :held_out => matches and not customer.has_opted_out and campaign.holds_out(customer.id)
-    :recipient | :recipient_on(_) => is_eligible(campaign, customer) and has_room and has_days
-    :lost_to(_) => is_eligible(campaign, customer) and not has_room
-    :clash_with(_) => is_eligible(campaign, customer) and has_room and not has_days
-  }
-}
-
 // Returns what each campaign does about a customer, by rank.
 pub fn Lineup.place(self, customer: Customer) -> List<Outcome> {
   claim result.size == @campaigns.size
 
-  // **The limit.** No customer gets more messages than the limit, provided that the finalized
-  // campaigns fit. They do in every valid State.
-  claim if @reservations_fit(customer.id) { messages(@campaigns, result, result.size) <= @limit }
-
-  // **Opting out.** Nobody who has opted out is a recipient.
-  claim if customer.has_opted_out {
-    every outcome in result { not outcome.is_recipient() }
-  }
-
-  // **Finalizing.** Whatever the other campaigns are, a finalized one has the recipients on its
-  // roster who haven't opted out since, and no others.
-  claim every rank, campaign in @campaigns {
-    if campaign.roster is some(roster) {
-      result[rank].is_recipient()
-        == (roster.outcomes.get(customer.id) is some(fixed)
-          and fixed.is_recipient()
-          and not customer.has_opted_out)
-    }
-  }
-
-  // **Finalizing.** A draft only has recipients who'd still fit if it were finalized.
-  claim every rank, campaign in @campaigns {
-    if not campaign.is_final() and result[rank].is_recipient() {
-      @campaigns.sum(each => each.reserved(customer.id)) + campaign.days.size <= @limit
-    }
-  }
-
-  // **Drafts.** A draft accounts for just the customers who match it. Its comparison group doesn't
-  // depend on its rivals, and it gets every eligible customer who has room when its turn comes.
-  claim every rank, campaign in @campaigns {
-    if not campaign.is_final() {
-      @is_right_for_draft(rank, customer, result[rank], messages(@campaigns, result, rank))
-    }
-  }
-
-  // **Blame.** The rival that a draft loses a customer to picked earlier, and does mail them.
-  claim every rank, campaign in @campaigns {
-    if not campaign.is_final() and result[rank].rival() is some(rival) {
-      rival < rank and result[rival].is_recipient()
-    }
-  }
-
-  // **Blame.** The draft still fitted before that rival's messages, and no longer did after them.
-  claim every rank, campaign in @campaigns {
-    if not campaign.is_final() and result[rank] is :lost_to(rival) {
-      spec spare = @limit - campaign.days.size
-      messages(@campaigns, result, rival) <= spare < messages(@campaigns, result, rival + 1)
-    }
-  }
-
-  // Each outcome is the one that the plain rules give.
+  // Each outcome is the one that the plain rules give. promises.stet proves the rest from those.
   claim if @week().is_in_order() {
     every rank, campaign in @campaigns {
       result[rank].named(@names_for(campaign)) == @week().verdict(campaign, customer)
@@ -183,45 +91,10 @@ pub fn Lineup.place(self, customer: Customer) -> List<Outcome> {
   outcomes.reserve(@campaigns.size)
   proof calendar_starts_empty(self)
   for rank, campaign in @campaigns {
-    invariant outcomes.size == rank
-    invariant senders.size == messages(@campaigns, outcomes, rank)
-    invariant senders.size <= @limit
-      or senders.size <= @campaigns[..rank].sum(each => each.reserved(customer.id))
-    invariant if rank < @campaigns.size and @campaigns[rank].is_final() {
-      senders.size <= @campaigns[..rank].sum(each => each.reserved(customer.id))
-    }
-
-    invariant every sender in senders { sender < rank and outcomes[sender].is_recipient() }
-    invariant every rival: Rank {
-      if calendar.blames(rival) { rival < rank and outcomes[rival].is_recipient() }
-    }
-
-    invariant every at, each in @campaigns[..rank] {
-      if not each.is_final() and outcomes[at].rival() is some(rival) {
-        rival < at and outcomes[rival].is_recipient()
-      }
-    }
-
-    invariant every at, sender in senders {
-      messages(@campaigns, outcomes, sender) <= at < messages(@campaigns, outcomes, sender + 1)
-    }
-
-    invariant every at, each in @campaigns[..rank] {
-      if not each.is_final() and outcomes[at] is :lost_to(rival) {
-        spec spare = @limit - each.days.size
-        messages(@campaigns, outcomes, rival) <= spare < messages(@campaigns, outcomes, rival + 1)
-      }
-    }
-
-    invariant every at, each in @campaigns[..rank] {
-      if not each.is_final() {
-        @is_right_for_draft(at, customer, outcomes[at], messages(@campaigns, outcomes, at))
-      }
-    }
-
     spec inbox = week.inbox(@campaigns[..rank], @limit, @daily, customer)
     spec names = inbox.senders
 
+    invariant outcomes.size == rank
     invariant @stands_for(calendar, inbox)
     invariant names.size == senders.size
     invariant every at, sender in senders { names[at] == @campaigns[sender].name }
@@ -242,7 +115,6 @@ pub fn Lineup.place(self, customer: Customer) -> List<Outcome> {
 
     prove outcome.named(@names_for(campaign))
       == week.verdict_after(inbox, @limit, @daily, campaign, customer)
-    prove campaign.is_final() or @is_right_for_draft(rank, customer, outcome, senders.size)
     proof if @week().is_in_order() { week.verdict_at_rank(@week(), rank, customer) }
     spec unbooked = calendar
     if outcome.is_recipient() {
@@ -274,10 +146,6 @@ fn decide(
 ) -> Outcome {
   require campaign.days.size <= limit
 
-  claim if result.is_recipient() { senders.size + campaign.days.size <= limit }
-  claim if result is :lost_to(rival) { senders.get(limit - campaign.days.size) == rival }
-  claim if result is :clash_with(rival) { calendar.blames(rival) }
-
   if not campaign.audience.matches(customer) { return :unmatched }
   if customer.has_opted_out { return :opted_out }
   if campaign.holds_out(customer.id) { return :held_out }
@@ -299,12 +167,6 @@ pub fn Lineup.roster_for(self, rank: Size, everyone: [Customer], revision: Int) 
   // **Finalizing.** The roster has just the recipients and exclusions that the draft had.
   claim result.outcomes.size == everyone.size
   claim every id, customer in everyone { result.outcomes[id] == @place(customer)[rank] }
-  claim if not @campaigns[rank].is_final() {
-    every id, customer in everyone {
-      @week().may_fix(@campaigns[rank], customer, result.outcomes[id])
-    }
-  }
-
   claim if @week().is_in_order() {
     every id, customer in everyone {
       result.outcomes[id].named(result.rivals) == @week().verdict(@campaigns[rank], customer)

@@ -141,13 +141,6 @@ pub spec fn Week.reserved_on(self, id: CustomerId, day: Day) -> Int {
   @campaigns.sum(each => each.reserved_on(id, day))
 }
 
-// Whether a draft can safely keep this outcome for good.
-pub spec fn Week.may_fix(self, draft: Campaign, customer: Customer, outcome: Outcome) -> Bool {
-  has_room = @reserved(customer.id) + draft.days.size <= @limit
-  (outcome is not :unmatched) == draft.audience.matches(customer)
-    and if outcome.is_recipient() { has_room and not draft.holds_out(customer.id) }
-}
-
 pub spec fn in_pick_order(campaigns: [Campaign]) -> [Campaign] {
   opaque
 

@@ -121,8 +121,7 @@ pub proof fn fixed_lists_fit(state: State, draft: Campaign, finalized: Campaign)
     and roster.finalized_at == state.revision
     and roster.outcomes.size == state.terms.customers
     and every id, customer in state.everyone() {
-      state.week().may_fix(draft, customer, roster.outcomes[id])
-        and roster.outcomes[id].named(roster.rivals) == state.week().verdict(draft, customer)
+      roster.outcomes[id].named(roster.rivals) == state.week().verdict(draft, customer)
     }
 
   claim state.may_put(finalized)
@@ -148,6 +147,8 @@ pub proof fn fixed_lists_fit(state: State, draft: Campaign, finalized: Campaign)
       and state.week().reserved(id) + finalized.reserved(id) <= state.terms.limit
   } by {
     week.draft_has_right_days(state.week(), draft, state.known_customer(id))
+    week.draft_leaves_reserved_room(state.week(), rank, state.known_customer(id))
+    draft_gets_all_who_have_room(state, draft, id)
   }
 }
 

@@ -38,6 +38,7 @@ proof fn first_picks_fit(week: Week, count: Int, customer: Customer) {
     0
   })
 
+  claim customer.has_opted_out or sent >= first.sum(each => each.reserved(customer.id))
   claim sent <= first.sum(each => each.reserved(customer.id))
     or (sent <= week.limit and count > 0 and not first[count - 1].is_final())
 
@@ -45,6 +46,20 @@ proof fn first_picks_fit(week: Week, count: Int, customer: Customer) {
     first_picks_fit(week, count - 1, customer)
     verdict_at_rank(week, count - 1, customer)
   }
+}
+
+// A draft picks after every finalized campaign, so it would still fit if it were finalized.
+pub proof fn draft_leaves_reserved_room(week: Week, rank: Int, customer: Customer) {
+  require week.is_in_order(), 0 <= rank < week.campaigns.size, not week.campaigns[rank].is_final()
+
+  spec draft = week.campaigns[rank]
+  claim if week.verdict(draft, customer).is_recipient() {
+    week.reserved(customer.id) + draft.days.size <= week.limit
+  }
+
+  first_picks_fit(week, rank, customer)
+  verdict_at_rank(week, rank, customer)
+  prove week.campaigns[rank..].sum(each => each.reserved(customer.id)) == 0
 }
 
 pub proof fn stays_within_daily_limit(week: Week, customer: Customer, day: Day) {
