@@ -15,7 +15,9 @@ import ./terms { StartRefusal, Terms }
 import ./week { Week }
 
 part state/audit, state/changing, state/reading, state/retallying, state/staleness, state/starting
-part promises, proofs/mailer, proofs/state
+part promises
+part proofs/state/changing, proofs/state/lists, proofs/state/locks, proofs/state/mailer
+part proofs/state/order, proofs/state/retallying, proofs/state/rosters, proofs/state/staleness
 
 const max_history = 100
 
