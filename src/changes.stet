@@ -15,8 +15,7 @@ import ./week
 
 // `request` is the change in the marketer's words, which watchers are shown. Returns the reply.
 pub fn run(edit state: State, marketer: Name, change: Change, request: Str) -> Text {
-  claim if succeeds and (old state).is_valid() { state.is_valid() and state.may_follow(old state) }
-  claim if succeeds and (old state).is_valid() { state.records_changes_since(old state) }
+  claim if succeeds and (old state).is_valid() { state.is_valid_after(old state) }
 
   // No command can get round `may_follow` by starting a new week.
   claim state.terms == (old state).terms
@@ -155,8 +154,7 @@ spec fn holdout_asked_for(change: Change, name: Name) -> Holdout? {
 }
 
 fn create(edit state: State, owner: Name, name: Name, choices: Choices) {
-  claim if (old state).is_valid() { state.is_valid() and state.may_follow(old state) }
-  claim if (old state).is_valid() { state.records_changes_since(old state) }
+  claim if (old state).is_valid() { state.is_valid_after(old state) }
   claim state.differs_only_in(old state, name)
   claim if succeeds {
     (old state).saved_campaign(name) is none and state.saved_campaign(name)?.is_final() == false
@@ -184,8 +182,7 @@ spec fn is_fixed_as_it_was(was: State, now: State, name: Name) -> Bool {
 // `seen` is the revision whose numbers the marketer is agreeing to.
 fn finalize(edit state: State, draft: Campaign, seen: Int) {
   proved require if state.is_valid() { state.has_draft(draft) }
-  claim if (old state).is_valid() { state.is_valid() and state.may_follow(old state) }
-  claim if (old state).is_valid() { state.records_changes_since(old state) }
+  claim if (old state).is_valid() { state.is_valid_after(old state) }
   claim if succeeds and (old state).is_valid() { is_fixed_as_it_was(old state, state, draft.name) }
   claim if succeeds and (old state).is_valid() { state.has_same_messages(old state) }
   claim state.differs_only_in(old state, draft.name)
@@ -236,8 +233,7 @@ spec fn reason_not_to_move(
 
 fn move(edit state: State, mine: Campaign, from: Day, to: Day) {
   proved require if state.is_valid() { identical(state.saved_campaign(mine.name), some(mine)) }
-  claim if (old state).is_valid() { state.is_valid() and state.may_follow(old state) }
-  claim if (old state).is_valid() { state.records_changes_since(old state) }
+  claim if (old state).is_valid() { state.is_valid_after(old state) }
   claim if (old state).is_valid() {
     match reason_not_to_move(old state, mine.owner, mine.name, from, to) {
       some(reason) => (fails Refusal(given) and given == reason) and identical(state, old state)

@@ -2,6 +2,8 @@
 // change prove that it stays so, and the promises to marketers and customers follow from that.
 part of state
 
+// ## A valid board
+
 pub spec fn State.is_valid(self) -> Bool {
   opaque
   @has_one_order()
@@ -109,6 +111,13 @@ pub spec fn State.may_put(self, next: Campaign) -> Bool {
     and next.has_true_roster(@terms.customers)
     and @has_days_for(next)
     and every id in 0..@terms.customers { @week().reserved(id) + next.reserved(id) <= @terms.limit }
+}
+
+// ## What a change has to keep true
+
+// Whether the board may go from `was` to this in one change.
+pub spec fn State.is_valid_after(self, was: State) -> Bool {
+  @is_valid() and @may_follow(was) and @records_changes_since(was)
 }
 
 // Whether a change from `was` keeps every opt-out, and within a week, the draw of every comparison

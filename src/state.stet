@@ -54,9 +54,7 @@ pub State is saved_state.Stored {
   fn rules(before: State, after: State, edit tx: saved_state.Tx) {
     // These never run. Every change that the server can make has to prove them.
     if not tx.skips_proof {
-      proved require if before.is_valid() { after.is_valid() }
-      proved require if before.is_valid() { after.may_follow(before) }
-      proved require if before.is_valid() { after.records_changes_since(before) }
+      proved require if before.is_valid() { after.is_valid_after(before) }
 
       // A later week gets its opt-outs from a board that was in use, and never from a new folder.
       proved require if before.is_blank() { after.terms.week == before.terms.week }

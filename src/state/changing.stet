@@ -8,8 +8,7 @@ pub fn State.opt_out(edit self, id: CustomerId) {
     other == id or @known_customer(other) == (old self).known_customer(other)
   }
 
-  claim if (old self).is_valid() { @is_valid() and @may_follow(old self) }
-  claim if (old self).is_valid() { @records_changes_since(old self) }
+  claim if (old self).is_valid() { @is_valid_after(old self) }
 
   customer = @look_up(id)
   if customer.has_opted_out { return }
@@ -32,9 +31,7 @@ pub spec fn State.differs_only_in(self, was: State, name: Name) -> Bool {
 
 // Adds a campaign, or replaces the one that has its name.
 pub fn State.put_campaign(edit self, campaign: Campaign) {
-  claim if (old self).is_valid() and (old self).may_put(campaign) {
-    @is_valid() and @may_follow(old self) and @records_changes_since(old self)
-  }
+  claim if (old self).is_valid() and (old self).may_put(campaign) { @is_valid_after(old self) }
 
   claim @differs_only_in(old self, campaign.name)
   claim if succeeds { identical(@saved_campaign(campaign.name), some(campaign)) }
@@ -71,6 +68,8 @@ pub fn State.put_campaign(edit self, campaign: Campaign) {
 }
 
 pub fn State.remove_campaign(edit self, name: Name) {
+  // For a draft, the first two make up `is_valid_after`. Removing a finalized campaign would break
+  // just `may_follow`.
   claim if (old self).is_valid() { @is_valid() and @records_changes_since(old self) }
   claim if (old self).saved_campaign(name)?.is_final() != true { @may_follow(old self) }
   claim @differs_only_in(old self, name) and @saved_campaign(name) is none
@@ -98,9 +97,7 @@ pub fn State.remove_campaign(edit self, name: Name) {
 }
 
 pub fn State.lock(edit self, name: Name, day: Day) {
-  claim if (old self).is_valid() and (old self).may_lock(name, day) {
-    @is_valid() and @may_follow(old self) and @records_changes_since(old self)
-  }
+  claim if (old self).is_valid() and (old self).may_lock(name, day) { @is_valid_after(old self) }
 
   claim every each: Name {
     every other: Day {
@@ -122,7 +119,7 @@ pub fn State.lock(edit self, name: Name, day: Day) {
 
 // Notes who made the change that led to this revision, and what it was.
 pub fn State.add_to_history(edit self, line: Str) {
-  claim if (old self).is_valid() { @is_valid() and @may_follow(old self) }
+  claim if (old self).is_valid() { @is_valid_after(old self) }
 
   @history.insert(@revision, line)
   @history.remove(@revision - max_history)

@@ -15,9 +15,7 @@ pub fn State.check_terms(self, wanted: Terms, after: Size?) {
 
 // A later week starts with no campaigns.
 pub fn State.set_terms(edit self, wanted: Terms, after: Size? = none) {
-  claim if succeeds {
-    @is_valid() and @may_follow(old self) and @records_changes_since(old self)
-  }
+  claim if succeeds { @is_valid_after(old self) }
 
   // **Ending a week.** No campaign is cleared, not even a draft, unless `after` names its week.
   claim every name: Name {
