@@ -13,124 +13,31 @@ import ./state {
 }
 import ./week
 
+part command_promises
+
 // `request` is the change in the marketer's words, which watchers are shown. Returns the reply.
+// command_promises.stet explains its claims.
 pub fn run(edit state: State, marketer: Name, change: Change, request: Str) -> Text {
-  claim if succeeds and (old state).is_valid() { state.is_valid_after(old state) }
-
-  // No command can get round `may_follow` by starting a new week.
-  claim state.terms == (old state).terms
-
-  // **Revisions.** Whatever changes, the revision does too. Watchers and `finalize` rely on that.
-  claim if succeeds {
-    identical(state, old state) or state.revision == (old state).revision + 1
-  }
-
-  // **Opting out.** `optout` opts out the customer that it names, and nothing else sets a flag.
-  claim if succeeds {
-    every id: CustomerId {
-      state.known_customer(id).has_opted_out
-        == ((old state).known_customer(id).has_opted_out or change == :opt_out(id))
-    }
-  }
-
-  // **Opting out.** It's never refused for anyone who could be on a list, whoever asks.
+  spec was = old state
+  claim state.terms == was.terms  // No command gets round `may_follow` by starting a new week.
   claim if change is :opt_out(_) { succeeds }
-
-  // **The comparison group.** It only changes when an edit gives that campaign a new percentage.
-  claim if succeeds and (old state).is_valid() {
-    every name: Name {
-      if (old state).saved_campaign(name) is some(was) and state.saved_campaign(name) is some(now) {
-        now.holdout_seed == was.holdout_seed
-          and now.holdout == (holdout_asked_for(change, name) else was.holdout)
-      }
+  claim if was.is_valid() {
+    match promised_answer(was, marketer, change) {
+      :accepted => succeeds
+      :refused(reason) => (fails Refusal(given) and given == reason) and identical(state, was)
+      :either => true
     }
   }
 
-  // **Finalizing.** `finalize` fixes the campaign's settings and its four lists just as they stood.
-  claim if succeeds and (old state).is_valid() and change is :finalize(name, _) {
-    is_fixed_as_it_was(old state, state, name)
-  }
-
-  // **Finalizing.** It moves nobody's messages, whether they're that campaign's or a rival's.
-  claim if succeeds and (old state).is_valid() and change is :finalize(_, _) {
-    state.has_same_messages(old state)
-  }
-
-  // **Finalizing what was seen.** A draft's owner may give any revision from its last change to the
-  // board's, and any other is stale.
-  claim if (old state).is_valid() and change is :finalize(name, seen) {
-    if (old state).saved_campaign(name) is some(mine)
-        and mine.owner == marketer
-        and not mine.is_final() {
-      if (old state).last_changed(name) <= seen <= (old state).revision {
-        succeeds
-      } else {
-        fails Refusal.stale
-      }
-    }
-  }
-
-  // **Finalizing what was seen.** No other command finalizes a campaign.
-  claim if succeeds and (old state).is_valid() {
-    every name: Name {
-      if state.saved_campaign(name)?.is_final() == true {
-        (old state).saved_campaign(name)?.is_final() == true
-          or (change is :finalize(named, _) and named == name)
-      }
-    }
-  }
-
-  // **Moving.** The campaign keeps its four lists and its losses. The messages that were on `from`
-  // are on `to`, and no others have changed.
-  claim if succeeds and (old state).is_valid() and change is :move(name, from, to) {
-    state.has_moved_whole(old state, name, from, to)
-  }
-
-  // **Moving.** It's refused for just these reasons, and then nothing has changed.
-  claim if (old state).is_valid() and change is :move(name, from, to) {
-    match reason_not_to_move(old state, marketer, name, from, to) {
-      some(reason) => (fails Refusal(given) and given == reason) and identical(state, old state)
-      none => succeeds
-    }
-  }
-
-  // **Moving.** Nothing else changes a finalized campaign, not even a move of another.
-  claim if succeeds and (old state).is_valid() {
-    every name: Name {
-      if (old state).saved_campaign(name) is some(was) and was.is_final() {
-        identical(state.saved_campaign(name), some(was))
-          or (change is :move(named, _, _) and named == name)
-      }
-    }
-  }
-
-  // **Locking.** `lock` is refused for just these reasons, and then nothing has changed. Otherwise
-  // it changes no campaign or tally, and makes no draft stale.
-  claim if (old state).is_valid() and change is :lock(name, day) {
-    match reason_not_to_lock(old state, marketer, name, day) {
-      some(reason) => (fails Refusal(given) and given == reason) and identical(state, old state)
-      none => succeeds and has_same_campaigns(old state, state)
-    }
-  }
-
-  // **Locking.** `lock` locks the day that it names, and nothing else locks or unlocks one.
-  claim if succeeds and (old state).is_valid() {
-    every name: Name {
-      every day: Day {
-        state.locked_days(name).has(day)
-          == ((old state).locked_days(name).has(day) or change == :lock(name, day))
-      }
-    }
-  }
-
-  // **Owners.** No command changes or removes another marketer's campaign.
-  claim if succeeds and (old state).is_valid() {
-    every name: Name {
-      if (old state).saved_campaign(name) is some(theirs) and theirs.owner != marketer {
-        identical(state.saved_campaign(name), some(theirs))
-      }
-    }
-  }
+  claim if succeeds { counts_one_revision(was, state) }
+  claim if succeeds { opts_out_as_asked(was, state, change) }
+  claim if succeeds and was.is_valid() { state.is_valid_after(was) }
+  claim if succeeds and was.is_valid() { does_as_asked(was, state, change) }
+  claim if succeeds and was.is_valid() { locks_as_asked(was, state, change) }
+  claim if succeeds and was.is_valid() { finalizes_only_as_asked(was, state, change) }
+  claim if succeeds and was.is_valid() { moves_only_as_asked(was, state, change) }
+  claim if succeeds and was.is_valid() { keeps_comparison_groups(was, state, change) }
+  claim if succeeds and was.is_valid() { keeps_others_campaigns(was, state, marketer) }
 
   revision_before = state.revision
   match change {
@@ -147,10 +54,6 @@ pub fn run(edit state: State, marketer: Name, change: Change, request: Str) -> T
   if state.revision == revision_before { return "ok {state.revision} unchanged\n" }
   state.add_to_history("{marketer} {request.words().list().join(" ")}")
   "ok {state.revision}\n"
-}
-
-spec fn holdout_asked_for(change: Change, name: Name) -> Holdout? {
-  if change is :revise(edited, choices) and edited == name { choices.holdout } else { none }
 }
 
 fn create(edit state: State, owner: Name, name: Name, choices: Choices) {
@@ -170,13 +73,6 @@ fn create(edit state: State, owner: Name, name: Name, choices: Choices) {
   }
 
   state.put_campaign(choices.applied_to(blank))
-}
-
-spec fn is_fixed_as_it_was(was: State, now: State, name: Name) -> Bool {
-  now.saved_campaign(name) is some(found)
-    and found.is_final()
-    and identical(was.saved_campaign(name), some(Campaign { ..found, roster: none }))
-    and every id: CustomerId { now.verdict(name, id) == was.verdict(name, id) }
 }
 
 // `seen` is the revision whose numbers the marketer is agreeing to.
@@ -213,22 +109,6 @@ fn with_roster(state: State, draft: Campaign) -> Campaign {
   proof if state.is_valid() and state.has_draft(draft) { fixed_lists_fit(state, draft, finalized) }
 
   finalized
-}
-
-spec fn reason_not_to_move(
-  state: State,
-  marketer: Name,
-  name: Name,
-  from: Day,
-  to: Day,
-) -> Refusal? {
-  found = state.saved_campaign(name) else return :no_campaign
-  if found.owner != marketer { return :not_yours }
-  if not found.is_final() { return :move_of_draft }
-  if not (found.days.has(from) or found.backup.has(from)) { return :bad_move_days }
-  if found.days.has(to) or found.backup.has(to) { return :bad_move_days }
-  if state.locked_days(name).has(from) { return :locked }
-  if state.is_open_to_all(name, from, to) { none } else { :day_full }
 }
 
 fn move(edit state: State, mine: Campaign, from: Day, to: Day) {
@@ -282,21 +162,6 @@ fn has_room_to_move(state: State, mine: Campaign, from: Day, to: Day) -> Bool {
   }
 
   true
-}
-
-spec fn reason_not_to_lock(state: State, marketer: Name, name: Name, day: Day) -> Refusal? {
-  found = state.saved_campaign(name) else return :no_campaign
-  if found.owner != marketer { return :not_yours }
-  if not found.is_final() { return :lock_of_draft }
-  if found.days.has(day) or found.backup.has(day) { none } else { :bad_lock_day }
-}
-
-spec fn has_same_campaigns(was: State, now: State) -> Bool {
-  every name: Name {
-    identical(now.saved_campaign(name), was.saved_campaign(name))
-      and identical(now.saved_tally(name), was.saved_tally(name))
-      and now.last_changed(name) == was.last_changed(name)
-  }
 }
 
 fn lock(edit state: State, mine: Campaign, day: Day) {
