@@ -15,11 +15,9 @@
 ## Other rules that a user would notice
 
 ### Campaigns
-- Only its owner may edit, delete or finalize a campaign. Any marketer may see everything, and record an opt-out.
+- Any marketer may see everything, and record an opt-out.
 - A campaign belongs to its owner's name, so it stays theirs if they're taken out of TOKENS or given a new token.
 - If an owner edits one setting from two connections, the later edit wins.
-- A name is 1 to 40 of a-z, 0-9, `-` and `_`. A holdout is 1 to 99 percent, so every campaign has one.
-- A campaign can't have more sending days than the weekly limit, since it could reach nobody.
 - A backup day is checked against the `days` that the campaign would have after the change, including the default of mon. So one edit may swap a sending day with a backup day.
 - Once a `create` has been parsed, its refusals come in this order: `name_taken`, `bad_condition` for no audience, `bad_days`, `board_full` and `too_many_days`.
 
@@ -27,20 +25,17 @@
 - A customer gets all of a campaign's messages or none, so a later campaign with fewer days may fit where an earlier one didn't.
 - A held-out customer uses none of their limit for that campaign, so a rival may mail them.
 - The comparison group is drawn by week and campaign name, so deleting a campaign and creating it again gives the same group.
-- An opt-out for someone who's off this week's list is a change like any other, but it alters no tally, and `customer` still gives `no_customer` for them.
+- An opt-out for someone who's off this week's list is a change like any other, but it alters no tally.
 - About 4% of the made-up customers have opted out from the start.
 
 ### Finalized campaigns
-- A REV that isn't a whole number below 2^63 gets `bad_arguments`.
 - A finalized campaign's losses name its rivals as they were then, even if one is later edited, moved or deleted, or its name is used again.
 - A campaign picks earlier once it's finalized, so another draft's losses may be listed under a different rival, and its clashes may become losses to the weekly limit.
 - A request is parsed before its campaign is looked up, so a word that isn't a day gets `bad_days` even if there's no such campaign.
 - The board doesn't know what day it is, so it lets an owner move messages to a day that has passed, or from one that was never locked.
 
 ### Connections
-- A failed sign-in, a line that's too long or a word that isn't a command closes the connection.
 - A blank line after sign-in is ignored, and a marketer who has signed in may stay silent for any time between lines. Half a line closes the connection after 30 s, with no reply.
-- A read that a shutdown cuts short gets `error interrupted`.
 - Each page of a list is from the revision that it names, so a draft's list is only whole if those agree.
 - When a campaign's backup days are cleared, watchers get its `tally` and `lost` lines again, which tells them that its `sends` line has gone.
 - A watcher who falls behind gets one update for all that they missed, which names at most the latest 100 changes.
