@@ -81,7 +81,6 @@ pub fn count(lineup: Lineup, customers: [Customer]) -> List<Counts> {
 
   var counts = List.filled(lineup.campaigns.size, Counts {})
   for done, customer in customers {
-    invariant counts.size == lineup.campaigns.size
     invariant if lineup.week().is_in_order() {
       every rank, found in counts {
         is_recount(found, lineup, lineup.campaigns[rank], customers[..done])

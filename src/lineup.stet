@@ -89,15 +89,14 @@ pub fn Lineup.place(self, customer: Customer) -> List<Outcome> {
   var outcomes = List<Outcome>(), senders = List<Rank>()  // The sender of each message so far.
   var calendar = Calendar(@daily)
   outcomes.reserve(@campaigns.size)
-  proof calendar_starts_empty(self)
   for rank, campaign in @campaigns {
     spec inbox = week.inbox(@campaigns[..rank], @limit, @daily, customer)
-    spec names = inbox.senders
 
+    // `senders` is that inbox's list of senders, with ranks in place of names.
+    invariant inbox.senders.size == senders.size
+      and every at, sender in senders { inbox.senders[at] == @campaigns[sender].name }
+    invariant @stands_for(calendar, inbox)  // `calendar` sums up its days.
     invariant outcomes.size == rank
-    invariant @stands_for(calendar, inbox)
-    invariant names.size == senders.size
-    invariant every at, sender in senders { names[at] == @campaigns[sender].name }
     invariant if @week().is_in_order() {
       every at, each in @campaigns[..rank] {
         outcomes[at].named(@names_for(each)) == @week().verdict(each, customer)
@@ -113,8 +112,6 @@ pub fn Lineup.place(self, customer: Customer) -> List<Outcome> {
       decision_agrees(self, campaign, customer, senders, calendar, inbox)
     }
 
-    prove outcome.named(@names_for(campaign))
-      == week.verdict_after(inbox, @limit, @daily, campaign, customer)
     proof if @week().is_in_order() { week.verdict_at_rank(@week(), rank, customer) }
     spec unbooked = calendar
     if outcome.is_recipient() {

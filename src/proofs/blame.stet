@@ -65,8 +65,6 @@ proof fn message_has_a_sender(week: Week, count: Int, customer: Customer, at: In
   messages_before_rank(week, count - 1, customer)
   if at < week.messages_before(week.campaigns[count - 1], customer) {
     message_has_a_sender(week, count - 1, customer, at)
-  } else {
-    prove week.sends_message(count - 1, senders[at], customer, at)
   }
 }
 

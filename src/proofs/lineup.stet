@@ -14,10 +14,6 @@ spec fn Lineup.stands_for(self, record: Calendar, inbox: Inbox) -> Bool {
     }
 }
 
-proof fn calendar_starts_empty(lineup: Lineup) {
-  claim lineup.stands_for(Calendar(lineup.daily), Inbox {})
-}
-
 proof fn decision_agrees(
   lineup: Lineup,
   draft: Campaign,

@@ -59,7 +59,6 @@ pub proof fn draft_leaves_reserved_room(week: Week, rank: Int, customer: Custome
 
   first_picks_fit(week, rank, customer)
   verdict_at_rank(week, rank, customer)
-  prove week.campaigns[rank..].sum(each => each.reserved(customer.id)) == 0
 }
 
 pub proof fn stays_within_daily_limit(week: Week, customer: Customer, day: Day) {
